@@ -1,0 +1,27 @@
+# Notes
+
+## Open questions
+SPEC.md is silent on these. Each says what the library does today.
+
+- **What does "due soon" mean?** There's no cut-off. The caller gives the time of each booked
+  pickup, and a box counts as buried when one that's due later, or isn't booked, is put above it.
+  The box that's due soonest is protected first, even if that buries several that are due later.
+- **Is a move that timed out a rehandle, if the crane did make it?** It's reported as failed, and
+  isn't counted. The count is of confirmed moves from one stack to another.
+- **What if the move to the truck fails, and the container is then gone from the yard?** It may be
+  on the truck, or somewhere it shouldn't be. The pickup ends as `delivery_unconfirmed`, for a
+  person to look into.
+- **When should it give up?** A spreader may never lock, so a pickup ends once it has used up its
+  replans. The caller can change how many it has.
+
+## Rules that must always hold
+1. The crane is only ever told to lift the top container of a stack.
+2. No move raises a stack above its height limit, or lifts or places a box outside the crane's reach.
+3. A yard state that shows one container in two places, or a stack taller than its limit, is
+   rejected, and no move is planned from it.
+4. Every move that's issued ends as confirmed or reported failed. None is silently dropped.
+5. After a move fails, the crane gets no other until it has reported the yard's actual state, and
+   the new plan comes from that state alone.
+6. A container is reported as delivered only if the crane confirmed its move to the truck.
+7. A plan moves no box that it doesn't have to, and a pickup is never refused for want of room when
+   there is room.

@@ -1,0 +1,1 @@
+// Plans the crane moves that dig a container out of a yard, and has the crane carry them out.
