@@ -1,4 +1,5 @@
 // Short ways to write yards in tests.
+import ./moves { Move, Reach }
 import ./yard { Slot, Stack, Yard }
 
 pub fn bay(number: Int) -> Slot { Slot { bay: u32(number), row: 0 } }
@@ -12,4 +13,17 @@ pub fn yard_of(height_limit: u8, stacks: [Str]) -> Yard {
       containers: stacks[at].words().map(id => copy id),
     }),
   }
+}
+
+// Reaches row 0 of these bays.
+pub fn bays(first: Int, last: Int) -> Reach {
+  Reach { first_bay: u32(first), last_bay: u32(last), first_row: 0, last_row: 0 }
+}
+
+pub fn rehandle(container: Str, from: Int, to: Int) -> Move {
+  Move { container, from: bay(from), to: :stack(bay(to)) }
+}
+
+pub fn delivery(container: Str, from: Int) -> Move {
+  Move { container, from: bay(from), to: :truck }
 }
