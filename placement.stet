@@ -26,8 +26,23 @@ pub spec fn fits(placement: [Size], spots: [Spot]) -> Bool {
     and every at, spot in spots { placement.count_of(at) <= spot.room }
 }
 
+// For each box that buries another, the most urgent box below it, with the highest first. Of two
+// costs, the lower by `<` spares the most urgent box that they differ on.
+type Cost = List<Urgency>
+
+// How many spots and boxes a search may look at. It runs on the controller's thread, and the
+// number of placements is exponential, so a very deep dig settles for the best found by then.
+const search_effort = 2_000_000
+
 // Returns the index of a spot for each box. The boxes are in the order that they're lifted.
 pub fn place(boxes: [Urgency], spots: [Spot]) -> List<Size> {
+  proved require boxes.size <= spots.sum(spot => spot.room)
+  claim result.size == boxes.size and fits(result, spots)
+
+  improve(place_one_by_one(boxes, spots), boxes, spots, search_effort)
+}
+
+fn place_one_by_one(boxes: [Urgency], spots: [Spot]) -> List<Size> {
   proved require boxes.size <= spots.sum(spot => spot.room)
   claim result.size == boxes.size and fits(result, spots)
 
@@ -39,6 +54,81 @@ pub fn place(boxes: [Urgency], spots: [Spot]) -> List<Size> {
   }
 
   placement
+}
+
+// Searches depth first for a cheaper placement, and drops each partial one that can't lead to it.
+fn improve(take first: List<Size>, boxes: [Urgency], spots: [Spot], effort: Int) -> List<Size> {
+  proved require first.size == boxes.size and fits(first, spots)
+  claim result.size == boxes.size and fits(result, spots)
+
+  var best_cost = try_out(first, boxes, spots).cost, best = first
+  var pending: List<List<Size>> = [[]], effort_left = effort
+  while effort_left > 0 and pending.pop() is some(partial) {
+    effort_left -= 1 + spots.size + boxes.size
+    trial = try_out(partial, boxes, spots)
+    rest = boxes[partial.size..]
+    if least_cost(trial, rest) >= best_cost { continue }
+
+    if rest.is_empty() {
+      (best, best_cost) = (partial, trial.cost)
+    } else {
+      for at in reverse choices(trial.spots, rest) { pending.push(partial + [at]) }
+      effort_left -= trial.spots.size * partial.size
+    }
+  }
+
+  best
+}
+
+// The spots and the cost, once the first few boxes have been placed.
+data Trial { spots: List<Spot>, cost: Cost }
+
+fn try_out(placement: [Size], boxes: [Urgency], spots: [Spot]) -> Trial {
+  var now = copy spots, cost: Cost = []
+  for i, at in placement {
+    if buries(boxes[i], now[at]) { add_burial(edit cost, now[at].urgency) }
+    now[at] = with_box(now[at], boxes[i])
+  }
+
+  Trial { spots: now, cost }
+}
+
+// What a trial would cost in the end, if all the rest could have the safest spot to themselves.
+fn least_cost(trial: Trial, rest: [Urgency]) -> Cost {
+  var cost = trial.cost
+  if trial.spots.min_by(spot => (spot.room == 0, spot.urgency)) is some(safest) {
+    for box in rest {
+      if buries(box, safest) { add_burial(edit cost, safest.urgency) }
+    }
+  }
+
+  cost
+}
+
+fn add_burial(edit cost: Cost, buried: Urgency) {
+  cost.insert(cost.partition_point(other => other >= buried), buried)
+}
+
+// Returns the spots that are worth trying for the first of these boxes, with the likeliest first.
+// Among spots that have the same use for the rest, and bury the same, the first is as good as any.
+fn choices(spots: [Spot], rest: [Urgency]) -> List<Size> {
+  box = rest[0]
+  var open = List<Size>()
+  for at, spot in spots {
+    if spot.room > 0 { open.push(at) }
+  }
+
+  open.sort_by(at => preference(spots[at], box))
+
+  var kinds = Set<(Int, Urgency)>(), chosen = List<Size>()
+  for at in open {
+    kind = (min(spots[at].room, rest.size), max(spots[at].urgency, box))
+    if kinds.has(kind) { continue }
+    kinds.add(kind)
+    chosen.push(at)
+  }
+
+  chosen
 }
 
 // The lowest is the best spot for a box, leaving aside the boxes that follow it. The closest

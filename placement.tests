@@ -1,3 +1,5 @@
+import random
+
 fn spot(urgency: Urgency, room: Size) -> Spot { Spot { height: 1, room, urgency, distance: 1 } }
 
 test "a box that's due sooner is more urgent, and any booked box is more urgent than none" {
@@ -29,4 +31,64 @@ test "of two stacks that are as safe, the lower is chosen, and then the nearer" 
   usual = spot(1, 3)
   expect place([1], [Spot { ..usual, height: 2 }, Spot { ..usual, distance: 7 }]) == [1]
   expect place([1], [Spot { ..usual, distance: 2 }, usual]) == [1]
+}
+
+test "a box leaves the safe stack to the ones that follow it" {
+  // On its own, the first would take the empty stack, and be buried there.
+  spots = [spot(not_due, 2), spot(9, 2), spot(6, 1)]
+  expect place_one_by_one([5, 1, 1], spots) == [0, 0, 2]
+  expect place([5, 1, 1], spots) == [2, 0, 0]
+}
+
+test "a search that runs out of effort keeps the placement that it has" {
+  spots = [spot(not_due, 2), spot(9, 2), spot(6, 1)]
+  expect improve([0, 0, 2], [5, 1, 1], spots, 1) == [0, 0, 2]
+}
+
+// The plain version stacks the boxes up for real, and tries every spot for each.
+data Pile { boxes: List<Int>, room: Int }
+
+fn piles_of(spots: [Spot]) -> List<Pile> {
+  spots.map(spot => Pile { boxes: [spot.urgency], room: spot.room })
+}
+
+// Returns the burials so far, and the one that this box adds, with the most urgent first.
+fn put(edit pile: Pile, box: Int, burials: [Int]) -> List<Int> {
+  sooner = pile.boxes.filter(below => below > box)
+  pile.boxes.push(box)
+  pile.room -= 1
+  var all = copy burials
+  if sooner.max() is some(soonest) { all.push(soonest) }
+  all.sorted().reversed()
+}
+
+fn fewest_burials(boxes: [Urgency], piles: [Pile], burials: [Int]) -> List<Int>? {
+  box = boxes.first() else return copy burials
+  var best: List<Int>? = none
+  for at in 0..piles.size {
+    if piles[at].room == 0 { continue }
+    var next = copy piles
+    so_far = put(edit next[at], box, burials)
+    found = fewest_burials(boxes[1..], next, so_far) else continue
+    if best is none or (best is some(other) and found < other) { best = found }
+  }
+
+  best
+}
+
+fn expect_the_best(boxes: [Urgency], spots: [Spot]) {
+  best = fewest_burials(boxes, piles_of(spots), []) else return
+  var piles = piles_of(spots), burials = List<Int>()
+  for i, at in place(boxes, spots) { burials = put(edit piles[at], boxes[i], burials) }
+  expect burials == best
+  expect piles.all(pile => pile.room >= 0)
+}
+
+test "no other placement is better" (seed: u32) {
+  var rng = random.new(seed)
+  for _ in 0..10 {
+    boxes = List.filled_by(rng.below(6), _ => Urgency(rng.below(10)))
+    spots = List.filled_by(1 + rng.below(4), _ => spot(rng.below(10), rng.below(4)))
+    expect_the_best(boxes, spots)
+  }
 }
