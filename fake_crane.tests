@@ -1,0 +1,56 @@
+// A crane that moves boxes in a yard of its own, and fails the test if it's told to do harm.
+import sim
+import ./crane { Crane, Fault, MoveRecord }
+import ./moves { Move, Reach }
+import ./yard { Slot, Yard }
+
+// What the crane does with a move.
+pub type Behavior = obey | refuse(Fault) | hang | move_and_hang
+
+pub shared type FakeCrane {
+  pub yard: Yard,
+  pub reach: Reach,
+  // One for each of the next moves. It obeys the rest.
+  pub script: List<Behavior> = [],
+  pub on_truck: List<Text> = [],
+  pub log: List<MoveRecord> = [],
+}
+
+const move_ms = 30_000
+const hang_ms = 3_600_000
+
+pub FakeCrane is Crane {
+  fn perform(edit self, order: Move, deadline: Moment) -> Crane.perform {
+    if Clock.now() > deadline { return :failed(:other("too late")) }
+
+    behavior = if @script.is_empty() { Behavior.obey } else { @script.remove(0) }
+    if behavior is :refuse(fault) { return :failed(fault) }
+    if behavior is not :hang { @make(order) }
+    Sim.delay(if behavior is :obey { move_ms } else { hang_ms })
+    :done
+  }
+
+  fn survey(self) -> Crane.survey { :seen(@yard) }
+
+  fn move_ended(edit self, record: MoveRecord) { @log.push(record) }
+}
+
+fn FakeCrane.make(edit self, move: Move) {
+  from = @index_in_reach(move.from)
+  expect @yard.stacks[from].containers.pop() == move.container
+
+  match move.to {
+    :truck => @on_truck.push(move.container)
+    :stack(slot) => {
+      to = @index_in_reach(slot)
+      @yard.stacks[to].containers.push(move.container)
+      expect @yard.stacks[to].containers.size <= @yard.stacks[to].height_limit
+    }
+  }
+}
+
+fn FakeCrane.index_in_reach(self, slot: Slot) -> Size {
+  expect @reach.first_bay <= slot.bay <= @reach.last_bay
+  expect @reach.first_row <= slot.row <= @reach.last_row
+  @yard.stacks.find_where(stack => stack.slot == slot) else panic("there's no such slot")
+}
