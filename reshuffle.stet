@@ -1,3 +1,131 @@
 // Plans the crane moves that dig a container out of a yard, and has the crane carry them out.
-import ./crane
-import ./planner
+import tasks
+import ./crane { Crane, Failure, MoveRecord, TimeLimit }
+import ./moves { Move, yard_after }
+import ./planner { Pickup, Refusal, plan }
+import ./yard { Yard }
+
+pub data Options {
+  // How long the crane has for each move.
+  move_time: TimeLimit = 5m,
+  // How long it has to report the yard's state.
+  survey_time: TimeLimit = 1m,
+  // How many new plans a pickup may try after its first.
+  max_replans: Size = 5,
+}
+
+// Why a container wasn't delivered.
+pub type Reason =
+  | no_plan(Refusal)
+  // The replans are used up. This is how the last move failed.
+  | too_many_failures(Failure)
+  // Its move to the truck failed, but it's no longer in the yard. Someone has to go and look.
+  | delivery_unconfirmed
+  // The crane reported a yard that can't be real. `find_flaw` says what's wrong with one.
+  | survey_rejected
+  | survey_unavailable(Text)
+  | survey_timed_out
+  | canceled
+
+Reason is Shown {
+  fn text(self) -> Text {
+    match self {
+      :no_plan(refusal) => "{refusal}"
+      :too_many_failures(_) => "too many moves failed"
+      :delivery_unconfirmed => "the container has left the yard, but may not be on the truck"
+      :survey_rejected => "the crane reported a yard state that can't be right"
+      :survey_unavailable(why) => "the crane couldn't report the yard's state: {why}"
+      :survey_timed_out => "the crane didn't report the yard's state in time"
+      :canceled => "the pickup was canceled"
+    }
+  }
+}
+
+pub type Ending = delivered(Text) | undelivered(Reason)
+
+pub data Report {
+  ending: Ending,
+  // Every move that was issued, in order.
+  moves: List<MoveRecord>,
+  // How many moves from one stack to another were confirmed.
+  rehandles: Size,
+  // The yard as it was left, or none if that isn't known.
+  yard: Yard?,
+}
+
+// Digs out a container and puts it on its truck. The first plan is made from `yard`, or from a
+// survey if that's none. A crane can only serve one pickup at a time.
+export fn fetch(pickup: Pickup, yard: Yard?, options: Options) waits -> Report {
+  var records = List<MoveRecord>(), known = yard
+  ending: Ending = {
+    dig(pickup, options, edit known, edit records)
+    :delivered(pickup.container)
+  } catch reason {
+    :undelivered(reason)
+  }
+
+  rehandles =
+    records.count(record => record.outcome is :confirmed and record.issued.to is :stack(_))
+  Report { ending, moves: records, rehandles, yard: known }
+}
+
+// Returns once the container is on the truck. `known` is none whenever the yard's state is in
+// doubt.
+fn dig(pickup: Pickup, options: Options, edit known: Yard?, edit records: List<MoveRecord>)
+    fails Reason {
+  var last_failure: Failure? = none, replans = 0
+  loop {
+    yard = known.take() else survey(options.survey_time)
+    moves = plan(yard, pickup) catch refusal {
+      if refusal is not :bad_yard(_) { known = yard }
+      fail reason_for(refusal, records)
+    }
+
+    if last_failure is some(failure) {
+      if replans == options.max_replans {
+        known = yard
+        fail :too_many_failures(failure)
+      }
+
+      replans += 1
+    }
+
+    last_failure = carry_out(moves, options.move_time, edit records)
+    if last_failure is none {
+      known = yard_after(yard, moves)
+      return
+    }
+
+    if last_failure is some(:interrupted) { fail :canceled }
+  }
+}
+
+fn survey(time_limit: TimeLimit) -> Yard fails Reason {
+  match tasks.limit_waits(time_limit, () => Crane.survey()) {
+    :seen(yard) => yard
+    :unavailable(why) => fail :survey_unavailable(why)
+    :malformed => fail :survey_rejected
+    :timed_out => fail :survey_timed_out
+    :canceled => fail :canceled
+  }
+}
+
+fn reason_for(refusal: Refusal, records: [MoveRecord]) -> Reason {
+  was_sent_to_truck = records.any(record => record.issued.to is :truck)
+  if refusal is :not_in_yard and was_sent_to_truck {
+    :delivery_unconfirmed
+  } else {
+    :no_plan(refusal)
+  }
+}
+
+// Issues the moves in order until one fails, and returns that failure.
+fn carry_out(moves: [Move], time_limit: TimeLimit, edit records: List<MoveRecord>) -> Failure? {
+  for move in moves {
+    record = crane.issue(move, time_limit)
+    records.push(record)
+    if record.outcome is :failed(failure) { return failure }
+  }
+
+  none
+}
