@@ -34,15 +34,20 @@ Refusal is Shown {
 // Returns the moves that would put the container on its truck, and sends nothing to the crane. Each
 // box above it is moved once, and no other box is.
 export fn plan(yard: Yard, pickup: Pickup) -> List<Move> fails Refusal {
+  plan_avoiding(yard, pickup, [])
+}
+
+// Plans as `plan` does, but only uses the blocked slots if there's too little room without them.
+pub fn plan_avoiding(yard: Yard, pickup: Pickup, blocked: [Slot]) -> List<Move> fails Refusal {
   if find_flaw(yard) is some(flaw) { fail :bad_yard(flaw) }
   (source, tier) = locate(yard, pickup.container) else fail :not_in_yard
   stack = yard.stacks[source]
   if not pickup.reach.covers(stack.slot) { fail :out_of_reach(stack.slot) }
 
   boxes = stack.containers[tier + 1..].reversed()
-  others = yard.stacks.filter(other => other.slot != stack.slot and pickup.reach.covers(other.slot))
-  room = others.sum(other => room_in(other))
-  if room < boxes.size { fail :no_room(boxes.size, room) }
+  var others = stacks_in_reach(yard, pickup.reach, blocked + [stack.slot])
+  if total_room(others) < boxes.size { others = stacks_in_reach(yard, pickup.reach, [stack.slot]) }
+  if total_room(others) < boxes.size { fail :no_room(boxes.size, total_room(others)) }
 
   spots = others.map(other => spot_for(other, stack.slot, pickup))
   chosen = placement.place(boxes.map(box => urgency_of(box, pickup)), spots)
@@ -63,6 +68,12 @@ fn locate(yard: Yard, container: Text) -> (Size, Size)? {
 
   none
 }
+
+fn stacks_in_reach(yard: Yard, reach: Reach, left_out: [Slot]) -> List<Stack> {
+  yard.stacks.filter(stack => reach.covers(stack.slot) and not left_out.has(stack.slot))
+}
+
+fn total_room(stacks: [Stack]) -> Size { stacks.sum(room_in) }
 
 fn room_in(stack: Stack) -> Size { stack.height_limit - stack.containers.size }
 

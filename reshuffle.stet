@@ -2,8 +2,8 @@
 import tasks
 import ./crane { Crane, Failure, MoveRecord, TimeLimit }
 import ./moves { Move, yard_after }
-import ./planner { Pickup, Refusal, plan }
-import ./yard { Yard }
+import ./planner { Pickup, Refusal, plan_avoiding }
+import ./yard { Slot, Yard }
 
 pub data Options {
   // How long the crane has for each move.
@@ -76,7 +76,7 @@ fn dig(pickup: Pickup, options: Options, edit known: Yard?, edit records: List<M
   var last_failure: Failure? = none, replans = 0
   loop {
     yard = known.take() else survey(options.survey_time)
-    moves = plan(yard, pickup) catch refusal {
+    moves = plan_avoiding(yard, pickup, blocked_slots(records)) catch refusal {
       if refusal is not :bad_yard(_) { known = yard }
       fail reason_for(refusal, records)
     }
@@ -108,6 +108,14 @@ fn survey(time_limit: TimeLimit) -> Yard fails Reason {
     :timed_out => fail :survey_timed_out
     :canceled => fail :canceled
   }
+}
+
+// A survey only shows containers, so it misses a slot that's blocked by something else.
+fn blocked_slots(records: [MoveRecord]) -> List<Slot> {
+  records.filter_map(record => match (record.outcome, record.issued.to) {
+    (:failed(:fault(:slot_blocked)), :stack(slot)) => slot
+    else => none
+  })
 }
 
 fn reason_for(refusal: Refusal, records: [MoveRecord]) -> Reason {

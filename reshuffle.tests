@@ -127,3 +127,26 @@ test "a canceled pickup reports the move that was under way, and sends no more" 
   expect report.moves == [confirmed(rehandle("C", 0, 1)), failed(rehandle("B", 0, 1), :interrupted)]
   expect Crane.survey never called
 }
+
+test "a slot that was blocked isn't tried again while there's room elsewhere" {
+  Crane.script = [:refuse(:slot_blocked)]
+  expect fetch_a().moves == [
+    failed(rehandle("C", 0, 1), :fault(:slot_blocked)),
+    confirmed(rehandle("C", 0, 2)),
+    confirmed(rehandle("B", 0, 2)),
+    confirmed(delivery("A", 0)),
+  ]
+}
+
+test "a slot that was blocked is tried again if there's no other way" {
+  Crane.yard = yard_of(3, ["A B C", "", "D E"])
+  Crane.script = [:refuse(:slot_blocked)]
+  report = fetch_a(Crane.yard)
+  expect report.ending == :delivered("A")
+  expect report.moves[1] == confirmed(rehandle("C", 0, 1))
+}
+
+test "another fault isn't held against the slot" {
+  Crane.script = [:refuse(:spreader_wont_lock)]
+  expect fetch_a().moves[1] == confirmed(rehandle("C", 0, 1))
+}
