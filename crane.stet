@@ -62,8 +62,14 @@ fn IssuedMove.end(take self, outcome: Outcome) -> MoveRecord {
 pub fn issue(move: Move, time_limit: TimeLimit) -> MoveRecord {
   issued = IssuedMove(move)
   deadline = Clock.now() + time_limit
+  start = Clock.monotonic()
   answer = tasks.limit_waits(time_limit, () => Crane.perform(move, deadline))
-  issued.end(outcome_of(answer))
+  record = issued.end(outcome_of(answer))
+
+  // A link may give up early, with the order still on its way. The crane could then start it at any
+  // time until the deadline, so no survey can be trusted before that.
+  if answer is :timed_out | :malformed { _ = tasks.sleep(time_limit - (Clock.monotonic() - start)) }
+  record
 }
 
 fn outcome_of(answer: Crane.perform) -> Outcome {

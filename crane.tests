@@ -37,3 +37,17 @@ test "a move that's under way when the pickup is canceled is reported" {
   (record, _) = tasks.race(() => issue(rehandle("B", 0, 1), 2m), () => tasks.sleep(1s))
   expect_ending(record, :failed(:interrupted))
 }
+
+test "a move that may still be on its way is waited out" {
+  Crane.perform.answer_next(each(:timed_out, :malformed))
+  start = Clock.now()
+  _ = issue(rehandle("B", 0, 1), 2m)
+  expect (Clock.now() - start).seconds() == 120
+}
+
+test "a move that the crane has answered isn't waited out" {
+  Crane.perform.answer_next(each(:done, :failed(:slot_blocked)))
+  start = Clock.now()
+  _ = issue(rehandle("B", 0, 1), 2m)
+  expect (Clock.now() - start).seconds() == 0
+}

@@ -30,7 +30,9 @@ pub FakeCrane is Crane {
     :done
   }
 
-  fn survey(self) -> Crane.survey { :seen(@yard) }
+  fn survey(self) -> Crane.survey {
+    if sim.should_fail("survey") { :unavailable("fog") } else { :seen(@yard) }
+  }
 
   fn move_ended(edit self, record: MoveRecord) { @log.push(record) }
 }

@@ -1,4 +1,5 @@
 // Short ways to write yards in tests.
+import random
 import ./moves { Move, Reach }
 import ./yard { Slot, Stack, Yard }
 
@@ -26,4 +27,19 @@ pub fn rehandle(container: Str, from: Int, to: Int) -> Move {
 
 pub fn delivery(container: Str, from: Int) -> Move {
   Move { container, from: bay(from), to: :truck }
+}
+
+// A few stacks in two rows, in no order. Its containers are some of C0 to C19.
+pub fn random_yard(edit rng: random.Rng) -> Yard {
+  var ids = List.filled_by(20, n => "C{n}"), stacks = List<Stack>()
+  rng.shuffle(edit ids)
+  for at in 0..8 {
+    height_limit = u8(rng.below(6))
+    height = min(rng.below(height_limit + 1), ids.size)
+    slot = Slot { bay: u32(at / 2), row: u32(at % 2) }
+    stacks.push(Stack { slot, height_limit, containers: ids.split_off(ids.size - height) })
+  }
+
+  rng.shuffle(edit stacks)
+  Yard { stacks }
 }

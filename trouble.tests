@@ -1,0 +1,104 @@
+// Whole pickups in generated yards, with a crane that goes wrong. The fake crane itself fails the
+// test at a move that lifts from under a box, overfills a stack or leaves its reach.
+import random
+import ./crane { Crane }
+import ./fake_crane { Behavior, FakeCrane }
+import ./moves { Reach }
+import ./planner { Pickup }
+import ./reshuffle { Options, Report, fetch }
+import ./sketches { bays, random_yard, yard_of }
+import ./yard { Yard }
+
+with Crane = FakeCrane { yard: yard_of(3, ["A B C", "", "D"]), reach: bays(0, 2) }
+
+fn ids_in(yard: Yard) -> List<Text> { yard.stacks.flat_map(stack => stack.containers) }
+
+// What has to be true of a report, whatever went wrong.
+fn expect_the_truth(report: Report, wanted: Text, before: Yard) {
+  expect report.moves == Crane.log
+  expect report.yard is none or report.yard == Crane.yard
+  expect (ids_in(Crane.yard) + Crane.on_truck).sorted() == ids_in(before).sorted()
+  expect Crane.on_truck.all(id => id == wanted)
+  if report.ending is :delivered(id) { expect id == wanted and Crane.on_truck == [wanted] }
+  if report.ending is :undelivered(:no_plan(_) | :too_many_failures(_)) {
+    expect Crane.on_truck.is_empty()
+  }
+}
+
+// Returns how many boxes are on the container, if it's in reach and they all have somewhere to go.
+fn boxes_to_move(yard: Yard, pickup: Pickup) -> Int? {
+  var above: Int? = none, room = 0
+  for stack in yard.stacks {
+    if not pickup.reach.first_bay <= stack.slot.bay <= pickup.reach.last_bay { continue }
+    if not pickup.reach.first_row <= stack.slot.row <= pickup.reach.last_row { continue }
+
+    above_here = stack.containers.reversed().find(pickup.container)
+    if above_here is none {
+      room += stack.height_limit - stack.containers.size
+    } else {
+      above = above_here
+    }
+  }
+
+  if (try above) <= room { above } else { none }
+}
+
+fn random_pickup(edit rng: random.Rng) -> Pickup {
+  var due = Map<Text, Moment>()
+  for _ in 0..12 { due["C{rng.below(20)}"] = Moment.from_seconds(rng.below(9)) }
+
+  first_bay = u32(rng.below(2))
+  last_bay = u32(1 + rng.below(3))
+  reach = Reach { first_bay, last_bay, first_row: 0, last_row: u32(min(rng.below(4), 1)) }
+  Pickup { container: "C{rng.below(20)}", reach, due }
+}
+
+test "a sound crane delivers whatever can be, with the fewest rehandles" (seed: u32) {
+  var rng = random.new(seed)
+  for _ in 0..20 {
+    yard = random_yard(edit rng)
+    pickup = random_pickup(edit rng)
+    (Crane.yard, Crane.reach, Crane.log, Crane.on_truck) = (yard, pickup.reach, [], [])
+
+    report = fetch(pickup, yard, Options {})
+    expect_the_truth(report, pickup.container, yard)
+    if boxes_to_move(yard, pickup) is some(boxes) {
+      expect report.ending is :delivered(_) and report.rehandles == boxes
+    } else {
+      expect report.ending is :undelivered(:no_plan(_)) and report.moves.is_empty()
+    }
+  }
+}
+
+test "a faulty crane, and a stale yard to start from" (seed: u32, script: List<Behavior>) {
+  var rng = random.new(seed)
+  for _ in 0..20 {
+    believed = random_yard(edit rng)
+    actual = random_yard(edit rng)
+    pickup = random_pickup(edit rng)
+    if boxes_to_move(believed, pickup) is none { continue }
+
+    (Crane.yard, Crane.reach, Crane.log, Crane.on_truck) = (actual, pickup.reach, [], [])
+    Crane.script = [Behavior.refuse(:spreader_wont_lock)] + script
+    report = fetch(pickup, believed, Options { max_replans: script.size + 1 })
+    expect_the_truth(report, pickup.container, actual)
+    expect (Crane.on_truck == [pickup.container]) == (boxes_to_move(actual, pickup) is not none)
+  }
+}
+
+test "lost, late and slow messages never lose a move or fake a delivery" {
+  before = Crane.yard
+  report = simulate(() => fetch(Pickup { container: "A", reach: bays(0, 2) }, before, Options {}))
+  expect_the_truth(report, "A", before)
+  expect not report.moves.is_empty()
+}
+
+test "an order that arrives after its link gave up isn't carried out twice" {
+  before = Crane.yard
+  report = simulate(
+    replay: "late_request(Crane.perform, 1, 30001ms)",
+    () => fetch(Pickup { container: "A", reach: bays(0, 2) }, before, Options {}),
+  )
+  expect_the_truth(report, "A", before)
+  expect report.ending == :delivered("A")
+}
