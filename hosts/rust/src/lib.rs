@@ -1,0 +1,42 @@
+//! A small crane controller, which calls the library for each pickup.
+pub mod simulated;
+
+use std::{collections::BTreeMap, time::SystemTime};
+use stet_reshuffle::{fetch, stet, Crane, Options, Pickup, Reach, Report, Yard};
+
+pub struct Controller<C> {
+    pub crane: C,
+    pub reach: Reach,
+    pub options: Options,
+    /// When each booked container's truck is due.
+    pub bookings: BTreeMap<String, SystemTime>,
+    /// The yard as the last pickup left it. While this is `None`, a pickup begins with a survey.
+    pub yard: Option<Yard>,
+}
+
+impl<C: Crane> Controller<C> {
+    pub fn new(crane: C, reach: Reach) -> Self {
+        Controller {
+            crane,
+            reach,
+            options: Options::default(),
+            bookings: BTreeMap::new(),
+            yard: None,
+        }
+    }
+
+    /// Serves one truck. It takes `&mut self` so that two pickups can't share the crane.
+    pub async fn pick_up(&mut self, container: &str) -> Result<Report, stet::CallError> {
+        let pickup = Pickup {
+            container: container.into(),
+            reach: self.reach,
+            due: self.bookings.clone(),
+        };
+
+        // The yard is taken, so that a pickup that's dropped or aborted leaves no stale one behind.
+        let yard = self.yard.take();
+        let report = fetch(&pickup, yard.as_ref(), &self.options, &self.crane).await?;
+        self.yard = report.yard.clone();
+        Ok(report)
+    }
+}

@@ -1,0 +1,111 @@
+//! Stands in for the hardware. It panics at a move that a real crane couldn't safely make.
+use std::{collections::VecDeque, future::pending, sync::Mutex, time::SystemTime};
+use stet_reshuffle::{
+    stet::BoxError, Crane, CranePerform, CraneSurvey, Destination, Fault, Move, MoveRecord, Slot,
+    Stack, Yard,
+};
+
+/// What the crane does with a move.
+pub enum Behavior {
+    Obey,
+    /// It gives this answer, and moves nothing.
+    Answer(CranePerform),
+    Hang,
+    MoveAndHang,
+    /// The controller's own code returns an error.
+    BreakDown,
+}
+
+pub struct SimulatedCrane {
+    pub yard: Mutex<Yard>,
+    /// One for each of the next moves. It obeys the rest.
+    pub script: Mutex<VecDeque<Behavior>>,
+    pub log: Mutex<Vec<MoveRecord>>,
+}
+
+impl SimulatedCrane {
+    pub fn new(yard: Yard, script: impl Into<VecDeque<Behavior>>) -> Self {
+        SimulatedCrane {
+            yard: Mutex::new(yard),
+            script: Mutex::new(script.into()),
+            log: Mutex::default(),
+        }
+    }
+
+    fn make(&self, order: Move) {
+        let mut yard = self.yard.lock().unwrap();
+        let lifted = stack_at(&mut yard, order.from).containers.pop();
+        assert_eq!(
+            lifted.as_ref(),
+            Some(&order.container),
+            "that box isn't on top"
+        );
+
+        if let Destination::Stack(slot) = order.to {
+            let stack = stack_at(&mut yard, slot);
+            assert!(
+                stack.containers.len() < stack.height_limit.into(),
+                "that stack is full"
+            );
+            stack.containers.push(order.container);
+        }
+    }
+}
+
+impl Crane for SimulatedCrane {
+    async fn perform(&self, order: Move, deadline: SystemTime) -> Result<CranePerform, BoxError> {
+        if SystemTime::now() >= deadline {
+            return Ok(CranePerform::Failed(Fault::Other(
+                "the order came too late".into(),
+            )));
+        }
+
+        let behavior = self
+            .script
+            .lock()
+            .unwrap()
+            .pop_front()
+            .unwrap_or(Behavior::Obey);
+        match behavior {
+            Behavior::Obey => {
+                self.make(order);
+                Ok(CranePerform::Done)
+            }
+            Behavior::Answer(answer) => Ok(answer),
+            Behavior::Hang => pending().await,
+            Behavior::MoveAndHang => {
+                self.make(order);
+                pending().await
+            }
+            Behavior::BreakDown => Err("the bus is down".into()),
+        }
+    }
+
+    async fn survey(&self) -> Result<CraneSurvey, BoxError> {
+        Ok(CraneSurvey::Seen(self.yard.lock().unwrap().clone()))
+    }
+
+    fn move_ended(&self, record: MoveRecord) -> Result<(), BoxError> {
+        self.log.lock().unwrap().push(record);
+        Ok(())
+    }
+}
+
+fn stack_at(yard: &mut Yard, slot: Slot) -> &mut Stack {
+    yard.stacks
+        .iter_mut()
+        .find(|stack| stack.slot == slot)
+        .expect("there's no such slot")
+}
+
+/// Makes one bay. Each text is a row's stack from the ground up, as in "A B".
+pub fn one_bay(height_limit: u8, rows: &[&str]) -> Yard {
+    let stacks = (0..).zip(rows).map(|(row, ids)| Stack {
+        slot: Slot { bay: 0, row },
+        height_limit,
+        containers: ids.split_whitespace().map(String::from).collect(),
+    });
+    Yard {
+        stacks: stacks.collect(),
+    }
+}
