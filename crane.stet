@@ -9,7 +9,7 @@ pub type Fault = spreader_wont_lock | slot_blocked | other(Text)
 pub type Failure =
   | fault(Fault)
   | timed_out
-  // The pickup was canceled or aborted before the crane answered.
+  // The pickup was called off, canceled or aborted during this move.
   | interrupted
   // The crane's answer wasn't a valid one.
   | garbled
@@ -22,7 +22,8 @@ pub data MoveRecord { issued: Move, outcome: Outcome }
 // The pickup's options set the time limits, so the operations have none of their own.
 pub port Crane {
   // Makes one move, and answers once it's over. The crane mustn't start it after the deadline.
-  perform(order: Move, deadline: Moment) within forever -> done | failed(Fault)
+  // `called_off` ends the pickup with no new plan, as when an operator has stopped the crane.
+  perform(order: Move, deadline: Moment) within forever -> done | failed(Fault) | called_off
 
   // Reports what's really in the yard. It mustn't answer `seen` while an earlier move could still
   // change that, or while a box is on the spreader. A yard with a flaw is rejected.
@@ -77,7 +78,7 @@ fn outcome_of(answer: Crane.perform) -> Outcome {
     :done => :confirmed
     :failed(fault) => :failed(:fault(fault))
     :timed_out => :failed(:timed_out)
-    :canceled => :failed(:interrupted)
+    :called_off | :canceled => :failed(:interrupted)
     :malformed => :failed(:garbled)
   }
 }

@@ -150,3 +150,10 @@ test "another fault isn't held against the slot" {
   Crane.script = [:refuse(:spreader_wont_lock)]
   expect fetch_a().moves[1] == confirmed(rehandle("C", 0, 1))
 }
+
+test "a pickup that the crane calls off isn't planned again" {
+  Crane.perform.answer_next(:called_off)
+  report = fetch_a()
+  expect report.ending == :undelivered(:canceled) and report.yard is none
+  expect report.moves == [failed(rehandle("C", 0, 1), :interrupted)]
+}

@@ -136,6 +136,18 @@ fn a_survey_that_hangs_times_out() {
 }
 
 #[test]
+fn the_controller_can_call_a_pickup_off() {
+    let mut controller =
+        controller_with([Behavior::Obey, Behavior::Answer(CranePerform::CalledOff)]);
+    let report = block_on(controller.pick_up("A")).unwrap();
+    assert_eq!(report.ending, Ending::Undelivered(Reason::Canceled));
+    assert_eq!(
+        logged(&controller),
+        [Outcome::Confirmed, Outcome::Failed(Failure::Interrupted)]
+    );
+}
+
+#[test]
 fn a_move_is_reported_when_an_error_aborts_the_pickup() {
     let mut controller = controller_with([Behavior::Obey, Behavior::BreakDown]);
     let error = block_on(controller.pick_up("A")).unwrap_err();
