@@ -34,6 +34,12 @@ type Cost = List<Urgency>
 // number of placements is exponential, so a very deep dig settles for the best found by then.
 const search_effort = 2_000_000
 
+// Says that `now` is what's left of the spots once a placement has used some of their room.
+spec fn is_left_by(now: [Spot], placement: [Size], spots: [Spot]) -> Bool {
+  now.size == spots.size
+    and every at, spot in spots { now[at].room == spot.room - placement.count_of(at) }
+}
+
 // Returns the index of a spot for each box. The boxes are in the order that they're lifted.
 pub fn place(boxes: [Urgency], spots: [Spot]) -> List<Size> {
   proved require boxes.size <= spots.sum(spot => spot.room)
@@ -47,7 +53,10 @@ fn place_one_by_one(boxes: [Urgency], spots: [Spot]) -> List<Size> {
   claim result.size == boxes.size and fits(result, spots)
 
   var placement = List<Size>(), now = copy spots
-  for box in boxes {
+  for i, box in boxes {
+    invariant placement.size == i and fits(placement, spots) and is_left_by(now, placement, spots)
+    invariant now.sum(spot => spot.room) == spots.sum(spot => spot.room) - i
+
     at = now.find_min_by(spot => preference(spot, box)) else panic("there's room for every box")
     now[at] = with_box(now[at], box)
     placement.push(at)
@@ -64,6 +73,9 @@ fn improve(take first: List<Size>, boxes: [Urgency], spots: [Spot], effort: Int)
   var best_cost = try_out(first, boxes, spots).cost, best = first
   var pending: List<List<Size>> = [[]], effort_left = effort
   while effort_left > 0 and pending.pop() is some(partial) {
+    invariant best.size == boxes.size and fits(best, spots)
+    invariant every other in pending { other.size <= boxes.size and fits(other, spots) }
+
     effort_left -= 1 + spots.size + boxes.size
     trial = try_out(partial, boxes, spots)
     rest = boxes[partial.size..]
@@ -72,7 +84,12 @@ fn improve(take first: List<Size>, boxes: [Urgency], spots: [Spot], effort: Int)
     if rest.is_empty() {
       (best, best_cost) = (partial, trial.cost)
     } else {
-      for at in reverse choices(trial.spots, rest) { pending.push(partial + [at]) }
+      for at in reverse choices(trial.spots, rest) {
+        invariant every other in pending { other.size <= boxes.size and fits(other, spots) }
+
+        pending.push(partial + [at])
+      }
+
       effort_left -= trial.spots.size * partial.size
     }
   }
@@ -84,8 +101,13 @@ fn improve(take first: List<Size>, boxes: [Urgency], spots: [Spot], effort: Int)
 data Trial { spots: List<Spot>, cost: Cost }
 
 fn try_out(placement: [Size], boxes: [Urgency], spots: [Spot]) -> Trial {
+  proved require placement.size <= boxes.size and fits(placement, spots)
+  claim is_left_by(result.spots, placement, spots)
+
   var now = copy spots, cost: Cost = []
   for i, at in placement {
+    invariant is_left_by(now, placement[..i], spots)
+
     if buries(boxes[i], now[at]) { add_burial(edit cost, now[at].urgency) }
     now[at] = with_box(now[at], boxes[i])
   }
@@ -112,6 +134,8 @@ fn add_burial(edit cost: Cost, buried: Urgency) {
 // Returns the spots that are worth trying for the first of these boxes, with the likeliest first.
 // Among spots that have the same use for the rest, and bury the same, the first is as good as any.
 fn choices(spots: [Spot], rest: [Urgency]) -> List<Size> {
+  claim every at in result { at < spots.size and spots[at].room > 0 }
+
   box = rest[0]
   var open = List<Size>()
   for at, spot in spots {
