@@ -1,7 +1,9 @@
 // Plans the moves that dig one container out of a yard.
-import ./moves { Move, Reach }
+part proofs/planner
+
+import ./moves { Move, Reach, are_legal, is_in_reach, lifts_legally, pile, places_legally }
 import ./placement { Spot, Urgency }
-import ./yard { Flaw, Slot, Stack, Yard, find_flaw }
+import ./yard { Flaw, Slot, Stack, Yard, find_flaw, has_distinct_slots, is_sound }
 
 pub data Pickup {
   // The id of the container that the truck has come for.
@@ -31,33 +33,77 @@ Refusal is Shown {
   }
 }
 
+// Says that the last move takes the container to the truck, and that no other move goes there.
+pub spec fn delivers(moves: [Move], container: Text) -> Bool {
+  moves.size > 0
+    and moves[moves.size - 1].container == container
+    and every i, move in moves { (move.to is :truck) == (i == moves.size - 1) }
+}
+
+// Says that there's one move for the container and for each box above it, and no more.
+spec fn is_shortest(moves: [Move], yard: Yard, container: Text) -> Bool {
+  any stack in yard.stacks {
+    0 < moves.size <= stack.containers.size
+      and stack.containers[stack.containers.size - moves.size] == container
+      and every move in moves { move.from == stack.slot }
+  }
+}
+
+// How many boxes the crane could take off the stack in this slot.
+spec fn room_around(slot: Slot, yard: Yard, reach: Reach) -> Int {
+  yard.stacks
+    .filter(stack => stack.slot != slot and is_in_reach(stack.slot, reach))
+    .sum(stack => stack.height_limit - stack.containers.size)
+}
+
+spec fn is_justified(refusal: Refusal, yard: Yard, pickup: Pickup) -> Bool {
+  match refusal {
+    :bad_yard(_) => not is_sound(yard)
+    :not_in_yard => every stack in yard.stacks { not stack.containers.has(pickup.container) }
+    :out_of_reach(slot) => not is_in_reach(slot, pickup.reach) and any stack in yard.stacks {
+      stack.slot == slot and stack.containers.has(pickup.container)
+    }
+    :no_room(boxes, room) => room < boxes and any stack in yard.stacks {
+      boxes < stack.containers.size
+        and stack.containers[stack.containers.size - 1 - boxes] == pickup.container
+        and room == room_around(stack.slot, yard, pickup.reach)
+    }
+  }
+}
+
 // Returns the moves that would put the container on its truck, and sends nothing to the crane. Each
 // box above it is moved once, and no other box is.
 export fn plan(yard: Yard, pickup: Pickup) -> List<Move> fails Refusal {
+  claim if succeeds { is_sound(yard) and are_legal(yard, pickup.reach, result) }
+  claim if succeeds { delivers(result, pickup.container) }
+  claim if succeeds { is_shortest(result, yard, pickup.container) }
+  claim if fails Refusal(refusal) { is_justified(refusal, yard, pickup) }
+
   plan_avoiding(yard, pickup, [])
 }
 
 // Plans as `plan` does, but only uses the blocked slots if there's too little room without them.
 pub fn plan_avoiding(yard: Yard, pickup: Pickup, blocked: [Slot]) -> List<Move> fails Refusal {
-  if find_flaw(yard) is some(flaw) { fail :bad_yard(flaw) }
-  (source, tier) = locate(yard, pickup.container) else fail :not_in_yard
-  stack = yard.stacks[source]
-  if not pickup.reach.covers(stack.slot) { fail :out_of_reach(stack.slot) }
+  claim if succeeds { is_sound(yard) and are_legal(yard, pickup.reach, result) }
+  claim if succeeds { delivers(result, pickup.container) }
+  claim if succeeds { is_shortest(result, yard, pickup.container) }
+  claim if fails Refusal(refusal) { is_justified(refusal, yard, pickup) }
 
-  boxes = stack.containers[tier + 1..].reversed()
-  var others = stacks_in_reach(yard, pickup.reach, blocked + [stack.slot])
-  if total_room(others) < boxes.size { others = stacks_in_reach(yard, pickup.reach, [stack.slot]) }
+  if find_flaw(yard) is some(flaw) { fail :bad_yard(flaw) }
+  (at, tier) = locate(yard, pickup.container) else fail :not_in_yard
+  source = yard.stacks[at]
+  if not pickup.reach.covers(source.slot) { fail :out_of_reach(source.slot) }
+
+  boxes = source.containers[tier + 1..].reversed()
+  var others = stacks_around(source.slot, yard, pickup.reach, blocked)
+  if total_room(others) < boxes.size { others = stacks_around(source.slot, yard, pickup.reach, []) }
   if total_room(others) < boxes.size { fail :no_room(boxes.size, total_room(others)) }
 
-  spots = others.map(other => spot_for(other, stack.slot, pickup))
+  spots = others.map(other => spot_for(other, source.slot, pickup))
   chosen = placement.place(boxes.map(box => urgency_of(box, pickup)), spots)
-  rehandles = List.filled_by(boxes.size, i => Move {
-    container: boxes[i],
-    from: stack.slot,
-    to: :stack(others[chosen[i]].slot),
-  })
-
-  rehandles + [Move { container: pickup.container, from: stack.slot, to: :truck }]
+  moves = moves_for(source, others, chosen)
+  proof placed_moves_are_legal(yard, pickup.reach, source, others, chosen, moves)
+  moves
 }
 
 // Returns the index of the container's stack, and its tier in that stack.
@@ -69,8 +115,30 @@ fn locate(yard: Yard, container: Text) -> (Size, Size)? {
   none
 }
 
-fn stacks_in_reach(yard: Yard, reach: Reach, left_out: [Slot]) -> List<Stack> {
-  yard.stacks.filter(stack => reach.covers(stack.slot) and not left_out.has(stack.slot))
+// Returns the stacks that could take boxes from the one in `slot`.
+fn stacks_around(slot: Slot, yard: Yard, reach: Reach, blocked: [Slot]) -> List<Stack> {
+  proved require is_sound(yard)
+  claim are_around(result, slot, yard, reach)
+  claim if blocked.is_empty() {
+    result.sum(stack => stack.height_limit - stack.containers.size)
+      == room_around(slot, yard, reach)
+  }
+
+  yard.stacks.filter(
+    stack => stack.slot != slot and reach.covers(stack.slot) and not blocked.has(stack.slot)
+  )
+}
+
+// Sends the top boxes of `source` to the chosen stacks, and then the next one to the truck.
+fn moves_for(source: Stack, others: [Stack], chosen: [Size]) -> List<Move> {
+  require chosen.size < source.containers.size
+  claim follow(result, source, others, chosen)
+
+  List.filled_by(chosen.size + 1, i => Move {
+    container: source.containers[source.containers.size - 1 - i],
+    from: source.slot,
+    to: if i < chosen.size { :stack(others[chosen[i]].slot) } else { :truck },
+  })
 }
 
 fn total_room(stacks: [Stack]) -> Size { stacks.sum(room_in) }
