@@ -61,6 +61,14 @@ fn IssuedMove.end(take self, outcome: Outcome) -> MoveRecord {
 
 // Sends one move to the crane, and waits until it's done, it fails or its time is up.
 pub fn issue(move: Move, time_limit: TimeLimit) -> MoveRecord {
+  // The move is sent once, and is confirmed only if the crane says that it's done.
+  claim Crane.perform.calls.size == 1 and result.issued == move
+  claim before Crane.perform(order, _) { order == move }
+  claim (result.outcome is :confirmed) == Crane.perform returned :done
+
+  // The controller is told how it ended.
+  claim Crane.move_ended(result) called
+
   issued = IssuedMove(move)
   deadline = Clock.now() + time_limit
   start = Clock.monotonic()

@@ -1,5 +1,7 @@
 // A crane's moves, what they do to the yard, and which of them are legal.
-import ./yard { Slot, Stack, Yard }
+part proofs/moves
+
+import ./yard { Slot, Stack, Yard, is_sound }
 
 // The slots that the crane can lift from and place in. Both ends of each range are included.
 pub data Reach { first_bay: u32, last_bay: u32, first_row: u32, last_row: u32 }

@@ -2,7 +2,7 @@
 import tasks
 import ./crane { Crane, Failure, MoveRecord, TimeLimit }
 import ./moves { Move, yard_after }
-import ./planner { Pickup, Refusal, plan_avoiding }
+import ./planner { Pickup, Refusal, delivers, plan_avoiding }
 import ./yard { Slot, Yard }
 
 pub data Options {
@@ -53,9 +53,51 @@ pub data Report {
   yard: Yard?,
 }
 
+// Says that the crane has confirmed this container's move to the truck.
+spec fn has_delivery(records: [MoveRecord], container: Text) -> Bool {
+  any record in records {
+    record.outcome is :confirmed
+      and record.issued.to is :truck
+      and record.issued.container == container
+  }
+}
+
+// Says that `records` are the earlier ones, and then what each move that was issued came to.
+spec fn records_each_issue(records: [MoveRecord], earlier: [MoveRecord]) -> Bool {
+  records.map(record => some(record))
+    == earlier.map(record => some(record)) + crane.issue.calls.map(call => call.result)
+}
+
 // Digs out a container and puts it on its truck. The first plan is made from `yard`, or from a
 // survey if that's none. A crane can only serve one pickup at a time.
 export fn fetch(pickup: Pickup, yard: Yard?, options: Options) waits -> Report {
+  // The report has every move that was issued, as it ended, and the crane gets no others.
+  claim records_each_issue(result.moves, [])
+  claim never uses Crane.perform except [crane.issue]
+  claim never uses crane.issue except [carry_out]
+
+  // Moves only come from the latest plan, and after a failure that comes from a new survey.
+  claim before carry_out(moves, _, _) { last plan_avoiding returned planned and planned == moves }
+  claim before carry_out(_, _, _) {
+    after carry_out returned _ { plan_avoiding called }
+  }
+
+  claim before plan_avoiding(_, _, _) {
+    after carry_out returned _ { Crane.survey called }
+  }
+
+  claim before plan_avoiding(believed, wanted, _) {
+    identical(wanted, pickup)
+      and if Crane.survey called {
+        last Crane.survey returned :seen(seen) and seen == believed
+      } else {
+        yard == believed
+      }
+  }
+
+  claim if result.ending is :delivered(container) { container == pickup.container }
+  claim (result.ending is :delivered(_)) == has_delivery(result.moves, pickup.container)
+
   var records = List<MoveRecord>(), known = yard
   ending: Ending = {
     dig(pickup, options, edit known, edit records)
@@ -73,8 +115,14 @@ export fn fetch(pickup: Pickup, yard: Yard?, options: Options) waits -> Report {
 // doubt.
 fn dig(pickup: Pickup, options: Options, edit known: Yard?, edit records: List<MoveRecord>)
     fails Reason {
+  proved require records.is_empty()
+  claim records_each_issue(records, [])
+  claim succeeds == has_delivery(records, pickup.container)
+
   var last_failure: Failure? = none, replans = 0
   loop {
+    invariant records_each_issue(records, []) and not has_delivery(records, pickup.container)
+
     yard = known.take() else survey(options.survey_time)
     moves = plan_avoiding(yard, pickup, blocked_slots(records)) catch refusal {
       if refusal is not :bad_yard(_) { known = yard }
@@ -129,7 +177,26 @@ fn reason_for(refusal: Refusal, records: [MoveRecord]) -> Reason {
 
 // Issues the moves in order until one fails, and returns that failure.
 fn carry_out(moves: [Move], time_limit: TimeLimit, edit records: List<MoveRecord>) -> Failure? {
-  for move in moves {
+  claim before crane.issue(move, _) {
+    crane.issue.calls.size < moves.size and move == moves[crane.issue.calls.size]
+  }
+
+  claim before crane.issue(_, _) {
+    every crane.issue returned record { record.outcome is :confirmed }
+  }
+
+  claim records_each_issue(records, old records)
+  claim every container: Text {
+    if delivers(moves, container) and not has_delivery(old records, container) {
+      has_delivery(records, container) == (result is none)
+    }
+  }
+
+  for at, move in moves {
+    invariant records_each_issue(records, old records)
+    invariant records
+      == old records + moves[..at].map(issued => MoveRecord { issued, outcome: :confirmed })
+
     record = crane.issue(move, time_limit)
     records.push(record)
     if record.outcome is :failed(failure) { return failure }
