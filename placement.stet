@@ -12,13 +12,13 @@ pub fn urgency_of(due: Moment?) -> Urgency {
 
 // A stack that boxes could be moved to.
 pub data Spot {
-  height: Size,
-  room: Size,
+  height: u8,
+  room: u8,
   // That of its most urgent box.
   urgency: Urgency,
   // How far the crane has to carry a box to get there.
   distance: Int,
-}
+} where Int(height) + room <= 255
 
 // A placement has the index of a spot for each box. This says that it overfills none of them.
 pub spec fn fits(placement: [Size], spots: [Spot]) -> Bool {
@@ -87,10 +87,10 @@ fn improve(take first: List<Size>, boxes: [Urgency], spots: [Spot], effort: Int)
       for at in reverse choices(trial.spots, rest) {
         invariant every other in pending { other.size <= boxes.size and fits(other, spots) }
 
+        if effort_left <= 0 { break }
+        effort_left -= partial.size
         pending.push(partial + [at])
       }
-
-      effort_left -= trial.spots.size * partial.size
     }
   }
 
@@ -134,11 +134,14 @@ fn add_burial(edit cost: Cost, buried: Urgency) {
 // Returns the spots that are worth trying for the first of these boxes, with the likeliest first.
 // Among spots that have the same use for the rest, and bury the same, the first is as good as any.
 fn choices(spots: [Spot], rest: [Urgency]) -> List<Size> {
+  require not rest.is_empty()
   claim every at in result { at < spots.size and spots[at].room > 0 }
 
   box = rest[0]
   var open = List<Size>()
   for at, spot in spots {
+    invariant every other in open { other < spots.size and spots[other].room > 0 }
+
     if spot.room > 0 { open.push(at) }
   }
 
@@ -146,6 +149,8 @@ fn choices(spots: [Spot], rest: [Urgency]) -> List<Size> {
 
   var kinds = Set<(Int, Urgency)>(), chosen = List<Size>()
   for at in open {
+    invariant every other in chosen { other < spots.size and spots[other].room > 0 }
+
     kind = (min(spots[at].room, rest.size), max(spots[at].urgency, box))
     if kinds.has(kind) { continue }
     kinds.add(kind)
@@ -165,5 +170,7 @@ fn preference(spot: Spot, box: Urgency) -> (Bool, Bool, Int, Int, Int) {
 fn buries(box: Urgency, spot: Spot) -> Bool { spot.urgency > box }
 
 fn with_box(spot: Spot, box: Urgency) -> Spot {
+  proved require spot.room > 0
+
   Spot { ..spot, height: spot.height + 1, room: spot.room - 1, urgency: max(spot.urgency, box) }
 }

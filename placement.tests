@@ -1,6 +1,8 @@
 import random
 
-fn spot(urgency: Urgency, room: Size) -> Spot { Spot { height: 1, room, urgency, distance: 1 } }
+fn spot(urgency: Urgency, room: Int) -> Spot {
+  Spot { height: 1, room: u8(room), urgency, distance: 1 }
+}
 
 test "a box that's due sooner is more urgent, and any booked box is more urgent than none" {
   expect urgency_of(Moment.from_seconds(1)) > urgency_of(Moment.from_seconds(2))

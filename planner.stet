@@ -3,7 +3,7 @@ part proofs/planner
 
 import ./moves { Move, Reach, are_legal, is_in_reach, lifts_legally, pile, places_legally }
 import ./placement { Spot, Urgency }
-import ./yard { Flaw, Slot, Stack, Yard, find_flaw, has_distinct_slots, is_sound }
+import ./yard { Flaw, Slot, Stack, Yard, find_flaw, has_distinct_slots, is_sound, is_within_limits }
 
 pub data Pickup {
   // The id of the container that the truck has come for.
@@ -131,7 +131,7 @@ fn stacks_around(slot: Slot, yard: Yard, reach: Reach, blocked: [Slot]) -> List<
 
 // Sends the top boxes of `source` to the chosen stacks, and then the next one to the truck.
 fn moves_for(source: Stack, others: [Stack], chosen: [Size]) -> List<Move> {
-  require chosen.size < source.containers.size
+  proved require chosen.size < source.containers.size, every at in chosen { at < others.size }
   claim follow(result, source, others, chosen)
 
   List.filled_by(chosen.size + 1, i => Move {
@@ -141,18 +141,23 @@ fn moves_for(source: Stack, others: [Stack], chosen: [Size]) -> List<Move> {
   })
 }
 
-fn total_room(stacks: [Stack]) -> Size { stacks.sum(room_in) }
+fn total_room(stacks: [Stack]) -> Size {
+  proved require is_within_limits(stacks)
 
-fn room_in(stack: Stack) -> Size { stack.height_limit - stack.containers.size }
+  stacks.sum(stack => Int(stack.height_limit) - stack.containers.size)
+}
 
 fn urgency_of(container: Str, pickup: Pickup) -> Urgency {
   placement.urgency_of(pickup.due.get(container))
 }
 
 fn spot_for(stack: Stack, from: Slot, pickup: Pickup) -> Spot {
+  proved require stack.containers.size <= stack.height_limit
+
+  height = u8(stack.containers.size)
   Spot {
-    height: stack.containers.size,
-    room: room_in(stack),
+    height,
+    room: stack.height_limit - height,
     urgency: stack.containers.map(box => urgency_of(box, pickup)).max() else placement.not_due,
     distance: (Int(stack.slot.bay) - from.bay).abs() + (Int(stack.slot.row) - from.row).abs(),
   }

@@ -1,4 +1,8 @@
 // Plans the crane moves that dig a container out of a yard, and has the crane carry them out.
+
+// A panic would cost the controller its report.
+must not panic
+
 import tasks
 import ./crane { Crane, Failure, MoveRecord, TimeLimit }
 import ./moves { Move, yard_after }
