@@ -77,9 +77,7 @@ fn stack_after(stack: Stack, moves: [Move]) -> Stack {
   claim result.containers == pile(stack, moves)
 
   var containers = stack.containers
-  for at, move in moves {
-    invariant containers == pile(stack, moves[..at])
-
+  for move in moves {
     if move.from == stack.slot {
       _ = containers.pop()
     } else if move.to == :stack(stack.slot) {

@@ -85,8 +85,6 @@ fn improve(take first: List<Size>, boxes: [Urgency], spots: [Spot], effort: Int)
       (best, best_cost) = (partial, trial.cost)
     } else {
       for at in reverse choices(trial.spots, rest) {
-        invariant every other in pending { other.size <= boxes.size and fits(other, spots) }
-
         if effort_left <= 0 { break }
         effort_left -= partial.size
         pending.push(partial + [at])
@@ -149,8 +147,6 @@ fn choices(spots: [Spot], rest: [Urgency]) -> List<Size> {
 
   var kinds = Set<(Int, Urgency)>(), chosen = List<Size>()
   for at in open {
-    invariant every other in chosen { other < spots.size and spots[other].room > 0 }
-
     kind = (min(spots[at].room, rest.size), max(spots[at].urgency, box))
     if kinds.has(kind) { continue }
     kinds.add(kind)

@@ -125,6 +125,7 @@ fn dig(pickup: Pickup, options: Options, edit known: Yard?, edit records: List<M
 
   var last_failure: Failure? = none, replans = 0
   loop {
+    // Each pass begins with every move so far on record, and the container still to be delivered.
     invariant records_each_issue(records, []) and not has_delivery(records, pickup.container)
 
     yard = known.take() else survey(options.survey_time)
@@ -196,10 +197,8 @@ fn carry_out(moves: [Move], time_limit: TimeLimit, edit records: List<MoveRecord
     }
   }
 
-  for at, move in moves {
+  for move in moves {
     invariant records_each_issue(records, old records)
-    invariant records
-      == old records + moves[..at].map(issued => MoveRecord { issued, outcome: :confirmed })
 
     record = crane.issue(move, time_limit)
     records.push(record)

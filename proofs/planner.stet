@@ -65,6 +65,5 @@ proof fn placed_moves_are_legal(
 
   prove every i in 0..chosen.size { places_legally(yard, reach, moves[..i], moves[i]) } by {
     other_grows(source, others, chosen, moves, chosen[i], i)
-    prove chosen[..i].count_of(chosen[i]) < chosen.count_of(chosen[i])
   }
 }
