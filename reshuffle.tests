@@ -157,3 +157,14 @@ test "a pickup that the crane calls off isn't planned again" {
   expect report.ending == :undelivered(:canceled) and report.yard is none
   expect report.moves == [failed(rehandle("C", 0, 1), :interrupted)]
 }
+
+test "a reason reads as a sentence" {
+  expect "{Reason.no_plan(:not_in_yard)}" == "the container isn't in the yard"
+  expect "{Reason.too_many_failures(:timed_out)}" == "too many moves failed"
+  expect "{Reason.delivery_unconfirmed}"
+    == "the container has left the yard, but may not be on the truck"
+  expect "{Reason.survey_rejected}" == "the crane reported a yard state that can't be right"
+  expect "{Reason.survey_unavailable("fog")}" == "the crane couldn't report the yard's state: fog"
+  expect "{Reason.survey_timed_out}" == "the crane didn't report the yard's state in time"
+  expect "{Reason.canceled}" == "the pickup was canceled"
+}
