@@ -10,7 +10,8 @@ SPEC.md is silent on these. Each says what the library does today.
   isn't counted. The count is of confirmed moves from one stack to another.
 - **What if the move to the truck fails, and the container is then gone from the yard?** It may be
   on the truck, or somewhere it shouldn't be. The pickup ends as `delivery_unconfirmed`, for a
-  person to look into.
+  person to look into. If there's no survey to go by, the reason says that, and the failed move to
+  the truck is the last one in the report.
 - **When should it give up?** A spreader may never lock, so a pickup ends once it has used up its
   replans. The caller can change how many it has.
 
@@ -25,3 +26,17 @@ SPEC.md is silent on these. Each says what the library does today.
 6. A container is reported as delivered only if the crane confirmed its move to the truck.
 7. A plan moves no box that it doesn't have to, and a pickup is never refused for want of room when
    there is room.
+
+## Other rules
+- Ids are compared exactly as they're spelled. A height limit is at most 255.
+- A box doesn't bury one that's due at the same time. A booking that's overdue is the most urgent.
+- Of stacks that bury nothing, a box goes on the one whose soonest pickup is closest to its own.
+  Ties go to the lower stack, then the nearer. That gives way where it spares a later burial.
+- The search for the best stacks does a fixed amount of work, some milliseconds' worth. A very deep
+  dig gets the best found by then. That never adds a move, or causes a refusal.
+- A slot that the crane found blocked isn't used again in that pickup, unless there's too little
+  room without the blocked slots. The next pickup doesn't remember it.
+- If a move's answer is garbled, or is a timeout that comes early, the pickup waits for that move's
+  deadline before it surveys, since the order may still reach the crane.
+- A survey that's rejected, unavailable or late ends the pickup, and isn't asked for again.
+- If the caller's own yard state allows no plan, the pickup ends without a survey.

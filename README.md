@@ -1,4 +1,81 @@
 # reshuffle
 
 A library for a container terminal's crane controller, which is written in Rust. It plans the moves
-that dig a container out of the yard's stacks, and has the crane carry them out.
+that dig a container out of the yard's stacks, and keeps boxes that are due soon from being buried.
+It sends each move to the crane with a deadline. If one fails, it asks the crane what's really in
+the yard, and plans again from that.
+
+## Try it
+Build the crate, and run the demo, which serves three trucks with a simulated crane:
+
+    stet release reshuffle.stet --lib rust -o dist/rust
+    cargo run --manifest-path hosts/rust/Cargo.toml
+
+hosts/rust/src/lib.rs is a small controller to start from. In your own, add
+`stet_reshuffle = { path = "…/dist/rust" }` to the dependencies.
+
+```rust
+use stet_reshuffle::{fetch, stet, Crane, Ending, Options, Pickup, Reach};
+
+async fn serve_truck(crane: &impl Crane) -> Result<(), stet::CallError> {
+    let reach = Reach { first_bay: 0, last_bay: 9, first_row: 0, last_row: 5 };
+    let mut pickup = Pickup::with_defaults("A".into(), reach);
+    pickup.due.insert("E".into(), std::time::SystemTime::now()); // E's truck is here too.
+
+    // With `None` for the yard, the crane is asked for it first.
+    let report = fetch(&pickup, None, &Options::default(), crane).await?;
+    match report.ending {
+        Ending::Delivered(id) => println!("{id} delivered, with {} rehandles", report.rehandles),
+        Ending::Undelivered(reason) => println!("not delivered: {reason}"),
+    }
+    Ok(())
+}
+```
+
+| Function | What it does |
+|-|-|
+| `fetch` | Carries out a pickup. Its report has the container or the reason it wasn't delivered, every move and how it ended, the count of rehandles, and the yard as it was left, if that's known |
+| `plan` | Returns the moves, and sends nothing to the crane |
+| `find_flaw` | Says why a yard state would be rejected |
+
+By default a move gets 5 minutes, a survey gets 1 minute, and a pickup may replan 5 times. `Options`
+changes those.
+
+## Your side
+Implement the trait `Crane`, and run one pickup at a time on each crane.
+
+- `perform` makes a move, and answers `Done`, `Failed`, or `CalledOff` to end the pickup, as after
+  an operator's stop. `TimedOut` and `Canceled` both count as a timeout, which leads to a new plan.
+  The crane mustn't start a move after its deadline. It should fail one whose container isn't the
+  one on top, since a yard that you pass to `fetch` is trusted until a move fails.
+- `survey` reports the yard. It mustn't do so while an earlier move could still change it.
+- `move_ended` is told how each move ended. If you drop the future, or one of your methods returns
+  `Err`, there's no report, and this is your record. So return a crane's trouble as `Failed`.
+
+## What's proved
+These hold for every input, and are about the yard state that the library was given or last
+surveyed. Nothing can show that it matches the real yard.
+
+- Every planned move lifts the top container of a stack. None raises a stack above its limit, or
+  touches one that's out of reach.
+- A plan ends with the wanted container going to the truck. It has one move for each box above that
+  container, and no others, which is the fewest possible.
+- A plan is refused only for a reason that's true, such as too little room in reach.
+- A yard state is found flawed exactly when it has a container in two places, a stack over its
+  limit or a slot listed twice, and no plan is made from such a state.
+- The crane gets only the latest plan's moves, in order. After a failure it gets none until there's
+  been a new survey, and the next plan is made from that survey.
+- The report lists every move that was issued, and each was passed to `move_ended`. A move is
+  confirmed exactly when the crane answered `Done`, and the container is called delivered exactly
+  when its move to the truck was confirmed.
+- The library's code doesn't panic.
+
+Each survey is also checked for flaws at run time, as it arrives.
+
+## What's only tested
+- The choice of stacks, which is compared with trying every placement in small yards.
+- Deadlines, the limit on replans, avoiding a blocked slot, and which reason a pickup ends with.
+- The report's count of rehandles and its yard.
+- That `move_ended` is called just once for a move, and even if the pickup is dropped or aborted.
+- Whole pickups with lost, late and slow messages, and the Rust controller. Its largest test digs
+  out a stack of 255 in a yard of 100,000 containers, which takes about a quarter of a second.
