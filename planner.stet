@@ -3,7 +3,9 @@ part proofs/planner
 
 import ./moves { Move, Reach, are_legal, is_in_reach, lifts_legally, pile, places_legally }
 import ./placement { Spot, Urgency }
-import ./yard { Flaw, Slot, Stack, Yard, find_flaw, has_distinct_slots, is_sound, is_within_limits }
+import ./yard {
+  Flaw, Slot, Stack, Yard, find_flaw, has_distinct_slots, has_flaw, is_sound, is_within_limits,
+}
 
 pub data Pickup {
   // The id of the container that the truck has come for.
@@ -58,7 +60,7 @@ spec fn room_around(slot: Slot, yard: Yard, reach: Reach) -> Int {
 
 spec fn is_justified(refusal: Refusal, yard: Yard, pickup: Pickup) -> Bool {
   match refusal {
-    :bad_yard(_) => not is_sound(yard)
+    :bad_yard(flaw) => not is_sound(yard) and has_flaw(yard.stacks, flaw)
     :not_in_yard => every stack in yard.stacks { not stack.containers.has(pickup.container) }
     :out_of_reach(slot) => not is_in_reach(slot, pickup.reach) and any stack in yard.stacks {
       stack.slot == slot and stack.containers.has(pickup.container)

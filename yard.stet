@@ -56,9 +56,21 @@ pub spec fn is_sound(yard: Yard) -> Bool {
     and has_distinct_containers(yard.stacks)
 }
 
+// Says that the container or the slot which this flaw names is really at fault.
+pub spec fn has_flaw(stacks: [Stack], flaw: Flaw) -> Bool {
+  match flaw {
+    :container_in_two_places(container) => places(stacks, container) > 1
+    :stack_too_tall(slot) => any stack in stacks {
+      stack.slot == slot and stack.containers.size > stack.height_limit
+    }
+    :slot_listed_twice(slot) => stacks.count(stack => stack.slot == slot) > 1
+  }
+}
+
 // Returns a reason why this yard state would be rejected, or none if it would be accepted.
 export fn find_flaw(yard: Yard) -> Flaw? {
   claim (result is none) == is_sound(yard)
+  claim if result is some(flaw) { has_flaw(yard.stacks, flaw) }
 
   if yard.stacks.first_where(stack => stack.containers.size > stack.height_limit) is some(stack) {
     return :stack_too_tall(stack.slot)
@@ -71,6 +83,7 @@ export fn find_flaw(yard: Yard) -> Flaw? {
 
 fn repeated_slot(stacks: [Stack]) -> Slot? {
   claim (result is none) == has_distinct_slots(stacks)
+  claim if result is some(slot) { has_flaw(stacks, :slot_listed_twice(slot)) }
 
   var seen = Set<Slot>()
   for at, stack in stacks {
@@ -89,6 +102,7 @@ fn repeated_slot(stacks: [Stack]) -> Slot? {
 
 fn repeated_container(stacks: [Stack]) -> Text? {
   claim (result is none) == has_distinct_containers(stacks)
+  claim if result is some(id) { has_flaw(stacks, :container_in_two_places(id)) }
 
   var seen = Set<Text>()
   for at, stack in stacks {

@@ -31,3 +31,14 @@ test "a flaw says where it is" {
   expect "{Flaw.stack_too_tall(bay(2))}" == "the stack at bay 2 row 0 is taller than its limit"
   expect "{Flaw.slot_listed_twice(bay(2))}" == "bay 2 row 0 is listed twice"
 }
+
+test "a flaw names what's at fault, and not what comes before or after it" {
+  var yard = yard_of(3, ["A", "B C", "D", "E C F", "G"])
+  expect find_flaw(yard) == :container_in_two_places("C")
+
+  yard = yard_of(3, ["A", "B C", "D", "E F", "G"])
+  yard.stacks[3].slot = bay(1)
+  expect find_flaw(yard) == :slot_listed_twice(bay(1))
+
+  expect find_flaw(yard_of(2, ["A B", "C D E", "F"])) == :stack_too_tall(bay(1))
+}
