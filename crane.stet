@@ -66,6 +66,11 @@ pub fn issue(move: Move, time_limit: TimeLimit) -> MoveRecord {
   claim before Crane.perform(order, _) { order == move }
   claim (result.outcome is :confirmed) == Crane.perform returned :done
 
+  // Its deadline is `time_limit` after the clock's reading as it's sent.
+  claim before Crane.perform(_, deadline) {
+    last Clock.now returned now and deadline == now + time_limit
+  }
+
   // The controller is told how it ended.
   claim Crane.move_ended(result) called
 

@@ -12,6 +12,7 @@ pub shared type FakeCrane {
   pub reach: Reach,
   // One for each of the next moves. It obeys the rest.
   pub script: List<Behavior> = [],
+  pub survey_takes: Duration = 0s,
   pub on_truck: List<Text> = [],
   pub log: List<MoveRecord> = [],
 }
@@ -31,6 +32,7 @@ pub FakeCrane is Crane {
   }
 
   fn survey(self) -> Crane.survey {
+    Sim.delay(@survey_takes.ms())
     if sim.should_fail("survey") { :unavailable("fog") } else { :seen(@yard) }
   }
 

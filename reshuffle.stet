@@ -99,6 +99,11 @@ export fn fetch(pickup: Pickup, yard: Yard?, options: Options) waits -> Report {
       }
   }
 
+  // Each wait has the time limit that's meant for it.
+  claim before crane.issue(_, time_limit) { time_limit == options.move_time }
+  claim before survey(time_limit) { time_limit == options.survey_time }
+  claim never uses Crane.survey except [survey]
+
   claim if result.ending is :delivered(container) { container == pickup.container }
   claim (result.ending is :delivered(_)) == has_delivery(result.moves, pickup.container)
 

@@ -104,6 +104,47 @@ test "a pickup gives up once its replans are used up, and not before" {
   }
 }
 
+test "by default a move gets 5 minutes, a survey gets 1, and a pickup may replan 5 times" {
+  expect Options {} == Options { move_time: 5m, survey_time: 1m, max_replans: 5 }
+}
+
+// Either limit may be the longer one.
+fn unusual_options() -> Options {
+  each(Options { move_time: 7m, survey_time: 2m }, Options { move_time: 2m, survey_time: 7m })
+}
+
+test "each move gets the whole of move_time, in a replan too" {
+  options = unusual_options()
+  Crane.script = [:obey, :hang, :hang]
+  start = Clock.now()
+  expect fetch_a(options: options).ending == :delivered("A")
+
+  // A move that's made takes 30 seconds, and one that hangs takes until its deadline.
+  limit = options.move_time.seconds()
+  expect Crane.perform.calls.map(call => (call.args.deadline - start).seconds())
+    == [limit, 30 + limit, 30 + 2 * limit, 30 + 3 * limit, 60 + 3 * limit]
+  expect (Clock.now() - start).seconds() == 90 + 2 * limit
+}
+
+test "a survey gets survey_time and no more, at the start or after a failure" {
+  options = unusual_options()
+  is_late = each(true, false)
+  Crane.survey_takes = options.survey_time + if is_late { 1s } else { -1s }
+  is_first = each(true, false)
+  if not is_first { Crane.script = [:refuse(:spreader_wont_lock)] }
+
+  start = Clock.now()
+  report = fetch_a(if is_first { none } else { usual_yard() }, options)
+  if is_late {
+    expect report.ending == :undelivered(:survey_timed_out) and report.yard is none
+    expect (Clock.now() - start).seconds() == options.survey_time.seconds()
+  } else {
+    expect report.ending == :delivered("A")
+  }
+
+  expect Crane.survey.calls.size == 1
+}
+
 test "a survey that fails ends the pickup, with the moves so far and no yard" {
   (answer, reason) = each(
     (Crane.survey.unavailable("fog"), Reason.survey_unavailable("fog")),

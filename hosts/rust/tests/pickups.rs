@@ -14,6 +14,9 @@ const REACH: Reach = Reach {
     last_row: 2,
 };
 
+/// Less than either default time limit, and far more than a busy machine adds to a short one.
+const TOO_LONG: Duration = Duration::from_secs(45);
+
 fn usual_yard() -> Yard {
     one_bay(3, &["A B C", "", "D"])
 }
@@ -59,13 +62,21 @@ fn a_plan_can_be_made_without_a_crane() {
 }
 
 #[test]
+fn the_default_options_are_the_ones_in_the_readme() {
+    let options = Options::default();
+    assert_eq!(options.move_time, Micros::from_secs(5 * 60));
+    assert_eq!(options.survey_time, Micros::from_secs(60));
+    assert_eq!(options.max_replans, 5);
+}
+
+#[test]
 fn a_move_that_hangs_fails_at_its_deadline_and_is_not_made_twice() {
     let mut controller = controller_with([Behavior::MoveAndHang]);
     controller.options.move_time = Micros::from_secs(1);
     let start = Instant::now();
     let report = block_on(controller.pick_up("A")).unwrap();
 
-    assert!(start.elapsed() >= Duration::from_secs(1));
+    assert!((Duration::from_secs(1)..TOO_LONG).contains(&start.elapsed()));
     assert_eq!(report.ending, Ending::Delivered("A".into()));
     assert_eq!(
         logged(&controller),
@@ -87,7 +98,7 @@ fn a_timeout_that_comes_early_is_waited_out() {
         let start = Instant::now();
         let report = block_on(controller.pick_up("A")).unwrap();
 
-        assert!(start.elapsed() >= Duration::from_secs(1));
+        assert!((Duration::from_secs(1)..TOO_LONG).contains(&start.elapsed()));
         assert_eq!(report.moves[0].outcome, Outcome::Failed(Failure::TimedOut));
         assert_eq!(report.ending, Ending::Delivered("A".into()));
     }
@@ -131,7 +142,10 @@ fn a_survey_that_hangs_times_out() {
 
     let mut controller = Controller::new(Silent, REACH);
     controller.options.survey_time = Micros::from_millis(20);
+    let start = Instant::now();
     let report = block_on(controller.pick_up("A")).unwrap();
+
+    assert!((Duration::from_millis(20)..TOO_LONG).contains(&start.elapsed()));
     assert_eq!(report.ending, Ending::Undelivered(Reason::SurveyTimedOut));
 }
 
