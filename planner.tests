@@ -28,6 +28,13 @@ test "a box may go on one that's due after it" {
   expect plan(yard, pickup_of("A", [("B", 20), ("C", 10), ("D", 30)]))[0] == rehandle("B", 0, 2)
 }
 
+test "each box in the way is placed by its own booking" {
+  // C can go on D. B is due after D, so it needs the stack whose box is due last.
+  pickup = pickup_of("A", [("C", 10), ("D", 20), ("B", 30), ("E", 40)])
+  expect plan(yard_of(3, ["A B C", "F D", "G E"]), pickup)
+    == [rehandle("C", 0, 1), rehandle("B", 0, 2), delivery("A", 0)]
+}
+
 test "a booking for a container that isn't in the yard changes nothing" {
   yard = yard_of(4, ["A B", "C", "D"])
   expect plan(yard, pickup_of("A", [("Z", 1)])) == plan(yard, pickup_of("A"))

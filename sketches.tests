@@ -1,6 +1,7 @@
 // Short ways to write yards in tests.
 import random
 import ./moves { Move, Reach }
+import ./planner { Pickup }
 import ./yard { Slot, Stack, Yard }
 
 pub fn bay(number: Int) -> Slot { Slot { bay: u32(number), row: 0 } }
@@ -42,4 +43,53 @@ pub fn random_yard(edit rng: random.Rng) -> Yard {
 
   rng.shuffle(edit stacks)
   Yard { stacks }
+}
+
+pub fn random_pickup(edit rng: random.Rng) -> Pickup {
+  var due = Map<Text, Moment>()
+  for _ in 0..12 { due["C{rng.below(20)}"] = Moment.from_seconds(rng.below(9)) }
+
+  first_bay = u32(rng.below(2))
+  last_bay = u32(1 + rng.below(3))
+  reach = Reach { first_bay, last_bay, first_row: 0, last_row: u32(min(rng.below(4), 1)) }
+  Pickup { container: "C{rng.below(20)}", reach, due }
+}
+
+// A crowded block, where most boxes are booked, and a pickup from the bottom of a full stack. The
+// stacks are in no order.
+pub fn random_block(
+  edit rng: random.Rng,
+  bay_count: Int,
+  row_count: Int,
+  height_limit: u8,
+) -> (Yard, Pickup) {
+  count = bay_count * row_count
+  source = rng.below(count)
+  lowest = rng.below(height_limit)
+  percent_unbooked = 10 * rng.below(3)
+
+  var stacks = List<Stack>(), due = Map<Text, Moment>()
+  for at in 0..count {
+    height = if at == source {
+      Int(height_limit)
+    } else {
+      lowest + rng.below(height_limit + 1 - lowest)
+    }
+
+    containers = List.filled_by(height, tier => "{at}-{tier}")
+    for id in containers {
+      if rng.below(100) < percent_unbooked { continue }
+
+      // A box in the way is often due early, or it would bury something wherever it went.
+      minutes = if at == source and rng.below(2) == 0 { count } else { count * 5 }
+      due[id] = Moment.from_seconds(60 * rng.below(minutes))
+    }
+
+    slot = Slot { bay: u32(at / row_count), row: u32(at % row_count) }
+    stacks.push(Stack { slot, height_limit, containers })
+  }
+
+  rng.shuffle(edit stacks)
+  reach = Reach { ..bays(0, bay_count - 1), last_row: u32(row_count - 1) }
+  (Yard { stacks }, Pickup { container: "{source}-0", reach, due })
 }

@@ -3,10 +3,9 @@
 import random
 import ./crane { Crane }
 import ./fake_crane { Behavior, FakeCrane }
-import ./moves { Reach }
 import ./planner { Pickup }
 import ./reshuffle { Options, Report, fetch }
-import ./sketches { bays, random_yard, yard_of }
+import ./sketches { bays, random_pickup, random_yard, yard_of }
 import ./yard { Yard }
 
 with Crane = FakeCrane { yard: yard_of(3, ["A B C", "", "D"]), reach: bays(0, 2) }
@@ -41,16 +40,6 @@ fn boxes_to_move(yard: Yard, pickup: Pickup) -> Int? {
   }
 
   if (try above) <= room { above } else { none }
-}
-
-fn random_pickup(edit rng: random.Rng) -> Pickup {
-  var due = Map<Text, Moment>()
-  for _ in 0..12 { due["C{rng.below(20)}"] = Moment.from_seconds(rng.below(9)) }
-
-  first_bay = u32(rng.below(2))
-  last_bay = u32(1 + rng.below(3))
-  reach = Reach { first_bay, last_bay, first_row: 0, last_row: u32(min(rng.below(4), 1)) }
-  Pickup { container: "C{rng.below(20)}", reach, due }
 }
 
 test "a sound crane delivers whatever can be, with the fewest rehandles" (seed: u32) {

@@ -1,0 +1,86 @@
+// Judges a plan by the boxes that it buries. This works from the yard and the bookings, as NOTES.md
+// words the rule, and shares no code with the planner.
+import ./moves { Move }
+import ./planner { Pickup }
+import ./yard { Slot, Stack, Yard }
+
+// For each box that's put above one that's due before it, when the soonest of those is due. The
+// soonest come first.
+pub type Burials = List<Moment>
+
+// Whether `a` spares the soonest box that the two differ on.
+fn is_better(a: [Moment], b: [Moment]) -> Bool {
+  for i, due in b {
+    if i == a.size { return true }
+    if a[i] != due { return a[i] > due }
+  }
+
+  false
+}
+
+fn keep_better(edit best: Burials?, found: Burials) {
+  if best is some(other) and not is_better(found, other) { return }
+  best = found
+}
+
+// What's buried by putting these boxes on a stack, in this order.
+fn burials_on(stack: Stack, boxes: [Text], pickup: Pickup) -> Burials {
+  var below = stack.containers.filter_map(id => pickup.due.get(id)), burials: Burials = []
+  for box in boxes {
+    due = pickup.due.get(box)
+    if below.min() is some(soonest) and (due is none or (due is some(own) and soonest < own)) {
+      burials.push(soonest)
+    }
+
+    if due is some(own) { below.push(own) }
+  }
+
+  burials
+}
+
+pub fn burials_of(moves: [Move], yard: Yard, pickup: Pickup) -> Burials {
+  yard.stacks
+    .flat_map(stack => {
+      arrivals = moves.filter(move => move.to == :stack(stack.slot))
+      burials_on(stack, arrivals.map(move => move.container), pickup)
+    })
+    .sorted()
+}
+
+// The boxes in the way, from the top down, and the stacks that they may go to.
+data Dig { boxes: List<Text>, stacks: List<Stack> }
+
+fn is_in_reach(slot: Slot, pickup: Pickup) -> Bool {
+  pickup.reach.first_bay <= slot.bay <= pickup.reach.last_bay
+    and pickup.reach.first_row <= slot.row <= pickup.reach.last_row
+}
+
+fn dig_for(yard: Yard, pickup: Pickup, blocked: [Slot]) -> Dig? {
+  in_reach = yard.stacks.filter(stack => is_in_reach(stack.slot, pickup))
+  source = try in_reach.first_where(stack => stack.containers.has(pickup.container))
+  from_top = source.containers.reversed()
+  Dig {
+    boxes: copy from_top[..try from_top.find(pickup.container)],
+    stacks: in_reach.filter(stack => stack.slot != source.slot and not blocked.has(stack.slot)),
+  }
+}
+
+// Tries every stack for every box. Returns none if there's no plan without the blocked slots.
+pub fn best_of_every_placement(yard: Yard, pickup: Pickup, blocked: [Slot] = []) -> Burials? {
+  dig = try dig_for(yard, pickup, blocked)
+  best_from(dig.boxes, dig.stacks, pickup, [])
+}
+
+fn best_from(boxes: [Text], stacks: [Stack], pickup: Pickup, so_far: [Moment]) -> Burials? {
+  box = boxes.first() else return so_far.sorted()
+  var best: Burials? = none
+  for at, stack in stacks {
+    if stack.containers.size == stack.height_limit { continue }
+    var next = copy stacks
+    next[at].containers.push(box)
+    found = best_from(boxes[1..], next, pickup, so_far + burials_on(stack, [box], pickup))
+    keep_better(edit best, found else continue)
+  }
+
+  best
+}
