@@ -84,3 +84,35 @@ fn best_from(boxes: [Text], stacks: [Stack], pickup: Pickup, so_far: [Moment]) -
 
   best
 }
+
+// Gives the same answer, and is quick enough for a whole block. What's buried in one stack doesn't
+// depend on the others, so this takes a stack at a time, and tries each set of the boxes on it.
+pub fn best_stack_by_stack(yard: Yard, pickup: Pickup) -> Burials? {
+  dig = try dig_for(yard, pickup, [])
+
+  // A set of boxes is a number with a bit for each. `best` is for the stacks so far.
+  sets = 1 << dig.boxes.size
+  var best = List<Burials?>.filled(sets, none)
+  best[0] = []
+  for stack in dig.stacks {
+    var next = copy best
+    for here in 1..sets {
+      var boxes = List<Text>()
+      for i, box in dig.boxes {
+        if (here >> i) % 2 == 1 { boxes.push(box) }
+      }
+
+      if stack.containers.size + boxes.size > stack.height_limit { continue }
+      burials = burials_on(stack, boxes, pickup)
+      for elsewhere, earlier in best {
+        if (elsewhere & here) == 0 and earlier is some(others) {
+          keep_better(edit next[elsewhere | here], (others + burials).sorted())
+        }
+      }
+    }
+
+    best = next
+  }
+
+  best[sets - 1]
+}

@@ -1,8 +1,9 @@
 // The choice of stacks, from the yard and the bookings all the way to the crane's moves.
 import random
-import ./burials { best_of_every_placement, burials_of }
+import ./burials { best_of_every_placement, best_stack_by_stack, burials_of }
 import ./crane { Crane }
 import ./fake_crane { FakeCrane }
+import ./moves { Reach }
 import ./planner { Pickup, plan }
 import ./reshuffle { Options, fetch }
 import ./sketches { bays, random_block, random_pickup, random_yard, yard_of }
@@ -85,4 +86,56 @@ test "a lone box goes by the closest pickup, then the lower stack, then the near
       stack => move.to == :stack(stack.slot) and rank(stack, source.slot, pickup) == best
     )
   }
+}
+
+test "the two ways of finding the best placement agree" (seed: u32) {
+  var rng = random.new(seed)
+  for _ in 0..10 {
+    (yard, pickup) = small_yard(edit rng)
+    expect best_stack_by_stack(yard, pickup) == best_of_every_placement(yard, pickup)
+  }
+}
+
+fn expect_the_best_in_a_block(seed: u32, height_limit: u8) {
+  var rng = random.new(seed)
+  (yard, pickup) = random_block(edit rng, 20, 6, height_limit)
+  expect burials_of(plan(yard, pickup), yard, pickup) == best_stack_by_stack(yard, pickup)
+}
+
+test "a plan is the best there is in a block of 20 bays and 6 rows, 5 or 6 high" (seed: u32) {
+  expect_the_best_in_a_block(seed, each(5, 6))
+}
+
+// Of 100,000 such blocks, these needed among the longest searches. The last needs an effort of over
+// 200,000. If `random_block` changes, lower `search_effort` to find new ones.
+test "and in the hardest of those blocks that are known" {
+  (seed, height_limit) = each((354, 5), (8423, 5), (1074, 6), (36651, 6))
+  expect_the_best_in_a_block(u32(seed), u8(height_limit))
+}
+
+test "the search goes on until it has undone a bad first choice in such a block" {
+  // Each stack has room for one box, and has one that's due in the first two hours.
+  var stacks = List<Stack>(), due = Map<Text, Moment>()
+  for at in 0..120 {
+    slot = Slot { bay: u32(at / 6), row: u32(at % 6) }
+    containers = List.filled_by(4, tier => "{at}-{tier}")
+    stacks.push(Stack { slot, height_limit: 5, containers })
+    due["{at}-0"] = Moment.from_seconds(60 * at)
+  }
+
+  // E is due after all of those. On its own it would go on the one stack that has no booking, but
+  // D, C and B would then bury it there, and one of them would bury another box too.
+  stacks[0].containers = ["A", "B", "C", "D", "E"]
+  stacks[1].containers = ["F", "G"]
+  due["E"] = Moment.from_seconds(60 * 200)
+
+  yard = Yard { stacks }
+  pickup = Pickup { container: "A", reach: Reach { ..bays(0, 19), last_row: 5 }, due }
+  expect plan(yard, pickup).map(move => move.to) == [
+    :stack(stacks[119].slot),
+    :stack(stacks[1].slot),
+    :stack(stacks[1].slot),
+    :stack(stacks[1].slot),
+    :truck,
+  ]
 }
