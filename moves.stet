@@ -1,7 +1,7 @@
 // A crane's moves, what they do to the yard, and which of them are legal.
 part proofs/moves
 
-import ./yard { Slot, Stack, Yard, is_sound }
+import ./yard { Slot, Stack, Yard, has_distinct_slots, is_sound, places }
 
 // The slots that the crane can lift from and place in. Both ends of each range are included.
 pub data Reach { first_bay: u32, last_bay: u32, first_row: u32, last_row: u32 }
@@ -60,14 +60,23 @@ pub spec fn are_legal(yard: Yard, reach: Reach, moves: [Move]) -> Bool {
   }
 }
 
+// Says that `left` is `yard` with these moves made, and with nothing else changed.
+pub spec fn is_after(left: Yard, yard: Yard, moves: [Move]) -> Bool {
+  left.stacks.size == yard.stacks.size and every i, stack in yard.stacks {
+    left.stacks[i].slot == stack.slot
+      and left.stacks[i].height_limit == stack.height_limit
+      and left.stacks[i].containers == pile(stack, moves)
+  }
+}
+
+// How many of these moves take this container to a truck.
+pub spec fn departures(moves: [Move], container: Text) -> Int {
+  moves.count(move => move.to is :truck and move.container == container)
+}
+
 // Returns the yard as these moves leave it.
 pub fn yard_after(yard: Yard, moves: [Move]) -> Yard {
-  claim result.stacks.size == yard.stacks.size
-  claim every i, stack in yard.stacks {
-    result.stacks[i].slot == stack.slot
-      and result.stacks[i].height_limit == stack.height_limit
-      and result.stacks[i].containers == pile(stack, moves)
-  }
+  claim is_after(result, yard, moves)
 
   Yard { stacks: yard.stacks.map(stack => stack_after(stack, moves)) }
 }
