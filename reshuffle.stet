@@ -5,9 +5,12 @@ must not panic
 
 import tasks
 import ./crane { Crane, Failure, MoveRecord, TimeLimit }
-import ./moves { Move, yard_after }
+import ./moves { Move, is_after, legal_moves_leave_a_sound_yard, yard_after }
 import ./planner { Pickup, Refusal, delivers, plan_avoiding }
-import ./yard { Slot, Yard }
+import ./yard { Slot, Yard, is_sound, places }
+
+// No other export, such as `plan`, can reach the crane and get around the claims on `fetch`.
+claim never uses Crane except [fetch]
 
 pub data Options {
   // How long the crane has for each move.
@@ -72,6 +75,36 @@ spec fn records_each_issue(records: [MoveRecord], earlier: [MoveRecord]) -> Bool
     == earlier.map(record => some(record)) + crane.issue.calls.map(call => call.result)
 }
 
+// The moves that were confirmed after the last one that failed, or all of them if none did.
+spec fn since_last_failure(records: [MoveRecord]) -> [Move] {
+  last = records.last() else return []
+  if last.outcome is not :confirmed { return [] }
+  since_last_failure(records[..records.size - 1]) + [last.issued]
+}
+
+// Says that `left` is the latest survey, or else the caller's yard, with these moves made.
+spec fn follows_from_latest(left: Yard, given: Yard?, moves: [Move]) -> Bool {
+  if Crane.survey called {
+    last Crane.survey returned :seen(seen) and is_after(left, seen, moves)
+  } else {
+    given is some(yard) and is_after(left, yard, moves)
+  }
+}
+
+// Says that each move that failed was followed by a survey.
+spec fn has_surveyed_failures() -> Bool {
+  after crane.issue returned record { record.outcome is :confirmed or Crane.survey called }
+}
+
+// Whether a pickup that ends for this reason has no believable state of the yard.
+spec fn leaves_doubt(reason: Reason) -> Bool {
+  match reason {
+    :no_plan(refusal) => refusal is :bad_yard(_)
+    :too_many_failures(_) | :delivery_unconfirmed => false
+    :survey_rejected | :survey_unavailable(_) | :survey_timed_out | :canceled => true
+  }
+}
+
 // Digs out a container and puts it on its truck. The first plan is made from `yard`, or from a
 // survey if that's none. A crane can only serve one pickup at a time.
 export fn fetch(pickup: Pickup, yard: Yard?, options: Options) waits -> Report {
@@ -107,6 +140,24 @@ export fn fetch(pickup: Pickup, yard: Yard?, options: Options) waits -> Report {
   claim if result.ending is :delivered(container) { container == pickup.container }
   claim (result.ending is :delivered(_)) == has_delivery(result.moves, pickup.container)
 
+  // The report's yard takes in every move that was issued: a survey covers those up to the last
+  // failure, and the rest were confirmed after it.
+  claim (result.yard is none) == (result.ending is :undelivered(reason) and leaves_doubt(reason))
+  claim if result.yard is some(left) {
+    follows_from_latest(left, yard, since_last_failure(result.moves))
+  }
+
+  claim if result.yard is not none { has_surveyed_failures() }
+  claim before Crane.survey() {
+    not crane.issue called or (last crane.issue returned record and record.outcome is :failed(_))
+  }
+
+  // The next pickup won't reject that yard, or look in it for a container that has been delivered.
+  claim if result.yard is some(left) { is_sound(left) }
+  claim if result.yard is some(left) and result.ending is :delivered(container) {
+    places(left.stacks, container) == 0
+  }
+
   var records = List<MoveRecord>(), known = yard
   ending: Ending = {
     dig(pickup, options, edit known, edit records)
@@ -127,11 +178,23 @@ fn dig(pickup: Pickup, options: Options, edit known: Yard?, edit records: List<M
   proved require records.is_empty()
   claim records_each_issue(records, [])
   claim succeeds == has_delivery(records, pickup.container)
+  claim if fails Reason(reason) { (known is none) == leaves_doubt(reason) }
+  claim if succeeds {
+    known is some(left) and places(left.stacks, pickup.container) == 0
+  }
+
+  claim if known is some(left) { is_sound(left) and has_surveyed_failures() }
+  claim if known is some(left) {
+    follows_from_latest(left, old known, since_last_failure(records))
+  }
 
   var last_failure: Failure? = none, replans = 0
   loop {
     // Each pass begins with every move so far on record, and the container still to be delivered.
     invariant records_each_issue(records, []) and not has_delivery(records, pickup.container)
+    invariant since_last_failure(records).is_empty()
+    invariant known is none
+      or (known == old known and not Crane.survey called and not crane.issue called)
 
     yard = known.take() else survey(options.survey_time)
     moves = plan_avoiding(yard, pickup, blocked_slots(records)) catch refusal {
@@ -150,7 +213,9 @@ fn dig(pickup: Pickup, options: Options, edit known: Yard?, edit records: List<M
 
     last_failure = carry_out(moves, options.move_time, edit records)
     if last_failure is none {
-      known = yard_after(yard, moves)
+      left = yard_after(yard, moves)
+      proof legal_moves_leave_a_sound_yard(left, yard, pickup.reach, moves)
+      known = left
       return
     }
 
@@ -196,14 +261,21 @@ fn carry_out(moves: [Move], time_limit: TimeLimit, edit records: List<MoveRecord
   }
 
   claim records_each_issue(records, old records)
+  claim if result is none {
+    every crane.issue returned record { record.outcome is :confirmed }
+  }
+
+  claim since_last_failure(records)
+    == if result is none { since_last_failure(old records) + moves } else { [] }
   claim every container: Text {
     if delivers(moves, container) and not has_delivery(old records, container) {
       has_delivery(records, container) == (result is none)
     }
   }
 
-  for move in moves {
+  for at, move in moves {
     invariant records_each_issue(records, old records)
+    invariant since_last_failure(records) == since_last_failure(old records) + moves[..at]
 
     record = crane.issue(move, time_limit)
     records.push(record)

@@ -75,6 +75,22 @@ test "a faulty crane, and a stale yard to start from" (seed: u32, script: List<B
   }
 }
 
+test "each pickup can be planned from the last one's report" (seed: u32, script: List<Behavior>) {
+  var rng = random.new(seed)
+  (Crane.yard, Crane.script) = (random_yard(edit rng), script)
+  var known: Yard? = Crane.yard
+  for _ in 0..20 {
+    before = Crane.yard
+    pickup = random_pickup(edit rng)
+    (Crane.reach, Crane.log, Crane.on_truck) = (pickup.reach, [], [])
+
+    report = fetch(pickup, known, Options { max_replans: rng.below(3) })
+    expect_the_truth(report, pickup.container, before)
+    expect report.yard == Crane.yard
+    known = report.yard
+  }
+}
+
 test "lost, late and slow messages never lose a move or fake a delivery" {
   before = Crane.yard
   report = simulate(() => fetch(Pickup { container: "A", reach: bays(0, 2) }, before, Options {}))
