@@ -105,6 +105,19 @@ spec fn leaves_doubt(reason: Reason) -> Bool {
   }
 }
 
+// How many moves from one stack to another the crane has answered `done` to.
+spec fn rehandles_done() -> Int {
+  Crane.perform.calls.count(call => call.result is some(:done) and call.args.order.to is :stack(_))
+}
+
+spec fn rehandles_in(records: [MoveRecord]) -> Int {
+  records.count(record => record.outcome is :confirmed and record.issued.to is :stack(_))
+}
+
+spec fn failures(records: [MoveRecord]) -> Int {
+  records.count(record => record.outcome is :failed(_))
+}
+
 // Digs out a container and puts it on its truck. The first plan is made from `yard`, or from a
 // survey if that's none. A crane can only serve one pickup at a time.
 export fn fetch(pickup: Pickup, yard: Yard?, options: Options) waits -> Report {
@@ -139,6 +152,11 @@ export fn fetch(pickup: Pickup, yard: Yard?, options: Options) waits -> Report {
 
   claim if result.ending is :delivered(container) { container == pickup.container }
   claim (result.ending is :delivered(_)) == has_delivery(result.moves, pickup.container)
+
+  // Every move is counted once: as a rehandle, as a failure or as the delivery.
+  claim result.rehandles == rehandles_done()
+  claim result.moves.size
+    == result.rehandles + failures(result.moves) + Int(result.ending is :delivered(_))
 
   // The report's yard takes in every move that was issued: a survey covers those up to the last
   // failure, and the rest were confirmed after it.
@@ -178,6 +196,8 @@ fn dig(pickup: Pickup, options: Options, edit known: Yard?, edit records: List<M
   proved require records.is_empty()
   claim records_each_issue(records, [])
   claim succeeds == has_delivery(records, pickup.container)
+  claim rehandles_in(records) == rehandles_done()
+  claim records.size == rehandles_in(records) + failures(records) + Int(succeeds)
   claim if fails Reason(reason) { (known is none) == leaves_doubt(reason) }
   claim if succeeds {
     known is some(left) and places(left.stacks, pickup.container) == 0
@@ -192,6 +212,8 @@ fn dig(pickup: Pickup, options: Options, edit known: Yard?, edit records: List<M
   loop {
     // Each pass begins with every move so far on record, and the container still to be delivered.
     invariant records_each_issue(records, []) and not has_delivery(records, pickup.container)
+    invariant rehandles_in(records) == rehandles_done()
+    invariant records.size == rehandles_in(records) + failures(records)
     invariant since_last_failure(records).is_empty()
     invariant known is none
       or (known == old known and not Crane.survey called and not crane.issue called)
@@ -267,15 +289,23 @@ fn carry_out(moves: [Move], time_limit: TimeLimit, edit records: List<MoveRecord
 
   claim since_last_failure(records)
     == if result is none { since_last_failure(old records) + moves } else { [] }
+  claim rehandles_in(records) == rehandles_in(old records) + rehandles_done()
+  claim failures(records) == failures(old records) + Int(result is not none)
   claim every container: Text {
     if delivers(moves, container) and not has_delivery(old records, container) {
       has_delivery(records, container) == (result is none)
+        and records.size - rehandles_in(records)
+          == (old records).size - rehandles_in(old records) + 1
     }
   }
 
   for at, move in moves {
     invariant records_each_issue(records, old records)
     invariant since_last_failure(records) == since_last_failure(old records) + moves[..at]
+    invariant rehandles_in(records) == rehandles_in(old records) + rehandles_done()
+    invariant rehandles_in(records)
+      == rehandles_in(old records) + moves[..at].count(earlier => earlier.to is :stack(_))
+    invariant failures(records) == failures(old records) and records.size == (old records).size + at
 
     record = crane.issue(move, time_limit)
     records.push(record)
