@@ -66,13 +66,21 @@ pub fn issue(move: Move, time_limit: TimeLimit) -> MoveRecord {
   claim before Crane.perform(order, _) { order == move }
   claim (result.outcome is :confirmed) == Crane.perform returned :done
 
+  // A failure is put down to what the crane said.
+  claim (result.outcome is :failed(:interrupted))
+    == (Crane.perform returned :called_off or Crane.perform returned :canceled)
+  claim every fault: Fault {
+    (result.outcome == :failed(:fault(fault))) == Crane.perform returned :failed(fault)
+  }
+
   // Its deadline is `time_limit` after the clock's reading as it's sent.
   claim before Crane.perform(_, deadline) {
     last Clock.now returned now and deadline == now + time_limit
   }
 
-  // The controller is told how it ended.
+  // The controller is told how it ended, and is told once.
   claim Crane.move_ended(result) called
+  claim if succeeds { Crane.move_ended.calls.size == 1 }
 
   issued = IssuedMove(move)
   deadline = Clock.now() + time_limit

@@ -58,7 +58,7 @@ spec fn room_around(slot: Slot, yard: Yard, reach: Reach) -> Int {
     .sum(stack => stack.height_limit - stack.containers.size)
 }
 
-spec fn is_justified(refusal: Refusal, yard: Yard, pickup: Pickup) -> Bool {
+pub spec fn is_justified(refusal: Refusal, yard: Yard, pickup: Pickup) -> Bool {
   match refusal {
     :bad_yard(flaw) => not is_sound(yard) and has_flaw(yard.stacks, flaw)
     :not_in_yard => every stack in yard.stacks { not stack.containers.has(pickup.container) }

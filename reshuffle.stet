@@ -6,7 +6,7 @@ must not panic
 import tasks
 import ./crane { Crane, Failure, MoveRecord, TimeLimit }
 import ./moves { Move, is_after, legal_moves_leave_a_sound_yard, yard_after }
-import ./planner { Pickup, Refusal, delivers, plan_avoiding }
+import ./planner { Pickup, Refusal, delivers, is_justified, plan_avoiding }
 import ./yard { Slot, Yard, is_sound, places }
 
 // No other export, such as `plan`, can reach the crane and get around the claims on `fetch`.
@@ -118,12 +118,39 @@ spec fn failures(records: [MoveRecord]) -> Int {
   records.count(record => record.outcome is :failed(_))
 }
 
+// Says that what this reason tells the caller has really happened. `yard` is the report's, or the
+// caller's if that was rejected.
+spec fn is_true(
+  reason: Reason,
+  records: [MoveRecord],
+  yard: Yard?,
+  pickup: Pickup,
+  options: Options,
+) -> Bool {
+  was_sent_to_truck = any record in records { record.issued.to is :truck }
+  last_outcome = records.last().map(record => record.outcome)
+  match reason {
+    :no_plan(refusal) => yard is some(seen)
+      and is_justified(refusal, seen, pickup)
+      and not (refusal is :not_in_yard and was_sent_to_truck)
+    :delivery_unconfirmed =>
+      was_sent_to_truck and yard is some(seen) and is_justified(:not_in_yard, seen, pickup)
+    :too_many_failures(failure) =>
+      failures(records) > options.max_replans and last_outcome == :failed(failure)
+    :survey_rejected => last Crane.survey returned :malformed
+    :survey_unavailable(why) => last Crane.survey returned :unavailable(why)
+    :survey_timed_out => last Crane.survey returned :timed_out
+    :canceled => last_outcome == :failed(:interrupted) or last Crane.survey returned :canceled
+  }
+}
+
 // Digs out a container and puts it on its truck. The first plan is made from `yard`, or from a
 // survey if that's none. A crane can only serve one pickup at a time.
 export fn fetch(pickup: Pickup, yard: Yard?, options: Options) waits -> Report {
   // The report has every move that was issued, as it ended, and the crane gets no others.
   claim records_each_issue(result.moves, [])
   claim never uses Crane.perform except [crane.issue]
+  claim never uses Crane.move_ended except [crane.issue]
   claim never uses crane.issue except [carry_out]
 
   // Moves only come from the latest plan, and after a failure that comes from a new survey.
@@ -152,6 +179,17 @@ export fn fetch(pickup: Pickup, yard: Yard?, options: Options) waits -> Report {
 
   claim if result.ending is :delivered(container) { container == pickup.container }
   claim (result.ending is :delivered(_)) == has_delivery(result.moves, pickup.container)
+
+  // A pickup only gives up for a true reason. It doesn't go on past its replans, or once it's
+  // called off.
+  claim if result.ending is :undelivered(reason) {
+    is_true(reason, result.moves, result.yard else yard, pickup, options)
+  }
+
+  claim failures(result.moves) + Int(result.ending is :delivered(_)) <= options.max_replans + 1
+  claim before crane.issue(_, _) {
+    every crane.issue returned record { record.outcome is not :failed(:interrupted) }
+  }
 
   // Every move is counted once: as a rehandle, as a failure or as the delivery.
   claim result.rehandles == rehandles_done()
@@ -198,6 +236,11 @@ fn dig(pickup: Pickup, options: Options, edit known: Yard?, edit records: List<M
   claim succeeds == has_delivery(records, pickup.container)
   claim rehandles_in(records) == rehandles_done()
   claim records.size == rehandles_in(records) + failures(records) + Int(succeeds)
+  claim failures(records) + Int(succeeds) <= options.max_replans + 1
+  claim if fails Reason(reason) {
+    is_true(reason, records, known else old known, pickup, options)
+  }
+
   claim if fails Reason(reason) { (known is none) == leaves_doubt(reason) }
   claim if succeeds {
     known is some(left) and places(left.stacks, pickup.container) == 0
@@ -214,6 +257,12 @@ fn dig(pickup: Pickup, options: Options, edit known: Yard?, edit records: List<M
     invariant records_each_issue(records, []) and not has_delivery(records, pickup.container)
     invariant rehandles_in(records) == rehandles_done()
     invariant records.size == rehandles_in(records) + failures(records)
+    invariant replans <= options.max_replans
+      and failures(records) == replans + Int(last_failure is not none)
+    invariant if last_failure is some(failure) {
+      records.last() is some(record) and record.outcome == :failed(failure)
+    }
+
     invariant since_last_failure(records).is_empty()
     invariant known is none
       or (known == old known and not Crane.survey called and not crane.issue called)
@@ -290,6 +339,10 @@ fn carry_out(moves: [Move], time_limit: TimeLimit, edit records: List<MoveRecord
   claim since_last_failure(records)
     == if result is none { since_last_failure(old records) + moves } else { [] }
   claim rehandles_in(records) == rehandles_in(old records) + rehandles_done()
+  claim if result is some(failure) {
+    records.last() is some(record) and record.outcome == :failed(failure)
+  }
+
   claim failures(records) == failures(old records) + Int(result is not none)
   claim every container: Text {
     if delivers(moves, container) and not has_delivery(old records, container) {
