@@ -45,6 +45,28 @@ test "a move that may still be on its way is waited out" {
   expect (Clock.now() - start).seconds() == 120
 }
 
+// A link that gives up on each order after 40 seconds.
+type ImpatientLink { is_garbled: Bool }
+
+ImpatientLink is Crane {
+  fn perform(self, _order: Move, _deadline: Moment) -> Crane.perform {
+    _ = tasks.sleep(40s)
+    if @is_garbled { :malformed } else { :timed_out }
+  }
+
+  forward survey, move_ended
+}
+
+test "a link that gives up partway is waited out until the move's deadline, and no longer" {
+  time_limit = each(1m, 20m)
+  start = Clock.now()
+  with Crane = ImpatientLink { is_garbled: each(true, false) } {
+    _ = issue(rehandle("B", 0, 1), time_limit)
+  }
+
+  expect (Clock.now() - start).seconds() == time_limit.seconds()
+}
+
 test "a move that the crane has answered isn't waited out" {
   Crane.perform.answer_next(each(:done, :failed(:slot_blocked)))
   start = Clock.now()

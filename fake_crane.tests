@@ -23,6 +23,7 @@ const hang_ms = 3_600_000
 pub FakeCrane is Crane {
   fn perform(edit self, order: Move, deadline: Moment) -> Crane.perform {
     if Clock.now() > deadline { return :failed(:other("too late")) }
+    if sim.should_fail("operator") { return :called_off }
 
     behavior = if @script.is_empty() { Behavior.obey } else { @script.remove(0) }
     if behavior is :refuse(fault) { return :failed(fault) }

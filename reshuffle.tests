@@ -192,6 +192,23 @@ test "another fault isn't held against the slot" {
   expect fetch_a().moves[1] == confirmed(rehandle("C", 0, 1))
 }
 
+test "nor is a timeout, a garbled answer or a fault of the crane's own" {
+  Crane.perform.answer_next(each(:timed_out, :malformed, :failed(:other("high wind"))))
+  expect fetch_a().moves[1] == confirmed(rehandle("C", 0, 1))
+}
+
+test "every blocked slot is remembered until the pickup ends, and no longer" {
+  (Crane.yard, Crane.reach) = (yard_of(2, ["A B", "", "", "", "", "", ""]), bays(0, 6))
+  Crane.script = List.filled(5, :refuse(:slot_blocked))
+  first = fetch(Pickup { container: "A", reach: Crane.reach }, Crane.yard, Options {})
+  expect first.moves.map(record => record.issued)
+    == List.filled_by(6, n => rehandle("B", 0, n + 1)) + [delivery("A", 0)]
+
+  Crane.yard = yard_of(2, ["A B", "", "", "", "", "", ""])
+  second = fetch(Pickup { container: "A", reach: Crane.reach }, Crane.yard, Options {})
+  expect second.moves[0] == confirmed(rehandle("B", 0, 1))
+}
+
 test "a pickup that the crane calls off isn't planned again" {
   Crane.perform.answer_next(:called_off)
   report = fetch_a()

@@ -248,7 +248,10 @@ fn the_tallest_stack_is_dug_out_of_a_whole_terminal() {
         controller.bookings.insert(id.clone(), due);
     }
 
+    // The search has to settle for what it has, since it couldn't finish a dig like this.
+    let start = Instant::now();
     let report = block_on(controller.pick_up("0-0")).unwrap();
+    assert!(start.elapsed() < TOO_LONG);
     assert_eq!(
         (report.ending, report.rehandles),
         (Ending::Delivered("0-0".into()), 254)
