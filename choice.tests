@@ -3,7 +3,7 @@ import random
 import ./burials { best_of_every_placement, best_stack_by_stack, burials_of }
 import ./crane { Crane }
 import ./fake_crane { FakeCrane }
-import ./moves { Reach }
+import ./moves { Move, Reach, yard_after }
 import ./planner { Pickup, plan }
 import ./reshuffle { Options, fetch }
 import ./sketches { bays, random_block, random_pickup, random_yard, yard_of }
@@ -85,6 +85,33 @@ test "a lone box goes by the closest pickup, then the lower stack, then the near
     expect open.any(
       stack => move.to == :stack(stack.slot) and rank(stack, source.slot, pickup) == best
     )
+  }
+}
+
+// Fails if a box that buries nothing had a stack of better rank, which would have cost nothing.
+fn expect_no_needless_detour(yard: Yard, pickup: Pickup) {
+  moves = plan(yard, pickup)
+  for i, move in moves {
+    now = yard_after(yard, moves[..i])
+    chosen = now.stacks.first_where(stack => move.to == :stack(stack.slot)) else continue
+    if not burials_of([move], now, pickup).is_empty() { continue }
+
+    for stack in now.stacks {
+      if stack.slot == move.from or stack.containers.size == stack.height_limit { continue }
+      if rank(stack, move.from, pickup) >= rank(chosen, move.from, pickup) { continue }
+      other = Move { ..move, to: :stack(stack.slot) }
+      if not burials_of([other], now, pickup).is_empty() { continue }
+      expect best_stack_by_stack(yard_after(now, [other]), pickup)
+        != burials_of(moves[i..], now, pickup)
+    }
+  }
+}
+
+test "in a deeper dig, that order only gives way where it spares a later burial" (seed: u32) {
+  var rng = random.new(seed)
+  for _ in 0..10 {
+    (yard, pickup) = random_block(edit rng, 3, 2, 5)
+    if best_stack_by_stack(yard, pickup) is not none { expect_no_needless_detour(yard, pickup) }
   }
 }
 

@@ -9,6 +9,11 @@ test "a box that's due sooner is more urgent, and any booked box is more urgent 
   expect urgency_of(Moment.from_seconds(576_460_752_303)) > urgency_of(none)
 }
 
+test "a microsecond is enough to be sooner, and so is a time before 1970" {
+  time = Moment.from_seconds(each(-100, 0, 1_800_000_000))
+  expect urgency_of(time - 1us) > urgency_of(time) > urgency_of(time + 1us)
+}
+
 test "a box goes on the tightest stack where it buries nothing" {
   expect place([5], [spot(9, 1), spot(not_due, 1), spot(4, 1), spot(2, 1)]) == [2]
 }
@@ -40,6 +45,24 @@ test "a box leaves the safe stack to the ones that follow it" {
   spots = [spot(not_due, 2), spot(9, 2), spot(6, 1)]
   expect place_one_by_one([5, 1, 1], spots) == [0, 0, 2]
   expect place([5, 1, 1], spots) == [2, 0, 0]
+}
+
+test "of the stacks that it could go to instead, it takes the nearest" {
+  far = Spot { ..spot(6, 1), distance: 7 }
+  expect place([5, 1, 1], [spot(not_due, 2), far, spot(6, 1), far]) == [2, 0, 0]
+}
+
+test "a stack counts as higher for the boxes that were just put on it" {
+  low = spot(1, 3)
+  expect place([1, 1, 1], [low, Spot { ..low, distance: 2 }]) == [0, 1, 0]
+}
+
+test "a stack with room for all the boxes isn't mistaken for one with less" {
+  // The last box needs a stack to itself, so the others have to share the roomier one.
+  count = each(2..=6)
+  boxes = List.filled_by(count + 1, i => Urgency(Int(i < count)))
+  expect place(boxes, [spot(not_due, count - 1), spot(not_due, count)])
+    == List.filled(count, Size(1)) + [0]
 }
 
 test "a search that runs out of effort keeps the placement that it has" {
