@@ -25,7 +25,6 @@ pub proof fn legal_moves_leave_a_sound_yard(left: Yard, yard: Yard, reach: Reach
     places(left.stacks, id) == places(yard.stacks, id) - departures(moves, id)
   } by {
     only_trucks_take_containers(yard, reach, moves, moves.size, id)
-    prove places(left.stacks, id) == places_after(yard.stacks, moves, id)
   }
 }
 
@@ -47,7 +46,6 @@ proof fn only_trucks_take_containers(
   if count > 0 {
     only_trucks_take_containers(yard, reach, moves, count - 1, id)
     one_move(yard.stacks, moves[..count - 1], moves[count - 1], id)
-    prove moves[..count] == moves[..count - 1] + [moves[count - 1]]
   }
 }
 
