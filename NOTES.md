@@ -26,6 +26,8 @@ SPEC.md is silent on these. Each says what the library does today.
 6. A container is reported as delivered only if the crane confirmed its move to the truck.
 7. A plan moves no box that it doesn't have to, and a pickup is never refused for want of room when
    there is room.
+8. A report's yard takes in every move that was issued, or else is left out, since the controller
+   plans its next pickup from it.
 
 ## Other rules
 - Ids are compared exactly as they're spelled. A height limit is at most 255.

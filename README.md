@@ -54,28 +54,51 @@ Implement the trait `Crane`, and run one pickup at a time on each crane.
 
 ## What's proved
 These hold for every input, and are about the yard state that the library was given or last
-surveyed. Nothing can show that it matches the real yard.
+surveyed. Nothing can show that it matches the real yard. What's said of the report is about pickups
+that return one. The proofs take Stet's own library on trust, and don't cover any Rust.
 
+Plans:
 - Every planned move lifts the top container of a stack. None raises a stack above its limit, or
   touches one that's out of reach.
 - A plan ends with the wanted container going to the truck. It has one move for each box above that
   container, and no others, which is the fewest possible.
 - A plan is refused only for a reason that's true, such as too little room in reach.
 - A yard state is found flawed exactly when it has a container in two places, a stack over its
-  limit or a slot listed twice, and no plan is made from such a state.
+  limit or a slot listed twice, and no plan is made from such a state. The container or slot that
+  the flaw names is really at fault.
+
+Pickups:
 - The crane gets only the latest plan's moves, in order. After a failure it gets none until there's
   been a new survey, and the next plan is made from that survey.
-- The report lists every move that was issued, and each was passed to `move_ended`. A move is
+- It gets no move once it has answered `CalledOff`, and a pickup makes no more than `max_replans`
+  fresh attempts after its first.
+- The deadline that's sent with a move is `move_time` after the clock's reading. That the library
+  stops waiting then is only tested.
+- The library's code doesn't panic.
+
+Reports:
+- The report lists every move that was issued, and each was passed to `move_ended` once. A move is
   confirmed exactly when the crane answered `Done`, and the container is called delivered exactly
   when its move to the truck was confirmed.
-- The library's code doesn't panic.
+- The count of rehandles is the number of moves between stacks that the crane answered `Done` to.
+- The report's yard is the latest survey, or your own yard if there was none, with the moves that
+  were confirmed since then. It never leaves out a move that was issued, since a failed one has to
+  be followed by a survey. It has no flaw, and doesn't hold a container that was delivered.
+- That yard is missing only when the pickup was canceled, a survey failed, or yours was flawed.
+- A pickup gives up only for a reason that's true. For one, `too_many_failures` means that its
+  replans were used up.
 
 Each survey is also checked for flaws at run time, as it arrives.
 
 ## What's only tested
-- The choice of stacks, which is compared with trying every placement in small yards.
-- Deadlines, the limit on replans, avoiding a blocked slot, and which reason a pickup ends with.
-- The report's count of rehandles and its yard.
-- That `move_ended` is called just once for a move, and even if the pickup is dropped or aborted.
+- The choice of stacks. Plans and replans are compared with trying every placement in small yards,
+  and plans with an exact solver in blocks of 20 bays and 6 rows, 5 or 6 high. The search's effort
+  is limited, so it isn't sure to find the best in every yard.
+- That a move or a survey is given up on when its time is over, that an order which may still be on
+  its way is waited out, and the default options.
+- Avoiding a blocked slot.
+- Whether a move with no proper answer is called `timed_out` or `garbled`, and which reason is given
+  when several are true.
+- That `move_ended` is called even if the pickup is dropped or aborted.
 - Whole pickups with lost, late and slow messages, and the Rust controller. Its largest test digs
   out a stack of 255 in a yard of 100,000 containers, which takes about a quarter of a second.
