@@ -166,3 +166,28 @@ test "the search goes on until it has undone a bad first choice in such a block"
     :truck,
   ]
 }
+
+test "in a block of 60 bays and 10 rows, no box is buried when none has to be" {
+  // Most stacks have room, and have a box that's due in the first ten hours.
+  var stacks = List<Stack>(), due = Map<Text, Moment>()
+  for at in 0..600 {
+    slot = Slot { bay: u32(at / 10), row: u32(at % 10) }
+    containers = List.filled_by(1 + at % 5, tier => "{at}-{tier}")
+    stacks.push(Stack { slot, height_limit: 6, containers })
+    due["{at}-0"] = Moment.from_seconds(60 * at)
+  }
+
+  // The boxes in the way are due later than those, and only three stacks are safe for them. F, E
+  // and D have to share the one that has G.
+  stacks[0].containers = ["A", "B", "C", "D", "E", "F"]
+  stacks[1].containers = ["G", "G2", "G3"]
+  stacks[2].containers = ["H", "H2", "H3", "H4", "H5"]
+  stacks[3].containers = ["I", "I2", "I3", "I4", "I5"]
+  for order, id in "D E F B H C G I".words().list() {
+    due[id] = Moment.from_seconds(60 * (1000 + order))
+  }
+
+  yard = Yard { stacks }
+  pickup = Pickup { container: "A", reach: Reach { ..bays(0, 59), last_row: 9 }, due }
+  expect burials_of(plan(yard, pickup), yard, pickup) == []
+}
