@@ -191,3 +191,26 @@ test "in a block of 60 bays and 10 rows, no box is buried when none has to be" {
   pickup = Pickup { container: "A", reach: Reach { ..bays(0, 59), last_row: 9 }, due }
   expect burials_of(plan(yard, pickup), yard, pickup) == []
 }
+
+// Adds stacks that have room, and each have a box that's due before any in the block. Burying one
+// of those is worse than anything that could happen in the block, so the best plan stays the same.
+fn add_urgent_stacks(edit rng: random.Rng, edit yard: Yard, edit pickup: Pickup, count: Int) {
+  for at in 0..count {
+    id = "urgent-{at}"
+    slot = Slot { bay: pickup.reach.last_bay + 1 + u32(at), row: 0 }
+    yard.stacks.push(Stack { slot, height_limit: u8(2 + rng.below(5)), containers: [id] })
+    pickup.due[id] = Moment.from_seconds(-1 - rng.below(1_000_000))
+  }
+
+  pickup.reach.last_bay += u32(count)
+  rng.shuffle(edit yard.stacks)
+}
+
+test "a plan is as good however many more stacks are in reach" (seed: u32) {
+  var rng = random.new(seed)
+  var (yard, pickup) = random_block(edit rng, 3, 2, u8(4 + rng.below(5)))
+  best = best_stack_by_stack(yard, pickup) else return
+
+  add_urgent_stacks(edit rng, edit yard, edit pickup, rng.below(3000))
+  expect burials_of(plan(yard, pickup), yard, pickup) == best
+}
