@@ -35,7 +35,8 @@ SPEC.md is silent on these. Each says what the library does today.
 - Of stacks that bury nothing, a box goes on the one whose soonest pickup is closest to its own.
   Ties go to the lower stack, then the nearer. That gives way where it spares a later burial.
 - The search for the best stacks does a fixed amount of work, some milliseconds' worth. A very deep
-  dig gets the best found by then. That never adds a move, or causes a refusal.
+  dig gets the best found by then. That never adds a move, or causes a refusal. A wide reach doesn't
+  use that work up.
 - A slot that the crane found blocked isn't used again in that pickup, unless there's too little
   room without the blocked slots. The next pickup doesn't remember it.
 - If a move's answer is garbled, or is a timeout that comes early, the pickup waits for that move's

@@ -92,8 +92,9 @@ Each survey is also checked for flaws at run time, as it arrives.
 
 ## What's only tested
 - The choice of stacks. Plans and replans are compared with trying every placement in small yards,
-  and plans with an exact solver in blocks of 20 bays and 6 rows, 5 or 6 high. The search's effort
-  is limited, so it isn't sure to find the best in every yard.
+  and plans with an exact solver in blocks of 20 bays and 6 rows, 5 or 6 high, and with a known
+  answer among up to 3,000 stacks, up to 8 high. The search's effort is limited, so it isn't sure to
+  find the best in every yard.
 - That a move or a survey is given up on when its time is over, that an order which may still be on
   its way is waited out, and the default options.
 - Avoiding a blocked slot.

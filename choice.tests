@@ -133,10 +133,10 @@ test "a plan is the best there is in a block of 20 bays and 6 rows, 5 or 6 high"
   expect_the_best_in_a_block(seed, each(5, 6))
 }
 
-// Of 100,000 such blocks, these needed among the longest searches. The last needs an effort of over
-// 200,000. If `random_block` changes, lower `search_effort` to find new ones.
-test "and in the hardest of those blocks that are known" {
-  (seed, height_limit) = each((354, 5), (8423, 5), (1074, 6), (36651, 6))
+// These need long searches, and the two that are 9 high need an effort of over 100,000. If
+// `random_block` changes, lower `search_effort` to find new ones.
+test "and in the hardest such blocks that are known" {
+  (seed, height_limit) = each((354, 5), (8423, 5), (1074, 6), (36651, 6), (196, 9), (933, 9))
   expect_the_best_in_a_block(u32(seed), u8(height_limit))
 }
 

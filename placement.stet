@@ -1,4 +1,5 @@
 // Chooses a stack for each box that's in the way, so that boxes which are due soon stay on top.
+part proofs/placement
 
 // Higher for a box that's due sooner.
 pub type Urgency = Int where -(1 << 60) <= it <= 1 << 60
@@ -70,19 +71,25 @@ fn improve(take first: List<Size>, boxes: [Urgency], spots: [Spot], effort: Int)
   proved require first.size == boxes.size and fits(first, spots)
   claim result.size == boxes.size and fits(result, spots)
 
+  // The shortlist looks at every spot for each box, and even that may be too much.
+  if boxes.is_empty() or spots.size > effort / boxes.size { return first }
+  listed = shortlist(boxes, spots)
+  candidates = listed.map(at => spots[at])
+
   var best_cost = try_out(first, boxes, spots).cost, best = first
   var pending: List<List<Size>> = [[]], effort_left = effort
   while effort_left > 0 and pending.pop() is some(partial) {
     invariant best.size == boxes.size and fits(best, spots)
-    invariant every other in pending { other.size <= boxes.size and fits(other, spots) }
+    invariant every other in pending { other.size <= boxes.size and fits(other, candidates) }
 
-    effort_left -= 1 + spots.size + boxes.size
-    trial = try_out(partial, boxes, spots)
+    effort_left -= 1 + candidates.size + boxes.size
+    trial = try_out(partial, boxes, candidates)
     rest = boxes[partial.size..]
     if least_cost(trial, rest) >= best_cost { continue }
 
     if rest.is_empty() {
-      (best, best_cost) = (partial, trial.cost)
+      (best, best_cost) = (partial.map(at => listed[at]), trial.cost)
+      proof shortlisted_placement_fits(partial, listed, spots)
     } else {
       for at in reverse choices(trial.spots, rest) {
         if effort_left <= 0 { break }
@@ -93,6 +100,28 @@ fn improve(take first: List<Size>, boxes: [Urgency], spots: [Spot], effort: Int)
   }
 
   best
+}
+
+// Returns the indexes of the spots that the best placement could use, in order. The number of boxes
+// limits how many there are, so a wide reach can't use up the search's effort.
+fn shortlist(boxes: [Urgency], spots: [Spot]) -> List<Size> {
+  claim are_distinct_spots(result, spots)
+
+  // The other boxes can't use all of a box's `boxes.size` best spots, so it never needs a worse
+  // one.
+  var is_listed = List.filled(spots.size, false)
+  for box in boxes {
+    for at in open_spots(spots, box).first_items(boxes.size) { is_listed[at] = true }
+  }
+
+  var listed = List<Size>()
+  for at in 0..spots.size {
+    invariant are_distinct_spots(listed, spots[..at])
+
+    if is_listed[at] { listed.push(at) }
+  }
+
+  listed
 }
 
 // The spots and the cost, once the first few boxes have been placed.
@@ -136,6 +165,21 @@ fn choices(spots: [Spot], rest: [Urgency]) -> List<Size> {
   claim every at in result { at < spots.size and spots[at].room > 0 }
 
   box = rest[0]
+  var kinds = Set<(Int, Urgency)>(), chosen = List<Size>()
+  for at in open_spots(spots, box) {
+    kind = (min(spots[at].room, rest.size), max(spots[at].urgency, box))
+    if kinds.has(kind) { continue }
+    kinds.add(kind)
+    chosen.push(at)
+  }
+
+  chosen
+}
+
+// Returns the indexes of the spots that have room, with the best for this box first.
+fn open_spots(spots: [Spot], box: Urgency) -> List<Size> {
+  claim every at in result { at < spots.size and spots[at].room > 0 }
+
   var open = List<Size>()
   for at, spot in spots {
     invariant every other in open { other < spots.size and spots[other].room > 0 }
@@ -144,16 +188,7 @@ fn choices(spots: [Spot], rest: [Urgency]) -> List<Size> {
   }
 
   open.sort_by(at => preference(spots[at], box))
-
-  var kinds = Set<(Int, Urgency)>(), chosen = List<Size>()
-  for at in open {
-    kind = (min(spots[at].room, rest.size), max(spots[at].urgency, box))
-    if kinds.has(kind) { continue }
-    kinds.add(kind)
-    chosen.push(at)
-  }
-
-  chosen
+  open
 }
 
 // The lowest is the best spot for a box, leaving aside the boxes that follow it. The closest

@@ -67,7 +67,7 @@ test "a stack with room for all the boxes isn't mistaken for one with less" {
 
 test "a search that runs out of effort keeps the placement that it has" {
   spots = [spot(not_due, 2), spot(9, 2), spot(6, 1)]
-  expect improve([0, 0, 2], [5, 1, 1], spots, 1) == [0, 0, 2]
+  expect improve([0, 0, 2], [5, 1, 1], spots, each(1, 9)) == [0, 0, 2]
 }
 
 // The plain version stacks the boxes up for real, and tries every spot for each.
@@ -116,4 +116,31 @@ test "no other placement is better" (seed: u32) {
     spots = List.filled_by(1 + rng.below(4), _ => spot(rng.below(10), rng.below(4)))
     expect_the_best(boxes, spots)
   }
+}
+
+// Goes through every placement, with each box's spots in the order that it prefers them.
+fn first_of_the_best(boxes: [Urgency], spots: [Spot], so_far: [Size]) -> (Cost, List<Size>)? {
+  trial = try_out(so_far, boxes, spots)
+  box = boxes.get(so_far.size) else return (trial.cost, copy so_far)
+  List
+    .filled_by(spots.size, at => Size(at))
+    .filter(at => trial.spots[at].room > 0)
+    .sorted_by(at => preference(trial.spots[at], box))
+    .filter_map(at => first_of_the_best(boxes, spots, so_far + [at]))
+    .min_by(found => found.0)
+}
+
+test "the shortlist changes neither the cost nor how ties are settled" (seed: u32) {
+  var rng = random.new(seed)
+  times = 2 + rng.below(20)
+  boxes = List.filled_by(2 + rng.below(2), _ => Urgency(rng.below(times)))
+  spots = List.filled_by(4 + rng.below(12), _ => Spot {
+    height: u8(rng.below(2)),
+    room: u8(if rng.below(3) == 0 { rng.below(4) } else { 1 }),
+    urgency: rng.below(times),
+    distance: rng.below(2),
+  })
+
+  (_, best) = first_of_the_best(boxes, spots, []) else return
+  expect place(boxes, spots) == best
 }
