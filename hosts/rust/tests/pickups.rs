@@ -258,3 +258,13 @@ fn the_tallest_stack_is_dug_out_of_a_whole_terminal() {
     );
     assert!(report.yard.unwrap() == *controller.crane.yard.lock().unwrap());
 }
+
+#[test]
+fn a_container_that_arrived_since_the_last_pickup_is_found() {
+    let mut controller = controller_with([]);
+    block_on(controller.pick_up("D")).unwrap();
+    *controller.crane.yard.lock().unwrap() = one_bay(3, &["A B C", "N", ""]);
+
+    let report = block_on(controller.pick_up("N")).unwrap();
+    assert_eq!(report.ending, Ending::Delivered("N".into()));
+}
