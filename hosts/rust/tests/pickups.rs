@@ -268,3 +268,27 @@ fn a_container_that_arrived_since_the_last_pickup_is_found() {
     let report = block_on(controller.pick_up("N")).unwrap();
     assert_eq!(report.ending, Ending::Delivered("N".into()));
 }
+
+#[test]
+fn a_truck_is_only_turned_away_for_what_is_true_of_the_real_yard() {
+    // Each of the library's refusals, and then two yards that allow a pickup.
+    let yards = [
+        one_bay(3, &["B", "", "D"]),
+        one_bay(3, &["B", "", "D", "A"]),
+        one_bay(2, &["A B", "C D", "E F"]),
+        one_bay(3, &["A B", "", "B"]),
+        one_bay(3, &["B", "A", ""]),
+        usual_yard(),
+    ];
+    for remembered in &yards[..4] {
+        for real in &yards {
+            let [stale, fresh] = [Some(remembered.clone()), None].map(|yard| {
+                let mut controller = Controller::new(SimulatedCrane::new(real.clone(), []), REACH);
+                controller.yard = yard;
+                block_on(controller.pick_up("A")).unwrap()
+            });
+            assert_eq!(stale.ending, fresh.ending);
+            assert_eq!(stale.yard, fresh.yard);
+        }
+    }
+}
