@@ -42,4 +42,5 @@ SPEC.md is silent on these. Each says what the library does today.
 - If a move's answer is garbled, or is a timeout that comes early, the pickup waits for that move's
   deadline before it surveys, since the order may still reach the crane.
 - A survey that's rejected, unavailable or late ends the pickup, and isn't asked for again.
-- If the caller's own yard state allows no plan, the pickup ends without a survey.
+- If the caller's own yard state allows no plan, the pickup ends without a survey. The controller in
+  hosts/rust then tries once more, from a survey, before it turns the truck away.

@@ -2,7 +2,7 @@
 pub mod simulated;
 
 use std::{collections::BTreeMap, time::SystemTime};
-use stet_reshuffle::{fetch, stet, Crane, Options, Pickup, Reach, Report, Yard};
+use stet_reshuffle::{fetch, stet, Crane, Ending, Options, Pickup, Reach, Reason, Report, Yard};
 
 pub struct Controller<C> {
     pub crane: C,
@@ -35,7 +35,14 @@ impl<C: Crane> Controller<C> {
 
         // The yard is taken, so that a pickup that's dropped or aborted leaves no stale one behind.
         let yard = self.yard.take();
-        let report = fetch(&pickup, yard.as_ref(), &self.options, &self.crane).await?;
+        let mut report = fetch(&pickup, yard.as_ref(), &self.options, &self.crane).await?;
+
+        // Boxes may have come and gone since, so a truck isn't turned away from memory.
+        let is_refused = matches!(report.ending, Ending::Undelivered(Reason::NoPlan(_)));
+        if is_refused && yard.is_some() && report.moves.is_empty() {
+            report = fetch(&pickup, None, &self.options, &self.crane).await?;
+        }
+
         self.yard = report.yard.clone();
         Ok(report)
     }

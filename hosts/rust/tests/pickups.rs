@@ -292,3 +292,15 @@ fn a_truck_is_only_turned_away_for_what_is_true_of_the_real_yard() {
         }
     }
 }
+
+#[test]
+fn a_refusal_that_follows_a_move_keeps_that_move_in_its_report() {
+    let fault = CranePerform::Failed(Fault::SpreaderWontLock);
+    let mut controller = controller_with([Behavior::Answer(fault)]);
+    *controller.crane.yard.lock().unwrap() = one_bay(3, &["B C", "", "D"]);
+
+    let report = block_on(controller.pick_up("A")).unwrap();
+    let not_in_yard = Reason::NoPlan(Refusal::NotInYard);
+    assert_eq!(report.ending, Ending::Undelivered(not_in_yard));
+    assert_eq!(report.moves.len(), 1);
+}
