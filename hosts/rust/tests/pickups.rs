@@ -304,3 +304,21 @@ fn a_refusal_that_follows_a_move_keeps_that_move_in_its_report() {
     assert_eq!(report.ending, Ending::Undelivered(not_in_yard));
     assert_eq!(report.moves.len(), 1);
 }
+
+#[test]
+fn a_booking_ends_when_its_container_is_delivered_and_not_before() {
+    let mut controller = controller_with([Behavior::Answer(CranePerform::CalledOff)]);
+    let now = SystemTime::now();
+    let soon = now + Duration::from_secs(600);
+    controller.bookings = [("D".into(), now), ("E".into(), soon)].into();
+
+    block_on(controller.pick_up("D")).unwrap();
+    assert!(controller.bookings.contains_key("D"));
+    block_on(controller.pick_up("D")).unwrap();
+
+    // D comes back with no pickup booked, so B belongs on D and not on E.
+    *controller.crane.yard.lock().unwrap() = one_bay(3, &["A B", "E", "D"]);
+    controller.yard = None;
+    let report = block_on(controller.pick_up("A")).unwrap();
+    assert_eq!(report.yard, Some(one_bay(3, &["", "E", "D B"])));
+}
