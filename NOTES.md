@@ -44,3 +44,4 @@ SPEC.md is silent on these. Each says what the library does today.
 - A survey that's rejected, unavailable or late ends the pickup, and isn't asked for again.
 - If the caller's own yard state allows no plan, the pickup ends without a survey. The controller in
   hosts/rust then tries once more, from a survey, before it turns the truck away.
+- That controller drops a container's booking once its delivery is confirmed.

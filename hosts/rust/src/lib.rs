@@ -8,7 +8,7 @@ pub struct Controller<C> {
     pub crane: C,
     pub reach: Reach,
     pub options: Options,
-    /// When each booked container's truck is due.
+    /// When each booked container's truck is due. A delivery ends its booking.
     pub bookings: BTreeMap<String, SystemTime>,
     /// The yard as the last pickup left it. While this is `None`, a pickup begins with a survey.
     pub yard: Option<Yard>,
@@ -41,6 +41,10 @@ impl<C: Crane> Controller<C> {
         let is_refused = matches!(report.ending, Ending::Undelivered(Reason::NoPlan(_)));
         if is_refused && yard.is_some() && report.moves.is_empty() {
             report = fetch(&pickup, None, &self.options, &self.crane).await?;
+        }
+
+        if let Ending::Delivered(id) = &report.ending {
+            self.bookings.remove(id);
         }
 
         self.yard = report.yard.clone();
