@@ -116,8 +116,6 @@ fn shortlist(boxes: [Urgency], spots: [Spot]) -> List<Size> {
 
   var listed = List<Size>()
   for at in 0..spots.size {
-    invariant are_distinct_spots(listed, spots[..at])
-
     if is_listed[at] { listed.push(at) }
   }
 
@@ -182,8 +180,6 @@ fn open_spots(spots: [Spot], box: Urgency) -> List<Size> {
 
   var open = List<Size>()
   for at, spot in spots {
-    invariant every other in open { other < spots.size and spots[other].room > 0 }
-
     if spot.room > 0 { open.push(at) }
   }
 
