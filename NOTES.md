@@ -13,7 +13,19 @@ SPEC.md is silent on these. Each says what the library does today.
   person to look into. If there's no survey to go by, the reason says that, and the failed move to
   the truck is the last one in the report.
 - **When should it give up?** A spreader may never lock, so a pickup ends once it has used up its
-  replans. The caller can change how many it has.
+  replans. The caller can change how many it has. They're counted over the whole pickup, so six
+  failures end it by default, even if each move worked at its second try.
+- **Can anything else move boxes in the crane's block?** The caller's yard is trusted until a move
+  fails. If a box has been added since, the crane can be told to overfill that stack, and only the
+  crane can refuse. Surveying before every pickup would narrow that, at the cost of the survey.
+- **What if a survey doesn't show the box whose move just failed?** Unless it's the wanted
+  container, the pickup goes on, and the report doesn't point out that it's missing. It could stop
+  for a person instead, as it does for the wanted one.
+- **Should a blocked slot be tried again?** If there's too little room without the blocked slots,
+  all of them count as free again. The same one may then get every remaining try, with no pause,
+  while another has cleared. The pickup could take them in turn, or give up at once.
+- **Who waits out the last order of a pickup that's dropped or aborted?** The library can't, and the
+  next pickup doesn't know of it. The crane has to withdraw that order, or hold back its survey.
 
 ## Rules that must always hold
 1. The crane is only ever told to lift the top container of a stack.

@@ -46,16 +46,21 @@ Implement the trait `Crane`, and run one pickup at a time on each crane.
 
 - `perform` makes a move, and answers `Done`, `Failed`, or `CalledOff` to end the pickup, as after
   an operator's stop. `TimedOut` and `Canceled` both count as a timeout, which leads to a new plan.
-  The crane mustn't start a move after its deadline. It should fail one whose container isn't the
-  one on top, since a yard that you pass to `fetch` is trusted until a move fails.
-- `survey` reports the yard. It mustn't do so while an earlier move could still change it.
+  Keep answering `CalledOff` for as long as the stop lasts, since a move that has timed out can't be
+  answered. Don't block the thread, or the deadline can't end the wait.
+- The crane mustn't start a move after its deadline. It should fail one whose container isn't the
+  one on top, or whose stack is full, since a yard that you pass to `fetch` is trusted until a move
+  fails. Pass `None` if anything else may have moved a box since.
+- `survey` reports the yard. It mustn't do so while an earlier move could still change it, even one
+  from a pickup that was dropped.
 - `move_ended` is told how each move ended. If you drop the future, or one of your methods returns
   `Err`, there's no report, and this is your record. So return a crane's trouble as `Failed`.
 
 ## What's proved
 These hold for every input, and are about the yard state that the library was given or last
 surveyed. Nothing can show that it matches the real yard. What's said of the report is about pickups
-that return one. The proofs take Stet's own library on trust, and don't cover any Rust.
+that return one. The crane's answer only counts if it comes before the library stops waiting. The
+proofs take Stet's own library on trust, and don't cover any Rust.
 
 Plans:
 - Every planned move lifts the top container of a stack. None raises a stack above its limit, or
