@@ -3,29 +3,12 @@
 ## Open questions
 SPEC.md is silent on these. Each says what the library does today.
 
-- **What does "due soon" mean?** There's no cut-off. The caller gives the time of each booked
-  pickup, and a box counts as buried when one that's due later, or isn't booked, is put above it.
-  The box that's due soonest is protected first, even if that buries several that are due later.
-- **Is a move that timed out a rehandle, if the crane did make it?** It's reported as failed, and
-  isn't counted. The count is of confirmed moves from one stack to another.
-- **What if the move to the truck fails, and the container is then gone from the yard?** It may be
-  on the truck, or somewhere it shouldn't be. The pickup ends as `delivery_unconfirmed`, for a
-  person to look into. If there's no survey to go by, the reason says that, and the failed move to
-  the truck is the last one in the report.
-- **When should it give up?** A spreader may never lock, so a pickup ends once it has used up its
-  replans. The caller can change how many it has. They're counted over the whole pickup, so six
-  failures end it by default, even if each move worked at its second try.
-- **Can anything else move boxes in the crane's block?** The caller's yard is trusted until a move
-  fails. If a box has been added since, the crane can be told to overfill that stack, and only the
-  crane can refuse. Surveying before every pickup would narrow that, at the cost of the survey.
 - **What if a survey doesn't show the box whose move just failed?** Unless it's the wanted
   container, the pickup goes on, and the report doesn't point out that it's missing. It could stop
   for a person instead, as it does for the wanted one.
 - **Should a blocked slot be tried again?** If there's too little room without the blocked slots,
   all of them count as free again. The same one may then get every remaining try, with no pause,
   while another has cleared. The pickup could take them in turn, or give up at once.
-- **Who waits out the last order of a pickup that's dropped or aborted?** The library can't, and the
-  next pickup doesn't know of it. The crane has to withdraw that order, or hold back its survey.
 
 ## Rules that must always hold
 1. The crane is only ever told to lift the top container of a stack.
@@ -43,6 +26,9 @@ SPEC.md is silent on these. Each says what the library does today.
 
 ## Other rules
 - Ids are compared exactly as they're spelled. A height limit is at most 255.
+- "Due soon" has no cut-off. A box counts as buried when one that's due later, or isn't booked, is
+  put above it. The box that's due soonest is protected first, even if that buries several that are
+  due later.
 - A box doesn't bury one that's due at the same time. A booking that's overdue is the most urgent.
 - Of stacks that bury nothing, a box goes on the one whose soonest pickup is closest to its own.
   Ties go to the lower stack, then the nearer. That gives way where it spares a later burial.
@@ -51,6 +37,16 @@ SPEC.md is silent on these. Each says what the library does today.
   use that work up.
 - A slot that the crane found blocked isn't used again in that pickup, unless there's too little
   room without the blocked slots. The next pickup doesn't remember it.
+- Only confirmed moves count as rehandles. One that timed out doesn't, even if the crane made it.
+- If the move to the truck fails, and the survey doesn't show the container, the pickup ends as
+  `delivery_unconfirmed`, for a person to look into. If there's no survey to go by, the reason says
+  that, and the failed move to the truck is the last one in the report.
+- Replans are counted over the whole pickup, and the default is 5. So six failures end it, even if
+  each move worked at its second try.
+- The caller's yard is trusted until a move fails. If a box has been added since, the crane can be
+  told to overfill that stack, and only the crane can refuse.
+- The crane sees to the last order of a pickup that's dropped or aborted. It has to withdraw that
+  order, or hold back its survey, since the next pickup doesn't know of it.
 - If a move's answer is garbled, or is a timeout that comes early, the pickup waits for that move's
   deadline before it surveys, since the order may still reach the crane.
 - A survey that's rejected, unavailable or late ends the pickup, and isn't asked for again.

@@ -23,6 +23,12 @@ test "a box that's due soon isn't buried, wherever it is in its stack" {
   expect plan(yard, pickup_of("A", [(each("C", "D"), 10)]))[0] == rehandle("B", 0, 2)
 }
 
+test "a booking counts however far off it is" {
+  minutes_in_a_century = 100 * 365 * 24 * 60
+  pickup = pickup_of("A", [("C", minutes_in_a_century)])
+  expect plan(yard_of(4, ["A B", "C D", "E F G"]), pickup)[0] == rehandle("B", 0, 2)
+}
+
 test "a box may go on one that's due after it" {
   yard = yard_of(4, ["A B", "C", "D"])
   expect plan(yard, pickup_of("A", [("B", 20), ("C", 10), ("D", 30)]))[0] == rehandle("B", 0, 2)

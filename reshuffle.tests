@@ -104,6 +104,12 @@ test "a pickup gives up once its replans are used up, and not before" {
   }
 }
 
+test "replans are counted over the whole pickup, even if each move works at its second try" {
+  Crane.script = [:hang, :obey, :hang, :obey, :hang]
+  report = fetch_a(options: Options { max_replans: 2 })
+  expect report.ending == :undelivered(:too_many_failures(:timed_out)) and report.rehandles == 2
+}
+
 test "by default a move gets 5 minutes, a survey gets 1, and a pickup may replan 5 times" {
   expect Options {} == Options { move_time: 5m, survey_time: 1m, max_replans: 5 }
 }
