@@ -91,6 +91,16 @@ test "a container that the survey doesn't find, and was never lifted, isn't in t
   expect fetch_a().ending == :undelivered(:no_plan(:not_in_yard))
 }
 
+test "a box that's in no stack after its move failed stops the pickup" {
+  // B isn't in the crane's yard, so the survey shows it nowhere.
+  Crane.yard = yard_of(3, ["A C", "", "D"])
+  Crane.script = [:obey, :refuse(:spreader_wont_lock)]
+  report = fetch_a()
+  expect report.ending is :undelivered(reason)
+    and "{reason}" == "container B is missing since its move failed"
+  expect report.moves.size == 2
+}
+
 test "a pickup gives up once its replans are used up, and not before" {
   max_replans = each(0, 1, 3)
   is_enough = each(true, false)
