@@ -33,6 +33,9 @@ pub type Reason =
   | survey_unavailable(Text)
   | survey_timed_out
   | canceled
+  // This box's move between stacks failed, and the survey shows it nowhere. It may have fallen, so
+  // someone has to look before the crane moves again.
+  | container_missing(Text)
 
 Reason is Shown {
   fn text(self) -> Text {
@@ -44,6 +47,7 @@ Reason is Shown {
       :survey_unavailable(why) => "the crane couldn't report the yard's state: {why}"
       :survey_timed_out => "the crane didn't report the yard's state in time"
       :canceled => "the pickup was canceled"
+      :container_missing(container) => "container {container} is missing since its move failed"
     }
   }
 }
@@ -100,7 +104,7 @@ spec fn has_surveyed_failures() -> Bool {
 spec fn leaves_doubt(reason: Reason) -> Bool {
   match reason {
     :no_plan(refusal) => refusal is :bad_yard(_)
-    :too_many_failures(_) | :delivery_unconfirmed => false
+    :too_many_failures(_) | :delivery_unconfirmed | :container_missing(_) => false
     :survey_rejected | :survey_unavailable(_) | :survey_timed_out | :canceled => true
   }
 }
@@ -116,6 +120,13 @@ spec fn rehandles_in(records: [MoveRecord]) -> Int {
 
 spec fn failures(records: [MoveRecord]) -> Int {
   records.count(record => record.outcome is :failed(_))
+}
+
+// Says that this move between stacks failed, and that its box is nowhere in `seen`.
+spec fn has_lost_box(record: MoveRecord, seen: Yard) -> Bool {
+  record.outcome is :failed(_)
+    and record.issued.to is :stack(_)
+    and places(seen.stacks, record.issued.container) == 0
 }
 
 // Says that what this reason tells the caller has really happened. `yard` is the report's, or the
@@ -141,6 +152,10 @@ spec fn is_true(
     :survey_unavailable(why) => last Crane.survey returned :unavailable(why)
     :survey_timed_out => last Crane.survey returned :timed_out
     :canceled => last_outcome == :failed(:interrupted) or last Crane.survey returned :canceled
+    :container_missing(container) => records.last() is some(record)
+      and record.issued.container == container
+      and yard is some(seen)
+      and has_lost_box(record, seen)
   }
 }
 
@@ -189,6 +204,17 @@ export fn fetch(pickup: Pickup, yard: Yard?, options: Options) waits -> Report {
   claim failures(result.moves) + Int(result.ending is :delivered(_)) <= options.max_replans + 1
   claim before crane.issue(_, _) {
     every crane.issue returned record { record.outcome is not :failed(:interrupted) }
+  }
+
+  // Once a box is missing, the crane gets no further move, and no other reason is given.
+  claim before crane.issue(_, _) {
+    not (last crane.issue returned record
+      and last Crane.survey returned :seen(seen)
+      and has_lost_box(record, seen))
+  }
+
+  claim if result.moves.last() is some(record) and result.yard is some(left) {
+    has_lost_box(record, left) == (result.ending is :undelivered(:container_missing(_)))
   }
 
   // Every move is counted once: as a rehandle, as a failure or as the delivery.
