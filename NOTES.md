@@ -3,9 +3,6 @@
 ## Open questions
 SPEC.md is silent on these. Each says what the library does today.
 
-- **What if a survey doesn't show the box whose move just failed?** Unless it's the wanted
-  container, the pickup goes on, and the report doesn't point out that it's missing. It could stop
-  for a person instead, as it does for the wanted one.
 - **Should a blocked slot be tried again?** If there's too little room without the blocked slots,
   all of them count as free again. The same one may then get every remaining try, with no pause,
   while another has cleared. The pickup could take them in turn, or give up at once.
@@ -23,6 +20,8 @@ SPEC.md is silent on these. Each says what the library does today.
    there is room.
 8. A report's yard takes in every move that was issued, or else is left out, since the controller
    plans its next pickup from it.
+9. Once a survey doesn't show the box whose move between stacks just failed, the crane gets no
+   further move in that pickup, and the report names that box. No box is called missing otherwise.
 
 ## Other rules
 - Ids are compared exactly as they're spelled. A height limit is at most 255.
@@ -41,6 +40,8 @@ SPEC.md is silent on these. Each says what the library does today.
 - If the move to the truck fails, and the survey doesn't show the container, the pickup ends as
   `delivery_unconfirmed`, for a person to look into. If there's no survey to go by, the reason says
   that, and the failed move to the truck is the last one in the report.
+- A missing box comes before any other reason that an accepted survey could give, and that survey is
+  the report's yard. A box that's in any listed stack, in reach or not, isn't missing.
 - Replans are counted over the whole pickup, and the default is 5. So six failures end it, even if
   each move worked at its second try.
 - The caller's yard is trusted until a move fails. If a box has been added since, the crane can be

@@ -56,6 +56,12 @@ Implement the trait `Crane`, and run one pickup at a time on each crane.
 - `move_ended` is told how each move ended. If you drop the future, or one of your methods returns
   `Err`, there's no report, and this is your record. So return a crane's trouble as `Failed`.
 
+If a move between stacks fails, and the survey shows its box in no stack, the pickup ends as
+`ContainerMissing`, with that box's id. It may have fallen, so have someone look before you start
+another pickup. A stale yard of yours that lists a box which had already left stops the pickup in
+the same way, since the library can't tell the two apart. A new pickup from the report's yard goes
+on with the job.
+
 ## What's proved
 These hold for every input, and are about the yard state that the library was given or last
 surveyed. Nothing can show that it matches the real yard. What's said of the report is about pickups
@@ -77,6 +83,9 @@ Pickups:
   been a new survey, and the next plan is made from that survey.
 - It gets no move once it has answered `CalledOff`, and a pickup makes no more than `max_replans`
   fresh attempts after its first.
+- It gets no move once a survey doesn't show the box whose move between stacks just failed. The
+  report then names that box as missing, whatever other reason is true. No box is called missing
+  otherwise.
 - The deadline that's sent with a move is `move_time` after the clock's reading. That the library
   stops waiting then is only tested.
 - The library's code doesn't panic.
@@ -104,7 +113,7 @@ Each survey is also checked for flaws at run time, as it arrives.
   its way is waited out, and the default options.
 - Avoiding a blocked slot.
 - Whether a move with no proper answer is called `timed_out` or `garbled`, and which reason is given
-  when several are true.
+  when several are true and no box is missing.
 - That `move_ended` is called even if the pickup is dropped or aborted.
 - Whole pickups with lost, late and slow messages, and the Rust controller. Its largest test digs
   out a stack of 255 in a yard of 100,000 containers, which takes about a quarter of a second.

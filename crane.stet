@@ -28,12 +28,16 @@ pub port Crane {
   // Reports what's really in the yard. It mustn't answer `seen` while an earlier move could still
   // change that, or while a box is on the spreader. A yard with a flaw is rejected.
   survey() within forever -> seen(Yard) | unavailable(Text)
-    guarded claim if result is :seen(yard) { find_flaw(yard) is none }
+    guarded claim if result is :seen(yard) { is_accepted(yard) is some(true) }
 
   // Is told once how each move ended, even if the pickup is dropped or aborted, and so has no
   // report. After a failure, stop the crane if it's still making that move.
   move_ended(record: MoveRecord)
 }
+
+// The result is optional so that a proof can tell from `some` that `find_flaw` returned, and use
+// its claims before any plan is made (`stet doc PROVE-MORE.grows`).
+fn is_accepted(yard: Yard) -> Bool? { find_flaw(yard) is none }
 
 pub type TimeLimit = Duration where it > 0s
 

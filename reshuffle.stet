@@ -289,11 +289,17 @@ fn dig(pickup: Pickup, options: Options, edit known: Yard?, edit records: List<M
       records.last() is some(record) and record.outcome == :failed(failure)
     }
 
+    invariant if last crane.issue returned record { records.last() == record }
     invariant since_last_failure(records).is_empty()
     invariant known is none
       or (known == old known and not Crane.survey called and not crane.issue called)
 
     yard = known.take() else survey(options.survey_time)
+    if records.last() is some(record) and is_missing(record.issued, yard) {
+      known = yard
+      fail :container_missing(record.issued.container)
+    }
+
     moves = plan_avoiding(yard, pickup, blocked_slots(records)) catch refusal {
       if refusal is not :bad_yard(_) { known = yard }
       fail reason_for(refusal, records)
@@ -328,6 +334,12 @@ fn survey(time_limit: TimeLimit) -> Yard fails Reason {
     :timed_out => fail :survey_timed_out
     :canceled => fail :canceled
   }
+}
+
+// Whether a failed move has left its box unaccounted for. One that was going to the truck may be
+// there, which `reason_for` sees to.
+fn is_missing(failed: Move, seen: Yard) -> Bool {
+  failed.to is :stack(_) and not seen.stacks.any(stack => stack.containers.has(failed.container))
 }
 
 // A survey only shows containers, so it misses a slot that's blocked by something else.

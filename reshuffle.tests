@@ -86,19 +86,64 @@ test "a container that left the yard without a confirmation isn't called deliver
 }
 
 test "a container that the survey doesn't find, and was never lifted, isn't in the yard" {
-  Crane.yard = yard_of(3, ["B", "", "D"])
+  Crane.yard = yard_of(3, ["B C", "", "D"])
   Crane.script = [:refuse(:spreader_wont_lock)]
   expect fetch_a().ending == :undelivered(:no_plan(:not_in_yard))
 }
 
 test "a box that's in no stack after its move failed stops the pickup" {
-  // B isn't in the crane's yard, so the survey shows it nowhere.
-  Crane.yard = yard_of(3, ["A C", "", "D"])
-  Crane.script = [:obey, :refuse(:spreader_wont_lock)]
+  (answer, failure) = each(
+    (Crane.perform.failed(:spreader_wont_lock), Failure.fault(:spreader_wont_lock)),
+    (:failed(:slot_blocked), :fault(:slot_blocked)),
+    (:failed(:other("high wind")), :fault(:other("high wind"))),
+    (:timed_out, :timed_out),
+    (:malformed, :garbled),
+  )
+
+  // C's move is done, and B's isn't. The survey then shows B nowhere.
+  Crane.perform.answer_next(:done)
+  Crane.perform.answer_next(answer)
+  Crane.yard = yard_of(3, ["A", "C", "D"])
   report = fetch_a()
-  expect report.ending is :undelivered(reason)
-    and "{reason}" == "container B is missing since its move failed"
-  expect report.moves.size == 2
+  expect report == Report {
+    ending: :undelivered(:container_missing("B")),
+    moves: [confirmed(rehandle("C", 0, 1)), failed(rehandle("B", 0, 1), failure)],
+    rehandles: 1,
+    yard: yard_of(3, ["A", "C", "D"]),
+  }
+
+  Crane.log = []
+  next = fetch_a(report.yard)
+  expect next.ending == :delivered("A") and next.moves == [confirmed(delivery("A", 0))]
+}
+
+test "a missing box comes before any other reason that the survey gives" {
+  // A is gone too, is within reach, is out of reach, or has no room around it.
+  Crane.yard = each(
+    yard_of(3, ["B", "", "D"]),
+    yard_of(3, ["A B", "", "D"]),
+    yard_of(3, ["B", "", "D", "A"]),
+    yard_of(2, ["A B", "D E", "F G"]),
+  )
+  Crane.script = [:refuse(:spreader_wont_lock)]
+  report = fetch_a(options: Options { max_replans: each(0, 5) })
+  expect report.ending == :undelivered(:container_missing("C"))
+  expect report.moves.size == 1 and report.yard == Crane.yard
+}
+
+test "a box that's out of reach isn't missing, and no other box is looked for" {
+  (Crane.yard, Crane.reach) = (yard_of(3, ["A B", "", "", "", "C"]), bays(0, 3))
+  Crane.script = [:refuse(:spreader_wont_lock)]
+  believed = yard_of(3, ["A B C", "", "D", "", ""])
+  report = fetch(Pickup { container: "A", reach: Crane.reach }, believed, Options {})
+  expect report.moves[1..] == [rehandle("B", 0, 1), delivery("A", 0)].map(confirmed)
+  expect report.ending == :delivered("A") and report.rehandles == 1
+}
+
+test "a container that's gone after its move to the truck failed isn't called missing" {
+  Crane.yard = yard_of(3, ["", ""])
+  Crane.script = [:refuse(:spreader_wont_lock)]
+  expect fetch_a(yard_of(3, ["A", ""])).ending == :undelivered(:delivery_unconfirmed)
 }
 
 test "a pickup gives up once its replans are used up, and not before" {
@@ -241,4 +286,5 @@ test "a reason reads as a sentence" {
   expect "{Reason.survey_unavailable("fog")}" == "the crane couldn't report the yard's state: fog"
   expect "{Reason.survey_timed_out}" == "the crane didn't report the yard's state in time"
   expect "{Reason.canceled}" == "the pickup was canceled"
+  expect "{Reason.container_missing("B")}" == "container B is missing since its move failed"
 }

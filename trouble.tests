@@ -69,8 +69,21 @@ test "a faulty crane, and a stale yard to start from" (seed: u32, script: List<B
 
     (Crane.yard, Crane.reach, Crane.log, Crane.on_truck) = (actual, pickup.reach, [], [])
     Crane.script = [Behavior.refuse(:spreader_wont_lock)] + script
-    report = fetch(pickup, believed, Options { max_replans: script.size + 1 })
+    options = Options { max_replans: script.size + 1 }
+    report = fetch(pickup, believed, options)
     expect_the_truth(report, pickup.container, actual)
+
+    // If the first box had already left, the pickup stops, and a new one goes on with the job.
+    first = report.moves[0].issued
+    has_left = first.to is :stack(_) and not ids_in(actual).has(first.container)
+    expect (report.ending is :undelivered(:container_missing(_))) == has_left
+    if has_left {
+      expect report.ending == :undelivered(:container_missing(first.container))
+      expect report.moves.size == 1 and report.yard == actual
+      Crane.log = []
+      expect_the_truth(fetch(pickup, report.yard, options), pickup.container, actual)
+    }
+
     expect (Crane.on_truck == [pickup.container]) == (boxes_to_move(actual, pickup) is not none)
   }
 }

@@ -322,3 +322,24 @@ fn a_booking_ends_when_its_container_is_delivered_and_not_before() {
     let report = block_on(controller.pick_up("A")).unwrap();
     assert_eq!(report.yard, Some(one_bay(3, &["", "E", "D B"])));
 }
+
+#[test]
+fn a_missing_box_ends_the_pickup_and_the_next_one_goes_on() {
+    let fault = CranePerform::Failed(Fault::SpreaderWontLock);
+    let mut controller = controller_with([Behavior::Obey, Behavior::Answer(fault)]);
+    *controller.crane.yard.lock().unwrap() = one_bay(3, &["A C", "", "D"]);
+
+    let report = block_on(controller.pick_up("A")).unwrap();
+    let missing = Reason::ContainerMissing("B".into());
+    assert_eq!(
+        missing.to_string(),
+        "container B is missing since its move failed"
+    );
+    assert_eq!(report.ending, Ending::Undelivered(missing));
+    assert_eq!((logged(&controller).len(), report.rehandles), (2, 1));
+    assert_eq!(report.yard, Some(one_bay(3, &["A", "C", "D"])));
+
+    let report = block_on(controller.pick_up("A")).unwrap();
+    assert_eq!(report.ending, Ending::Delivered("A".into()));
+    assert_eq!(report.moves.len(), 1);
+}
