@@ -12,6 +12,8 @@ pub shared type FakeCrane {
   pub reach: Reach,
   // One for each of the next moves. It obeys the rest.
   pub script: List<Behavior> = [],
+  // How many more moves to each of these slots it finds blocked. Those don't use up the script.
+  pub blocks: Map<Slot, Int> = Map(),
   pub survey_takes: Duration = 0s,
   pub on_truck: List<Text> = [],
   pub log: List<MoveRecord> = [],
@@ -24,6 +26,10 @@ pub FakeCrane is Crane {
   fn perform(edit self, order: Move, deadline: Moment) -> Crane.perform {
     if Clock.now() > deadline { return :failed(:other("too late")) }
     if sim.should_fail("operator") { return :called_off }
+    if order.to is :stack(slot) and edit @blocks.get(slot) is some(left) and left > 0 {
+      left -= 1
+      return :failed(:slot_blocked)
+    }
 
     behavior = if @script.is_empty() { Behavior.obey } else { @script.remove(0) }
     if behavior is :refuse(fault) { return :failed(fault) }

@@ -248,6 +248,31 @@ test "a slot that was blocked is tried again if there's no other way" {
   expect report.moves[1] == confirmed(rehandle("C", 0, 1))
 }
 
+// More tries than any pickup here makes.
+const for_good = 1000
+
+// Fetches A from the crane's yard, where bays 1, 2 and so on are blocked for this many tries.
+fn fetch_past_blocks(tries: [Int]) -> Report {
+  Crane.reach = bays(0, 3)
+  for at, count in tries { Crane.blocks[bay(at + 1)] = count }
+  fetch(Pickup { container: "A", reach: Crane.reach }, Crane.yard, Options {})
+}
+
+// The moves that send a box from bay 0 to these bays, of which only the last is clear.
+fn tries_of(container: Str, to: [Int]) -> List<MoveRecord> {
+  List.filled_by(to.size, i => {
+    move = rehandle(container, 0, to[i])
+    if i < to.size - 1 { failed(move, :fault(:slot_blocked)) } else { confirmed(move) }
+  })
+}
+
+test "a slot that has cleared gets another try, though another stays blocked" {
+  Crane.yard = yard_of(3, ["A B", "", ""])
+  report = fetch_past_blocks([for_good, 1])
+  expect report.ending == :delivered("A") and report.rehandles == 1
+  expect report.moves == tries_of("B", [1, 2, 1, 2]) + [confirmed(delivery("A", 0))]
+}
+
 test "another fault isn't held against the slot" {
   Crane.script = [:refuse(:spreader_wont_lock)]
   expect fetch_a().moves[1] == confirmed(rehandle("C", 0, 1))
