@@ -51,11 +51,25 @@ spec fn is_shortest(moves: [Move], yard: Yard, container: Text) -> Bool {
   }
 }
 
-// How many boxes the crane could take off the stack in this slot.
-spec fn room_around(slot: Slot, yard: Yard, reach: Reach) -> Int {
+// How many boxes the crane could take off the stack in this slot, and not use the avoided slots.
+spec fn room_around(slot: Slot, yard: Yard, reach: Reach, avoided: [Slot]) -> Int {
   yard.stacks
-    .filter(stack => stack.slot != slot and is_in_reach(stack.slot, reach))
+    .filter(
+      stack => stack.slot != slot and is_in_reach(stack.slot, reach) and not avoided.has(stack.slot)
+    )
     .sum(stack => stack.height_limit - stack.containers.size)
+}
+
+// Says that a blocked slot is only used if the boxes in the way have too little room without it and
+// the slots that were blocked after it. `blocked` has a slot for each block, with the oldest first.
+spec fn respects_blocks(moves: [Move], yard: Yard, reach: Reach, blocked: [Slot]) -> Bool {
+  every move in moves {
+    every i, slot in blocked {
+      if move.to == :stack(slot) {
+        room_around(move.from, yard, reach, blocked[i..]) < moves.size - 1
+      }
+    }
+  }
 }
 
 pub spec fn is_justified(refusal: Refusal, yard: Yard, pickup: Pickup) -> Bool {
@@ -68,7 +82,7 @@ pub spec fn is_justified(refusal: Refusal, yard: Yard, pickup: Pickup) -> Bool {
     :no_room(boxes, room) => room < boxes and any stack in yard.stacks {
       boxes < stack.containers.size
         and stack.containers[stack.containers.size - 1 - boxes] == pickup.container
-        and room == room_around(stack.slot, yard, pickup.reach)
+        and room == room_around(stack.slot, yard, pickup.reach, [])
     }
   }
 }
@@ -89,6 +103,7 @@ pub fn plan_avoiding(yard: Yard, pickup: Pickup, blocked: [Slot]) -> List<Move> 
   claim if succeeds { is_sound(yard) and are_legal(yard, pickup.reach, result) }
   claim if succeeds { delivers(result, pickup.container) }
   claim if succeeds { is_shortest(result, yard, pickup.container) }
+  claim if succeeds { respects_blocks(result, yard, pickup.reach, blocked) }
   claim if fails Refusal(refusal) { is_justified(refusal, yard, pickup) }
 
   if find_flaw(yard) is some(flaw) { fail :bad_yard(flaw) }
@@ -121,10 +136,8 @@ fn locate(yard: Yard, container: Text) -> (Size, Size)? {
 fn stacks_around(slot: Slot, yard: Yard, reach: Reach, blocked: [Slot]) -> List<Stack> {
   proved require is_sound(yard)
   claim are_around(result, slot, yard, reach)
-  claim if blocked.is_empty() {
-    result.sum(stack => stack.height_limit - stack.containers.size)
-      == room_around(slot, yard, reach)
-  }
+  claim result.sum(stack => stack.height_limit - stack.containers.size)
+    == room_around(slot, yard, reach, blocked)
 
   yard.stacks.filter(
     stack => stack.slot != slot and reach.covers(stack.slot) and not blocked.has(stack.slot)

@@ -118,6 +118,14 @@ spec fn rehandles_in(records: [MoveRecord]) -> Int {
   records.count(record => record.outcome is :confirmed and record.issued.to is :stack(_))
 }
 
+// The slot of each move between stacks that the crane has answered `slot_blocked` to, in order.
+spec fn blocks_answered() -> [Slot] {
+  Crane.perform.calls.filter_map(call => match (call.result, call.args.order.to) {
+    (some(:failed(:slot_blocked)), :stack(slot)) => slot
+    else => none
+  })
+}
+
 spec fn failures(records: [MoveRecord]) -> Int {
   records.count(record => record.outcome is :failed(_))
 }
@@ -186,6 +194,9 @@ export fn fetch(pickup: Pickup, yard: Yard?, options: Options) waits -> Report {
         yard == believed
       }
   }
+
+  // Each plan is told of every block so far, in order, so that it can take those slots in turn.
+  claim before plan_avoiding(_, _, blocked) { blocked == blocks_answered() }
 
   // Each wait has the time limit that's meant for it.
   claim before crane.issue(_, time_limit) { time_limit == options.move_time }

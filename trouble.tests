@@ -6,7 +6,7 @@ import ./fake_crane { Behavior, FakeCrane }
 import ./planner { Pickup }
 import ./reshuffle { Options, Report, fetch }
 import ./sketches { bays, random_pickup, random_yard, yard_of }
-import ./yard { Yard }
+import ./yard { Slot, Yard }
 
 with Crane = FakeCrane { yard: yard_of(3, ["A B C", "", "D"]), reach: bays(0, 2) }
 
@@ -101,6 +101,37 @@ test "each pickup can be planned from the last one's report" (seed: u32, script:
     expect_the_truth(report, pickup.container, before)
     expect report.yard == Crane.yard
     known = report.yard
+  }
+}
+
+test "slots that stay blocked never keep a pickup from those that clear" (seed: u32) {
+  var rng = random.new(seed)
+  for _ in 0..20 {
+    yard = random_yard(edit rng)
+    pickup = random_pickup(edit rng)
+
+    // A slot is blocked for up to two tries, or else for good, which leaves it no room in `usable`.
+    var usable = copy yard, blocks = Map<Slot, Int>(), passing = 0, lasting = 0
+    for edit stack in usable.stacks {
+      if rng.below(2) == 0 {
+        stack.height_limit = u8(stack.containers.size)
+        blocks[stack.slot] = Int.max_value()
+        lasting += 1
+      } else {
+        tries = rng.below(3)
+        blocks[stack.slot] = tries
+        passing += tries
+      }
+    }
+
+    boxes = boxes_to_move(usable, pickup) else continue
+    (Crane.yard, Crane.reach, Crane.log, Crane.on_truck) = (yard, pickup.reach, [], [])
+    Crane.blocks = blocks
+
+    // A slot that stays blocked may have one try at first, and one more after each passing block.
+    report = fetch(pickup, yard, Options { max_replans: passing + lasting * (passing + 1) })
+    expect_the_truth(report, pickup.container, yard)
+    expect report.ending is :delivered(_) and report.rehandles == boxes
   }
 }
 
