@@ -1,11 +1,7 @@
 # Notes
 
 ## Open questions
-SPEC.md is silent on these. Each says what the library does today.
-
-- **Should a blocked slot be tried again?** If there's too little room without the blocked slots,
-  all of them count as free again. The same one may then get every remaining try, with no pause,
-  while another has cleared. The pickup could take them in turn, or give up at once.
+There are none.
 
 ## Rules that must always hold
 1. The crane is only ever told to lift the top container of a stack.
@@ -22,6 +18,8 @@ SPEC.md is silent on these. Each says what the library does today.
    plans its next pickup from it.
 9. Once a survey doesn't show the box whose move between stacks just failed, the crane gets no
    further move in that pickup, and the report names that box. No box is called missing otherwise.
+10. A blocked slot is never used while the unblocked stacks, and the slots whose latest block is
+    older, have room enough. That's judged as each plan is made, for all the boxes in the way.
 
 ## Other rules
 - Ids are compared exactly as they're spelled. A height limit is at most 255.
@@ -35,7 +33,11 @@ SPEC.md is silent on these. Each says what the library does today.
   dig gets the best found by then. That never adds a move, or causes a refusal. A wide reach doesn't
   use that work up.
 - A slot that the crane found blocked isn't used again in that pickup, unless there's too little
-  room without the blocked slots. The next pickup doesn't remember it.
+  room without the blocked slots. They then count as free one at a time, until there's enough, and
+  the one whose latest block is the oldest comes first. The rest stay out of that plan.
+- Each replan works that out afresh, and there's no pause between tries. A slot that counts as free
+  is chosen like any other stack. A move that succeeds there doesn't erase its block, but the next
+  pickup doesn't remember it.
 - Only confirmed moves count as rehandles. One that timed out doesn't, even if the crane made it.
 - If the move to the truck fails, and the survey doesn't show the container, the pickup ends as
   `delivery_unconfirmed`, for a person to look into. If there's no survey to go by, the reason says

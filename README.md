@@ -86,6 +86,9 @@ Pickups:
 - It gets no move once a survey doesn't show the box whose move between stacks just failed. The
   report then names that box as missing, whatever other reason is true. No box is called missing
   otherwise.
+- A plan only uses a slot that the crane has answered `SlotBlocked` for in that pickup if the boxes
+  in the way have too little room in the unblocked stacks and the slots whose latest block is older.
+  Blocked slots never cause a refusal for want of room.
 - The deadline that's sent with a move is `move_time` after the clock's reading. That the library
   stops waiting then is only tested.
 - The library's code doesn't panic.
@@ -111,7 +114,7 @@ Each survey is also checked for flaws at run time, as it arrives.
   find the best in every yard.
 - That a move or a survey is given up on when its time is over, that an order which may still be on
   its way is waited out, and the default options.
-- Avoiding a blocked slot.
+- That a pickup with enough replans gets past slots that stay blocked, if those that clear have room.
 - Whether a move with no proper answer is called `timed_out` or `garbled`, and which reason is given
   when several are true and no box is missing.
 - That `move_ended` is called even if the pickup is dropped or aborted.

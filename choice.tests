@@ -34,22 +34,32 @@ test "nor than a replan does, in the surveyed yard and without the blocked slots
     (actual, pickup) = random_block(edit rng, 3, 2, 4)
     if best_of_every_placement(believed, pickup) is none { continue }
 
-    failures = 1 + rng.below(2)
+    failures = 1 + rng.below(5)
     is_blocked = rng.below(2) == 0
     (Crane.yard, Crane.reach) = (actual, pickup.reach)
     Crane.script =
       List.filled(failures, :refuse(if is_blocked { :slot_blocked } else { :spreader_wont_lock }))
     moves = fetch(pickup, believed, Options {}).moves.map(record => record.issued)
 
+    // Each slot is here once, and the one whose latest block is the oldest comes first.
     var blocked = List<Slot>()
     for move in moves.first_items(failures) {
-      if is_blocked and move.to is :stack(slot) { blocked.push(slot) }
+      if is_blocked and move.to is :stack(slot) {
+        blocked.retain(other => other != slot)
+        blocked.push(slot)
+      }
     }
 
-    best =
-      best_of_every_placement(actual, pickup, blocked) else best_of_every_placement(actual, pickup)
-    if best is none { continue }
+    // They count as free one at a time, until there's a plan.
+    while not blocked.is_empty() and best_of_every_placement(actual, pickup, blocked) is none {
+      _ = blocked.remove(0)
+    }
+
+    best = best_of_every_placement(actual, pickup, blocked) else continue
     expect burials_of(moves[failures..], actual, pickup) == best
+    for slot in blocked {
+      expect not moves[failures..].any(move => move.to == :stack(slot))
+    }
   }
 }
 

@@ -51,22 +51,27 @@ spec fn is_shortest(moves: [Move], yard: Yard, container: Text) -> Bool {
   }
 }
 
-// How many boxes the crane could take off the stack in this slot, and not use the avoided slots.
-spec fn room_around(slot: Slot, yard: Yard, reach: Reach, avoided: [Slot]) -> Int {
-  yard.stacks
-    .filter(
-      stack => stack.slot != slot and is_in_reach(stack.slot, reach) and not avoided.has(stack.slot)
-    )
-    .sum(stack => stack.height_limit - stack.containers.size)
+// The stacks that the crane could reach with a box from this slot.
+spec fn neighbors(slot: Slot, yard: Yard, reach: Reach) -> [Stack] {
+  yard.stacks.filter(stack => stack.slot != slot and is_in_reach(stack.slot, reach))
+}
+
+// How many more boxes these stacks could take, leaving out those in the avoided slots.
+spec fn room_without(stacks: [Stack], avoided: [Slot]) -> Int {
+  stacks.sum(stack => if avoided.has(stack.slot) {
+    0
+  } else {
+    stack.height_limit - stack.containers.size
+  })
 }
 
 // Says that a blocked slot is only used if the boxes in the way have too little room without it and
-// the slots that were blocked after it. `blocked` has a slot for each block, with the oldest first.
+// the slots that were blocked after it.
 spec fn respects_blocks(moves: [Move], yard: Yard, reach: Reach, blocked: [Slot]) -> Bool {
   every move in moves {
     every i, slot in blocked {
       if move.to == :stack(slot) {
-        room_around(move.from, yard, reach, blocked[i..]) < moves.size - 1
+        room_without(neighbors(move.from, yard, reach), blocked[i..]) < moves.size - 1
       }
     }
   }
@@ -82,7 +87,7 @@ pub spec fn is_justified(refusal: Refusal, yard: Yard, pickup: Pickup) -> Bool {
     :no_room(boxes, room) => room < boxes and any stack in yard.stacks {
       boxes < stack.containers.size
         and stack.containers[stack.containers.size - 1 - boxes] == pickup.container
-        and room == room_around(stack.slot, yard, pickup.reach, [])
+        and room == room_without(neighbors(stack.slot, yard, pickup.reach), [])
     }
   }
 }
@@ -98,7 +103,8 @@ export fn plan(yard: Yard, pickup: Pickup) -> List<Move> fails Refusal {
   plan_avoiding(yard, pickup, [])
 }
 
-// Plans as `plan` does, but only uses the blocked slots if there's too little room without them.
+// Plans as `plan` does, but only uses as many of the blocked slots as it needs for room. `blocked`
+// has a slot for each block, with the oldest first.
 pub fn plan_avoiding(yard: Yard, pickup: Pickup, blocked: [Slot]) -> List<Move> fails Refusal {
   claim if succeeds { is_sound(yard) and are_legal(yard, pickup.reach, result) }
   claim if succeeds { delivers(result, pickup.container) }
@@ -112,9 +118,14 @@ pub fn plan_avoiding(yard: Yard, pickup: Pickup, blocked: [Slot]) -> List<Move> 
   if not pickup.reach.covers(source.slot) { fail :out_of_reach(source.slot) }
 
   boxes = source.containers[tier + 1..].reversed()
-  var others = stacks_around(source.slot, yard, pickup.reach, blocked)
-  if total_room(others) < boxes.size { others = stacks_around(source.slot, yard, pickup.reach, []) }
+  var others = stacks_around(source.slot, yard, pickup.reach)
   if total_room(others) < boxes.size { fail :no_room(boxes.size, total_room(others)) }
+  avoided = blocked[blocks_to_overlook(others, blocked, boxes.size)..]
+  spec around = others
+  others.retain(stack => not avoided.has(stack.slot))
+  prove others.sum(stack => stack.height_limit - stack.containers.size)
+    == room_without(around, avoided)
+  prove are_around(others, source.slot, yard, pickup.reach)
 
   spots = others.map(other => spot_for(other, source.slot, pickup))
   chosen = placement.place(boxes.map(box => urgency_of(box, pickup)), spots)
@@ -133,15 +144,34 @@ fn locate(yard: Yard, container: Text) -> (Size, Size)? {
 }
 
 // Returns the stacks that could take boxes from the one in `slot`.
-fn stacks_around(slot: Slot, yard: Yard, reach: Reach, blocked: [Slot]) -> List<Stack> {
+fn stacks_around(slot: Slot, yard: Yard, reach: Reach) -> List<Stack> {
   proved require is_sound(yard)
   claim are_around(result, slot, yard, reach)
-  claim result.sum(stack => stack.height_limit - stack.containers.size)
-    == room_around(slot, yard, reach, blocked)
+  claim result == neighbors(slot, yard, reach)
 
-  yard.stacks.filter(
-    stack => stack.slot != slot and reach.covers(stack.slot) and not blocked.has(stack.slot)
-  )
+  yard.stacks.filter(stack => stack.slot != slot and reach.covers(stack.slot))
+}
+
+// Returns how many of the oldest blocks have to be overlooked to make room for the boxes. A slot
+// only counts as free once its latest block is among them.
+fn blocks_to_overlook(stacks: [Stack], blocked: [Slot], boxes: Size) -> Size {
+  proved require is_within_limits(stacks), boxes <= room_without(stacks, [])
+  claim result <= blocked.size and room_without(stacks, blocked[result..]) >= boxes
+  claim every i in 0..result { room_without(stacks, blocked[i..]) < boxes }
+
+  var room = stacks.sum(stack => if blocked.has(stack.slot) { 0 } else { Int(room_in(stack)) })
+  for at, slot in blocked {
+    invariant room == room_without(stacks, blocked[at..])
+    invariant every i in 0..at { room_without(stacks, blocked[i..]) < boxes }
+
+    if room >= boxes { return at }
+    proof overlooking_frees_a_slot(stacks, blocked, at)
+    if not blocked[at + 1..].has(slot) {
+      room += stacks.sum(stack => if stack.slot == slot { Int(room_in(stack)) } else { 0 })
+    }
+  }
+
+  blocked.size
 }
 
 // Sends the top boxes of `source` to the chosen stacks, and then the next one to the truck.
@@ -159,7 +189,13 @@ fn moves_for(source: Stack, others: [Stack], chosen: [Size]) -> List<Move> {
 fn total_room(stacks: [Stack]) -> Size {
   proved require is_within_limits(stacks)
 
-  stacks.sum(stack => Int(stack.height_limit) - stack.containers.size)
+  stacks.sum(stack => Int(room_in(stack)))
+}
+
+fn room_in(stack: Stack) -> u8 {
+  proved require stack.containers.size <= stack.height_limit
+
+  stack.height_limit - u8(stack.containers.size)
 }
 
 fn urgency_of(container: Str, pickup: Pickup) -> Urgency {

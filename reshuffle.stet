@@ -126,6 +126,13 @@ spec fn blocks_answered() -> [Slot] {
   })
 }
 
+spec fn blocks_in(records: [MoveRecord]) -> [Slot] {
+  records.filter_map(record => match (record.outcome, record.issued.to) {
+    (:failed(:fault(:slot_blocked)), :stack(slot)) => slot
+    else => none
+  })
+}
+
 spec fn failures(records: [MoveRecord]) -> Int {
   records.count(record => record.outcome is :failed(_))
 }
@@ -293,6 +300,7 @@ fn dig(pickup: Pickup, options: Options, edit known: Yard?, edit records: List<M
     // Each pass begins with every move so far on record, and the container still to be delivered.
     invariant records_each_issue(records, []) and not has_delivery(records, pickup.container)
     invariant rehandles_in(records) == rehandles_done()
+    invariant blocks_in(records) == blocks_answered()
     invariant records.size == rehandles_in(records) + failures(records)
     invariant replans <= options.max_replans
       and failures(records) == replans + Int(last_failure is not none)
@@ -353,7 +361,8 @@ fn is_missing(failed: Move, seen: Yard) -> Bool {
   failed.to is :stack(_) and not seen.stacks.any(stack => stack.containers.has(failed.container))
 }
 
-// A survey only shows containers, so it misses a slot that's blocked by something else.
+// A survey only shows containers, so it misses a slot that's blocked by something else. A slot is
+// listed for each block, so that the planner can tell whose latest is the oldest.
 fn blocked_slots(records: [MoveRecord]) -> List<Slot> {
   records.filter_map(record => match (record.outcome, record.issued.to) {
     (:failed(:fault(:slot_blocked)), :stack(slot)) => slot
@@ -388,6 +397,7 @@ fn carry_out(moves: [Move], time_limit: TimeLimit, edit records: List<MoveRecord
   claim since_last_failure(records)
     == if result is none { since_last_failure(old records) + moves } else { [] }
   claim rehandles_in(records) == rehandles_in(old records) + rehandles_done()
+  claim blocks_in(records) == blocks_in(old records) + blocks_answered()
   claim if result is some(failure) {
     records.last() is some(record) and record.outcome == :failed(failure)
   }
@@ -405,6 +415,7 @@ fn carry_out(moves: [Move], time_limit: TimeLimit, edit records: List<MoveRecord
     invariant records_each_issue(records, old records)
     invariant since_last_failure(records) == since_last_failure(old records) + moves[..at]
     invariant rehandles_in(records) == rehandles_in(old records) + rehandles_done()
+    invariant blocks_in(records) == blocks_in(old records) + blocks_answered()
     invariant rehandles_in(records)
       == rehandles_in(old records) + moves[..at].count(earlier => earlier.to is :stack(_))
     invariant failures(records) == failures(old records) and records.size == (old records).size + at

@@ -273,6 +273,33 @@ test "a slot that has cleared gets another try, though another stays blocked" {
   expect report.moves == tries_of("B", [1, 2, 1, 2]) + [confirmed(delivery("A", 0))]
 }
 
+test "three blocked slots are tried in turn" {
+  Crane.yard = yard_of(3, ["A B", "", "", ""])
+  report = fetch_past_blocks([for_good, for_good, 1])
+  expect report.ending == :delivered("A") and report.rehandles == 1
+  expect report.moves == tries_of("B", [1, 2, 3, 1, 2, 3]) + [confirmed(delivery("A", 0))]
+}
+
+test "a blocked slot only makes up the room that the unblocked stacks lack" {
+  Crane.yard = yard_of(1, ["A B C", "", "", ""])
+  Crane.yard.stacks[0].height_limit = 3
+  report = fetch_past_blocks([for_good, 1])
+  expect report.ending == :delivered("A") and report.rehandles == 2
+  expect report.moves
+    == tries_of("C", [1, 2, 1, 2]) + tries_of("B", [3]) + [confirmed(delivery("A", 0))]
+}
+
+test "the only slot gets every try, with no pause between them" {
+  Crane.yard = yard_of(3, ["A B", ""])
+  start = Clock.now()
+  report = fetch_past_blocks([2])
+  expect report.ending == :delivered("A") and report.rehandles == 1
+  expect report.moves == tries_of("B", [1, 1, 1]) + [confirmed(delivery("A", 0))]
+
+  // The two moves that were made take 30 seconds each.
+  expect (Clock.now() - start).seconds() == 60
+}
+
 test "another fault isn't held against the slot" {
   Crane.script = [:refuse(:spreader_wont_lock)]
   expect fetch_a().moves[1] == confirmed(rehandle("C", 0, 1))
