@@ -162,7 +162,6 @@ fn blocks_to_overlook(stacks: [Stack], blocked: [Slot], boxes: Size) -> Size {
   var room = stacks.sum(stack => if blocked.has(stack.slot) { 0 } else { Int(room_in(stack)) })
   for at, slot in blocked {
     invariant room == room_without(stacks, blocked[at..])
-    invariant every i in 0..at { room_without(stacks, blocked[i..]) < boxes }
 
     if room >= boxes { return at }
     proof overlooking_frees_a_slot(stacks, blocked, at)

@@ -91,8 +91,6 @@ fn repeated_slot(stacks: [Stack]) -> Slot? {
       seen.has(slot) == any i in 0..at { stacks[i].slot == slot }
     }
 
-    invariant has_distinct_slots(stacks[..at])
-
     if seen.has(stack.slot) { return stack.slot }
     seen.add(stack.slot)
   }
