@@ -114,9 +114,10 @@ Each survey is also checked for flaws at run time, as it arrives.
   find the best in every yard.
 - That a move or a survey is given up on when its time is over, that an order which may still be on
   its way is waited out, and the default options.
-- That a pickup with enough replans gets past slots that stay blocked, if those that clear have room.
+- That a pickup with enough replans gets past slots that stay blocked, if the others have room.
 - Whether a move with no proper answer is called `timed_out` or `garbled`, and which reason is given
   when several are true and no box is missing.
 - That `move_ended` is called even if the pickup is dropped or aborted.
-- Whole pickups with lost, late and slow messages, and the Rust controller. Its largest test digs
-  out a stack of 255 in a yard of 100,000 containers, which takes about a quarter of a second.
+- Whole pickups with lost, late and slow messages, and the Rust controller. Its largest tests dig
+  out a stack of 255 in a yard of 100,000 containers. That takes about a quarter of a second, or
+  about a second with 20 replans for blocked slots.

@@ -343,3 +343,40 @@ fn a_missing_box_ends_the_pickup_and_the_next_one_goes_on() {
     assert_eq!(report.ending, Ending::Delivered("A".into()));
     assert_eq!(report.moves.len(), 1);
 }
+
+#[test]
+fn a_terminal_with_no_room_to_spare_is_dug_out_past_blocked_slots() {
+    // 254 boxes are in the way, and 254 stacks have room for one each.
+    let stacks = (0..25_000).map(|n| Stack {
+        slot: Slot { bay: n, row: 0 },
+        height_limit: match n {
+            0 => u8::MAX,
+            1..=254 => 5,
+            _ => 4,
+        },
+        containers: (0..if n == 0 { u8::MAX } else { 4 })
+            .map(|tier| format!("{n}-{tier}"))
+            .collect(),
+    });
+    let yard = Yard {
+        stacks: stacks.collect(),
+    };
+    let reach = Reach {
+        last_bay: u32::MAX,
+        ..REACH
+    };
+
+    // Every other move finds its slot blocked, until the replans are used up.
+    let blocked = || Behavior::Answer(CranePerform::Failed(Fault::SlotBlocked));
+    let script: Vec<_> = (0..20).flat_map(|_| [blocked(), Behavior::Obey]).collect();
+    let mut controller = Controller::new(SimulatedCrane::new(yard, script), reach);
+    controller.options.max_replans = 20;
+
+    let start = Instant::now();
+    let report = block_on(controller.pick_up("0-0")).unwrap();
+    assert!(start.elapsed() < TOO_LONG);
+    assert_eq!(
+        (report.ending, report.rehandles, report.moves.len()),
+        (Ending::Delivered("0-0".into()), 254, 275)
+    );
+}
