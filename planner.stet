@@ -120,6 +120,8 @@ pub fn plan_avoiding(yard: Yard, pickup: Pickup, blocked: [Slot]) -> List<Move> 
   boxes = source.containers[tier + 1..].reversed()
   var others = stacks_around(source.slot, yard, pickup.reach)
   if total_room(others) < boxes.size { fail :no_room(boxes.size, total_room(others)) }
+
+  // Some blocked slots are left out, but the stacks that remain still have room for every box.
   avoided = blocked[blocks_to_overlook(others, blocked, boxes.size)..]
   spec around = others
   others.retain(stack => not avoided.has(stack.slot))
