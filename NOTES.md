@@ -1,7 +1,12 @@
 # Notes
 
 ## Open questions
-There are none.
+1. Is "the fewest facilities that it doesn't need" judged a box at a time, or over the whole dig?
+   For now it's a box at a time, from the top, as the other tie-breaks are. So of two slots with one
+   facility each, a plain box may take the nearer, which has power, and leave a reefer below it to a
+   slot that's also approved.
+2. Does the stack whose soonest pickup is closest to the box's own count as sparing boxes, or as a
+   tie-break? For now it's a tie-break, so fewer facilities come before it.
 
 ## Rules that must always hold
 1. The crane is only ever told to lift the top container of a stack.
@@ -19,7 +24,14 @@ There are none.
 9. Once a survey doesn't show the box whose move between stacks just failed, the crane gets no
    further move in that pickup, and the report names that box. No box is called missing otherwise.
 10. A blocked slot is never used while the unblocked stacks, and the slots whose latest block is
-    older, have room enough. That's judged as each plan is made, for all the boxes in the way.
+    older, have room enough. That's judged as each plan is made, for all the boxes in the way. With
+    stacking rules, it means that each of them can be given a stack that suits it.
+11. With stacking rules, the crane is never told to put a box on a stack that doesn't suit it, in
+    the first plan or in a replan. A stack suits a box if its slot takes that length, has power if
+    it's a reefer, and is approved if it's dangerous goods. It suits none if its slot isn't
+    described, or if it holds a box that's undescribed or isn't of the slot's length.
+12. A pickup is never refused for want of a place when the boxes in the way can all be given
+    suitable stacks in reach, however deep the dig is, and whichever slots were blocked.
 
 ## Other rules
 - Ids are compared exactly as they're spelled. A height limit is at most 255.
@@ -27,14 +39,27 @@ There are none.
   put above it. The box that's due soonest is protected first, even if that buries several that are
   due later.
 - A box doesn't bury one that's due at the same time. A booking that's overdue is the most urgent.
-- Of stacks that bury nothing, a box goes on the one whose soonest pickup is closest to its own.
-  Ties go to the lower stack, then the nearer. That gives way where it spares a later burial.
+- With stacking rules, a suitable stack for every box in the way comes before sparing any box. Of
+  the plans that bury the least, each box, from the top down, then takes the slot with the fewest
+  facilities (power, approval) that it doesn't need.
+- After that, of stacks that bury nothing, a box goes on the one whose soonest pickup is closest to
+  its own. Ties go to the lower stack, then the nearer. That gives way where it spares a later
+  burial.
 - The search for the best stacks does a fixed amount of work, some milliseconds' worth. A very deep
   dig gets the best found by then. That never adds a move, or causes a refusal. A wide reach doesn't
   use that work up.
+- Empty stacking rules are still rules. Entries for boxes or slots that aren't in the yard are
+  ignored, and the wanted container and its slot needn't be described.
+- A box that already stands in the wrong place doesn't make the yard flawed, and is only moved if
+  it's in the way. A reefer or dangerous goods in the wrong slot doesn't close that stack.
+- Too little room is counted without the stacking rules, and is refused first. Next comes the
+  topmost box in the way that isn't described. Last comes the first box, going down, that can't be
+  placed along with all those above it, even with every blocked slot. A replan can end in any of
+  these refusals.
 - A slot that the crane found blocked isn't used again in that pickup, unless there's too little
   room without the blocked slots. They then count as free one at a time, until there's enough, and
-  the one whose latest block is the oldest comes first. The rest stay out of that plan.
+  the one whose latest block is the oldest comes first. The rest stay out of that plan. A slot takes
+  its turn even if it suits none of the boxes.
 - Each replan works that out afresh, and there's no pause between tries. A slot that counts as free
   is chosen like any other stack. A move that succeeds there doesn't erase its block, but the next
   pickup doesn't remember it.
@@ -55,4 +80,5 @@ There are none.
 - A survey that's rejected, unavailable or late ends the pickup, and isn't asked for again.
 - If the caller's own yard state allows no plan, the pickup ends without a survey. The controller in
   hosts/rust then tries once more, from a survey, before it turns the truck away.
-- That controller drops a container's booking once its delivery is confirmed.
+- That controller drops a container's booking once its delivery is confirmed. It never changes its
+  stacking rules by itself.
