@@ -37,6 +37,15 @@ pub fn tally_room(spaces: [Space]) -> Tally {
   room
 }
 
+// Returns the tally with one fewer of this kind.
+pub fn Tally.without(self, kind: Kind) -> Tally {
+  proved require @of(kind) > 0
+
+  var less = self
+  less.counts[kind.index()] -= 1
+  less
+}
+
 // Whether each of the boxes can have a place that serves it.
 pub fn is_enough(room: Tally, boxes: Tally) -> Bool {
   is_enough_for(room, boxes, :feet20)
@@ -56,6 +65,18 @@ fn is_enough_for(room: Tally, boxes: Tally, length: Length) -> Bool {
 }
 
 fn surplus(room: Tally, boxes: Tally, kind: Kind) -> Int { room.of(kind) - boxes.of(kind) }
+
+// Returns the kinds of place that a box can be given, and still leave one for each of the others.
+pub fn kinds_to_spare(need: Kind, room: Tally, others: Tally) -> List<Kind> {
+  [
+    Kind { length: need.length },
+    Kind { length: need.length, power: true },
+    Kind { length: need.length, approval: true },
+    Kind { length: need.length, power: true, approval: true },
+  ].filter(
+    kind => kind.serves(need) and room.of(kind) > 0 and is_enough(room.without(kind), others)
+  )
+}
 
 // Returns the index of the first box that can't be placed along with all those before it.
 pub fn first_without_place(needs: [Kind], spaces: [Space]) -> Size? {

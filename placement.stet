@@ -1,5 +1,8 @@
-// Chooses a stack for each box that's in the way, so that boxes which are due soon stay on top.
+// Chooses a stack for each box that's in the way, so that each gets one that suits it, and boxes
+// which are due soon stay on top.
 part proofs/placement
+
+import ./capacity { Kind, Space, Tally, is_enough, kinds_to_spare, tally_boxes, tally_room }
 
 // Higher for a box that's due sooner.
 pub type Urgency = Int where -(1 << 60) <= it <= 1 << 60
@@ -11,10 +14,14 @@ pub fn urgency_of(due: Moment?) -> Urgency {
   if due is some(time) { -time.micros() } else { not_due }
 }
 
+// A box that's in the way.
+pub data Load { urgency: Urgency, need: Kind }
+
 // A stack that boxes could be moved to.
 pub data Spot {
   height: u8,
   room: u8,
+  kind: Kind,
   // That of its most urgent box.
   urgency: Urgency,
   // How far the crane has to carry a box to get there.
@@ -42,23 +49,29 @@ spec fn is_left_by(now: [Spot], placement: [Size], spots: [Spot]) -> Bool {
 }
 
 // Returns the index of a spot for each box. The boxes are in the order that they're lifted.
-pub fn place(boxes: [Urgency], spots: [Spot]) -> List<Size> {
+pub fn place(boxes: [Load], spots: [Spot]) -> List<Size> {
   proved require boxes.size <= spots.sum(spot => spot.room)
   claim result.size == boxes.size and fits(result, spots)
 
   improve(place_one_by_one(boxes, spots), boxes, spots, search_effort)
 }
 
-fn place_one_by_one(boxes: [Urgency], spots: [Spot]) -> List<Size> {
+fn place_one_by_one(boxes: [Load], spots: [Spot]) -> List<Size> {
   proved require boxes.size <= spots.sum(spot => spot.room)
   claim result.size == boxes.size and fits(result, spots)
 
   var placement = List<Size>(), now = copy spots
+  var room = room_in(spots), later = needs_of(boxes)
   for i, box in boxes {
     invariant placement.size == i and fits(placement, spots) and is_left_by(now, placement, spots)
     invariant now.sum(spot => spot.room) == spots.sum(spot => spot.room) - i
 
-    at = now.find_min_by(spot => preference(spot, box)) else panic("there's room for every box")
+    later = later.without(box.need)
+    kinds = kinds_to_spare(box.need, room, later)
+    at = now.find_min_by(
+      spot => (spot.room == 0 or not kinds.has(spot.kind), preference(spot, box))
+    ) else panic("there's room for every box")
+    room = room.without(now[at].kind)
     now[at] = with_box(now[at], box)
     placement.push(at)
   }
@@ -66,8 +79,14 @@ fn place_one_by_one(boxes: [Urgency], spots: [Spot]) -> List<Size> {
   placement
 }
 
+fn room_in(spots: [Spot]) -> Tally {
+  tally_room(spots.map(spot => Space { kind: spot.kind, room: spot.room }))
+}
+
+fn needs_of(boxes: [Load]) -> Tally { tally_boxes(boxes.map(box => box.need)) }
+
 // Searches depth first for a cheaper placement, and drops each partial one that can't lead to it.
-fn improve(take first: List<Size>, boxes: [Urgency], spots: [Spot], effort: Int) -> List<Size> {
+fn improve(take first: List<Size>, boxes: [Load], spots: [Spot], effort: Int) -> List<Size> {
   proved require first.size == boxes.size and fits(first, spots)
   claim result.size == boxes.size and fits(result, spots)
 
@@ -75,6 +94,8 @@ fn improve(take first: List<Size>, boxes: [Urgency], spots: [Spot], effort: Int)
   if boxes.is_empty() or spots.size > effort / boxes.size { return first }
   listed = shortlist(boxes, spots)
   candidates = listed.map(at => spots[at])
+  needs = Set.of(boxes.map(box => box.need)).keys()
+  is_mixed = needs.any(need => candidates.any(spot => spot.kind != need))
 
   var best_cost = try_out(first, boxes, spots).cost, best = first
   var pending: List<List<Size>> = [[]], effort_left = effort
@@ -85,13 +106,14 @@ fn improve(take first: List<Size>, boxes: [Urgency], spots: [Spot], effort: Int)
     effort_left -= 1 + candidates.size + boxes.size
     trial = try_out(partial, boxes, candidates)
     rest = boxes[partial.size..]
-    if least_cost(trial, rest) >= best_cost { continue }
+    if least_cost(trial, rest, needs) >= best_cost { continue }
+    if is_mixed and not is_enough(room_in(trial.spots), needs_of(rest)) { continue }
 
     if rest.is_empty() {
       (best, best_cost) = (partial.map(at => listed[at]), trial.cost)
       proof shortlisted_placement_fits(partial, listed, spots)
     } else {
-      for at in reverse choices(trial.spots, rest) {
+      for at in reverse choices(trial.spots, rest, is_mixed) {
         if effort_left <= 0 { break }
         effort_left -= partial.size
         pending.push(partial + [at])
@@ -104,7 +126,7 @@ fn improve(take first: List<Size>, boxes: [Urgency], spots: [Spot], effort: Int)
 
 // Returns the indexes of the spots that the best placement could use, in order. The number of boxes
 // limits how many there are, so a wide reach can't use up the search's effort.
-fn shortlist(boxes: [Urgency], spots: [Spot]) -> List<Size> {
+fn shortlist(boxes: [Load], spots: [Spot]) -> List<Size> {
   claim are_distinct_spots(result, spots)
 
   // The other boxes can't use all of a box's `boxes.size` best spots, so it never needs a worse
@@ -125,7 +147,7 @@ fn shortlist(boxes: [Urgency], spots: [Spot]) -> List<Size> {
 // The spots and the cost, once the first few boxes have been placed.
 data Trial { spots: List<Spot>, cost: Cost }
 
-fn try_out(placement: [Size], boxes: [Urgency], spots: [Spot]) -> Trial {
+fn try_out(placement: [Size], boxes: [Load], spots: [Spot]) -> Trial {
   proved require placement.size <= boxes.size and fits(placement, spots)
   claim is_left_by(result.spots, placement, spots)
 
@@ -140,12 +162,14 @@ fn try_out(placement: [Size], boxes: [Urgency], spots: [Spot]) -> Trial {
   Trial { spots: now, cost }
 }
 
-// What a trial would cost in the end, if all the rest could have the safest spot to themselves.
-fn least_cost(trial: Trial, rest: [Urgency]) -> Cost {
+// What a trial would cost in the end, if each of the rest could have the safest spot that suits it
+// to itself. `needs` has each kind of box once.
+fn least_cost(trial: Trial, rest: [Load], needs: [Kind]) -> Cost {
   var cost = trial.cost
-  if trial.spots.min_by(spot => (spot.room == 0, spot.urgency)) is some(safest) {
+  for need in needs {
+    safest = trial.spots.min_by(spot => (not takes(spot, need), spot.urgency)) else continue
     for box in rest {
-      if buries(box, safest) { add_burial(edit cost, safest.urgency) }
+      if box.need == need and buries(box, safest) { add_burial(edit cost, safest.urgency) }
     }
   }
 
@@ -158,46 +182,60 @@ fn add_burial(edit cost: Cost, buried: Urgency) {
 
 // Returns the spots that are worth trying for the first of these boxes, with the likeliest first.
 // Among spots that have the same use for the rest, and bury the same, the first is as good as any.
-fn choices(spots: [Spot], rest: [Urgency]) -> List<Size> {
+fn choices(spots: [Spot], rest: [Load], is_mixed: Bool) -> List<Size> {
   require not rest.is_empty()
   claim every at in result { at < spots.size and spots[at].room > 0 }
 
   box = rest[0]
-  var kinds = Set<(Int, Urgency)>(), chosen = List<Size>()
-  for at in open_spots(spots, box) {
-    kind = (min(spots[at].room, rest.size), max(spots[at].urgency, box))
-    if kinds.has(kind) { continue }
-    kinds.add(kind)
+  var open = open_spots(spots, box)
+
+  // As in `shortlist`, a box never needs a worse spot than these. So seven boxes have at most 5,040
+  // placements, and the search finishes. With only one kind it does well enough without, and a very
+  // deep dig keeps the answer that it had before there were stacking rules.
+  if is_mixed { open.truncate(rest.size) }
+
+  var uses = Set<(Int, Urgency, Kind)>(), chosen = List<Size>()
+  for at in open {
+    use = (min(spots[at].room, rest.size), max(spots[at].urgency, box.urgency), spots[at].kind)
+    if uses.has(use) { continue }
+    uses.add(use)
     chosen.push(at)
   }
 
   chosen
 }
 
-// Returns the indexes of the spots that have room, with the best for this box first.
-fn open_spots(spots: [Spot], box: Urgency) -> List<Size> {
+// Returns the indexes of the spots that could take this box, with the best for it first.
+fn open_spots(spots: [Spot], box: Load) -> List<Size> {
   claim every at in result { at < spots.size and spots[at].room > 0 }
 
   var open = List<Size>()
   for at, spot in spots {
-    if spot.room > 0 { open.push(at) }
+    if takes(spot, box.need) { open.push(at) }
   }
 
   open.sort_by(at => preference(spots[at], box))
   open
 }
 
+fn takes(spot: Spot, need: Kind) -> Bool { spot.room > 0 and spot.kind.serves(need) }
+
 // The lowest is the best spot for a box, leaving aside the boxes that follow it. The closest
 // urgency keeps the safer stacks free for those, or else buries the box that can wait longest.
-fn preference(spot: Spot, box: Urgency) -> (Bool, Bool, Int, Int, Int) {
-  (spot.room == 0, buries(box, spot), (spot.urgency - box).abs(), spot.height, spot.distance)
+fn preference(spot: Spot, box: Load) -> (Bool, Int, Int, Int) {
+  (buries(box, spot), (spot.urgency - box.urgency).abs(), spot.height, spot.distance)
 }
 
 // Whether this box would have to be moved again, to get at one that's due before it.
-fn buries(box: Urgency, spot: Spot) -> Bool { spot.urgency > box }
+fn buries(box: Load, spot: Spot) -> Bool { spot.urgency > box.urgency }
 
-fn with_box(spot: Spot, box: Urgency) -> Spot {
+fn with_box(spot: Spot, box: Load) -> Spot {
   proved require spot.room > 0
 
-  Spot { ..spot, height: spot.height + 1, room: spot.room - 1, urgency: max(spot.urgency, box) }
+  Spot {
+    ..spot,
+    height: spot.height + 1,
+    room: spot.room - 1,
+    urgency: max(spot.urgency, box.urgency),
+  }
 }

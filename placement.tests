@@ -1,8 +1,15 @@
 import random
+import ./capacity { ordinary }
 
-fn spot(urgency: Urgency, room: Int) -> Spot {
-  Spot { height: 1, room: u8(room), urgency, distance: 1 }
+const powered = Kind { ..ordinary, power: true }
+
+fn spot(urgency: Urgency, room: Int, kind: Kind = ordinary) -> Spot {
+  Spot { height: 1, room: u8(room), kind, urgency, distance: 1 }
 }
+
+fn load(urgency: Urgency, need: Kind = ordinary) -> Load { Load { urgency, need } }
+
+fn loads(urgencies: [Urgency]) -> List<Load> { urgencies.map(urgency => load(urgency)) }
 
 test "a box that's due sooner is more urgent, and any booked box is more urgent than none" {
   expect urgency_of(Moment.from_seconds(1)) > urgency_of(Moment.from_seconds(2))
@@ -15,66 +22,77 @@ test "a microsecond is enough to be sooner, and so is a time before 1970" {
 }
 
 test "a box goes on the tightest stack where it buries nothing" {
-  expect place([5], [spot(9, 1), spot(not_due, 1), spot(4, 1), spot(2, 1)]) == [2]
+  expect place(loads([5]), [spot(9, 1), spot(not_due, 1), spot(4, 1), spot(2, 1)]) == [2]
 }
 
 test "a box doesn't bury one that's due at the same time" {
-  expect place([5], [spot(6, 1), spot(1, 1), spot(5, 1)]) == [2]
+  expect place(loads([5]), [spot(6, 1), spot(1, 1), spot(5, 1)]) == [2]
 }
 
 test "if a box has to bury another, it's the one that can wait longest" {
-  expect place([1], [spot(9, 1), spot(3, 1), spot(6, 1)]) == [1]
+  expect place(loads([1]), [spot(9, 1), spot(3, 1), spot(6, 1)]) == [1]
 }
 
 test "a box that was just moved isn't buried either" {
-  expect place([9, 5], [spot(2, 2), spot(1, 2)]) == [0, 1]
+  expect place(loads([9, 5]), [spot(2, 2), spot(1, 2)]) == [0, 1]
 }
 
 test "a full stack gets nothing more" {
-  expect place([1, 1, 1], [spot(1, 0), spot(1, 1), spot(9, 2)]) == [1, 2, 2]
+  expect place(loads([1, 1, 1]), [spot(1, 0), spot(1, 1), spot(9, 2)]) == [1, 2, 2]
 }
 
 test "of two stacks that are as safe, the lower is chosen, and then the nearer" {
   usual = spot(1, 3)
-  expect place([1], [Spot { ..usual, height: 2 }, Spot { ..usual, distance: 7 }]) == [1]
-  expect place([1], [Spot { ..usual, distance: 2 }, usual]) == [1]
+  expect place(loads([1]), [Spot { ..usual, height: 2 }, Spot { ..usual, distance: 7 }]) == [1]
+  expect place(loads([1]), [Spot { ..usual, distance: 2 }, usual]) == [1]
 }
 
 test "a box leaves the safe stack to the ones that follow it" {
   // On its own, the first would take the empty stack, and be buried there.
   spots = [spot(not_due, 2), spot(9, 2), spot(6, 1)]
-  expect place_one_by_one([5, 1, 1], spots) == [0, 0, 2]
-  expect place([5, 1, 1], spots) == [2, 0, 0]
+  expect place_one_by_one(loads([5, 1, 1]), spots) == [0, 0, 2]
+  expect place(loads([5, 1, 1]), spots) == [2, 0, 0]
 }
 
 test "of the stacks that it could go to instead, it takes the nearest" {
   far = Spot { ..spot(6, 1), distance: 7 }
-  expect place([5, 1, 1], [spot(not_due, 2), far, spot(6, 1), far]) == [2, 0, 0]
+  expect place(loads([5, 1, 1]), [spot(not_due, 2), far, spot(6, 1), far]) == [2, 0, 0]
 }
 
 test "a stack counts as higher for the boxes that were just put on it" {
   low = spot(1, 3)
-  expect place([1, 1, 1], [low, Spot { ..low, distance: 2 }]) == [0, 1, 0]
+  expect place(loads([1, 1, 1]), [low, Spot { ..low, distance: 2 }]) == [0, 1, 0]
 }
 
 test "a stack with room for all the boxes isn't mistaken for one with less" {
   // The last box needs a stack to itself, so the others have to share the roomier one.
   count = each(2..=6)
-  boxes = List.filled_by(count + 1, i => Urgency(Int(i < count)))
+  boxes = List.filled_by(count + 1, i => load(Int(i < count)))
   expect place(boxes, [spot(not_due, count - 1), spot(not_due, count)])
     == List.filled(count, Size(1)) + [0]
 }
 
 test "a search that runs out of effort keeps the placement that it has" {
   spots = [spot(not_due, 2), spot(9, 2), spot(6, 1)]
-  expect improve([0, 0, 2], [5, 1, 1], spots, each(1, 9)) == [0, 0, 2]
+  expect improve([0, 0, 2], loads([5, 1, 1]), spots, each(1, 9)) == [0, 0, 2]
+}
+
+test "a box passes over the spots that don't suit it, even to bury another" {
+  short = Kind { length: :feet20, power: true }
+  expect place([load(1, powered)], [spot(1, 1), spot(1, 1, short), spot(9, 1, powered)]) == [2]
+}
+
+test "a box leaves a later one its only place, even when there's no effort for a search" {
+  (boxes, spots) = ([load(1), load(1, powered)], [spot(1, 1, powered), spot(9, 1)])
+  expect place_one_by_one(boxes, spots) == [1, 0]
+  expect place(boxes, spots) == [1, 0]
 }
 
 // The plain version stacks the boxes up for real, and tries every spot for each.
-data Pile { boxes: List<Int>, room: Int }
+data Pile { boxes: List<Int>, room: Int, kind: Kind }
 
 fn piles_of(spots: [Spot]) -> List<Pile> {
-  spots.map(spot => Pile { boxes: [spot.urgency], room: spot.room })
+  spots.map(spot => Pile { boxes: [spot.urgency], room: spot.room, kind: spot.kind })
 }
 
 // Returns the burials so far, and the one that this box adds, with the most urgent first.
@@ -87,13 +105,13 @@ fn put(edit pile: Pile, box: Int, burials: [Int]) -> List<Int> {
   all.sorted().reversed()
 }
 
-fn fewest_burials(boxes: [Urgency], piles: [Pile], burials: [Int]) -> List<Int>? {
+fn fewest_burials(boxes: [Load], piles: [Pile], burials: [Int]) -> List<Int>? {
   box = boxes.first() else return copy burials
   var best: List<Int>? = none
   for at in 0..piles.size {
-    if piles[at].room == 0 { continue }
+    if piles[at].room == 0 or not piles[at].kind.serves(box.need) { continue }
     var next = copy piles
-    so_far = put(edit next[at], box, burials)
+    so_far = put(edit next[at], box.urgency, burials)
     found = fewest_burials(boxes[1..], next, so_far) else continue
     if best is none or (best is some(other) and found < other) { best = found }
   }
@@ -101,10 +119,14 @@ fn fewest_burials(boxes: [Urgency], piles: [Pile], burials: [Int]) -> List<Int>?
   best
 }
 
-fn expect_the_best(boxes: [Urgency], spots: [Spot]) {
+fn expect_the_best(boxes: [Load], spots: [Spot]) {
   best = fewest_burials(boxes, piles_of(spots), []) else return
   var piles = piles_of(spots), burials = List<Int>()
-  for i, at in place(boxes, spots) { burials = put(edit piles[at], boxes[i], burials) }
+  for i, at in place(boxes, spots) {
+    expect spots[at].kind.serves(boxes[i].need)
+    burials = put(edit piles[at], boxes[i].urgency, burials)
+  }
+
   expect burials == best
   expect piles.all(pile => pile.room >= 0)
 }
@@ -112,19 +134,40 @@ fn expect_the_best(boxes: [Urgency], spots: [Spot]) {
 test "no other placement is better" (seed: u32) {
   var rng = random.new(seed)
   for _ in 0..10 {
-    boxes = List.filled_by(rng.below(6), _ => Urgency(rng.below(10)))
+    boxes = List.filled_by(rng.below(6), _ => load(rng.below(10)))
     spots = List.filled_by(1 + rng.below(4), _ => spot(rng.below(10), rng.below(4)))
     expect_the_best(boxes, spots)
   }
 }
 
+// Has each facility with this chance in 4.
+fn random_kind(edit rng: random.Rng, chance: Int) -> Kind {
+  Kind {
+    length: if rng.below(8) == 0 { :feet20 } else { :feet40 },
+    power: rng.below(4) < chance,
+    approval: rng.below(4) < chance,
+  }
+}
+
+test "nor is one when the boxes and the spots are of mixed kinds" (seed: u32) {
+  var rng = random.new(seed)
+  for _ in 0..10 {
+    boxes = List.filled_by(rng.below(6), _ => load(rng.below(10), random_kind(edit rng, 1)))
+    spots = List.filled_by(1 + rng.below(6), _ => {
+      spot(rng.below(10), rng.below(4), random_kind(edit rng, 2))
+    })
+
+    expect_the_best(boxes, spots)
+  }
+}
+
 // Goes through every placement, with each box's spots in the order that it prefers them.
-fn first_of_the_best(boxes: [Urgency], spots: [Spot], so_far: [Size]) -> (Cost, List<Size>)? {
+fn first_of_the_best(boxes: [Load], spots: [Spot], so_far: [Size]) -> (Cost, List<Size>)? {
   trial = try_out(so_far, boxes, spots)
   box = boxes.get(so_far.size) else return (trial.cost, copy so_far)
   List
     .filled_by(spots.size, at => Size(at))
-    .filter(at => trial.spots[at].room > 0)
+    .filter(at => takes(trial.spots[at], box.need))
     .sorted_by(at => preference(trial.spots[at], box))
     .filter_map(at => first_of_the_best(boxes, spots, so_far + [at]))
     .min_by(found => found.0)
@@ -133,10 +176,11 @@ fn first_of_the_best(boxes: [Urgency], spots: [Spot], so_far: [Size]) -> (Cost, 
 test "the shortlist changes neither the cost nor how ties are settled" (seed: u32) {
   var rng = random.new(seed)
   times = 2 + rng.below(20)
-  boxes = List.filled_by(2 + rng.below(2), _ => Urgency(rng.below(times)))
+  boxes = List.filled_by(2 + rng.below(2), _ => load(rng.below(times)))
   spots = List.filled_by(4 + rng.below(12), _ => Spot {
     height: u8(rng.below(2)),
     room: u8(if rng.below(3) == 0 { rng.below(4) } else { 1 }),
+    kind: ordinary,
     urgency: rng.below(times),
     distance: rng.below(2),
   })

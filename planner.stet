@@ -1,8 +1,9 @@
 // Plans the moves that dig one container out of a yard.
 part proofs/planner
 
+import ./capacity { ordinary }
 import ./moves { Move, Reach, are_legal, is_in_reach, lifts_legally, pile, places_legally }
-import ./placement { Spot, Urgency }
+import ./placement { Load, Spot, Urgency }
 import ./yard {
   Flaw, Slot, Stack, Yard, find_flaw, has_distinct_slots, has_flaw, is_sound, is_within_limits,
 }
@@ -130,7 +131,8 @@ pub fn plan_avoiding(yard: Yard, pickup: Pickup, blocked: [Slot]) -> List<Move> 
   prove are_around(others, source.slot, yard, pickup.reach)
 
   spots = others.map(other => spot_for(other, source.slot, pickup))
-  chosen = placement.place(boxes.map(box => urgency_of(box, pickup)), spots)
+  loads = boxes.map(box => Load { urgency: urgency_of(box, pickup), need: ordinary })
+  chosen = placement.place(loads, spots)
   moves = moves_for(source, others, chosen)
   proof placed_moves_are_legal(yard, pickup.reach, source, others, chosen, moves)
   moves
@@ -210,6 +212,7 @@ fn spot_for(stack: Stack, from: Slot, pickup: Pickup) -> Spot {
   Spot {
     height,
     room: stack.height_limit - height,
+    kind: ordinary,
     urgency: stack.containers.map(box => urgency_of(box, pickup)).max() else placement.not_due,
     distance: (Int(stack.slot.bay) - from.bay).abs() + (Int(stack.slot.row) - from.row).abs(),
   }
