@@ -1,9 +1,10 @@
 // Plans the moves that dig one container out of a yard.
 part proofs/planner
 
-import ./capacity { ordinary }
+import ./capacity { Kind, Space, first_without_place, is_enough, ordinary, tally_boxes, tally_room }
 import ./moves { Move, Reach, are_legal, is_in_reach, lifts_legally, pile, places_legally }
 import ./placement { Load, Spot, Urgency }
+import ./rules { StackingRules, need_of, offer_of }
 import ./yard {
   Flaw, Slot, Stack, Yard, find_flaw, has_distinct_slots, has_flaw, is_sound, is_within_limits,
 }
@@ -14,6 +15,8 @@ pub data Pickup {
   reach: Reach,
   // When other containers' trucks are due, by id. One that isn't here is taken to leave last.
   due: Map<Text, Moment> = Map(),
+  // Where each box may stand. With none, any box may go on any stack.
+  rules: StackingRules? = none,
 }
 
 // Why there's no plan.
@@ -24,6 +27,11 @@ pub type Refusal =
   | out_of_reach(Slot)
   // More boxes are on top of the container than the other stacks in reach can take.
   | no_room(boxes: Size, room: Size)
+  // This is the topmost box in the way that the stacking rules don't describe.
+  | not_in_rules(Text)
+  // Going down from the top, this is the first box that can't be given a stack that suits it, along
+  // with all those above it.
+  | no_suitable_stack(Text)
 
 Refusal is Shown {
   fn text(self) -> Text {
@@ -32,6 +40,8 @@ Refusal is Shown {
       :not_in_yard => "the container isn't in the yard"
       :out_of_reach(slot) => "the container is at {slot}, which the crane can't reach"
       :no_room(boxes, room) => "the stacks in reach have room for {room} of the {boxes} in the way"
+      :not_in_rules(box) => "container {box} isn't in the stacking rules"
+      :no_suitable_stack(box) => "no stack in reach can take container {box}"
     }
   }
 }
@@ -90,6 +100,7 @@ pub spec fn is_justified(refusal: Refusal, yard: Yard, pickup: Pickup) -> Bool {
         and stack.containers[stack.containers.size - 1 - boxes] == pickup.container
         and room == room_without(neighbors(stack.slot, yard, pickup.reach), [])
     }
+    :not_in_rules(_) | :no_suitable_stack(_) => pickup.rules is not none
   }
 }
 
@@ -122,16 +133,17 @@ pub fn plan_avoiding(yard: Yard, pickup: Pickup, blocked: [Slot]) -> List<Move> 
   var others = stacks_around(source.slot, yard, pickup.reach)
   if total_room(others) < boxes.size { fail :no_room(boxes.size, total_room(others)) }
 
-  // Some blocked slots are left out, but the stacks that remain still have room for every box.
-  avoided = blocked[blocks_to_overlook(others, blocked, boxes.size)..]
-  spec around = others
+  loads = loads_for(boxes, pickup)
+  needs = loads.map(load => load.need)
+  spaces = others.map(other => space_in(other, pickup.rules))
+  if first_without_place(needs, spaces) is some(i) { fail :no_suitable_stack(boxes[i]) }
+
+  // Some blocked slots are left out, but the stacks that remain still have a place for every box.
+  avoided = blocked[blocks_to_overlook(needs, others, spaces, blocked)..]
   others.retain(stack => not avoided.has(stack.slot))
-  prove others.sum(stack => stack.height_limit - stack.containers.size)
-    == room_without(around, avoided)
   prove are_around(others, source.slot, yard, pickup.reach)
 
   spots = others.map(other => spot_for(other, source.slot, pickup))
-  loads = boxes.map(box => Load { urgency: urgency_of(box, pickup), need: ordinary })
   chosen = placement.place(loads, spots)
   moves = moves_for(source, others, chosen)
   proof placed_moves_are_legal(yard, pickup.reach, source, others, chosen, moves)
@@ -156,22 +168,29 @@ fn stacks_around(slot: Slot, yard: Yard, reach: Reach) -> List<Stack> {
   yard.stacks.filter(stack => stack.slot != slot and reach.covers(stack.slot))
 }
 
-// Returns how many of the oldest blocks have to be overlooked to make room for the boxes. A slot
-// only counts as free once its latest block is among them.
-fn blocks_to_overlook(stacks: [Stack], blocked: [Slot], boxes: Size) -> Size {
-  proved require is_within_limits(stacks), boxes <= room_without(stacks, [])
-  claim result <= blocked.size and room_without(stacks, blocked[result..]) >= boxes
-  claim every i in 0..result { room_without(stacks, blocked[i..]) < boxes }
+fn loads_for(boxes: [Text], pickup: Pickup) -> List<Load> fails Refusal {
+  var loads = List<Load>()
+  for box in boxes {
+    need = need_of(box, pickup.rules) else fail :not_in_rules(box)
+    loads.push(Load { urgency: urgency_of(box, pickup), need })
+  }
 
-  var room = stacks.sum(stack => if blocked.has(stack.slot) { 0 } else { Int(room_in(stack)) })
-  for at, slot in blocked {
-    invariant room == room_without(stacks, blocked[at..])
+  loads
+}
 
-    if room >= boxes { return at }
-    proof overlooking_frees_a_slot(stacks, blocked, at)
-    if not blocked[at + 1..].has(slot) {
-      room += stacks.sum(stack => if stack.slot == slot { Int(room_in(stack)) } else { 0 })
-    }
+// Returns how many of the oldest blocks have to be overlooked to give each box a place. A slot only
+// counts as free once its latest block is among them. `spaces` has one for each stack.
+fn blocks_to_overlook(needs: [Kind], stacks: [Stack], spaces: [Space], blocked: [Slot]) -> Size {
+  proved require spaces.size == stacks.size
+
+  boxes = tally_boxes(needs)
+  latest_blocks = stacks.map(stack => blocked.find_last_where(slot => slot == stack.slot))
+  for count in 0..blocked.size {
+    free = List.filled_by(spaces.size, at => {
+      if latest_blocks[at] is some(latest) and latest >= count { no_space } else { spaces[at] }
+    })
+
+    if is_enough(tally_room(free), boxes) { return count }
   }
 
   blocked.size
@@ -201,6 +220,15 @@ fn room_in(stack: Stack) -> u8 {
   stack.height_limit - u8(stack.containers.size)
 }
 
+// That of a stack which takes nothing.
+const no_space = Space { kind: ordinary, room: 0 }
+
+fn space_in(stack: Stack, rules: StackingRules?) -> Space {
+  proved require stack.containers.size <= stack.height_limit
+
+  if offer_of(stack, rules) is some(kind) { Space { kind, room: room_in(stack) } } else { no_space }
+}
+
 fn urgency_of(container: Str, pickup: Pickup) -> Urgency {
   placement.urgency_of(pickup.due.get(container))
 }
@@ -208,11 +236,11 @@ fn urgency_of(container: Str, pickup: Pickup) -> Urgency {
 fn spot_for(stack: Stack, from: Slot, pickup: Pickup) -> Spot {
   proved require stack.containers.size <= stack.height_limit
 
-  height = u8(stack.containers.size)
+  space = space_in(stack, pickup.rules)
   Spot {
-    height,
-    room: stack.height_limit - height,
-    kind: ordinary,
+    height: u8(stack.containers.size),
+    room: space.room,
+    kind: space.kind,
     urgency: stack.containers.map(box => urgency_of(box, pickup)).max() else placement.not_due,
     distance: (Int(stack.slot.bay) - from.bay).abs() + (Int(stack.slot.row) - from.row).abs(),
   }

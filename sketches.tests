@@ -2,6 +2,7 @@
 import random
 import ./moves { Move, Reach }
 import ./planner { Pickup }
+import ./rules { BoxRule, SlotRule, StackingRules }
 import ./yard { Slot, Stack, Yard }
 
 pub fn bay(number: Int) -> Slot { Slot { bay: u32(number), row: 0 } }
@@ -28,6 +29,16 @@ pub fn rehandle(container: Str, from: Int, to: Int) -> Move {
 
 pub fn delivery(container: Str, from: Int) -> Move {
   Move { container, from: bay(from), to: :truck }
+}
+
+// Describes every box and slot of a yard as 40 feet, with no need and no facility.
+pub fn plain_rules(yard: Yard) -> StackingRules {
+  box = BoxRule { length: :feet40, is_reefer: false, is_dangerous: false }
+  slot = SlotRule { length: :feet40, has_power: false, is_approved: false }
+  StackingRules {
+    boxes: Map.of(yard.stacks.flat_map(stack => stack.containers), id => (id, box)),
+    slots: Map.of(yard.stacks, stack => (stack.slot, slot)),
+  }
 }
 
 // A few stacks in two rows, in no order. Its containers are some of C0 to C19.

@@ -1,4 +1,4 @@
-// Why the moves that follow a placement are legal, and how much room a blocked slot gives back.
+// Why the moves that follow a placement are legal.
 part of planner
 
 // Says that `others` are different stacks of the yard, all in reach, and that none is in `slot`.
@@ -65,23 +65,5 @@ proof fn placed_moves_are_legal(
 
   prove every i in 0..chosen.size { places_legally(yard, reach, moves[..i], moves[i]) } by {
     other_grows(source, others, chosen, moves, chosen[i], i)
-  }
-}
-
-proof fn overlooking_frees_a_slot(stacks: [Stack], blocked: [Slot], at: Size) {
-  require at < blocked.size
-  claim room_without(stacks, blocked[at + 1..]) - room_without(stacks, blocked[at..])
-    == if blocked[at + 1..].has(blocked[at]) {
-      0
-    } else {
-      stacks.sum(stack => if stack.slot == blocked[at] {
-        stack.height_limit - stack.containers.size
-      } else {
-        0
-      })
-    }
-
-  if not stacks.is_empty() {
-    overlooking_frees_a_slot(stacks[..stacks.size - 1], blocked, at)
   }
 }

@@ -2,7 +2,9 @@
 pub mod simulated;
 
 use std::{collections::BTreeMap, time::SystemTime};
-use stet_reshuffle::{fetch, stet, Crane, Ending, Options, Pickup, Reach, Reason, Report, Yard};
+use stet_reshuffle::{
+    fetch, stet, Crane, Ending, Options, Pickup, Reach, Reason, Report, StackingRules, Yard,
+};
 
 pub struct Controller<C> {
     pub crane: C,
@@ -10,6 +12,8 @@ pub struct Controller<C> {
     pub options: Options,
     /// When each booked container's truck is due. A delivery ends its booking.
     pub bookings: BTreeMap<String, SystemTime>,
+    /// Where each box may stand. While this is `None`, any box may go on any stack.
+    pub rules: Option<StackingRules>,
     /// The yard as the last pickup left it. While this is `None`, a pickup begins with a survey.
     pub yard: Option<Yard>,
 }
@@ -21,6 +25,7 @@ impl<C: Crane> Controller<C> {
             reach,
             options: Options::default(),
             bookings: BTreeMap::new(),
+            rules: None,
             yard: None,
         }
     }
@@ -31,6 +36,7 @@ impl<C: Crane> Controller<C> {
             container: container.into(),
             reach: self.reach,
             due: self.bookings.clone(),
+            rules: self.rules.clone(),
         };
 
         // The yard is taken, so that a pickup that's dropped or aborted leaves no stale one behind.
