@@ -13,6 +13,11 @@ pub fn Kind.serves(self, need: Kind) -> Bool {
   @length == need.length and (@power or not need.power) and (@approval or not need.approval)
 }
 
+// How many of its facilities a box with this need has no use for.
+pub fn Kind.unneeded_by(self, need: Kind) -> Int {
+  Int(@power and not need.power) + Int(@approval and not need.approval)
+}
+
 // How many more boxes a stack can take, and what it offers them.
 pub data Space { kind: Kind, room: u8 }
 

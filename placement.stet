@@ -53,7 +53,14 @@ pub fn place(boxes: [Load], spots: [Spot]) -> List<Size> {
   proved require boxes.size <= spots.sum(spot => spot.room)
   claim result.size == boxes.size and fits(result, spots)
 
-  improve(place_one_by_one(boxes, spots), boxes, spots, search_effort)
+  safest = improve(place_one_by_one(boxes, spots), boxes, spots, :fewer_burials, search_effort)
+  for i, at in safest {
+    if spots[at].kind.unneeded_by(boxes[i].need) > 0 {
+      return improve(safest, boxes, spots, :fewer_facilities, search_effort)
+    }
+  }
+
+  safest
 }
 
 fn place_one_by_one(boxes: [Load], spots: [Spot]) -> List<Size> {
@@ -85,8 +92,20 @@ fn room_in(spots: [Spot]) -> Tally {
 
 fn needs_of(boxes: [Load]) -> Tally { tally_boxes(boxes.map(box => box.need)) }
 
-// Searches depth first for a cheaper placement, and drops each partial one that can't lead to it.
-fn improve(take first: List<Size>, boxes: [Load], spots: [Spot], effort: Int) -> List<Size> {
+type Goal =
+  | fewer_burials
+  // Of the placements that cost no more, the one whose earliest boxes waste the fewest facilities.
+  // That can be one where an earlier box does the burying in place of a later one.
+  | fewer_facilities
+
+// Searches depth first for a better placement, and drops each partial one that can't lead to it.
+fn improve(
+  take first: List<Size>,
+  boxes: [Load],
+  spots: [Spot],
+  goal: Goal,
+  effort: Int,
+) -> List<Size> {
   proved require first.size == boxes.size and fits(first, spots)
   claim result.size == boxes.size and fits(result, spots)
 
@@ -106,14 +125,21 @@ fn improve(take first: List<Size>, boxes: [Load], spots: [Spot], effort: Int) ->
     effort_left -= 1 + candidates.size + boxes.size
     trial = try_out(partial, boxes, candidates)
     rest = boxes[partial.size..]
-    if least_cost(trial, rest, needs) >= best_cost { continue }
+    least = least_cost(trial, rest, needs)
+    if (if goal is :fewer_burials { least >= best_cost } else { least > best_cost }) { continue }
     if is_mixed and not is_enough(room_in(trial.spots), needs_of(rest)) { continue }
 
     if rest.is_empty() {
       (best, best_cost) = (partial.map(at => listed[at]), trial.cost)
       proof shortlisted_placement_fits(partial, listed, spots)
+      if goal is :fewer_facilities { break }
     } else {
-      for at in reverse choices(trial.spots, rest, is_mixed) {
+      var next = choices(trial.spots, rest, is_mixed)
+      if goal is :fewer_facilities {
+        next.sort_by(at => trial.spots[at].kind.unneeded_by(rest[0].need))
+      }
+
+      for at in reverse next {
         if effort_left <= 0 { break }
         effort_left -= partial.size
         pending.push(partial + [at])
@@ -220,10 +246,11 @@ fn open_spots(spots: [Spot], box: Load) -> List<Size> {
 
 fn takes(spot: Spot, need: Kind) -> Bool { spot.room > 0 and spot.kind.serves(need) }
 
-// The lowest is the best spot for a box, leaving aside the boxes that follow it. The closest
-// urgency keeps the safer stacks free for those, or else buries the box that can wait longest.
-fn preference(spot: Spot, box: Load) -> (Bool, Int, Int, Int) {
-  (buries(box, spot), (spot.urgency - box.urgency).abs(), spot.height, spot.distance)
+// The lowest is the best spot for a box, leaving aside the boxes that follow it. If it has to bury
+// a box, that's the one that can wait longest. The closest urgency keeps the safer stacks free.
+fn preference(spot: Spot, box: Load) -> (Int, Int, Int, Int, Int) {
+  gap = spot.urgency - box.urgency
+  (max(gap, 0), spot.kind.unneeded_by(box.need), gap.abs(), spot.height, spot.distance)
 }
 
 // Whether this box would have to be moved again, to get at one that's due before it.

@@ -74,7 +74,7 @@ test "a stack with room for all the boxes isn't mistaken for one with less" {
 
 test "a search that runs out of effort keeps the placement that it has" {
   spots = [spot(not_due, 2), spot(9, 2), spot(6, 1)]
-  expect improve([0, 0, 2], loads([5, 1, 1]), spots, each(1, 9)) == [0, 0, 2]
+  expect improve([0, 0, 2], loads([5, 1, 1]), spots, each(Goal.all), each(1, 9)) == [0, 0, 2]
 }
 
 test "a box passes over the spots that don't suit it, even to bury another" {
@@ -86,6 +86,18 @@ test "a box leaves a later one its only place, even when there's no effort for a
   (boxes, spots) = ([load(1), load(1, powered)], [spot(1, 1, powered), spot(9, 1)])
   expect place_one_by_one(boxes, spots) == [1, 0]
   expect place(boxes, spots) == [1, 0]
+}
+
+test "fewer facilities come after sparing a box, and before the other tie-breaks" {
+  expect place([load(5)], [spot(7, 1), spot(6, 1, powered)]) == [1]
+  expect place([load(5)], [spot(5, 1, powered), Spot { ..spot(1, 1), height: 9, distance: 9 }])
+    == [1]
+  expect place([load(5)], [spot(5, 1, Kind { ..powered, approval: true }), spot(1, 1, powered)])
+    == [1]
+}
+
+test "if one of two boxes has to bury another, the first still takes the fewest facilities" {
+  expect place(loads([1, 1]), [spot(1, 1, powered), spot(9, 1)]) == [1, 0]
 }
 
 // The plain version stacks the boxes up for real, and tries every spot for each.
@@ -168,7 +180,7 @@ fn first_of_the_best(boxes: [Load], spots: [Spot], so_far: [Size]) -> (Cost, Lis
   List
     .filled_by(spots.size, at => Size(at))
     .filter(at => takes(trial.spots[at], box.need))
-    .sorted_by(at => preference(trial.spots[at], box))
+    .sorted_by(at => (spots[at].kind.unneeded_by(box.need), preference(trial.spots[at], box)))
     .filter_map(at => first_of_the_best(boxes, spots, so_far + [at]))
     .min_by(found => found.0)
 }
@@ -181,6 +193,22 @@ test "the shortlist changes neither the cost nor how ties are settled" (seed: u3
     height: u8(rng.below(2)),
     room: u8(if rng.below(3) == 0 { rng.below(4) } else { 1 }),
     kind: ordinary,
+    urgency: rng.below(times),
+    distance: rng.below(2),
+  })
+
+  (_, best) = first_of_the_best(boxes, spots, []) else return
+  expect place(boxes, spots) == best
+}
+
+test "nor does it with mixed kinds, and nor does trying only a box's best few spots" (seed: u32) {
+  var rng = random.new(seed)
+  times = 2 + rng.below(20)
+  boxes = List.filled_by(2 + rng.below(3), _ => load(rng.below(times), random_kind(edit rng, 1)))
+  spots = List.filled_by(4 + rng.below(8), _ => Spot {
+    height: u8(rng.below(2)),
+    room: u8(if rng.below(3) == 0 { rng.below(4) } else { 1 }),
+    kind: random_kind(edit rng, 2),
     urgency: rng.below(times),
     distance: rng.below(2),
   })

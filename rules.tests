@@ -93,6 +93,13 @@ test "a box buries one that's booked, rather than take a reefer's only place" {
   case.expect_moves([("B", 2), ("R", 1)])
 }
 
+test "a box keeps off a facility that it doesn't need, unless that would bury another" {
+  var case = Case(["A B", "", "D"])
+  if each(true, false) { case.slot(1).has_power = true } else { case.slot(1).is_approved = true }
+  case.expect_moves([("B", 2)])
+  Case { ..case, booked: ["D"] }.expect_moves([("B", 1)])
+}
+
 test "a box leaves a later one the facility that it needs" {
   var case = Case(["A X B", "", ""])
   case.slot(1).has_power = true
