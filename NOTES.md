@@ -7,6 +7,9 @@
    slot that's also approved.
 2. Does the stack whose soonest pickup is closest to the box's own count as sparing boxes, or as a
    tie-break? For now it's a tie-break, so fewer facilities come before it.
+3. Should a box ever be moved twice, to get past a slot that stays blocked? With stacking rules, a
+   box may take one of the two slots that suit a reefer below it. If the other then stays blocked,
+   the pickup ends as `too_many_failures`, though the first box could have gone elsewhere.
 
 ## Rules that must always hold
 1. The crane is only ever told to lift the top container of a stack.

@@ -1,7 +1,8 @@
 // Judges a plan by the boxes that it buries. This works from the yard and the bookings, as NOTES.md
 // words the rule, and shares no code with the planner.
 import ./moves { Move }
-import ./planner { Pickup }
+import ./planner { Pickup, Refusal }
+import ./rules { StackingRules }
 import ./yard { Slot, Stack, Yard }
 
 // For each box that's put above one that's due before it, when the soonest of those is due. The
@@ -47,6 +48,21 @@ pub fn burials_of(moves: [Move], yard: Yard, pickup: Pickup) -> Burials {
     .sorted()
 }
 
+// Whether a box may go on a stack, as NOTES.md words that rule.
+pub fn may_stand(id: Str, stack: Stack, rules: StackingRules?) -> Bool {
+  given = rules else return true
+  slot = given.slots.get(stack.slot) else return false
+  box = given.boxes.get(id) else return false
+  for below in stack.containers {
+    other = given.boxes.get(below) else return false
+    if other.length != slot.length { return false }
+  }
+
+  if box.is_reefer and not slot.has_power { return false }
+  if box.is_dangerous and not slot.is_approved { return false }
+  box.length == slot.length
+}
+
 // The boxes in the way, from the top down, and the stacks that they may go to.
 data Dig { boxes: List<Text>, stacks: List<Stack> }
 
@@ -71,11 +87,32 @@ pub fn best_of_every_placement(yard: Yard, pickup: Pickup, blocked: [Slot] = [])
   best_from(dig.boxes, dig.stacks, pickup, [])
 }
 
+// Why a container that's in reach can't be dug out, or none if it can be.
+pub fn expected_refusal(yard: Yard, pickup: Pickup) -> Refusal? {
+  dig = try dig_for(yard, pickup, [])
+  room = dig.stacks.sum(stack => stack.height_limit - stack.containers.size)
+  if room < dig.boxes.size { return :no_room(dig.boxes.size, room) }
+
+  rules = try pickup.rules
+  if dig.boxes.first_where(box => not rules.boxes.has(box)) is some(box) {
+    return :not_in_rules(box)
+  }
+
+  for i, box in dig.boxes {
+    if best_from(dig.boxes[..i + 1], dig.stacks, pickup, []) is none {
+      return :no_suitable_stack(box)
+    }
+  }
+
+  none
+}
+
 fn best_from(boxes: [Text], stacks: [Stack], pickup: Pickup, so_far: [Moment]) -> Burials? {
   box = boxes.first() else return so_far.sorted()
   var best: Burials? = none
   for at, stack in stacks {
     if stack.containers.size == stack.height_limit { continue }
+    if not may_stand(box, stack, pickup.rules) { continue }
     var next = copy stacks
     next[at].containers.push(box)
     found = best_from(boxes[1..], next, pickup, so_far + burials_on(stack, [box], pickup))
@@ -103,6 +140,7 @@ pub fn best_stack_by_stack(yard: Yard, pickup: Pickup) -> Burials? {
       }
 
       if stack.containers.size + boxes.size > stack.height_limit { continue }
+      if not boxes.all(box => may_stand(box, stack, pickup.rules)) { continue }
       burials = burials_on(stack, boxes, pickup)
       for elsewhere, earlier in best {
         if (elsewhere & here) == 0 and earlier is some(others) {

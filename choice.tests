@@ -1,12 +1,16 @@
 // The choice of stacks, from the yard and the bookings all the way to the crane's moves.
 import random
-import ./burials { best_of_every_placement, best_stack_by_stack, burials_of }
+import ./burials {
+  best_of_every_placement, best_stack_by_stack, burials_of, expected_refusal, may_stand,
+}
 import ./crane { Crane }
 import ./fake_crane { FakeCrane }
 import ./moves { Move, Reach, yard_after }
 import ./planner { Pickup, plan }
 import ./reshuffle { Options, fetch }
-import ./sketches { bays, random_block, random_pickup, random_yard, yard_of }
+import ./sketches {
+  bays, plain_rules, random_block, random_pickup, random_rules, random_yard, yard_of,
+}
 import ./yard { Slot, Stack, Yard }
 
 with Crane = FakeCrane { yard: yard_of(0, []), reach: bays(0, 0) }
@@ -28,15 +32,17 @@ test "no other placement buries less than a plan does" (seed: u32) {
 }
 
 test "nor than a replan does, in the surveyed yard and without the blocked slots" (seed: u32) {
+  has_rules = each(false, true)
   var rng = random.new(seed)
   for _ in 0..5 {
     (believed, _) = random_block(edit rng, 3, 2, 4)
-    (actual, pickup) = random_block(edit rng, 3, 2, 4)
+    var (actual, pickup) = random_block(edit rng, 3, 2, 4)
+    if has_rules { pickup.rules = random_rules(edit rng, actual) }
     if best_of_every_placement(believed, pickup) is none { continue }
 
     failures = 1 + rng.below(5)
     is_blocked = rng.below(2) == 0
-    (Crane.yard, Crane.reach) = (actual, pickup.reach)
+    (Crane.yard, Crane.reach, Crane.rules) = (actual, pickup.reach, pickup.rules)
     Crane.script =
       List.filled(failures, :refuse(if is_blocked { :slot_blocked } else { :spreader_wont_lock }))
     moves = fetch(pickup, believed, Options {}).moves.map(record => record.issued)
@@ -128,7 +134,9 @@ test "in a deeper dig, that order only gives way where it spares a later burial"
 test "the two ways of finding the best placement agree" (seed: u32) {
   var rng = random.new(seed)
   for _ in 0..10 {
-    (yard, pickup) = small_yard(edit rng)
+    var (yard, pickup) = small_yard(edit rng)
+    expect best_stack_by_stack(yard, pickup) == best_of_every_placement(yard, pickup)
+    pickup.rules = random_rules(edit rng, yard)
     expect best_stack_by_stack(yard, pickup) == best_of_every_placement(yard, pickup)
   }
 }
@@ -223,4 +231,69 @@ test "a plan is as good however many more stacks are in reach" (seed: u32) {
 
   add_urgent_stacks(edit rng, edit yard, edit pickup, rng.below(3000))
   expect burials_of(plan(yard, pickup), yard, pickup) == best
+}
+
+test "with stacking rules, a plan buries the least, or the right box is refused" (seed: u32) {
+  var rng = random.new(seed)
+  for _ in 0..10 {
+    var (yard, pickup) = if rng.below(2) == 0 {
+      small_yard(edit rng)
+    } else {
+      random_block(edit rng, 4, 2, 5)
+    }
+
+    pickup.rules = random_rules(edit rng, yard)
+    moves = plan(yard, pickup) catch refusal {
+      if refusal is :not_in_yard | :out_of_reach(_) { continue }
+      expect refusal == expected_refusal(yard, pickup)
+      continue
+    }
+
+    expect burials_of(moves, yard, pickup) == best_of_every_placement(yard, pickup)
+  }
+}
+
+fn facilities_of(stack: Stack, pickup: Pickup) -> Int {
+  slot = pickup.rules?.slots.get(stack.slot) else panic("it suits a box, so it's described")
+  Int(slot.has_power) + Int(slot.is_approved)
+}
+
+test "a box only takes more facilities where fewer would bury more, or strand a box" (seed: u32) {
+  var rng = random.new(seed)
+  for _ in 0..5 {
+    var (yard, pickup) = random_block(edit rng, 4, 3, 5)
+    pickup.rules = random_rules(edit rng, yard)
+    if best_stack_by_stack(yard, pickup) is none { continue }
+
+    moves = plan(yard, pickup)
+    for i, move in moves {
+      now = yard_after(yard, moves[..i])
+      chosen = now.stacks.first_where(stack => move.to == :stack(stack.slot)) else continue
+      expect may_stand(move.container, chosen, pickup.rules)
+
+      for stack in now.stacks {
+        if stack.slot == move.from or stack.containers.size == stack.height_limit { continue }
+        if not may_stand(move.container, stack, pickup.rules) { continue }
+        if facilities_of(stack, pickup) >= facilities_of(chosen, pickup) { continue }
+        other = Move { ..move, to: :stack(stack.slot) }
+        later = best_stack_by_stack(yard_after(now, [other]), pickup) else continue
+        expect (burials_of([other], now, pickup) + later).sorted()
+          != burials_of(moves[i..], now, pickup)
+      }
+    }
+  }
+}
+
+test "with stacking rules, a plan is the best there is in a block up to 8 high" (seed: u32) {
+  var rng = random.new(seed)
+  var (yard, pickup) = random_block(edit rng, 20, 6, u8(5 + rng.below(4)))
+  pickup.rules = random_rules(edit rng, yard)
+  best = best_stack_by_stack(yard, pickup) else return
+  expect burials_of(plan(yard, pickup), yard, pickup) == best
+}
+
+test "rules that make every box and slot alike change no plan" (seed: u32) {
+  var rng = random.new(seed)
+  (yard, pickup) = random_block(edit rng, 10, 6, 6)
+  expect plan(yard, Pickup { ..pickup, rules: plain_rules(yard) }) == plan(yard, pickup)
 }

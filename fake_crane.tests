@@ -1,7 +1,9 @@
 // A crane that moves boxes in a yard of its own, and fails the test if it's told to do harm.
 import sim
+import ./burials { may_stand }
 import ./crane { Crane, Fault, MoveRecord }
 import ./moves { Move, Reach }
+import ./rules { StackingRules }
 import ./yard { Slot, Yard }
 
 // What the crane does with a move.
@@ -10,6 +12,7 @@ pub type Behavior = obey | refuse(Fault) | hang | move_and_hang
 pub shared type FakeCrane {
   pub yard: Yard,
   pub reach: Reach,
+  pub rules: StackingRules? = none,
   // One for each of the next moves. It obeys the rest.
   pub script: List<Behavior> = [],
   // How many more moves to each of these slots it finds blocked. Those don't use up the script.
@@ -54,6 +57,7 @@ fn FakeCrane.make(edit self, move: Move) {
     :truck => @on_truck.push(move.container)
     :stack(slot) => {
       to = @index_in_reach(slot)
+      expect may_stand(move.container, @yard.stacks[to], @rules)
       @yard.stacks[to].containers.push(move.container)
       expect @yard.stacks[to].containers.size <= @yard.stacks[to].height_limit
     }

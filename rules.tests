@@ -1,4 +1,5 @@
 // Pickups with stacking rules, from the plan to the report.
+import random
 import ./crane { Crane }
 import ./fake_crane { FakeCrane }
 import ./moves { Move }
@@ -7,7 +8,7 @@ import ./reshuffle { Options, Report, fetch }
 import ./sketches { bay, bays, delivery, plain_rules, rehandle, yard_of }
 import ./yard { Yard, find_flaw }
 
-with Crane = FakeCrane { yard: yard_of(0, []), reach: bays(0, 9) }
+with Crane = FakeCrane { yard: yard_of(0, []), reach: bays(0, 255) }
 
 // A pickup of A, which a test changes before it tries it.
 data Case { yard: Yard, rules: StackingRules, booked: List<Text> = [] }
@@ -25,12 +26,12 @@ fn Case.slot(self, at: Int) -> edit SlotRule {
 
 fn Case.pickup(self) -> Pickup {
   due = Map.of(@booked, id => (id, Moment.from_seconds(60)))
-  Pickup { container: "A", reach: bays(0, 9), due, rules: @rules }
+  Pickup { container: "A", reach: bays(0, 255), due, rules: @rules }
 }
 
 // The caller gives the case's yard, and the crane has `actual`.
 fn Case.fetch_from(self, actual: Yard) -> Report {
-  (Crane.yard, Crane.log) = (actual, [])
+  (Crane.yard, Crane.rules, Crane.log) = (actual, @rules, [])
   fetch(@pickup(), @yard, Options {})
 }
 
@@ -179,6 +180,54 @@ test "a reefer tries the blocked slots with power in turn, and never one without
   expect report.moves.map(record => record.issued)
     == [1, 2, 1, 2].map(to => rehandle("R", 0, to)) + [delivery("A", 0)]
   expect report.ending == :delivered("A") and report.rehandles == 1
+}
+
+test "a box isn't moved twice to free its place for one whose other slot stays blocked" {
+  var case = Case(["A R B", "", "", "D"])
+  case.booked = ["D"]
+  case.box("R").is_reefer = true
+  for at in 1..=2 {
+    case.slot(at).has_power = true
+    case.yard.stacks[at].height_limit = 1
+  }
+
+  // B spares D by taking bay 1, since bay 2 is there for R.
+  Crane.blocks[bay(2)] = 1000
+  report = case.fetch_from(case.yard)
+  expect report.moves.map(record => record.issued)
+    == [rehandle("B", 0, 1)] + List.filled(6, rehandle("R", 0, 2))
+  expect report.ending == :undelivered(:too_many_failures(:fault(:slot_blocked)))
+}
+
+test "the deepest dig gets its places when there's none to spare, even past blocks" (seed: u32) {
+  // Each box has a slot of its own that suits it, and may suit other boxes too.
+  var rng = random.new(seed)
+  count = 1 + rng.below(254)
+  var case = Case(List.filled(count + 1, ""))
+  var ids = List<Text>()
+  for at in 1..=count {
+    slot = SlotRule {
+      length: Length.all[rng.below(3)],
+      has_power: rng.below(2) == 0,
+      is_approved: rng.below(2) == 0,
+    }
+
+    case.slot(at) = slot
+    case.yard.stacks[at].height_limit = 1
+    ids.push("C{at}")
+    case.rules.boxes["C{at}"] = BoxRule {
+      length: slot.length,
+      is_reefer: slot.has_power and rng.below(4) > 0,
+      is_dangerous: slot.is_approved and rng.below(4) > 0,
+    }
+  }
+
+  rng.shuffle(edit ids)
+  case.yard.stacks[0] = Stack { slot: bay(0), height_limit: 255, containers: ["A"] + ids }
+  for _ in 0..2 { Crane.blocks[bay(1 + rng.below(count))] = 1 }
+
+  report = case.fetch_from(case.yard)
+  expect report.ending == :delivered("A") and report.rehandles == count
 }
 
 test "the refusals read as sentences" {

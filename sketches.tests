@@ -1,5 +1,6 @@
 // Short ways to write yards in tests.
 import random
+import ./capacity { Length }
 import ./moves { Move, Reach }
 import ./planner { Pickup }
 import ./rules { BoxRule, SlotRule, StackingRules }
@@ -39,6 +40,36 @@ pub fn plain_rules(yard: Yard) -> StackingRules {
     boxes: Map.of(yard.stacks.flat_map(stack => stack.containers), id => (id, box)),
     slots: Map.of(yard.stacks, stack => (stack.slot, slot)),
   }
+}
+
+// Most boxes are of their slot's length, and a few boxes and slots aren't described. A box's needs
+// have nothing to do with where it stands.
+pub fn random_rules(edit rng: random.Rng, yard: Yard) -> StackingRules {
+  lengths = List.filled_by(1 + rng.below(3), _ => Length.all[rng.below(3)])
+  percent_needing = 10 + rng.below(40)
+  percent_offering = 20 + rng.below(70)
+
+  var rules = StackingRules {}
+  for stack in yard.stacks {
+    length = lengths[rng.below(lengths.size)]
+    has_power = rng.below(100) < percent_offering
+    is_approved = rng.below(100) < percent_offering
+    if rng.below(20) > 0 {
+      rules.slots[stack.slot] = SlotRule { length, has_power, is_approved }
+    }
+
+    is_jumbled = rng.below(5) == 0
+    for id in stack.containers {
+      if rng.below(50) == 0 { continue }
+      rules.boxes[id] = BoxRule {
+        length: if is_jumbled { lengths[rng.below(lengths.size)] } else { length },
+        is_reefer: rng.below(100) < percent_needing,
+        is_dangerous: rng.below(100) < percent_needing,
+      }
+    }
+  }
+
+  rules
 }
 
 // A few stacks in two rows, in no order. Its containers are some of C0 to C19.

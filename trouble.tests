@@ -1,11 +1,13 @@
 // Whole pickups in generated yards, with a crane that goes wrong. The fake crane itself fails the
-// test at a move that lifts from under a box, overfills a stack or leaves its reach.
+// test at a move that lifts from under a box, overfills a stack, leaves its reach or breaks the
+// stacking rules.
 import random
+import ./burials { best_of_every_placement }
 import ./crane { Crane }
 import ./fake_crane { Behavior, FakeCrane }
 import ./planner { Pickup }
 import ./reshuffle { Options, Report, fetch }
-import ./sketches { bays, random_pickup, random_yard, yard_of }
+import ./sketches { bays, random_pickup, random_rules, random_yard, yard_of }
 import ./yard { Slot, Yard }
 
 with Crane = FakeCrane { yard: yard_of(3, ["A B C", "", "D"]), reach: bays(0, 2) }
@@ -88,6 +90,24 @@ test "a faulty crane, and a stale yard to start from" (seed: u32, script: List<B
   }
 }
 
+test "a faulty crane is held to the stacking rules in each replan" (
+  seed: u32,
+  script: List<Behavior>,
+) {
+  var rng = random.new(seed)
+  for _ in 0..20 {
+    yard = random_yard(edit rng)
+    pickup = Pickup { ..random_pickup(edit rng), rules: random_rules(edit rng, yard) }
+    (Crane.yard, Crane.reach, Crane.log, Crane.on_truck) = (yard, pickup.reach, [], [])
+    (Crane.rules, Crane.script) = (pickup.rules, script)
+
+    report = fetch(pickup, yard, Options { max_replans: script.size })
+    expect_the_truth(report, pickup.container, yard)
+    expect (Crane.on_truck == [pickup.container])
+      == (best_of_every_placement(yard, pickup) is not none)
+  }
+}
+
 test "each pickup can be planned from the last one's report" (seed: u32, script: List<Behavior>) {
   var rng = random.new(seed)
   (Crane.yard, Crane.script) = (random_yard(edit rng), script)
@@ -132,6 +152,37 @@ test "slots that stay blocked never keep a pickup from those that clear" (seed: 
     report = fetch(pickup, yard, Options { max_replans: passing + lasting * (passing + 1) })
     expect_the_truth(report, pickup.container, yard)
     expect report.ending is :delivered(_) and report.rehandles == boxes
+  }
+}
+
+// A plan can't know that a slot will stay blocked, so a box that has been moved may have taken the
+// only clear place for a later one. What's judged is the yard as the pickup left it.
+test "with stacking rules, a pickup only gives up if the clear slots can't take the rest" (
+  seed: u32,
+) {
+  var rng = random.new(seed)
+  for _ in 0..20 {
+    yard = random_yard(edit rng)
+    pickup = Pickup { ..random_pickup(edit rng), rules: random_rules(edit rng, yard) }
+    if best_of_every_placement(yard, pickup) is none { continue }
+    (Crane.yard, Crane.reach, Crane.log, Crane.on_truck) = (yard, pickup.reach, [], [])
+    Crane.rules = pickup.rules
+
+    lasting = yard.stacks.filter(_ => rng.below(2) == 0).map(stack => stack.slot)
+    var passing = 0
+    for stack in yard.stacks {
+      tries = rng.below(3)
+      Crane.blocks[stack.slot] = if lasting.has(stack.slot) { Int.max_value() } else { tries }
+      passing += tries
+    }
+
+    // A slot that stays blocked may have a try at first, and after each passing block or rehandle.
+    report = fetch(pickup, yard, Options { max_replans: passing + lasting.size * (passing + 5) })
+    expect_the_truth(report, pickup.container, yard)
+    if report.ending is not :delivered(_) {
+      expect report.ending == :undelivered(:too_many_failures(:fault(:slot_blocked)))
+      expect best_of_every_placement(Crane.yard, pickup, lasting) is none
+    }
   }
 }
 
