@@ -1,8 +1,8 @@
 //! Stands in for the hardware. It panics at a move that a real crane couldn't safely make.
 use std::{collections::VecDeque, future::pending, sync::Mutex, time::SystemTime};
 use stet_reshuffle::{
-    stet::BoxError, Crane, CranePerform, CraneSurvey, Destination, Fault, Move, MoveRecord, Slot,
-    Stack, Yard,
+    stet::BoxError, BoxRule, Crane, CranePerform, CraneSurvey, Destination, Fault, Length, Move,
+    MoveRecord, Slot, SlotRule, Stack, StackingRules, Yard,
 };
 
 /// What the crane does with a move.
@@ -107,5 +107,28 @@ pub fn one_bay(height_limit: u8, rows: &[&str]) -> Yard {
     });
     Yard {
         stacks: stacks.collect(),
+    }
+}
+
+/// Describes every box and slot of a yard as 40 feet, with no need and no facility.
+pub fn plain_rules(yard: &Yard) -> StackingRules {
+    let plain_box = BoxRule {
+        length: Length::Feet40,
+        is_reefer: false,
+        is_dangerous: false,
+    };
+    let plain_slot = SlotRule {
+        length: Length::Feet40,
+        has_power: false,
+        is_approved: false,
+    };
+    let ids = yard.stacks.iter().flat_map(|stack| &stack.containers);
+    StackingRules {
+        boxes: ids.map(|id| (id.clone(), plain_box)).collect(),
+        slots: yard
+            .stacks
+            .iter()
+            .map(|stack| (stack.slot, plain_slot))
+            .collect(),
     }
 }

@@ -1,5 +1,5 @@
 //! What only shows across the boundary: real time, bad values, errors and dropped futures.
-use controller::simulated::{one_bay, Behavior, SimulatedCrane};
+use controller::simulated::{one_bay, plain_rules, Behavior, SimulatedCrane};
 use controller::Controller;
 use std::future::{pending, poll_fn, Future};
 use std::task::Poll;
@@ -379,4 +379,131 @@ fn a_terminal_with_no_room_to_spare_is_dug_out_past_blocked_slots() {
         (report.ending, report.rehandles, report.moves.len()),
         (Ending::Delivered("0-0".into()), 254, 275)
     );
+}
+
+#[test]
+fn the_controller_keeps_its_stacking_rules_and_surveys_before_it_refuses_by_them() {
+    let mut controller = controller_with([]);
+    let mut rules = plain_rules(&usual_yard());
+    rules.boxes.remove("C");
+    rules.boxes.get_mut("B").unwrap().is_dangerous = true;
+    controller.rules = Some(rules.clone());
+
+    let report = block_on(controller.pick_up("A")).unwrap();
+    let undescribed = Refusal::NotInRules("C".into());
+    assert_eq!(
+        report.ending,
+        Ending::Undelivered(Reason::NoPlan(undescribed))
+    );
+
+    // C has left since, which the controller's own yard doesn't show.
+    *controller.crane.yard.lock().unwrap() = one_bay(3, &["A B", "", "D"]);
+    let report = block_on(controller.pick_up("A")).unwrap();
+    let no_place = Refusal::NoSuitableStack("B".into());
+    assert_eq!(report.ending, Ending::Undelivered(Reason::NoPlan(no_place)));
+    assert_eq!(logged(&controller), []);
+
+    rules
+        .slots
+        .get_mut(&Slot { bay: 0, row: 2 })
+        .unwrap()
+        .is_approved = true;
+    controller.rules = Some(rules.clone());
+    let report = block_on(controller.pick_up("A")).unwrap();
+    assert_eq!(report.yard, Some(one_bay(3, &["", "", "D B"])));
+    assert_eq!(controller.rules, Some(rules));
+}
+
+/// A block with every kind of box and slot, where all boxes are booked, and a pickup from the
+/// bottom of a stack that's `depth` high. The other stacks have room for one box each.
+fn mixed_block(stack_count: u32, height_limit: u8, depth: u8) -> (Yard, Pickup) {
+    let lengths = [Length::Feet40, Length::Feet20, Length::Feet45];
+    let reach = Reach {
+        last_bay: u32::MAX,
+        last_row: 9,
+        ..REACH
+    };
+    let mut pickup = Pickup::with_defaults("0-0".into(), reach);
+    let (mut stacks, mut rules) = (Vec::new(), StackingRules::default());
+    for n in 0..stack_count {
+        let slot = Slot {
+            bay: n / 10,
+            row: n % 10,
+        };
+        let length = lengths[n as usize % 3];
+        rules.slots.insert(
+            slot,
+            SlotRule {
+                length,
+                has_power: n % 5 == 0,
+                is_approved: n % 7 == 0,
+            },
+        );
+
+        let (height_limit, height) = if n == 0 {
+            (depth, depth)
+        } else {
+            (height_limit, height_limit - 1)
+        };
+        let containers: Vec<_> = (0..height).map(|tier| format!("{n}-{tier}")).collect();
+        for (tier, id) in containers.iter().enumerate() {
+            // The boxes in the way are due last, so each has to bury another.
+            let seconds =
+                pickup.due.len() as u64 * 7919 % 100_003 + if n == 0 { 100_003 } else { 0 };
+            pickup.due.insert(
+                id.clone(),
+                SystemTime::UNIX_EPOCH + Duration::from_secs(seconds),
+            );
+            rules.boxes.insert(
+                id.clone(),
+                BoxRule {
+                    length,
+                    is_reefer: tier % 2 == 1,
+                    is_dangerous: tier % 3 == 1,
+                },
+            );
+        }
+
+        stacks.push(Stack {
+            slot,
+            height_limit,
+            containers,
+        });
+    }
+
+    pickup.rules = Some(rules);
+    (Yard { stacks }, pickup)
+}
+
+#[test]
+fn a_real_dig_with_stacking_rules_is_planned_within_a_second() {
+    let (yard, pickup) = mixed_block(3_000, 8, 8);
+
+    // The best of a few tries isn't thrown by a busy machine.
+    let times = (0..5).map(|_| {
+        let start = Instant::now();
+        assert_eq!(plan(&yard, &pickup).unwrap().len(), 8);
+        start.elapsed()
+    });
+    assert!(times.min().unwrap() < Duration::from_secs(1));
+}
+
+#[test]
+fn the_tallest_stack_is_dug_out_of_a_whole_terminal_by_the_stacking_rules() {
+    let (yard, pickup) = mixed_block(25_000, 5, u8::MAX);
+    let start = Instant::now();
+    let moves = plan(&yard, &pickup).unwrap();
+    assert!(start.elapsed() < TOO_LONG);
+    assert_eq!(moves.len(), 255);
+
+    let rules = pickup.rules.unwrap();
+    for order in &moves {
+        let Destination::Stack(to) = order.to else {
+            continue;
+        };
+        let (lifted, slot) = (rules.boxes[&order.container], rules.slots[&to]);
+        assert_eq!(lifted.length, slot.length);
+        assert!(slot.has_power || !lifted.is_reefer);
+        assert!(slot.is_approved || !lifted.is_dangerous);
+    }
 }
