@@ -74,16 +74,26 @@ fn place_one_by_one(boxes: [Load], spots: [Spot]) -> List<Size> {
     invariant now.sum(spot => spot.room) == spots.sum(spot => spot.room) - i
 
     later = later.without(box.need)
-    kinds = kinds_to_spare(box.need, room, later)
-    at = now.find_min_by(
-      spot => (spot.room == 0 or not kinds.has(spot.kind), preference(spot, box))
-    ) else panic("there's room for every box")
+    at = best_spot(now, kinds_to_spare(box.need, room, later), box)
+      else panic("there's a place for every box")
     room = room.without(now[at].kind)
     now[at] = with_box(now[at], box)
     placement.push(at)
   }
 
   placement
+}
+
+// Returns the index of the best spot for a box, among those of these kinds that have room.
+fn best_spot(spots: [Spot], kinds: [Kind], box: Load) -> Size? {
+  var best: Size? = none
+  for at, spot in spots {
+    if spot.room == 0 { continue }
+    if best is some(other) and preference(spot, box) >= preference(spots[other], box) { continue }
+    if kinds.has(spot.kind) { best = at }
+  }
+
+  best
 }
 
 fn room_in(spots: [Spot]) -> Tally {

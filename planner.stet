@@ -185,15 +185,19 @@ fn blocks_to_overlook(needs: [Kind], stacks: [Stack], spaces: [Space], blocked: 
 
   boxes = tally_boxes(needs)
   latest_blocks = stacks.map(stack => blocked.find_last_where(slot => slot == stack.slot))
-  for count in 0..blocked.size {
+
+  // Overlooking one more block never takes a place away, so this can search by halves.
+  var low = 0, high = blocked.size
+  while low < high {
+    count = (low + high) / 2
     free = List.filled_by(spaces.size, at => {
       if latest_blocks[at] is some(latest) and latest >= count { no_space } else { spaces[at] }
     })
 
-    if is_enough(tally_room(free), boxes) { return count }
+    if is_enough(tally_room(free), boxes) { high = count } else { low = count + 1 }
   }
 
-  blocked.size
+  high
 }
 
 // Sends the top boxes of `source` to the chosen stacks, and then the next one to the truck.
