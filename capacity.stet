@@ -1,5 +1,6 @@
 // Whether some boxes can all be given places that suit them. Counting settles that, with no search,
 // so the answer is exact however many boxes there are.
+part proofs/capacity
 
 pub type Length = feet20 | feet40 | feet45
 
@@ -21,6 +22,22 @@ pub fn Kind.unneeded_by(self, need: Kind) -> Int {
 // How many more boxes a stack can take, and what it offers them.
 pub data Space { kind: Kind, room: u8 }
 
+// Says that `placement` gives each box the index of a space that serves it, and overfills none.
+pub spec fn is_placement(placement: [Size], needs: [Kind], spaces: [Space]) -> Bool {
+  placement.size == needs.size
+    and (every i, at in placement { at < spaces.size and spaces[at].kind.serves(needs[i]) })
+    and every at, space in spaces { placement.count_of(at) <= space.room }
+}
+
+pub spec fn has_placement(needs: [Kind], spaces: [Space]) -> Bool {
+  opaque
+  any placement: [Size] { is_placement(placement, needs, spaces) }
+}
+
+pub spec fn room_of(spaces: [Space], kind: Kind) -> Int {
+  spaces.sum(space => if space.kind == kind { space.room } else { 0 })
+}
+
 const kind_count = 12
 
 fn Kind.index(self) -> Size { 4 * Int(@length) + 2 * Int(@power) + Int(@approval) }
@@ -28,23 +45,47 @@ fn Kind.index(self) -> Size { 4 * Int(@length) + 2 * Int(@power) + Int(@approval
 // A number of boxes, or of places for them, for each kind.
 pub type Tally { counts: [Size; kind_count] = [0; kind_count] }
 
-fn Tally.of(self, kind: Kind) -> Size { @counts[kind.index()] }
+pub fn Tally.of(self, kind: Kind) -> Size { @counts[kind.index()] }
+
+pub spec fn counts_boxes(boxes: Tally, needs: [Kind]) -> Bool {
+  every kind: Kind { boxes.of(kind) == needs.count_of(kind) }
+}
+
+pub spec fn counts_room(room: Tally, spaces: [Space]) -> Bool {
+  every kind: Kind { room.of(kind) == room_of(spaces, kind) }
+}
 
 pub fn tally_boxes(needs: [Kind]) -> Tally {
+  claim counts_boxes(result, needs)
+
   var boxes = Tally {}
-  for need in needs { boxes.counts[need.index()] += 1 }
+  for i, need in needs {
+    invariant counts_boxes(boxes, needs[..i])
+
+    boxes.counts[need.index()] += 1
+  }
+
   boxes
 }
 
 pub fn tally_room(spaces: [Space]) -> Tally {
+  claim counts_room(result, spaces)
+
   var room = Tally {}
-  for space in spaces { room.counts[space.kind.index()] += space.room }
+  for at, space in spaces {
+    invariant counts_room(room, spaces[..at])
+    invariant every count in room.counts { count <= 255 * at }
+
+    room.counts[space.kind.index()] += space.room
+  }
+
   room
 }
 
 // Returns the tally with one fewer of this kind.
 pub fn Tally.without(self, kind: Kind) -> Tally {
   proved require @of(kind) > 0
+  claim every other: Kind { result.of(other) == @of(other) - Int(other == kind) }
 
   var less = self
   less.counts[kind.index()] -= 1
@@ -73,21 +114,36 @@ fn surplus(room: Tally, boxes: Tally, kind: Kind) -> Int { room.of(kind) - boxes
 
 // Returns the kinds of place that a box can be given, and still leave one for each of the others.
 pub fn kinds_to_spare(need: Kind, room: Tally, others: Tally) -> List<Kind> {
+  claim every kind: Kind { result.has(kind) == can_spare(kind, need, room, others) }
+
   [
     Kind { length: need.length },
     Kind { length: need.length, power: true },
     Kind { length: need.length, approval: true },
     Kind { length: need.length, power: true, approval: true },
-  ].filter(
-    kind => kind.serves(need) and room.of(kind) > 0 and is_enough(room.without(kind), others)
-  )
+  ].filter(kind => can_spare(kind, need, room, others))
+}
+
+pub fn can_spare(kind: Kind, need: Kind, room: Tally, others: Tally) -> Bool {
+  kind.serves(need) and room.of(kind) > 0 and is_enough(room.without(kind), others)
 }
 
 // Returns the index of the first box that can't be placed along with all those before it.
 pub fn first_without_place(needs: [Kind], spaces: [Space]) -> Size? {
+  claim if result is some(i) { i < needs.size }
+  claim if result is none { has_placement(needs, spaces) }
+  claim if result is some(i) {
+    has_placement(needs[..i], spaces) and not has_placement(needs[..i + 1], spaces)
+  }
+
   room = tally_room(spaces)
+  proof counting_is_exact(room, Tally {}, needs[..0], spaces)
   for i in 0..needs.size {
-    if not is_enough(room, tally_boxes(needs[..i + 1])) { return i }
+    invariant has_placement(needs[..i], spaces)
+
+    boxes = tally_boxes(needs[..i + 1])
+    proof counting_is_exact(room, boxes, needs[..i + 1], spaces)
+    if not is_enough(room, boxes) { return i }
   }
 
   none

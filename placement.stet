@@ -2,7 +2,11 @@
 // which are due soon stay on top.
 part proofs/placement
 
-import ./capacity { Kind, Space, Tally, is_enough, kinds_to_spare, tally_boxes, tally_room }
+import ./capacity {
+  can_spare, counting_is_exact, counts_boxes, counts_room, has_placement, room_is_somewhere,
+  room_of, some_kind_can_be_spared, Kind, Space, Tally, is_enough, kinds_to_spare, tally_boxes,
+  tally_room,
+}
 
 // Higher for a box that's due sooner.
 pub type Urgency = Int where -(1 << 60) <= it <= 1 << 60
@@ -28,10 +32,18 @@ pub data Spot {
   distance: Int,
 } where Int(height) + room <= 255
 
-// A placement has the index of a spot for each box. This says that it overfills none of them.
-pub spec fn fits(placement: [Size], spots: [Spot]) -> Bool {
-  (every at in placement { at < spots.size })
+// A placement has the index of a spot for each of the first few boxes. This says that each of those
+// spots serves its box, and that none is overfilled.
+pub spec fn fits(placement: [Size], boxes: [Load], spots: [Spot]) -> Bool {
+  placement.size <= boxes.size
+    and (every i, at in placement { at < spots.size and spots[at].kind.serves(boxes[i].need) })
     and every at, spot in spots { placement.count_of(at) <= spot.room }
+}
+
+pub spec fn needs_in(boxes: [Load]) -> [Kind] { boxes.map(box => box.need) }
+
+pub spec fn spaces_in(spots: [Spot]) -> [Space] {
+  spots.map(spot => Space { kind: spot.kind, room: spot.room })
 }
 
 // For each box that buries another, the most urgent box below it, with the highest first. Of two
@@ -44,14 +56,15 @@ const search_effort = 2_000_000
 
 // Says that `now` is what's left of the spots once a placement has used some of their room.
 spec fn is_left_by(now: [Spot], placement: [Size], spots: [Spot]) -> Bool {
-  now.size == spots.size
-    and every at, spot in spots { now[at].room == spot.room - placement.count_of(at) }
+  now.size == spots.size and every at, spot in spots {
+    now[at].kind == spot.kind and now[at].room == spot.room - placement.count_of(at)
+  }
 }
 
 // Returns the index of a spot for each box. The boxes are in the order that they're lifted.
 pub fn place(boxes: [Load], spots: [Spot]) -> List<Size> {
-  proved require boxes.size <= spots.sum(spot => spot.room)
-  claim result.size == boxes.size and fits(result, spots)
+  proved require has_placement(needs_in(boxes), spaces_in(spots))
+  claim result.size == boxes.size and fits(result, boxes, spots)
 
   safest = improve(place_one_by_one(boxes, spots), boxes, spots, :fewer_burials, search_effort)
   for i, at in safest {
@@ -64,18 +77,24 @@ pub fn place(boxes: [Load], spots: [Spot]) -> List<Size> {
 }
 
 fn place_one_by_one(boxes: [Load], spots: [Spot]) -> List<Size> {
-  proved require boxes.size <= spots.sum(spot => spot.room)
-  claim result.size == boxes.size and fits(result, spots)
+  proved require has_placement(needs_in(boxes), spaces_in(spots))
+  claim result.size == boxes.size and fits(result, boxes, spots)
 
   var placement = List<Size>(), now = copy spots
   var room = room_in(spots), later = needs_of(boxes)
+  proof counting_is_exact(room, later, needs_in(boxes), spaces_in(spots))
   for i, box in boxes {
-    invariant placement.size == i and fits(placement, spots) and is_left_by(now, placement, spots)
-    invariant now.sum(spot => spot.room) == spots.sum(spot => spot.room) - i
+    invariant placement.size == i
+      and fits(placement, boxes, spots)
+      and is_left_by(now, placement, spots)
+    invariant counts_room(room, spaces_in(now)) and counts_boxes(later, needs_in(boxes)[i..])
+    invariant is_enough(room, later)
 
+    proof some_spot_can_be_spared(box.need, room, later, now)
     later = later.without(box.need)
     at = best_spot(now, kinds_to_spare(box.need, room, later), box)
       else panic("there's a place for every box")
+    proof using_a_spot(now, at, with_box(now[at], box))
     room = room.without(now[at].kind)
     now[at] = with_box(now[at], box)
     placement.push(at)
@@ -86,6 +105,14 @@ fn place_one_by_one(boxes: [Load], spots: [Spot]) -> List<Size> {
 
 // Returns the index of the best spot for a box, among those of these kinds that have room.
 fn best_spot(spots: [Spot], kinds: [Kind], box: Load) -> Size? {
+  claim if result is some(at) {
+    at < spots.size and spots[at].room > 0 and kinds.has(spots[at].kind)
+  }
+
+  claim if result is none {
+    every spot in spots { spot.room == 0 or not kinds.has(spot.kind) }
+  }
+
   var best: Size? = none
   for at, spot in spots {
     if spot.room == 0 { continue }
@@ -97,10 +124,16 @@ fn best_spot(spots: [Spot], kinds: [Kind], box: Load) -> Size? {
 }
 
 fn room_in(spots: [Spot]) -> Tally {
+  claim counts_room(result, spaces_in(spots))
+
   tally_room(spots.map(spot => Space { kind: spot.kind, room: spot.room }))
 }
 
-fn needs_of(boxes: [Load]) -> Tally { tally_boxes(boxes.map(box => box.need)) }
+fn needs_of(boxes: [Load]) -> Tally {
+  claim counts_boxes(result, needs_in(boxes))
+
+  tally_boxes(boxes.map(box => box.need))
+}
 
 type Goal =
   | fewer_burials
@@ -116,8 +149,8 @@ fn improve(
   goal: Goal,
   effort: Int,
 ) -> List<Size> {
-  proved require first.size == boxes.size and fits(first, spots)
-  claim result.size == boxes.size and fits(result, spots)
+  proved require first.size == boxes.size and fits(first, boxes, spots)
+  claim result.size == boxes.size and fits(result, boxes, spots)
 
   // The shortlist looks at every spot for each box, and even that may be too much.
   if boxes.is_empty() or spots.size > effort / boxes.size { return first }
@@ -129,8 +162,8 @@ fn improve(
   var best_cost = try_out(first, boxes, spots).cost, best = first
   var pending: List<List<Size>> = [[]], effort_left = effort
   while effort_left > 0 and pending.pop() is some(partial) {
-    invariant best.size == boxes.size and fits(best, spots)
-    invariant every other in pending { other.size <= boxes.size and fits(other, candidates) }
+    invariant best.size == boxes.size and fits(best, boxes, spots)
+    invariant every other in pending { fits(other, boxes, candidates) }
 
     effort_left -= 1 + candidates.size + boxes.size
     trial = try_out(partial, boxes, candidates)
@@ -141,7 +174,7 @@ fn improve(
 
     if rest.is_empty() {
       (best, best_cost) = (partial.map(at => listed[at]), trial.cost)
-      proof shortlisted_placement_fits(partial, listed, spots)
+      proof shortlisted_placement_fits(partial, listed, boxes, spots)
       if goal is :fewer_facilities { break }
     } else {
       var next = choices(trial.spots, rest, is_mixed)
@@ -184,7 +217,7 @@ fn shortlist(boxes: [Load], spots: [Spot]) -> List<Size> {
 data Trial { spots: List<Spot>, cost: Cost }
 
 fn try_out(placement: [Size], boxes: [Load], spots: [Spot]) -> Trial {
-  proved require placement.size <= boxes.size and fits(placement, spots)
+  proved require fits(placement, boxes, spots)
   claim is_left_by(result.spots, placement, spots)
 
   var now = copy spots, cost: Cost = []
@@ -220,7 +253,7 @@ fn add_burial(edit cost: Cost, buried: Urgency) {
 // Among spots that have the same use for the rest, and bury the same, the first is as good as any.
 fn choices(spots: [Spot], rest: [Load], is_mixed: Bool) -> List<Size> {
   require not rest.is_empty()
-  claim every at in result { at < spots.size and spots[at].room > 0 }
+  claim every at in result { at < spots.size and takes(spots[at], rest[0].need) }
 
   box = rest[0]
   var open = open_spots(spots, box)
@@ -243,7 +276,7 @@ fn choices(spots: [Spot], rest: [Load], is_mixed: Bool) -> List<Size> {
 
 // Returns the indexes of the spots that could take this box, with the best for it first.
 fn open_spots(spots: [Spot], box: Load) -> List<Size> {
-  claim every at in result { at < spots.size and spots[at].room > 0 }
+  claim every at in result { at < spots.size and takes(spots[at], box.need) }
 
   var open = List<Size>()
   for at, spot in spots {

@@ -1,10 +1,13 @@
 // Plans the moves that dig one container out of a yard.
 part proofs/planner
 
-import ./capacity { Kind, Space, first_without_place, is_enough, ordinary, tally_boxes, tally_room }
+import ./capacity {
+  counting_is_exact, has_placement, is_placement, only_the_kinds_matter, only_the_total_matters,
+  room_of, witness, Kind, Space, first_without_place, is_enough, ordinary, tally_boxes, tally_room,
+}
 import ./moves { Move, Reach, are_legal, is_in_reach, lifts_legally, pile, places_legally }
-import ./placement { Load, Spot, Urgency }
-import ./rules { StackingRules, need_of, offer_of }
+import ./placement { Load, Spot, Urgency, needs_in, spaces_in }
+import ./rules { StackingRules, is_described, need_of, offer_of, suits }
 import ./yard {
   Flaw, Slot, Stack, Yard, find_flaw, has_distinct_slots, has_flaw, is_sound, is_within_limits,
 }
@@ -76,15 +79,76 @@ spec fn room_without(stacks: [Stack], avoided: [Slot]) -> Int {
   })
 }
 
-// Says that a blocked slot is only used if the boxes in the way have too little room without it and
+// Says that `chosen` gives each box the index of a stack that suits it and isn't avoided, and that
+// it overfills none.
+spec fn is_allowed(
+  chosen: [Size],
+  boxes: [Text],
+  stacks: [Stack],
+  avoided: [Slot],
+  rules: StackingRules?,
+) -> Bool {
+  chosen.size == boxes.size
+    and (every i, at in chosen {
+      at < stacks.size and not avoided.has(stacks[at].slot) and suits(stacks[at], boxes[i], rules)
+    })
+    and every at, stack in stacks {
+      chosen.count_of(at) <= stack.height_limit - stack.containers.size
+    }
+}
+
+// Says that there's some way to give all of the boxes such stacks.
+spec fn can_place(boxes: [Text], stacks: [Stack], avoided: [Slot], rules: StackingRules?) -> Bool {
+  opaque
+  any chosen: [Size] { is_allowed(chosen, boxes, stacks, avoided, rules) }
+}
+
+// Says that each box which is moved to another stack goes to one that suits it.
+pub spec fn keeps_rules(moves: [Move], yard: Yard, rules: StackingRules?) -> Bool {
+  opaque
+  every move in moves {
+    every stack in yard.stacks {
+      if move.to == :stack(stack.slot) { suits(stack, move.container, rules) }
+    }
+  }
+}
+
+// Says that a blocked slot is only used if the boxes in the way can't all be placed without it and
 // the slots that were blocked after it.
-spec fn respects_blocks(moves: [Move], yard: Yard, reach: Reach, blocked: [Slot]) -> Bool {
+spec fn respects_blocks(moves: [Move], yard: Yard, pickup: Pickup, blocked: [Slot]) -> Bool {
+  opaque
+  boxes = moves[..max(moves.size - 1, 0)].map(move => move.container)
   every move in moves {
     every i, slot in blocked {
       if move.to == :stack(slot) {
-        room_without(neighbors(move.from, yard, reach), blocked[i..]) < moves.size - 1
+        not can_place(boxes, neighbors(move.from, yard, pickup.reach), blocked[i..], pickup.rules)
       }
     }
+  }
+}
+
+// The boxes above a container, from the top down. There are none if it isn't in this stack.
+spec fn boxes_above(container: Text, stack: Stack) -> [Text] {
+  tier = stack.containers.find(container) else return []
+  stack.containers[tier + 1..].reversed()
+}
+
+// Says that this is the topmost box in the way that isn't described.
+spec fn is_first_undescribed(box: Text, stack: Stack, pickup: Pickup) -> Bool {
+  opaque
+  boxes_above(pickup.container, stack).first_where(id => not is_described(id, pickup.rules)) == box
+}
+
+// Says that the boxes in the way can't all be placed, even with no slot left out for being blocked,
+// and that this is the first that can't be along with those above it.
+spec fn is_first_unplaceable(box: Text, stack: Stack, yard: Yard, pickup: Pickup) -> Bool {
+  opaque
+  boxes = boxes_above(pickup.container, stack)
+  around = neighbors(stack.slot, yard, pickup.reach)
+  not can_place(boxes, around, [], pickup.rules) and any i in 0..boxes.size {
+    boxes[i] == box
+      and can_place(boxes[..i], around, [], pickup.rules)
+      and not can_place(boxes[..i + 1], around, [], pickup.rules)
   }
 }
 
@@ -100,7 +164,9 @@ pub spec fn is_justified(refusal: Refusal, yard: Yard, pickup: Pickup) -> Bool {
         and stack.containers[stack.containers.size - 1 - boxes] == pickup.container
         and room == room_without(neighbors(stack.slot, yard, pickup.reach), [])
     }
-    :not_in_rules(_) | :no_suitable_stack(_) => pickup.rules is not none
+    :not_in_rules(box) => any stack in yard.stacks { is_first_undescribed(box, stack, pickup) }
+    :no_suitable_stack(box) => pickup.rules is not none
+      and any stack in yard.stacks { is_first_unplaceable(box, stack, yard, pickup) }
   }
 }
 
@@ -110,6 +176,7 @@ export fn plan(yard: Yard, pickup: Pickup) -> List<Move> fails Refusal {
   claim if succeeds { is_sound(yard) and are_legal(yard, pickup.reach, result) }
   claim if succeeds { delivers(result, pickup.container) }
   claim if succeeds { is_shortest(result, yard, pickup.container) }
+  claim if succeeds { keeps_rules(result, yard, pickup.rules) }
   claim if fails Refusal(refusal) { is_justified(refusal, yard, pickup) }
 
   plan_avoiding(yard, pickup, [])
@@ -121,7 +188,8 @@ pub fn plan_avoiding(yard: Yard, pickup: Pickup, blocked: [Slot]) -> List<Move> 
   claim if succeeds { is_sound(yard) and are_legal(yard, pickup.reach, result) }
   claim if succeeds { delivers(result, pickup.container) }
   claim if succeeds { is_shortest(result, yard, pickup.container) }
-  claim if succeeds { respects_blocks(result, yard, pickup.reach, blocked) }
+  claim if succeeds { keeps_rules(result, yard, pickup.rules) }
+  claim if succeeds { respects_blocks(result, yard, pickup, blocked) }
   claim if fails Refusal(refusal) { is_justified(refusal, yard, pickup) }
 
   if find_flaw(yard) is some(flaw) { fail :bad_yard(flaw) }
@@ -136,22 +204,49 @@ pub fn plan_avoiding(yard: Yard, pickup: Pickup, blocked: [Slot]) -> List<Move> 
   loads = loads_for(boxes, pickup)
   needs = loads.map(load => load.need)
   spaces = others.map(other => space_in(other, pickup.rules))
-  if first_without_place(needs, spaces) is some(i) { fail :no_suitable_stack(boxes[i]) }
+  spec around = others
+  prove boxes == boxes_above(pickup.container, source)
+  prove spaces == spaces_without(around, [], pickup.rules)
+  if first_without_place(needs, spaces) is some(i) {
+    proof refusal_names_the_first(i, needs, source, yard, pickup)
+    fail :no_suitable_stack(boxes[i])
+  }
 
   // Some blocked slots are left out, but the stacks that remain still have a place for every box.
-  avoided = blocked[blocks_to_overlook(needs, others, spaces, blocked)..]
+  overlooked = blocks_to_overlook(needs, others, spaces, blocked)
+  avoided = blocked[overlooked..]
   others.retain(stack => not avoided.has(stack.slot))
   prove are_around(others, source.slot, yard, pickup.reach)
 
   spots = others.map(other => spot_for(other, source.slot, pickup))
+  prove spaces_in(spots) == spaces_without(others, [], pickup.rules)
+  prove without_slots(spaces, around, avoided) == spaces_without(around, avoided, pickup.rules)
+  proof leaving_out_is_closing(needs, around, avoided, pickup.rules)
   chosen = placement.place(loads, spots)
   moves = moves_for(source, others, chosen)
+  prove is_placement(chosen, needs, spaces_without(others, [], pickup.rules))
+  proof spaces_stand_for_stacks(chosen, needs, boxes, others, [], pickup.rules)
+  prove moves[..moves.size - 1].map(move => move.container) == boxes
   proof placed_moves_are_legal(yard, pickup.reach, source, others, chosen, moves)
+  proof placed_moves_keep_rules(yard, pickup, source, others, chosen, moves, boxes)
+  proof placed_moves_respect_blocks(
+    yard, pickup, source, others, chosen, moves, needs, blocked, overlooked,
+  )
   moves
 }
 
 // Returns the index of the container's stack, and its tier in that stack.
 fn locate(yard: Yard, container: Text) -> (Size, Size)? {
+  claim if result is some((at, tier)) {
+    at < yard.stacks.size
+      and tier < yard.stacks[at].containers.size
+      and yard.stacks[at].containers.find(container) == tier
+  }
+
+  claim if result is none {
+    every stack in yard.stacks { not stack.containers.has(container) }
+  }
+
   for at, stack in yard.stacks {
     if stack.containers.find(container) is some(tier) { return (at, tier) }
   }
@@ -169,8 +264,18 @@ fn stacks_around(slot: Slot, yard: Yard, reach: Reach) -> List<Stack> {
 }
 
 fn loads_for(boxes: [Text], pickup: Pickup) -> List<Load> fails Refusal {
+  claim if succeeds { result.size == boxes.size }
+  claim if succeeds { are_needs_of(needs_in(result), boxes, pickup.rules) }
+  claim if fails Refusal(refusal) {
+    refusal is :not_in_rules(box)
+      and boxes.first_where(id => not is_described(id, pickup.rules)) == box
+  }
+
   var loads = List<Load>()
-  for box in boxes {
+  for i, box in boxes {
+    invariant are_needs_of(needs_in(loads), boxes[..i], pickup.rules)
+    invariant every id in boxes[..i] { is_described(id, pickup.rules) }
+
     need = need_of(box, pickup.rules) else fail :not_in_rules(box)
     loads.push(Load { urgency: urgency_of(box, pickup), need })
   }
@@ -181,20 +286,33 @@ fn loads_for(boxes: [Text], pickup: Pickup) -> List<Load> fails Refusal {
 // Returns how many of the oldest blocks have to be overlooked to give each box a place. A slot only
 // counts as free once its latest block is among them. `spaces` has one for each stack.
 fn blocks_to_overlook(needs: [Kind], stacks: [Stack], spaces: [Space], blocked: [Slot]) -> Size {
-  proved require spaces.size == stacks.size
+  proved require spaces.size == stacks.size, has_placement(needs, spaces)
+  claim result <= blocked.size
+  claim has_placement(needs, without_slots(spaces, stacks, blocked[result..]))
+  claim result == 0
+    or not has_placement(needs, without_slots(spaces, stacks, blocked[result - 1..]))
 
   boxes = tally_boxes(needs)
   latest_blocks = stacks.map(stack => blocked.find_last_where(slot => slot == stack.slot))
 
   // Overlooking one more block never takes a place away, so this can search by halves.
   var low = 0, high = blocked.size
+  prove without_slots(spaces, stacks, blocked[high..]) == spaces
   while low < high {
+    invariant 0 <= low <= high <= blocked.size
+    invariant has_placement(needs, without_slots(spaces, stacks, blocked[high..]))
+    invariant low == 0
+      or not has_placement(needs, without_slots(spaces, stacks, blocked[low - 1..]))
+
     count = (low + high) / 2
     free = List.filled_by(spaces.size, at => {
       if latest_blocks[at] is some(latest) and latest >= count { no_space } else { spaces[at] }
     })
 
-    if is_enough(tally_room(free), boxes) { high = count } else { low = count + 1 }
+    room = tally_room(free)
+    prove free == without_slots(spaces, stacks, blocked[count..])
+    proof counting_is_exact(room, boxes, needs, free)
+    if is_enough(room, boxes) { high = count } else { low = count + 1 }
   }
 
   high
@@ -229,6 +347,7 @@ const no_space = Space { kind: ordinary, room: 0 }
 
 fn space_in(stack: Stack, rules: StackingRules?) -> Space {
   proved require stack.containers.size <= stack.height_limit
+  claim result == space_of(stack, rules)
 
   if offer_of(stack, rules) is some(kind) { Space { kind, room: room_in(stack) } } else { no_space }
 }

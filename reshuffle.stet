@@ -6,7 +6,7 @@ must not panic
 import tasks
 import ./crane { Crane, Failure, MoveRecord, TimeLimit }
 import ./moves { Move, is_after, legal_moves_leave_a_sound_yard, yard_after }
-import ./planner { Pickup, Refusal, delivers, is_justified, plan_avoiding }
+import ./planner { Pickup, Refusal, delivers, is_justified, keeps_rules, plan_avoiding }
 import ./yard { Slot, Yard, is_sound, places }
 
 // No other export, such as `plan`, can reach the crane and get around the claims on `fetch`.
@@ -200,6 +200,15 @@ export fn fetch(pickup: Pickup, yard: Yard?, options: Options) waits -> Report {
       } else {
         yard == believed
       }
+  }
+
+  // Every plan that's carried out keeps the stacking rules, in the yard as it was last seen.
+  claim before carry_out(moves, _, _) {
+    if Crane.survey called {
+      last Crane.survey returned :seen(seen) and keeps_rules(moves, seen, pickup.rules)
+    } else {
+      yard is some(given) and keeps_rules(moves, given, pickup.rules)
+    }
   }
 
   // Each plan is told of every block so far, in order, so that it can take those slots in turn.

@@ -22,6 +22,25 @@ pub data SlotRule {
 // Entries for those that aren't in the yard are ignored.
 pub data StackingRules { boxes: Map<Text, BoxRule> = Map(), slots: Map<Slot, SlotRule> = Map() }
 
+pub spec fn is_described(container: Text, rules: StackingRules?) -> Bool {
+  given = rules else return true
+  given.boxes.has(container)
+}
+
+// Whether a box may be put on this stack. This doesn't use the kinds that the planner works with,
+// so that a slip in those doesn't get past the claims.
+pub spec fn suits(stack: Stack, container: Text, rules: StackingRules?) -> Bool {
+  given = rules else return true
+  slot = given.slots.get(stack.slot) else return false
+  box = given.boxes.get(container) else return false
+  box.length == slot.length
+    and (if box.is_reefer { slot.has_power })
+    and (if box.is_dangerous { slot.is_approved })
+    and every id in stack.containers {
+      given.boxes.get(id) is some(below) and below.length == slot.length
+    }
+}
+
 // Returns what a box needs of its slot, or none if it isn't described.
 pub fn need_of(container: Str, rules: StackingRules?) -> Kind? {
   given = rules else return ordinary

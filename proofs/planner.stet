@@ -1,4 +1,5 @@
-// Why the moves that follow a placement are legal.
+// Why the moves that follow a placement are legal and keep the stacking rules, and why what's
+// true of kinds and spaces is true of the boxes and stacks that they stand for.
 part of planner
 
 // Says that `others` are different stacks of the yard, all in reach, and that none is in `slot`.
@@ -66,4 +67,273 @@ proof fn placed_moves_are_legal(
   prove every i in 0..chosen.size { places_legally(yard, reach, moves[..i], moves[i]) } by {
     other_grows(source, others, chosen, moves, chosen[i], i)
   }
+}
+
+spec fn are_needs_of(needs: [Kind], boxes: [Text], rules: StackingRules?) -> Bool {
+  needs.size == boxes.size and every i, box in boxes { need_of(box, rules) == needs[i] }
+}
+
+spec fn space_of(stack: Stack, rules: StackingRules?) -> Space {
+  room = stack.height_limit - stack.containers.size
+  if room >= 0 and offer_of(stack, rules) is some(kind) {
+    Space { kind, room: u8(room) }
+  } else {
+    no_space
+  }
+}
+
+spec fn spaces_without(stacks: [Stack], avoided: [Slot], rules: StackingRules?) -> [Space] {
+  stacks.map(stack => if avoided.has(stack.slot) { no_space } else { space_of(stack, rules) })
+}
+
+// `spaces` has one for each stack.
+spec fn without_slots(spaces: [Space], stacks: [Stack], avoided: [Slot]) -> [Space] {
+  require spaces.size == stacks.size
+
+  range_list(0, spaces.size)
+    .map(at => if avoided.has(stacks[at].slot) { no_space } else { spaces[at] })
+}
+
+proof fn kinds_stand_for_rules(stack: Stack, box: Text, need: Kind, rules: StackingRules?) {
+  require need_of(box, rules) == need
+  claim suits(stack, box, rules) == (offer_of(stack, rules) is some(kind) and kind.serves(need))
+}
+
+proof fn spaces_stand_for_stacks(
+  chosen: [Size],
+  needs: [Kind],
+  boxes: [Text],
+  stacks: [Stack],
+  avoided: [Slot],
+  rules: StackingRules?,
+) {
+  require are_needs_of(needs, boxes, rules), is_within_limits(stacks)
+  claim is_placement(chosen, needs, spaces_without(stacks, avoided, rules))
+    == is_allowed(chosen, boxes, stacks, avoided, rules)
+
+  spec spaces = spaces_without(stacks, avoided, rules)
+  if chosen.size == boxes.size and every at in chosen { at < stacks.size } {
+    prove every i, at in chosen {
+      suits(stacks[at], boxes[i], rules)
+        == (offer_of(stacks[at], rules) is some(kind) and kind.serves(needs[i]))
+    } by {
+      kinds_stand_for_rules(stacks[at], boxes[i], needs[i], rules)
+    }
+
+    if is_placement(chosen, needs, spaces) {
+      prove every at in chosen { spaces[at].room > 0 }
+    } else if is_allowed(chosen, boxes, stacks, avoided, rules) {
+      prove every at in 0..stacks.size {
+        if spaces[at].room != stacks[at].height_limit - stacks[at].containers.size {
+          not chosen.has(at)
+        }
+      }
+    }
+  }
+}
+
+proof fn placements_agree(
+  needs: [Kind],
+  boxes: [Text],
+  stacks: [Stack],
+  avoided: [Slot],
+  rules: StackingRules?,
+) {
+  require are_needs_of(needs, boxes, rules), is_within_limits(stacks)
+  claim has_placement(needs, spaces_without(stacks, avoided, rules))
+    == can_place(boxes, stacks, avoided, rules)
+
+  spec spaces = spaces_without(stacks, avoided, rules)
+  prove every chosen: [Size] {
+    if is_placement(chosen, needs, spaces) { can_place(boxes, stacks, avoided, rules) }
+  } by {
+    spaces_stand_for_stacks(chosen, needs, boxes, stacks, avoided, rules)
+  }
+
+  prove every chosen: [Size] {
+    if is_allowed(chosen, boxes, stacks, avoided, rules) { has_placement(needs, spaces) }
+  } by {
+    spaces_stand_for_stacks(chosen, needs, boxes, stacks, avoided, rules)
+    witness(chosen, needs, spaces)
+  }
+}
+
+// With no stacking rules, having a place for every box just means having enough room.
+pub proof fn without_rules_any_room_will_do(boxes: [Text], stacks: [Stack], avoided: [Slot]) {
+  require is_within_limits(stacks), boxes.size <= 1 << 48, stacks.size <= 1 << 48
+  claim can_place(boxes, stacks, avoided, none) == (boxes.size <= room_without(stacks, avoided))
+
+  spec needs = boxes.map(_ => ordinary)
+  spec spaces = spaces_without(stacks, avoided, none)
+  placements_agree(needs, boxes, stacks, avoided, none)
+  only_the_total_matters(needs, spaces)
+  prove spaces.sum(space => space.room) == room_without(stacks, avoided)
+}
+
+// Boxes that can be placed still can with some of the last left out, and with fewer slots avoided.
+proof fn less_is_no_harder(
+  boxes: [Text],
+  count: Size,
+  stacks: [Stack],
+  avoided: [Slot],
+  fewer: [Slot],
+  rules: StackingRules?,
+) {
+  require count <= boxes.size, every slot in fewer { avoided.has(slot) }
+  claim if can_place(boxes, stacks, avoided, rules) {
+    can_place(boxes[..count], stacks, fewer, rules)
+  }
+
+  prove every chosen: [Size] {
+    if is_allowed(chosen, boxes, stacks, avoided, rules) {
+      can_place(boxes[..count], stacks, fewer, rules)
+    }
+  } by {
+    prove is_allowed(chosen[..count], boxes[..count], stacks, fewer, rules)
+  }
+}
+
+proof fn refusal_names_the_first(
+  i: Size,
+  needs: [Kind],
+  source: Stack,
+  yard: Yard,
+  pickup: Pickup,
+) {
+  spec boxes = boxes_above(pickup.container, source)
+  spec around = neighbors(source.slot, yard, pickup.reach)
+  spec spaces = spaces_without(around, [], pickup.rules)
+
+  require are_needs_of(needs, boxes, pickup.rules), is_within_limits(around), i < boxes.size
+  require boxes.size <= room_without(around, []), boxes.size <= 1 << 48, around.size <= 1 << 48
+  require has_placement(needs[..i], spaces), not has_placement(needs[..i + 1], spaces)
+
+  claim pickup.rules is not none and is_first_unplaceable(boxes[i], source, yard, pickup)
+
+  placements_agree(needs[..i], boxes[..i], around, [], pickup.rules)
+  placements_agree(needs[..i + 1], boxes[..i + 1], around, [], pickup.rules)
+  less_is_no_harder(boxes, i + 1, around, [], [], pickup.rules)
+  without_rules_any_room_will_do(boxes, around, [])
+}
+
+proof fn leaving_out_is_closing(
+  needs: [Kind],
+  stacks: [Stack],
+  avoided: [Slot],
+  rules: StackingRules?,
+) {
+  spec left = spaces_without(stacks.filter(stack => not avoided.has(stack.slot)), [], rules)
+  spec closed = spaces_without(stacks, avoided, rules)
+
+  require needs.size <= 1 << 48, stacks.size <= 1 << 48
+
+  claim has_placement(needs, left) == has_placement(needs, closed)
+
+  prove every kind: Kind { room_of(closed, kind) == room_of(left, kind) } by {
+    closed_stacks_add_nothing(stacks, avoided, rules, kind)
+  }
+
+  only_the_kinds_matter(needs, closed, left)
+}
+
+proof fn closed_stacks_add_nothing(
+  stacks: [Stack],
+  avoided: [Slot],
+  rules: StackingRules?,
+  kind: Kind,
+) {
+  claim room_of(spaces_without(stacks, avoided, rules), kind)
+    == room_of(spaces_without(stacks.filter(stack => not avoided.has(stack.slot)), [], rules), kind)
+}
+
+proof fn placed_moves_keep_rules(
+  yard: Yard,
+  pickup: Pickup,
+  source: Stack,
+  others: [Stack],
+  chosen: [Size],
+  moves: [Move],
+  boxes: [Text],
+) {
+  require has_distinct_slots(yard.stacks), are_around(others, source.slot, yard, pickup.reach)
+  require follow(moves, source, others, chosen), is_allowed(chosen, boxes, others, [], pickup.rules)
+  require moves[..moves.size - 1].map(move => move.container) == boxes
+  claim keeps_rules(moves, yard, pickup.rules)
+
+  prove every i, at in chosen { suits(others[at], moves[i].container, pickup.rules) }
+  prove every other in others {
+    every stack in yard.stacks {
+      if stack.slot == other.slot { stack == other }
+    }
+  }
+}
+
+proof fn placed_moves_respect_blocks(
+  yard: Yard,
+  pickup: Pickup,
+  source: Stack,
+  others: [Stack],
+  chosen: [Size],
+  moves: [Move],
+  needs: [Kind],
+  blocked: [Slot],
+  overlooked: Size,
+) {
+  require follow(moves, source, others, chosen), overlooked <= blocked.size
+
+  spec boxes = moves[..moves.size - 1].map(move => move.container)
+  spec around = neighbors(source.slot, yard, pickup.reach)
+
+  require are_needs_of(needs, boxes, pickup.rules), is_within_limits(around)
+  require every other in others { not blocked[overlooked..].has(other.slot) }
+  require overlooked == 0
+    or not has_placement(
+      needs,
+      without_slots(spaces_without(around, [], pickup.rules), around, blocked[overlooked - 1..]),
+    )
+
+  claim respects_blocks(moves, yard, pickup, blocked)
+
+  prove every i in 0..overlooked { not can_place(boxes, around, blocked[i..], pickup.rules) } by {
+    spec latest = blocked[overlooked - 1..]
+    prove without_slots(spaces_without(around, [], pickup.rules), around, latest)
+      == spaces_without(around, latest, pickup.rules)
+    placements_agree(needs, boxes, around, latest, pickup.rules)
+    less_is_no_harder(boxes, boxes.size, around, blocked[i..], latest, pickup.rules)
+  }
+
+  prove every move in moves {
+    every i, slot in blocked {
+      if move.to == :stack(slot) { i < overlooked }
+    }
+  }
+}
+
+// The harm that these moves never do: no box is put above one of another length, even one that an
+// earlier move put there.
+pub proof fn lengths_are_never_mixed(
+  moves: [Move],
+  yard: Yard,
+  rules: StackingRules,
+  stack: Stack,
+  i: Size,
+) {
+  require keeps_rules(moves, yard, rules), yard.stacks.has(stack)
+  require i < moves.size, moves[i].to == :stack(stack.slot)
+  claim rules.boxes.get(moves[i].container) is some(box) and every id in pile(stack, moves[..i]) {
+    rules.boxes.get(id) is some(below) and below.length == box.length
+  }
+
+  prove suits(stack, moves[i].container, rules)
+
+  pile_has_only_arrivals(stack, moves[..i])
+}
+
+proof fn pile_has_only_arrivals(stack: Stack, moves: [Move]) {
+  claim every id in pile(stack, moves) {
+    stack.containers.has(id)
+      or any move in moves { move.container == id and move.to == :stack(stack.slot) }
+  }
+
+  if moves.size > 0 { pile_has_only_arrivals(stack, moves[..moves.size - 1]) }
 }
