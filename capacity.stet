@@ -59,11 +59,7 @@ pub fn tally_boxes(needs: [Kind]) -> Tally {
   claim counts_boxes(result, needs)
 
   var boxes = Tally {}
-  for i, need in needs {
-    invariant counts_boxes(boxes, needs[..i])
-
-    boxes.counts[need.index()] += 1
-  }
+  for need in needs { boxes.counts[need.index()] += 1 }
 
   boxes
 }
@@ -72,12 +68,7 @@ pub fn tally_room(spaces: [Space]) -> Tally {
   claim counts_room(result, spaces)
 
   var room = Tally {}
-  for at, space in spaces {
-    invariant counts_room(room, spaces[..at])
-    invariant every count in room.counts { count <= 255 * at }
-
-    room.counts[space.kind.index()] += space.room
-  }
+  for space in spaces { room.counts[space.kind.index()] += space.room }
 
   room
 }
@@ -139,8 +130,6 @@ pub fn first_without_place(needs: [Kind], spaces: [Space]) -> Size? {
   room = tally_room(spaces)
   proof counting_is_exact(room, Tally {}, needs[..0], spaces)
   for i in 0..needs.size {
-    invariant has_placement(needs[..i], spaces)
-
     boxes = tally_boxes(needs[..i + 1])
     proof counting_is_exact(room, boxes, needs[..i + 1], spaces)
     if not is_enough(room, boxes) { return i }

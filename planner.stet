@@ -272,10 +272,7 @@ fn loads_for(boxes: [Text], pickup: Pickup) -> List<Load> fails Refusal {
   }
 
   var loads = List<Load>()
-  for i, box in boxes {
-    invariant are_needs_of(needs_in(loads), boxes[..i], pickup.rules)
-    invariant every id in boxes[..i] { is_described(id, pickup.rules) }
-
+  for box in boxes {
     need = need_of(box, pickup.rules) else fail :not_in_rules(box)
     loads.push(Load { urgency: urgency_of(box, pickup), need })
   }
@@ -297,10 +294,8 @@ fn blocks_to_overlook(needs: [Kind], stacks: [Stack], spaces: [Space], blocked: 
 
   // Overlooking one more block never takes a place away, so this can search by halves.
   var low = 0, high = blocked.size
-  prove without_slots(spaces, stacks, blocked[high..]) == spaces
   while low < high {
     invariant 0 <= low <= high <= blocked.size
-    invariant has_placement(needs, without_slots(spaces, stacks, blocked[high..]))
     invariant low == 0
       or not has_placement(needs, without_slots(spaces, stacks, blocked[low - 1..]))
 

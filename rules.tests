@@ -2,7 +2,6 @@
 import random
 import ./crane { Crane }
 import ./fake_crane { FakeCrane }
-import ./moves { Move }
 import ./planner { Pickup, Refusal, plan }
 import ./reshuffle { Options, Report, fetch }
 import ./sketches { bay, bays, delivery, plain_rules, rehandle, yard_of }

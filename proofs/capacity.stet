@@ -35,16 +35,6 @@ spec fn with_one_taken(spaces: [Space], at: Size) -> [Space] {
   spaces.with_item_at(at, Space { ..spaces[at], room: spaces[at].room - 1 })
 }
 
-proof fn taking_one(room: Tally, boxes: Tally, needs: [Kind], spaces: [Space], at: Size) {
-  require counts_room(room, spaces), counts_boxes(boxes, needs)
-  require needs.size > 0, at < spaces.size, spaces[at].room > 0
-  claim room.of(spaces[at].kind) > 0 and boxes.of(needs[needs.size - 1]) > 0
-  claim counts_room(room.without(spaces[at].kind), with_one_taken(spaces, at))
-  claim counts_boxes(boxes.without(needs[needs.size - 1]), needs[..needs.size - 1])
-
-  room_is_somewhere(spaces, spaces[at].kind)
-}
-
 proof fn enough_gives_a_placement(room: Tally, boxes: Tally, needs: [Kind], spaces: [Space]) {
   require counts_room(room, spaces), counts_boxes(boxes, needs), is_enough(room, boxes)
   claim has_placement(needs, spaces)
@@ -54,19 +44,10 @@ proof fn enough_gives_a_placement(room: Tally, boxes: Tally, needs: [Kind], spac
     spec earlier = needs[..needs.size - 1]
     spec others = boxes.without(need)
     some_kind_can_be_spared(need, room, boxes)
-    prove every kind: Kind {
-      if can_spare(kind, need, room, others) {
-        any space in spaces { space.kind == kind and space.room > 0 }
-      }
-    } by {
-      room_is_somewhere(spaces, kind)
-    }
 
-    prove any space in spaces { space.room > 0 and can_spare(space.kind, need, room, others) }
     if spaces.find_where(space => space.room > 0 and can_spare(space.kind, need, room, others))
         is some(at) {
       spec left = with_one_taken(spaces, at)
-      taking_one(room, boxes, needs, spaces, at)
       enough_gives_a_placement(room.without(spaces[at].kind), others, earlier, left)
       prove every placement: [Size] {
         if is_placement(placement, earlier, left) { has_placement(needs, spaces) }
@@ -74,8 +55,6 @@ proof fn enough_gives_a_placement(room: Tally, boxes: Tally, needs: [Kind], spac
         witness(placement + [at], needs, spaces)
       }
     }
-  } else {
-    witness([], needs, spaces)
   }
 }
 
@@ -98,7 +77,6 @@ proof fn a_placement_is_enough(
 
   if placement.last() is some(at) {
     spec last = needs.size - 1
-    taking_one(room, boxes, needs, spaces, at)
     a_placement_is_enough(
       room.without(spaces[at].kind),
       boxes.without(needs[last]),
@@ -106,17 +84,11 @@ proof fn a_placement_is_enough(
       needs[..last],
       with_one_taken(spaces, at),
     )
-    sparing_shows_enough(spaces[at].kind, needs[last], room, boxes)
   } else {
     prove every length: Length { is_enough_for(room, boxes, length) } by {
       surpluses_are_counted(room, boxes, needs, spaces, length)
     }
   }
-}
-
-proof fn sparing_shows_enough(kind: Kind, need: Kind, room: Tally, boxes: Tally) {
-  require boxes.of(need) > 0, can_spare(kind, need, room, boxes.without(need))
-  claim is_enough(room, boxes)
 }
 
 spec fn is_counted(room: Tally, boxes: Tally, needs: [Kind], spaces: [Space], kind: Kind) -> Bool {
@@ -167,6 +139,5 @@ pub proof fn only_the_kinds_matter(needs: [Kind], spaces: [Space], others: [Spac
   require every kind: Kind { room_of(spaces, kind) == room_of(others, kind) }
   claim has_placement(needs, spaces) == has_placement(needs, others)
 
-  counting_is_exact(tally_room(spaces), tally_boxes(needs), needs, spaces)
   counting_is_exact(tally_room(spaces), tally_boxes(needs), needs, others)
 }

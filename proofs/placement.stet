@@ -25,13 +25,6 @@ proof fn some_spot_can_be_spared(need: Kind, room: Tally, boxes: Tally, spots: [
   }
 
   some_kind_can_be_spared(need, room, boxes)
-  prove every kind: Kind {
-    if room.of(kind) > 0 {
-      any spot in spots { spot.kind == kind and spot.room > 0 }
-    }
-  } by {
-    room_is_somewhere(spaces_in(spots), kind)
-  }
 }
 
 proof fn using_a_spot(spots: [Spot], at: Size, used: Spot) {

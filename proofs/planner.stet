@@ -94,11 +94,6 @@ spec fn without_slots(spaces: [Space], stacks: [Stack], avoided: [Slot]) -> [Spa
     .map(at => if avoided.has(stacks[at].slot) { no_space } else { spaces[at] })
 }
 
-proof fn kinds_stand_for_rules(stack: Stack, box: Text, need: Kind, rules: StackingRules?) {
-  require need_of(box, rules) == need
-  claim suits(stack, box, rules) == (offer_of(stack, rules) is some(kind) and kind.serves(need))
-}
-
 proof fn spaces_stand_for_stacks(
   chosen: [Size],
   needs: [Kind],
@@ -111,23 +106,10 @@ proof fn spaces_stand_for_stacks(
   claim is_placement(chosen, needs, spaces_without(stacks, avoided, rules))
     == is_allowed(chosen, boxes, stacks, avoided, rules)
 
-  spec spaces = spaces_without(stacks, avoided, rules)
   if chosen.size == boxes.size and every at in chosen { at < stacks.size } {
     prove every i, at in chosen {
       suits(stacks[at], boxes[i], rules)
         == (offer_of(stacks[at], rules) is some(kind) and kind.serves(needs[i]))
-    } by {
-      kinds_stand_for_rules(stacks[at], boxes[i], needs[i], rules)
-    }
-
-    if is_placement(chosen, needs, spaces) {
-      prove every at in chosen { spaces[at].room > 0 }
-    } else if is_allowed(chosen, boxes, stacks, avoided, rules) {
-      prove every at in 0..stacks.size {
-        if spaces[at].room != stacks[at].height_limit - stacks[at].containers.size {
-          not chosen.has(at)
-        }
-      }
     }
   }
 }
@@ -146,15 +128,6 @@ proof fn placements_agree(
   spec spaces = spaces_without(stacks, avoided, rules)
   prove every chosen: [Size] {
     if is_placement(chosen, needs, spaces) { can_place(boxes, stacks, avoided, rules) }
-  } by {
-    spaces_stand_for_stacks(chosen, needs, boxes, stacks, avoided, rules)
-  }
-
-  prove every chosen: [Size] {
-    if is_allowed(chosen, boxes, stacks, avoided, rules) { has_placement(needs, spaces) }
-  } by {
-    spaces_stand_for_stacks(chosen, needs, boxes, stacks, avoided, rules)
-    witness(chosen, needs, spaces)
   }
 }
 
@@ -167,7 +140,6 @@ pub proof fn without_rules_any_room_will_do(boxes: [Text], stacks: [Stack], avoi
   spec spaces = spaces_without(stacks, avoided, none)
   placements_agree(needs, boxes, stacks, avoided, none)
   only_the_total_matters(needs, spaces)
-  prove spaces.sum(space => space.room) == room_without(stacks, avoided)
 }
 
 // Boxes that can be placed still can with some of the last left out, and with fewer slots avoided.
@@ -229,21 +201,7 @@ proof fn leaving_out_is_closing(
 
   claim has_placement(needs, left) == has_placement(needs, closed)
 
-  prove every kind: Kind { room_of(closed, kind) == room_of(left, kind) } by {
-    closed_stacks_add_nothing(stacks, avoided, rules, kind)
-  }
-
   only_the_kinds_matter(needs, closed, left)
-}
-
-proof fn closed_stacks_add_nothing(
-  stacks: [Stack],
-  avoided: [Slot],
-  rules: StackingRules?,
-  kind: Kind,
-) {
-  claim room_of(spaces_without(stacks, avoided, rules), kind)
-    == room_of(spaces_without(stacks.filter(stack => not avoided.has(stack.slot)), [], rules), kind)
 }
 
 proof fn placed_moves_keep_rules(
@@ -259,13 +217,6 @@ proof fn placed_moves_keep_rules(
   require follow(moves, source, others, chosen), is_allowed(chosen, boxes, others, [], pickup.rules)
   require moves[..moves.size - 1].map(move => move.container) == boxes
   claim keeps_rules(moves, yard, pickup.rules)
-
-  prove every i, at in chosen { suits(others[at], moves[i].container, pickup.rules) }
-  prove every other in others {
-    every stack in yard.stacks {
-      if stack.slot == other.slot { stack == other }
-    }
-  }
 }
 
 proof fn placed_moves_respect_blocks(
@@ -323,17 +274,4 @@ pub proof fn lengths_are_never_mixed(
   claim rules.boxes.get(moves[i].container) is some(box) and every id in pile(stack, moves[..i]) {
     rules.boxes.get(id) is some(below) and below.length == box.length
   }
-
-  prove suits(stack, moves[i].container, rules)
-
-  pile_has_only_arrivals(stack, moves[..i])
-}
-
-proof fn pile_has_only_arrivals(stack: Stack, moves: [Move]) {
-  claim every id in pile(stack, moves) {
-    stack.containers.has(id)
-      or any move in moves { move.container == id and move.to == :stack(stack.slot) }
-  }
-
-  if moves.size > 0 { pile_has_only_arrivals(stack, moves[..moves.size - 1]) }
 }
