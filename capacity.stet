@@ -60,7 +60,6 @@ pub fn tally_boxes(needs: [Kind]) -> Tally {
 
   var boxes = Tally {}
   for need in needs { boxes.counts[need.index()] += 1 }
-
   boxes
 }
 
@@ -69,7 +68,6 @@ pub fn tally_room(spaces: [Space]) -> Tally {
 
   var room = Tally {}
   for space in spaces { room.counts[space.kind.index()] += space.room }
-
   room
 }
 

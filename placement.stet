@@ -3,9 +3,8 @@
 part proofs/placement
 
 import ./capacity {
-  can_spare, counting_is_exact, counts_boxes, counts_room, has_placement, room_is_somewhere,
-  room_of, some_kind_can_be_spared, Kind, Space, Tally, is_enough, kinds_to_spare, tally_boxes,
-  tally_room,
+  Kind, Space, Tally, can_spare, counting_is_exact, counts_boxes, counts_room, has_placement,
+  is_enough, kinds_to_spare, room_of, some_kind_can_be_spared, tally_boxes, tally_room,
 }
 
 // Higher for a box that's due sooner.
@@ -76,6 +75,7 @@ pub fn place(boxes: [Load], spots: [Spot]) -> List<Size> {
   safest
 }
 
+// Gives each box its best spot, of those that leave a place for every later box.
 fn place_one_by_one(boxes: [Load], spots: [Spot]) -> List<Size> {
   proved require has_placement(needs_in(boxes), spaces_in(spots))
   claim result.size == boxes.size and fits(result, boxes, spots)

@@ -2,8 +2,8 @@
 part proofs/planner
 
 import ./capacity {
-  counting_is_exact, has_placement, is_placement, only_the_kinds_matter, only_the_total_matters,
-  room_of, witness, Kind, Space, first_without_place, is_enough, ordinary, tally_boxes, tally_room,
+  Kind, Space, counting_is_exact, first_without_place, has_placement, is_enough, is_placement,
+  only_the_kinds_matter, only_the_total_matters, ordinary, tally_boxes, tally_room,
 }
 import ./moves { Move, Reach, are_legal, is_in_reach, lifts_legally, pile, places_legally }
 import ./placement { Load, Spot, Urgency, needs_in, spaces_in }
@@ -219,11 +219,16 @@ pub fn plan_avoiding(yard: Yard, pickup: Pickup, blocked: [Slot]) -> List<Move> 
   prove are_around(others, source.slot, yard, pickup.reach)
 
   spots = others.map(other => spot_for(other, source.slot, pickup))
+
+  // Leaving a stack out comes to the same as giving it no room, as `blocks_to_overlook` did.
   prove spaces_in(spots) == spaces_without(others, [], pickup.rules)
   prove without_slots(spaces, around, avoided) == spaces_without(around, avoided, pickup.rules)
   proof leaving_out_is_closing(needs, around, avoided, pickup.rules)
+
   chosen = placement.place(loads, spots)
   moves = moves_for(source, others, chosen)
+
+  // What `place` claims of kinds and spots carries over to the boxes and the stacks.
   prove is_placement(chosen, needs, spaces_without(others, [], pickup.rules))
   proof spaces_stand_for_stacks(chosen, needs, boxes, others, [], pickup.rules)
   prove moves[..moves.size - 1].map(move => move.container) == boxes
@@ -296,6 +301,9 @@ fn blocks_to_overlook(needs: [Kind], stacks: [Stack], spaces: [Space], blocked: 
   var low = 0, high = blocked.size
   while low < high {
     invariant 0 <= low <= high <= blocked.size
+
+    // Overlooking `high` blocks is enough, and overlooking fewer than `low` isn't.
+    invariant has_placement(needs, without_slots(spaces, stacks, blocked[high..]))
     invariant low == 0
       or not has_placement(needs, without_slots(spaces, stacks, blocked[low - 1..]))
 

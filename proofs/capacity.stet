@@ -25,16 +25,13 @@ pub proof fn some_kind_can_be_spared(need: Kind, room: Tally, boxes: Tally) {
     or can_spare(Kind { ..need, power: true, approval: true }, need, room, others)
 }
 
-pub proof fn room_is_somewhere(spaces: [Space], kind: Kind) {
-  claim (room_of(spaces, kind) > 0) == any space in spaces { space.kind == kind and space.room > 0 }
-}
-
 spec fn with_one_taken(spaces: [Space], at: Size) -> [Space] {
   require at < spaces.size, spaces[at].room > 0
 
   spaces.with_item_at(at, Space { ..spaces[at], room: spaces[at].room - 1 })
 }
 
+// The last box takes a space of a kind that can be spared, and the others have what's left.
 proof fn enough_gives_a_placement(room: Tally, boxes: Tally, needs: [Kind], spaces: [Space]) {
   require counts_room(room, spaces), counts_boxes(boxes, needs), is_enough(room, boxes)
   claim has_placement(needs, spaces)
@@ -58,11 +55,12 @@ proof fn enough_gives_a_placement(room: Tally, boxes: Tally, needs: [Kind], spac
   }
 }
 
-pub proof fn witness(placement: [Size], needs: [Kind], spaces: [Space]) {
+proof fn witness(placement: [Size], needs: [Kind], spaces: [Space]) {
   require is_placement(placement, needs, spaces)
   claim has_placement(needs, spaces)
 }
 
+// Putting a box back, along with the place that served it, never makes a shortage.
 proof fn a_placement_is_enough(
   room: Tally,
   boxes: Tally,
