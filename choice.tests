@@ -292,6 +292,21 @@ test "with stacking rules, a plan is the best there is in a block up to 8 high" 
   expect burials_of(plan(yard, pickup), yard, pickup) == best
 }
 
+test "with stacking rules too, a plan is as good however many stacks are in reach" (seed: u32) {
+  var rng = random.new(seed)
+  var (yard, pickup) = random_block(edit rng, 6, 3, u8(4 + rng.below(5)))
+  var rules = random_rules(edit rng, yard)
+  best = best_stack_by_stack(yard, Pickup { ..pickup, rules }) else return
+
+  // The new stacks get rules of their own, and the block keeps those that it had.
+  add_urgent_stacks(edit rng, edit yard, edit pickup, rng.below(3000))
+  added = random_rules(edit rng, Yard { stacks: yard.stacks.filter(stack => stack.slot.bay >= 6) })
+  for id, rule in added.boxes { rules.boxes[id] = rule }
+  for slot, rule in added.slots { rules.slots[slot] = rule }
+  pickup.rules = rules
+  expect burials_of(plan(yard, pickup), yard, pickup) == best
+}
+
 test "rules that make every box and slot alike change no plan" (seed: u32) {
   var rng = random.new(seed)
   (yard, pickup) = random_block(edit rng, 10, 6, 6)
