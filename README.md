@@ -2,11 +2,11 @@
 
 A library for a container terminal's crane controller, which is written in Rust. It plans the moves
 that dig a container out of the yard's stacks, and keeps boxes that are due soon from being buried.
-It sends each move to the crane with a deadline. If one fails, it asks the crane what's really in
-the yard, and plans again from that.
+Given stacking rules, it puts each box only where it may stand. It sends each move to the crane with
+a deadline. If one fails, it asks the crane what's really in the yard, and plans again from that.
 
 ## Try it
-Build the crate, and run the demo, which serves three trucks with a simulated crane:
+Build the crate, and run the demo, which serves four trucks with a simulated crane:
 
     stet release reshuffle.stet --lib rust -o dist/rust
     cargo run --manifest-path hosts/rust/Cargo.toml
@@ -41,6 +41,40 @@ async fn serve_truck(crane: &impl Crane) -> Result<(), stet::CallError> {
 By default a move gets 5 minutes, a survey gets 1 minute, and a pickup may replan 5 times. `Options`
 changes those.
 
+## Stacking rules
+With no rules, any box may go on any stack. To give some, for `plan` or for `fetch`, set the
+pickup's `rules`. The sample controller has a field of the same name.
+
+```rust
+use stet_reshuffle::{BoxRule, Length, Pickup, Slot, SlotRule, StackingRules};
+
+fn describe(pickup: &mut Pickup) {
+    let reefer = BoxRule { length: Length::Feet40, is_reefer: true, is_dangerous: false };
+    let powered = SlotRule { length: Length::Feet40, has_power: true, is_approved: false };
+
+    let mut rules = StackingRules::default();
+    rules.boxes.insert("R".into(), reefer);
+    rules.slots.insert(Slot { bay: 2, row: 0 }, powered);
+    pickup.rules = Some(rules);
+}
+```
+
+A stack suits a box if its slot takes that length (20, 40 or 45 feet), has power if it's a reefer,
+and is approved if it's dangerous goods. Describe every box and slot in reach, and keep that up to
+date as boxes arrive. A stack takes nothing if its slot isn't described, or if it holds a box that's
+undescribed or isn't of the slot's length. Empty rules are still rules.
+
+Every box in the way gets a stack that suits it. Boxes that are due soon are spared next, and then
+each box takes the slot with the fewest facilities that it doesn't need. There are two more
+refusals, which come after the others:
+
+| Refusal | It names |
+|-|-|
+| `NotInRules` | The topmost box in the way that isn't described |
+| `NoSuitableStack` | The first box, going down, that can't be placed along with all those above it |
+
+**Weights aren't covered, and nor are the distances between classes of dangerous goods.**
+
 ## Your side
 Implement the trait `Crane`, and run one pickup at a time on each crane.
 
@@ -64,9 +98,10 @@ on with the job.
 
 ## What's proved
 These hold for every input, and are about the yard state that the library was given or last
-surveyed. Nothing can show that it matches the real yard. What's said of the report is about pickups
-that return one. The crane's answer only counts if it comes before the library stops waiting. The
-proofs take Stet's own library on trust, and don't cover any Rust.
+surveyed, and the stacking rules that it was given. Nothing can show that those match the real yard.
+What's said of the report is about pickups that return one. The crane's answer only counts if it
+comes before the library stops waiting. The proofs take Stet's own library on trust, and don't cover
+any Rust.
 
 Plans:
 - Every planned move lifts the top container of a stack. None raises a stack above its limit, or
@@ -74,21 +109,27 @@ Plans:
 - A plan ends with the wanted container going to the truck. It has one move for each box above that
   container, and no others, which is the fewest possible.
 - A plan is refused only for a reason that's true, such as too little room in reach.
+- With stacking rules, every box is put on a stack that suits it. None is put above a box of another
+  length, even one that the same plan put there.
+- A plan is refused for want of a suitable stack only if there's no way to give one to every box in
+  the way, however deep the dig is. Both refusals that come from the rules name the box that the
+  table above says, and neither is given to a pickup with no rules.
 - A yard state is found flawed exactly when it has a container in two places, a stack over its
   limit or a slot listed twice, and no plan is made from such a state. The container or slot that
   the flaw names is really at fault.
 
 Pickups:
 - The crane gets only the latest plan's moves, in order. After a failure it gets none until there's
-  been a new survey, and the next plan is made from that survey.
+  been a new survey, and the next plan is made from that survey. Each of those plans keeps the
+  stacking rules.
 - It gets no move once it has answered `CalledOff`, and a pickup makes no more than `max_replans`
   fresh attempts after its first.
 - It gets no move once a survey doesn't show the box whose move between stacks just failed. The
   report then names that box as missing, whatever other reason is true. No box is called missing
   otherwise.
 - A plan only uses a slot that the crane has answered `SlotBlocked` for in that pickup if the boxes
-  in the way have too little room in the unblocked stacks and the slots whose latest block is older.
-  Blocked slots never cause a refusal for want of room.
+  in the way can't all be given suitable places in the unblocked stacks and the slots whose latest
+  block is older. Blocked slots never cause a refusal for want of room, or of a suitable stack.
 - The deadline that's sent with a move is `move_time` after the clock's reading. That the library
   stops waiting then is only tested.
 - The library's code doesn't panic.
@@ -112,9 +153,13 @@ Each survey is also checked for flaws at run time, as it arrives.
   and plans with an exact solver in blocks of 20 bays and 6 rows, 5 or 6 high, and with a known
   answer among up to 3,000 stacks, up to 8 high. The search's effort is limited, so it isn't sure to
   find the best in every yard.
+- With stacking rules, the same comparisons, in blocks up to 8 high, and that a box takes the fewest
+  facilities that it can. A dig of 8 among 3,000 stacks is planned in about a hundredth of a second.
 - That a move or a survey is given up on when its time is over, that an order which may still be on
   its way is waited out, and the default options.
 - That a pickup with enough replans gets past slots that stay blocked, if the others have room.
+  With stacking rules, they have to suit the boxes that are still in the way, and a box that has
+  been moved may have taken the only clear place for a later one.
 - Whether a move with no proper answer is called `timed_out` or `garbled`, and which reason is given
   when several are true and no box is missing.
 - That `move_ended` is called even if the pickup is dropped or aborted.
