@@ -1,15 +1,12 @@
 # Notes
 
 ## Open questions
-1. Is "the fewest facilities that it doesn't need" judged a box at a time, or over the whole dig?
-   For now it's a box at a time, from the top, as the other tie-breaks are. So of two slots with one
-   facility each, a plain box may take the nearer, which has power, and leave a reefer below it to a
-   slot that's also approved.
-2. Does the stack whose soonest pickup is closest to the box's own count as sparing boxes, or as a
-   tie-break? For now it's a tie-break, so fewer facilities come before it.
-3. Should a box ever be moved twice, to get past a slot that stays blocked? With stacking rules, a
-   box may take one of the two slots that suit a reefer below it. If the other then stays blocked,
-   the pickup ends as `too_many_failures`, though the first box could have gone elsewhere.
+1. What should happen when the stacks within the carry can't take every box in the way? The ticket
+   doesn't say, and rules 7 and 12 forbid a refusal. For now the carry gives way, for as few boxes
+   as possible. By rule 10, it also gives way before a blocked slot within it is tried again.
+2. When some boxes have to go beyond the carry, which ones, and how far? For now that's chosen as
+   any stack is, so sparing a booked box can decide which box goes, and can send it to the far end
+   of the reach. It never adds to the number that go.
 
 ## Rules that must always hold
 1. The crane is only ever told to lift the top container of a stack.
@@ -35,6 +32,9 @@
     described, or if it holds a box that's undescribed or isn't of the slot's length.
 12. A pickup is never refused for want of a place when the boxes in the way can all be given
     suitable stacks in reach, however deep the dig is, and whichever slots were blocked.
+13. A box is never taken beyond the carry just to spare a booked box, save a facility or win a tie.
+    Each plan takes as few boxes beyond it as rules 7 and 10 to 12 allow, and so none if the
+    unblocked stacks within it can take them all.
 
 ## Other rules
 - Ids are compared exactly as they're spelled. A height limit is at most 255.
@@ -42,15 +42,18 @@
   put above it. The box that's due soonest is protected first, even if that buries several that are
   due later.
 - A box doesn't bury one that's due at the same time. A booking that's overdue is the most urgent.
-- With stacking rules, a suitable stack for every box in the way comes before sparing any box. Of
+- A suitable stack for every box in the way comes first, then the carry, and then sparing boxes. Of
   the plans that bury the least, each box, from the top down, then takes the slot with the fewest
-  facilities (power, approval) that it doesn't need.
-- After that, of stacks that bury nothing, a box goes on the one whose soonest pickup is closest to
-  its own. Ties go to the lower stack, then the nearer. That gives way where it spares a later
-  burial.
+  facilities (power, approval) that it doesn't need. That's judged a box at a time, and not over the
+  whole dig, so a plain box may take a slot with power, and leave a reefer below it to one that's
+  also approved.
+- Where that leaves a choice of which box goes beyond the carry, the higher box stays within it.
+- After the facilities and that, of stacks that bury nothing, a box goes on the one whose soonest
+  pickup is closest to its own. Ties go to the lower stack, then the nearer. That gives way where it
+  spares a later burial.
 - The search for the best stacks does a fixed amount of work, some milliseconds' worth. A very deep
-  dig gets the best found by then. That never adds a move, or causes a refusal. A wide reach doesn't
-  use that work up.
+  dig gets the best found by then. That never adds a move, takes one more box beyond the carry, or
+  causes a refusal. A wide reach doesn't use that work up.
 - Empty stacking rules are still rules. Entries for boxes or slots that aren't in the yard are
   ignored, and the wanted container and its slot needn't be described.
 - A box that already stands in the wrong place doesn't make the yard flawed, and is only moved if
@@ -66,6 +69,8 @@
 - Each replan works that out afresh, and there's no pause between tries. A slot that counts as free
   is chosen like any other stack. A move that succeeds there doesn't erase its block, but the next
   pickup doesn't remember it.
+- No plan moves a box twice to get past a blocked slot. So if a box has taken one of the two slots
+  that suit a reefer below it, and the other stays blocked, the pickup ends as `too_many_failures`.
 - Only confirmed moves count as rehandles. One that timed out doesn't, even if the crane made it.
 - If the move to the truck fails, and the survey doesn't show the container, the pickup ends as
   `delivery_unconfirmed`, for a person to look into. If there's no survey to go by, the reason says
