@@ -89,6 +89,17 @@ pub fn is_enough(room: Tally, boxes: Tally) -> Bool {
 }
 
 fn is_enough_for(room: Tally, boxes: Tally, length: Length) -> Bool {
+  shortfall_for(room, boxes, length) == 0
+}
+
+// How many of the boxes are left without a place, when as many as possible are given one.
+pub fn shortfall(room: Tally, boxes: Tally) -> Int {
+  shortfall_for(room, boxes, :feet20)
+    + shortfall_for(room, boxes, :feet40)
+    + shortfall_for(room, boxes, :feet45)
+}
+
+fn shortfall_for(room: Tally, boxes: Tally, length: Length) -> Int {
   neither = surplus(room, boxes, Kind { length })
   power = surplus(room, boxes, Kind { length, power: true })
   approval = surplus(room, boxes, Kind { length, approval: true })
@@ -96,7 +107,8 @@ fn is_enough_for(room: Tally, boxes: Tally, length: Length) -> Bool {
 
   // The places with both facilities make up for what the other two kinds lack, and whatever is left
   // over makes up for the plain ones.
-  both + min(power, 0) + min(approval, 0) >= 0 and both + power + approval + neither >= 0
+  worst = min(both + min(power, 0) + min(approval, 0), both + power + approval + neither)
+  max(-worst, 0)
 }
 
 fn surplus(room: Tally, boxes: Tally, kind: Kind) -> Int { room.of(kind) - boxes.of(kind) }

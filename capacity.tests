@@ -58,3 +58,30 @@ test "counting agrees with trying every placement" (seed: u32, lengths: [Length;
     expect placed == needs.size or not can_try_out(needs[..placed + 1], spaces)
   }
 }
+
+// The plain version tries every space for each box, and leaving the box out.
+fn fewest_left_out(needs: [Kind], spaces: [Space]) -> Int {
+  need = needs.first() else return 0
+  var fewest = 1 + fewest_left_out(needs[1..], spaces)
+  for at, space in spaces {
+    if space.room == 0 or not space.kind.serves(need) { continue }
+    var left = copy spaces
+    left[at].room -= 1
+    fewest = min(fewest, fewest_left_out(needs[1..], left))
+  }
+
+  fewest
+}
+
+test "the shortfall is the fewest boxes that can be left out" (seed: u32, lengths: [Length; 2]) {
+  var rng = random.new(seed)
+  for _ in 0..20 {
+    needs = List.filled_by(rng.below(7), _ => random_kind(edit rng, lengths))
+    spaces = List.filled_by(rng.below(6), _ => Space {
+      kind: random_kind(edit rng, lengths),
+      room: u8(rng.below(3)),
+    })
+
+    expect shortfall(tally_room(spaces), tally_boxes(needs)) == fewest_left_out(needs, spaces)
+  }
+}
