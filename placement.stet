@@ -1,10 +1,10 @@
-// Chooses a stack for each box that's in the way, so that each gets one that suits it, and boxes
-// which are due soon stay on top.
+// Chooses a stack for each box that's in the way, so that each gets one that suits it, as few as
+// possible go beyond the carry, and boxes which are due soon stay on top.
 part proofs/placement
 
 import ./capacity {
   Kind, Space, Tally, can_spare, counting_is_exact, counts_boxes, counts_room, has_placement,
-  is_enough, kinds_to_spare, room_of, some_kind_can_be_spared, tally_boxes, tally_room,
+  is_enough, kinds_to_spare, room_of, shortfall, some_kind_can_be_spared, tally_boxes, tally_room,
 }
 
 // Higher for a box that's due sooner.
@@ -29,6 +29,8 @@ pub data Spot {
   urgency: Urgency,
   // How far the crane has to carry a box to get there.
   distance: Int,
+  // Whether it's beyond the pickup's carry.
+  is_far: Bool = false,
 } where Int(height) + room <= 255
 
 // A placement has the index of a spot for each of the first few boxes. This says that each of those
@@ -75,13 +77,14 @@ pub fn place(boxes: [Load], spots: [Spot]) -> List<Size> {
   safest
 }
 
-// Gives each box its best spot, of those that leave a place for every later box.
+// Gives each box its best spot, of those that leave a place for every later box, and don't add to
+// the number that have to go far.
 fn place_one_by_one(boxes: [Load], spots: [Spot]) -> List<Size> {
   proved require has_placement(needs_in(boxes), spaces_in(spots))
   claim result.size == boxes.size and fits(result, boxes, spots)
 
   var placement = List<Size>(), now = copy spots
-  var room = room_in(spots), later = needs_of(boxes)
+  var room = room_in(spots), near = near_room_in(spots), later = needs_of(boxes)
   proof counting_is_exact(room, later, needs_in(boxes), spaces_in(spots))
   for i, box in boxes {
     invariant placement.size == i
@@ -91,11 +94,16 @@ fn place_one_by_one(boxes: [Load], spots: [Spot]) -> List<Size> {
     invariant is_enough(room, later)
 
     proof some_spot_can_be_spared(box.need, room, later, now)
+    must_go_far = shortfall(near, later)
     later = later.without(box.need)
-    at = best_spot(now, kinds_to_spare(box.need, room, later), box)
+    kinds = kinds_to_spare(box.need, room, later)
+    near_kinds = kinds.filter(kind => can_spare_near(kind, near, later, must_go_far))
+    at = best_spot(now, near_kinds, box, is_far: false)
+      else best_spot(now, kinds, box, is_far: true)
       else panic("there's a place for every box")
     proof using_a_spot(now, at, with_box(now[at], box))
     room = room.without(now[at].kind)
+    if not now[at].is_far { near = near.without(now[at].kind) }
     now[at] = with_box(now[at], box)
     placement.push(at)
   }
@@ -103,19 +111,30 @@ fn place_one_by_one(boxes: [Load], spots: [Spot]) -> List<Size> {
   placement
 }
 
-// Returns the index of the best spot for a box, among those of these kinds that have room.
-fn best_spot(spots: [Spot], kinds: [Kind], box: Load) -> Size? {
+// Whether a box can have a near place of this kind, with at most `limit` of the others going far.
+fn can_spare_near(kind: Kind, near: Tally, others: Tally, limit: Int) -> Bool {
+  near.of(kind) > 0 and shortfall(near.without(kind), others) <= limit
+}
+
+// Returns the index of the best spot for a box, among the far or the near ones of these kinds that
+// have room.
+fn best_spot(spots: [Spot], kinds: [Kind], box: Load, is_far: Bool) -> Size? {
   claim if result is some(at) {
-    at < spots.size and spots[at].room > 0 and kinds.has(spots[at].kind)
+    at < spots.size
+      and spots[at].room > 0
+      and kinds.has(spots[at].kind)
+      and spots[at].is_far == is_far
   }
 
   claim if result is none {
-    every spot in spots { spot.room == 0 or not kinds.has(spot.kind) }
+    every spot in spots {
+      spot.room == 0 or not kinds.has(spot.kind) or spot.is_far != is_far
+    }
   }
 
   var best: Size? = none
   for at, spot in spots {
-    if spot.room == 0 { continue }
+    if spot.room == 0 or spot.is_far != is_far { continue }
     if best is some(other) and preference(spot, box) >= preference(spots[other], box) { continue }
     if kinds.has(spot.kind) { best = at }
   }
@@ -127,6 +146,20 @@ fn room_in(spots: [Spot]) -> Tally {
   claim counts_room(result, spaces_in(spots))
 
   tally_room(spots.map(spot => Space { kind: spot.kind, room: spot.room }))
+}
+
+fn near_room_in(spots: [Spot]) -> Tally {
+  tally_room(spots.map(spot => Space {
+    kind: spot.kind,
+    room: if spot.is_far { 0 } else { spot.room },
+  }))
+}
+
+// How many boxes a placement takes beyond the carry.
+fn far_count(placement: [Size], spots: [Spot]) -> Int {
+  proved require every at in placement { at < spots.size }
+
+  placement.count(at => spots[at].is_far)
 }
 
 fn needs_of(boxes: [Load]) -> Tally {
@@ -141,7 +174,8 @@ type Goal =
   // That can be one where an earlier box does the burying in place of a later one.
   | fewer_facilities
 
-// Searches depth first for a better placement, and drops each partial one that can't lead to it.
+// Searches depth first for a better placement that takes no more boxes far, and drops each partial
+// one that can't lead to it.
 fn improve(
   take first: List<Size>,
   boxes: [Load],
@@ -154,10 +188,16 @@ fn improve(
 
   // The shortlist looks at every spot for each box, and even that may be too much.
   if boxes.is_empty() or spots.size > effort / boxes.size { return first }
-  listed = shortlist(boxes, spots)
+  var listed = shortlist(boxes, spots)
+
+  // If no box has to go far, the far spots would only spoil the bound that `least_cost` gives.
+  far_limit = far_count(first, spots)
+  if far_limit == 0 { listed.retain(at => not spots[at].is_far) }
+
   candidates = listed.map(at => spots[at])
   needs = Set.of(boxes.map(box => box.need)).keys()
-  is_mixed = needs.any(need => candidates.any(spot => spot.kind != need))
+  has_far = candidates.any(spot => spot.is_far)
+  is_mixed = has_far or needs.any(need => candidates.any(spot => spot.kind != need))
 
   var best_cost = try_out(first, boxes, spots).cost, best = first
   var pending: List<List<Size>> = [[]], effort_left = effort
@@ -171,6 +211,10 @@ fn improve(
     least = least_cost(trial, rest, needs)
     if (if goal is :fewer_burials { least >= best_cost } else { least > best_cost }) { continue }
     if is_mixed and not is_enough(room_in(trial.spots), needs_of(rest)) { continue }
+    if has_far {
+      must_go_far = shortfall(near_room_in(trial.spots), needs_of(rest))
+      if far_count(partial, candidates) + must_go_far > far_limit { continue }
+    }
 
     if rest.is_empty() {
       (best, best_cost) = (partial.map(at => listed[at]), trial.cost)
@@ -259,13 +303,14 @@ fn choices(spots: [Spot], rest: [Load], is_mixed: Bool) -> List<Size> {
   var open = open_spots(spots, box)
 
   // As in `shortlist`, a box never needs a worse spot than these. So seven boxes have at most 5,040
-  // placements, and the search finishes. With only one kind it does well enough without, and a very
-  // deep dig keeps the answer that it had before there were stacking rules.
+  // placements, and the search finishes. With one kind and none far it does well enough without,
+  // and a very deep dig keeps the answer that it had before there were stacking rules.
   if is_mixed { open.truncate(rest.size) }
 
-  var uses = Set<(Int, Urgency, Kind)>(), chosen = List<Size>()
+  var uses = Set<(Int, Urgency, Kind, Bool)>(), chosen = List<Size>()
   for at in open {
-    use = (min(spots[at].room, rest.size), max(spots[at].urgency, box.urgency), spots[at].kind)
+    spot = spots[at]
+    use = (min(spot.room, rest.size), max(spot.urgency, box.urgency), spot.kind, spot.is_far)
     if uses.has(use) { continue }
     uses.add(use)
     chosen.push(at)
@@ -291,9 +336,9 @@ fn takes(spot: Spot, need: Kind) -> Bool { spot.room > 0 and spot.kind.serves(ne
 
 // The lowest is the best spot for a box, leaving aside the boxes that follow it. If it has to bury
 // a box, that's the one that can wait longest. The closest urgency keeps the safer stacks free.
-fn preference(spot: Spot, box: Load) -> (Int, Int, Int, Int, Int) {
+fn preference(spot: Spot, box: Load) -> (Bool, Int, Int, Int, Int, Int) {
   gap = spot.urgency - box.urgency
-  (max(gap, 0), spot.kind.unneeded_by(box.need), gap.abs(), spot.height, spot.distance)
+  (spot.is_far, max(gap, 0), spot.kind.unneeded_by(box.need), gap.abs(), spot.height, spot.distance)
 }
 
 // Whether this box would have to be moved again, to get at one that's due before it.

@@ -100,6 +100,34 @@ test "if one of two boxes has to bury another, the first still takes the fewest 
   expect place(loads([1, 1]), [spot(1, 1, powered), spot(9, 1)]) == [1, 0]
 }
 
+fn far_off(near: Spot) -> Spot { Spot { ..near, is_far: true } }
+
+test "a box stays near, even to bury another, take a facility or go higher" {
+  near = each(spot(9, 1), spot(1, 1, powered), Spot { ..spot(1, 1), height: 9 })
+  expect place([load(1)], [far_off(spot(1, 1)), near]) == [1]
+}
+
+test "only the boxes that the near spots can't take go far, and the higher ones stay" {
+  spots = [far_off(spot(not_due, 3)), spot(9, 2)]
+  expect place_one_by_one(loads([1, 1, 1]), spots) == [1, 1, 0]
+  expect place(loads([1, 1, 1]), spots) == [1, 1, 0]
+}
+
+test "a box leaves a later one its only near place, even when there's no effort for a search" {
+  boxes = [load(1), load(1, powered)]
+  spots = [spot(1, 1, powered), spot(9, 1), far_off(spot(1, 1, powered))]
+  expect place_one_by_one(boxes, spots) == [1, 0]
+  expect place(boxes, spots) == [1, 0]
+}
+
+test "a box goes far to leave a later one its only place" {
+  expect place([load(1), load(1, powered)], [spot(1, 1, powered), far_off(spot(1, 1))]) == [1, 0]
+}
+
+test "if one of two boxes has to go far, it's the one that would bury another" {
+  expect place(loads([1, 9]), [spot(5, 1), far_off(spot(not_due, 2))]) == [1, 0]
+}
+
 // The plain version stacks the boxes up for real, and tries every spot for each.
 data Pile { boxes: List<Int>, room: Int, kind: Kind }
 
@@ -174,9 +202,10 @@ test "nor is one when the boxes and the spots are of mixed kinds" (seed: u32) {
 }
 
 // Goes through every placement, with each box's spots in the order that it prefers them.
-fn first_of_the_best(boxes: [Load], spots: [Spot], so_far: [Size]) -> (Cost, List<Size>)? {
+fn first_of_the_best(boxes: [Load], spots: [Spot], so_far: [Size]) -> ((Int, Cost), List<Size>)? {
   trial = try_out(so_far, boxes, spots)
-  box = boxes.get(so_far.size) else return (trial.cost, copy so_far)
+  gone_far = Int(so_far.count(at => spots[at].is_far))
+  box = boxes.get(so_far.size) else return ((gone_far, trial.cost), copy so_far)
   List
     .filled_by(spots.size, at => Size(at))
     .filter(at => takes(trial.spots[at], box.need))
@@ -215,4 +244,26 @@ test "nor does it with mixed kinds, and nor does trying only a box's best few sp
 
   (_, best) = first_of_the_best(boxes, spots, []) else return
   expect place(boxes, spots) == best
+}
+
+test "nor does it when some spots are far, and no placement takes fewer boxes far" (seed: u32) {
+  var rng = random.new(seed)
+  for _ in 0..5 {
+    times = 2 + rng.below(20)
+    chance = rng.below(2)
+    boxes =
+      List.filled_by(2 + rng.below(3), _ => load(rng.below(times), random_kind(edit rng, chance)))
+    spots = List.filled_by(3 + rng.below(8), _ => Spot {
+      height: u8(rng.below(2)),
+      room: u8(if rng.below(3) == 0 { rng.below(4) } else { 1 }),
+      kind: random_kind(edit rng, 2 * chance),
+      urgency: rng.below(times),
+      distance: rng.below(2),
+      is_far: rng.below(3) > 0,
+    })
+
+    ((fewest, _), best) = first_of_the_best(boxes, spots, []) else continue
+    expect place(boxes, spots) == best
+    expect place_one_by_one(boxes, spots).count(at => spots[at].is_far) == fewest
+  }
 }
