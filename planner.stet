@@ -20,6 +20,9 @@ pub data Pickup {
   due: Map<Text, Moment> = Map(),
   // Where each box may stand. With none, any box may go on any stack.
   rules: StackingRules? = none,
+  // How many bays from the container's stack a box in the way may go. Only as many go farther as
+  // the stacks within it can't take. With none, a box may go anywhere in reach.
+  carry: u32? = none,
 }
 
 // Why there's no plan.
@@ -363,11 +366,13 @@ fn spot_for(stack: Stack, from: Slot, pickup: Pickup) -> Spot {
   proved require stack.containers.size <= stack.height_limit
 
   space = space_in(stack, pickup.rules)
+  bays = (Int(stack.slot.bay) - from.bay).abs()
   Spot {
     height: u8(stack.containers.size),
     room: space.room,
     kind: space.kind,
     urgency: stack.containers.map(box => urgency_of(box, pickup)).max() else placement.not_due,
-    distance: (Int(stack.slot.bay) - from.bay).abs() + (Int(stack.slot.row) - from.row).abs(),
+    distance: bays + (Int(stack.slot.row) - from.row).abs(),
+    is_far: pickup.carry is some(carry) and bays > carry,
   }
 }

@@ -14,6 +14,8 @@ pub struct Controller<C> {
     pub bookings: BTreeMap<String, SystemTime>,
     /// Where each box may stand. While this is `None`, any box may go on any stack.
     pub rules: Option<StackingRules>,
+    /// How many bays a box in the way may be carried. While this is `None`, it may go anywhere.
+    pub carry: Option<u32>,
     /// The yard as the last pickup left it. While this is `None`, a pickup begins with a survey.
     pub yard: Option<Yard>,
 }
@@ -26,6 +28,7 @@ impl<C: Crane> Controller<C> {
             options: Options::default(),
             bookings: BTreeMap::new(),
             rules: None,
+            carry: None,
             yard: None,
         }
     }
@@ -37,6 +40,7 @@ impl<C: Crane> Controller<C> {
             reach: self.reach,
             due: self.bookings.clone(),
             rules: self.rules.clone(),
+            carry: self.carry,
         };
 
         // The yard is taken, so that a pickup that's dropped or aborted leaves no stale one behind.
