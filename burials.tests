@@ -1,5 +1,5 @@
-// Judges a plan by the boxes that it buries. This works from the yard and the bookings, as NOTES.md
-// words the rule, and shares no code with the planner.
+// Judges a plan by the boxes that it takes beyond the carry, and those that it buries. This works
+// from the yard and the pickup, as NOTES.md words the rules, and shares no code with the planner.
 import ./moves { Move }
 import ./planner { Pickup, Refusal }
 import ./rules { StackingRules }
@@ -19,9 +19,25 @@ fn is_better(a: [Moment], b: [Moment]) -> Bool {
   false
 }
 
-fn keep_better(edit best: Burials?, found: Burials) {
-  if best is some(other) and not is_better(found, other) { return }
+// `beyond` is how many boxes go beyond the carry, which comes before what's buried.
+pub data Score { beyond: Int = 0, burials: Burials = [] }
+
+fn Score.plus(self, other: Score) -> Score {
+  Score { beyond: @beyond + other.beyond, burials: (@burials + other.burials).sorted() }
+}
+
+fn keep_better(edit best: Score?, found: Score) {
+  if best is some(other) {
+    if found.beyond > other.beyond { return }
+    if found.beyond == other.beyond and not is_better(found.burials, other.burials) { return }
+  }
+
   best = found
+}
+
+pub fn is_within_carry(slot: Slot, from: Slot, pickup: Pickup) -> Bool {
+  carry = pickup.carry else return true
+  Int(from.bay) - carry <= slot.bay <= Int(from.bay) + carry
 }
 
 // What's buried by putting these boxes on a stack, in this order.
@@ -48,6 +64,23 @@ pub fn burials_of(moves: [Move], yard: Yard, pickup: Pickup) -> Burials {
     .sorted()
 }
 
+// The score for putting these boxes from the slot `from` on a stack, in this order.
+fn score_on(stack: Stack, boxes: [Text], from: Slot, pickup: Pickup) -> Score {
+  Score {
+    beyond: if is_within_carry(stack.slot, from, pickup) { 0 } else { boxes.size },
+    burials: burials_on(stack, boxes, pickup),
+  }
+}
+
+pub fn score_of(moves: [Move], yard: Yard, pickup: Pickup) -> Score {
+  Score {
+    beyond: moves.count(
+      move => move.to is :stack(to) and not is_within_carry(to, move.from, pickup)
+    ),
+    burials: burials_of(moves, yard, pickup),
+  }
+}
+
 // Whether a box may go on a stack, as NOTES.md words that rule.
 pub fn may_stand(id: Str, stack: Stack, rules: StackingRules?) -> Bool {
   given = rules else return true
@@ -64,7 +97,7 @@ pub fn may_stand(id: Str, stack: Stack, rules: StackingRules?) -> Bool {
 }
 
 // The boxes in the way, from the top down, and the stacks that they may go to.
-data Dig { boxes: List<Text>, stacks: List<Stack> }
+data Dig { from: Slot, boxes: List<Text>, stacks: List<Stack> }
 
 fn is_in_reach(slot: Slot, pickup: Pickup) -> Bool {
   pickup.reach.first_bay <= slot.bay <= pickup.reach.last_bay
@@ -76,15 +109,16 @@ fn dig_for(yard: Yard, pickup: Pickup, blocked: [Slot]) -> Dig? {
   source = try in_reach.first_where(stack => stack.containers.has(pickup.container))
   from_top = source.containers.reversed()
   Dig {
+    from: source.slot,
     boxes: copy from_top[..try from_top.find(pickup.container)],
     stacks: in_reach.filter(stack => stack.slot != source.slot and not blocked.has(stack.slot)),
   }
 }
 
 // Tries every stack for every box. Returns none if there's no plan without the blocked slots.
-pub fn best_of_every_placement(yard: Yard, pickup: Pickup, blocked: [Slot] = []) -> Burials? {
+pub fn best_of_every_placement(yard: Yard, pickup: Pickup, blocked: [Slot] = []) -> Score? {
   dig = try dig_for(yard, pickup, blocked)
-  best_from(dig.boxes, dig.stacks, pickup, [])
+  best_from(dig.boxes, dig.from, dig.stacks, pickup, Score {})
 }
 
 // Why a container that's in reach can't be dug out, or none if it can be.
@@ -99,7 +133,7 @@ pub fn expected_refusal(yard: Yard, pickup: Pickup) -> Refusal? {
   }
 
   for i, box in dig.boxes {
-    if best_from(dig.boxes[..i + 1], dig.stacks, pickup, []) is none {
+    if best_from(dig.boxes[..i + 1], dig.from, dig.stacks, pickup, Score {}) is none {
       return :no_suitable_stack(box)
     }
   }
@@ -107,15 +141,16 @@ pub fn expected_refusal(yard: Yard, pickup: Pickup) -> Refusal? {
   none
 }
 
-fn best_from(boxes: [Text], stacks: [Stack], pickup: Pickup, so_far: [Moment]) -> Burials? {
-  box = boxes.first() else return so_far.sorted()
-  var best: Burials? = none
+fn best_from(boxes: [Text], from: Slot, stacks: [Stack], pickup: Pickup, so_far: Score) -> Score? {
+  box = boxes.first() else return so_far
+  var best: Score? = none
   for at, stack in stacks {
     if stack.containers.size == stack.height_limit { continue }
     if not may_stand(box, stack, pickup.rules) { continue }
     var next = copy stacks
     next[at].containers.push(box)
-    found = best_from(boxes[1..], next, pickup, so_far + burials_on(stack, [box], pickup))
+    found =
+      best_from(boxes[1..], from, next, pickup, so_far.plus(score_on(stack, [box], from, pickup)))
     keep_better(edit best, found else continue)
   }
 
@@ -124,13 +159,13 @@ fn best_from(boxes: [Text], stacks: [Stack], pickup: Pickup, so_far: [Moment]) -
 
 // Gives the same answer, and is quick enough for a whole block. What's buried in one stack doesn't
 // depend on the others, so this takes a stack at a time, and tries each set of the boxes on it.
-pub fn best_stack_by_stack(yard: Yard, pickup: Pickup) -> Burials? {
+pub fn best_stack_by_stack(yard: Yard, pickup: Pickup) -> Score? {
   dig = try dig_for(yard, pickup, [])
 
   // A set of boxes is a number with a bit for each. `best` is for the stacks so far.
   sets = 1 << dig.boxes.size
-  var best = List<Burials?>.filled(sets, none)
-  best[0] = []
+  var best = List<Score?>.filled(sets, none)
+  best[0] = Score {}
   for stack in dig.stacks {
     var next = copy best
     for here in 1..sets {
@@ -141,10 +176,10 @@ pub fn best_stack_by_stack(yard: Yard, pickup: Pickup) -> Burials? {
 
       if stack.containers.size + boxes.size > stack.height_limit { continue }
       if not boxes.all(box => may_stand(box, stack, pickup.rules)) { continue }
-      burials = burials_on(stack, boxes, pickup)
+      score = score_on(stack, boxes, dig.from, pickup)
       for elsewhere, earlier in best {
         if (elsewhere & here) == 0 and earlier is some(others) {
-          keep_better(edit next[elsewhere | here], (others + burials).sorted())
+          keep_better(edit next[elsewhere | here], others.plus(score))
         }
       }
     }

@@ -1,7 +1,8 @@
 // The choice of stacks, from the yard and the bookings all the way to the crane's moves.
 import random
 import ./burials {
-  best_of_every_placement, best_stack_by_stack, burials_of, expected_refusal, may_stand,
+  best_of_every_placement, best_stack_by_stack, burials_of, expected_refusal, is_within_carry,
+  may_stand, score_of,
 }
 import ./crane { Crane }
 import ./fake_crane { FakeCrane }
@@ -27,17 +28,19 @@ test "no other placement buries less than a plan does" (seed: u32) {
   for _ in 0..10 {
     (yard, pickup) = small_yard(edit rng)
     best = best_of_every_placement(yard, pickup) else continue
-    expect burials_of(plan(yard, pickup), yard, pickup) == best
+    expect score_of(plan(yard, pickup), yard, pickup) == best
   }
 }
 
 test "nor than a replan does, in the surveyed yard and without the blocked slots" (seed: u32) {
   has_rules = each(false, true)
+  has_carry = each(false, true)
   var rng = random.new(seed)
   for _ in 0..5 {
     (believed, _) = random_block(edit rng, 3, 2, 4)
     var (actual, pickup) = random_block(edit rng, 3, 2, 4)
     if has_rules { pickup.rules = random_rules(edit rng, actual) }
+    if has_carry { pickup.carry = u32(rng.below(2)) }
     if best_of_every_placement(believed, pickup) is none { continue }
 
     failures = 1 + rng.below(5)
@@ -62,7 +65,7 @@ test "nor than a replan does, in the surveyed yard and without the blocked slots
     }
 
     best = best_of_every_placement(actual, pickup, blocked) else continue
-    expect burials_of(moves[failures..], actual, pickup) == best
+    expect score_of(moves[failures..], actual, pickup) == best
     for slot in blocked {
       expect not moves[failures..].any(move => move.to == :stack(slot))
     }
@@ -117,7 +120,7 @@ fn expect_no_needless_detour(yard: Yard, pickup: Pickup) {
       if rank(stack, move.from, pickup) >= rank(chosen, move.from, pickup) { continue }
       other = Move { ..move, to: :stack(stack.slot) }
       if not burials_of([other], now, pickup).is_empty() { continue }
-      expect best_stack_by_stack(yard_after(now, [other]), pickup)
+      expect best_stack_by_stack(yard_after(now, [other]), pickup)?.burials
         != burials_of(moves[i..], now, pickup)
     }
   }
@@ -138,13 +141,15 @@ test "the two ways of finding the best placement agree" (seed: u32) {
     expect best_stack_by_stack(yard, pickup) == best_of_every_placement(yard, pickup)
     pickup.rules = random_rules(edit rng, yard)
     expect best_stack_by_stack(yard, pickup) == best_of_every_placement(yard, pickup)
+    pickup.carry = u32(rng.below(2))
+    expect best_stack_by_stack(yard, pickup) == best_of_every_placement(yard, pickup)
   }
 }
 
 fn expect_the_best_in_a_block(seed: u32, height_limit: u8) {
   var rng = random.new(seed)
   (yard, pickup) = random_block(edit rng, 20, 6, height_limit)
-  expect burials_of(plan(yard, pickup), yard, pickup) == best_stack_by_stack(yard, pickup)
+  expect score_of(plan(yard, pickup), yard, pickup) == best_stack_by_stack(yard, pickup)
 }
 
 test "a plan is the best there is in a block of 20 bays and 6 rows, 5 or 6 high" (seed: u32) {
@@ -230,7 +235,7 @@ test "a plan is as good however many more stacks are in reach" (seed: u32) {
   best = best_stack_by_stack(yard, pickup) else return
 
   add_urgent_stacks(edit rng, edit yard, edit pickup, rng.below(3000))
-  expect burials_of(plan(yard, pickup), yard, pickup) == best
+  expect score_of(plan(yard, pickup), yard, pickup) == best
 }
 
 test "with stacking rules, a plan buries the least, or the right box is refused" (seed: u32) {
@@ -249,7 +254,7 @@ test "with stacking rules, a plan buries the least, or the right box is refused"
       continue
     }
 
-    expect burials_of(moves, yard, pickup) == best_of_every_placement(yard, pickup)
+    expect score_of(moves, yard, pickup) == best_of_every_placement(yard, pickup)
   }
 }
 
@@ -277,7 +282,7 @@ test "a box only takes more facilities where fewer would bury more, or strand a 
         if facilities_of(stack, pickup) >= facilities_of(chosen, pickup) { continue }
         other = Move { ..move, to: :stack(stack.slot) }
         later = best_stack_by_stack(yard_after(now, [other]), pickup) else continue
-        expect (burials_of([other], now, pickup) + later).sorted()
+        expect (burials_of([other], now, pickup) + later.burials).sorted()
           != burials_of(moves[i..], now, pickup)
       }
     }
@@ -289,7 +294,7 @@ test "with stacking rules, a plan is the best there is in a block up to 8 high" 
   var (yard, pickup) = random_block(edit rng, 20, 6, u8(5 + rng.below(4)))
   pickup.rules = random_rules(edit rng, yard)
   best = best_stack_by_stack(yard, pickup) else return
-  expect burials_of(plan(yard, pickup), yard, pickup) == best
+  expect score_of(plan(yard, pickup), yard, pickup) == best
 }
 
 test "with stacking rules too, a plan is as good however many stacks are in reach" (seed: u32) {
@@ -304,11 +309,80 @@ test "with stacking rules too, a plan is as good however many stacks are in reac
   for id, rule in added.boxes { rules.boxes[id] = rule }
   for slot, rule in added.slots { rules.slots[slot] = rule }
   pickup.rules = rules
-  expect burials_of(plan(yard, pickup), yard, pickup) == best
+  expect score_of(plan(yard, pickup), yard, pickup) == best
 }
 
 test "rules that make every box and slot alike change no plan" (seed: u32) {
   var rng = random.new(seed)
   (yard, pickup) = random_block(edit rng, 10, 6, 6)
   expect plan(yard, Pickup { ..pickup, rules: plain_rules(yard) }) == plan(yard, pickup)
+}
+
+// Gives a pickup a carry of up to 2 bays, and half the time stacking rules.
+fn with_carry(edit rng: random.Rng, yard: Yard, pickup: Pickup) -> Pickup {
+  rules = if rng.below(2) == 0 { some(random_rules(edit rng, yard)) } else { none }
+  Pickup { ..pickup, rules, carry: u32(rng.below(3)) }
+}
+
+test "a plan takes the fewest boxes beyond the carry, and then buries the least" (seed: u32) {
+  var rng = random.new(seed)
+  for _ in 0..10 {
+    var (yard, pickup) = if rng.below(2) == 0 {
+      small_yard(edit rng)
+    } else {
+      random_block(edit rng, 4, 2, 5)
+    }
+
+    pickup = with_carry(edit rng, yard, pickup)
+    moves = plan(yard, pickup) catch refusal {
+      if refusal is :not_in_yard | :out_of_reach(_) { continue }
+      expect refusal == expected_refusal(yard, Pickup { ..pickup, carry: none })
+      continue
+    }
+
+    expect score_of(moves, yard, pickup) == best_of_every_placement(yard, pickup)
+  }
+}
+
+test "with a carry, a plan is the best there is in a block up to 8 high" (seed: u32) {
+  var rng = random.new(seed)
+  var (yard, pickup) = random_block(edit rng, 20, 1 + rng.below(6), u8(5 + rng.below(4)))
+  pickup = with_carry(edit rng, yard, pickup)
+  best = best_stack_by_stack(yard, pickup) else return
+  expect score_of(plan(yard, pickup), yard, pickup) == best
+}
+
+test "however deep the dig, no box goes beyond the carry and leaves its place there unused" (
+  seed: u32,
+) {
+  var rng = random.new(seed)
+  var (yard, pickup) = random_block(edit rng, 20, 1 + rng.below(3), u8(2 + rng.below(40)))
+  pickup = with_carry(edit rng, yard, pickup)
+  moves = plan(yard, pickup) catch _ {
+    expect plan(yard, Pickup { ..pickup, carry: none }) fails _
+    return
+  }
+
+  left = yard_after(yard, moves)
+  for move in moves {
+    :stack(to) = move.to else continue
+    if is_within_carry(to, move.from, pickup) { continue }
+    for stack in left.stacks {
+      if stack.slot == move.from or not is_within_carry(stack.slot, move.from, pickup) { continue }
+      expect stack.containers.size == stack.height_limit
+        or not may_stand(move.container, stack, pickup.rules)
+    }
+  }
+}
+
+test "if the stacks within the carry will do, the plan is as if there were no others" (seed: u32) {
+  var rng = random.new(seed)
+  var (yard, pickup) = random_block(edit rng, 12, 4, u8(2 + rng.below(11)))
+  pickup = with_carry(edit rng, yard, pickup)
+  source = yard.stacks.first_where(stack => stack.containers.has(pickup.container))
+    else panic("the container is in the block")
+
+  near = yard.stacks.filter(stack => is_within_carry(stack.slot, source.slot, pickup))
+  moves = plan(Yard { stacks: near }, Pickup { ..pickup, carry: none }) catch _ { return }
+  expect plan(yard, pickup) == moves
 }

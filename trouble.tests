@@ -14,6 +14,11 @@ with Crane = FakeCrane { yard: yard_of(3, ["A B C", "", "D"]), reach: bays(0, 2)
 
 fn ids_in(yard: Yard) -> List<Text> { yard.stacks.flat_map(stack => stack.containers) }
 
+// No carry may keep a container from its truck, so the tests that ask for a delivery try both ways.
+fn random_carry(edit rng: random.Rng, has_carry: Bool) -> u32? {
+  if has_carry { u32(rng.below(3)) } else { none }
+}
+
 // What has to be true of a report, whatever went wrong.
 fn expect_the_truth(report: Report, wanted: Text, before: Yard) {
   expect report.moves == Crane.log
@@ -45,10 +50,12 @@ fn boxes_to_move(yard: Yard, pickup: Pickup) -> Int? {
 }
 
 test "a sound crane delivers whatever can be, with the fewest rehandles" (seed: u32) {
+  has_carry = each(false, true)
   var rng = random.new(seed)
   for _ in 0..20 {
     yard = random_yard(edit rng)
-    pickup = random_pickup(edit rng)
+    var pickup = random_pickup(edit rng)
+    pickup.carry = random_carry(edit rng, has_carry)
     (Crane.yard, Crane.reach, Crane.log, Crane.on_truck) = (yard, pickup.reach, [], [])
 
     report = fetch(pickup, yard, Options {})
@@ -62,11 +69,13 @@ test "a sound crane delivers whatever can be, with the fewest rehandles" (seed: 
 }
 
 test "a faulty crane, and a stale yard to start from" (seed: u32, script: List<Behavior>) {
+  has_carry = each(false, true)
   var rng = random.new(seed)
   for _ in 0..20 {
     believed = random_yard(edit rng)
     actual = random_yard(edit rng)
-    pickup = random_pickup(edit rng)
+    var pickup = random_pickup(edit rng)
+    pickup.carry = random_carry(edit rng, has_carry)
     if boxes_to_move(believed, pickup) is none { continue }
 
     (Crane.yard, Crane.reach, Crane.log, Crane.on_truck) = (actual, pickup.reach, [], [])
@@ -94,10 +103,12 @@ test "a faulty crane is held to the stacking rules in each replan" (
   seed: u32,
   script: List<Behavior>,
 ) {
+  has_carry = each(false, true)
   var rng = random.new(seed)
   for _ in 0..20 {
     yard = random_yard(edit rng)
-    pickup = Pickup { ..random_pickup(edit rng), rules: random_rules(edit rng, yard) }
+    var pickup = Pickup { ..random_pickup(edit rng), rules: random_rules(edit rng, yard) }
+    pickup.carry = random_carry(edit rng, has_carry)
     (Crane.yard, Crane.reach, Crane.log, Crane.on_truck) = (yard, pickup.reach, [], [])
     (Crane.rules, Crane.script) = (pickup.rules, script)
 
@@ -125,10 +136,12 @@ test "each pickup can be planned from the last one's report" (seed: u32, script:
 }
 
 test "slots that stay blocked never keep a pickup from those that clear" (seed: u32) {
+  has_carry = each(false, true)
   var rng = random.new(seed)
   for _ in 0..20 {
     yard = random_yard(edit rng)
-    pickup = random_pickup(edit rng)
+    var pickup = random_pickup(edit rng)
+    pickup.carry = random_carry(edit rng, has_carry)
 
     // A slot is blocked for up to two tries, or else for good, which leaves it no room in `usable`.
     var usable = copy yard, blocks = Map<Slot, Int>(), passing = 0, lasting = 0
@@ -160,10 +173,12 @@ test "slots that stay blocked never keep a pickup from those that clear" (seed: 
 test "with stacking rules, a pickup only gives up if the clear slots can't take the rest" (
   seed: u32,
 ) {
+  has_carry = each(false, true)
   var rng = random.new(seed)
   for _ in 0..20 {
     yard = random_yard(edit rng)
-    pickup = Pickup { ..random_pickup(edit rng), rules: random_rules(edit rng, yard) }
+    var pickup = Pickup { ..random_pickup(edit rng), rules: random_rules(edit rng, yard) }
+    pickup.carry = random_carry(edit rng, has_carry)
     if best_of_every_placement(yard, pickup) is none { continue }
     (Crane.yard, Crane.reach, Crane.log, Crane.on_truck) = (yard, pickup.reach, [], [])
     Crane.rules = pickup.rules
