@@ -507,3 +507,43 @@ fn the_tallest_stack_is_dug_out_of_a_whole_terminal_by_the_stacking_rules() {
         assert!(slot.is_approved || !lifted.is_dangerous);
     }
 }
+
+#[test]
+fn the_controller_keeps_a_carry_and_uses_it() {
+    let mut yard = one_bay(3, &["A B", "C D", "E", ""]);
+    for (bay, stack) in (0..).zip(&mut yard.stacks) {
+        stack.slot = Slot { bay, row: 0 };
+    }
+
+    let reach = Reach {
+        last_bay: 3,
+        ..REACH
+    };
+    for (carry, bay) in [(Some(1), 1), (Some(4_000_000_000), 3), (None, 3)] {
+        let mut controller = Controller::new(SimulatedCrane::new(yard.clone(), []), reach);
+        controller.carry = carry;
+        let report = block_on(controller.pick_up("A")).unwrap();
+        let to = Destination::Stack(Slot { bay, row: 0 });
+        assert_eq!(report.moves[0].issued.to, to);
+        assert_eq!(controller.carry, carry);
+    }
+}
+
+#[test]
+fn the_tallest_stack_is_dug_out_of_a_whole_terminal_with_a_carry() {
+    // Each stack has room for one box, and a bay has ten stacks.
+    let (yard, mut pickup) = mixed_block(25_000, 5, u8::MAX);
+    pickup.rules = None;
+    for (carry, beyond) in [(0, 245), (2, 225), (25, 0)] {
+        pickup.carry = Some(carry);
+        let start = Instant::now();
+        let moves = plan(&yard, &pickup).unwrap();
+        assert!(start.elapsed() < TOO_LONG);
+        assert_eq!(moves.len(), 255);
+
+        let gone_beyond = moves
+            .iter()
+            .filter(|order| matches!(order.to, Destination::Stack(slot) if slot.bay > carry));
+        assert_eq!(gone_beyond.count(), beyond);
+    }
+}
