@@ -319,7 +319,8 @@ fn choices(spots: [Spot], rest: [Load], is_mixed: Bool) -> List<Size> {
   chosen
 }
 
-// Returns the indexes of the spots that could take this box, with the best for it first.
+// Returns the indexes of the spots that could take this box, with the near ones first, and then the
+// best for it.
 fn open_spots(spots: [Spot], box: Load) -> List<Size> {
   claim every at in result { at < spots.size and takes(spots[at], box.need) }
 
@@ -329,16 +330,18 @@ fn open_spots(spots: [Spot], box: Load) -> List<Size> {
   }
 
   open.sort_by(at => preference(spots[at], box))
+  if spots.any(spot => spot.is_far) { open.sort_by(at => spots[at].is_far) }
   open
 }
 
 fn takes(spot: Spot, need: Kind) -> Bool { spot.room > 0 and spot.kind.serves(need) }
 
-// The lowest is the best spot for a box, leaving aside the boxes that follow it. If it has to bury
-// a box, that's the one that can wait longest. The closest urgency keeps the safer stacks free.
-fn preference(spot: Spot, box: Load) -> (Bool, Int, Int, Int, Int, Int) {
+// The lowest is the best spot for a box, leaving aside the carry and the boxes that follow it. If
+// it has to bury a box, that's the one that can wait longest. The closest urgency keeps the safer
+// stacks free.
+fn preference(spot: Spot, box: Load) -> (Int, Int, Int, Int, Int) {
   gap = spot.urgency - box.urgency
-  (spot.is_far, max(gap, 0), spot.kind.unneeded_by(box.need), gap.abs(), spot.height, spot.distance)
+  (max(gap, 0), spot.kind.unneeded_by(box.need), gap.abs(), spot.height, spot.distance)
 }
 
 // Whether this box would have to be moved again, to get at one that's due before it.

@@ -209,7 +209,13 @@ fn first_of_the_best(boxes: [Load], spots: [Spot], so_far: [Size]) -> ((Int, Cos
   List
     .filled_by(spots.size, at => Size(at))
     .filter(at => takes(trial.spots[at], box.need))
-    .sorted_by(at => (spots[at].kind.unneeded_by(box.need), preference(trial.spots[at], box)))
+    .sorted_by(
+      at => (
+        spots[at].kind.unneeded_by(box.need),
+        spots[at].is_far,
+        preference(trial.spots[at], box),
+      )
+    )
     .filter_map(at => first_of_the_best(boxes, spots, so_far + [at]))
     .min_by(found => found.0)
 }
