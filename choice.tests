@@ -344,12 +344,16 @@ test "a plan takes the fewest boxes beyond the carry, and then buries the least"
   }
 }
 
-test "with a carry, a plan is the best there is in a block up to 8 high" (seed: u32) {
+fn expect_the_best_with_a_carry(seed: u32) {
   var rng = random.new(seed)
   var (yard, pickup) = random_block(edit rng, 20, 1 + rng.below(6), u8(5 + rng.below(4)))
   pickup = with_carry(edit rng, yard, pickup)
   best = best_stack_by_stack(yard, pickup) else return
   expect score_of(plan(yard, pickup), yard, pickup) == best
+}
+
+test "with a carry, a plan is the best there is in a block up to 8 high" (seed: u32) {
+  expect_the_best_with_a_carry(seed)
 }
 
 test "however deep the dig, no box goes beyond the carry and leaves its place there unused" (
@@ -375,7 +379,7 @@ test "however deep the dig, no box goes beyond the carry and leaves its place th
   }
 }
 
-test "if the stacks within the carry will do, the plan is as if there were no others" (seed: u32) {
+fn expect_far_stacks_to_change_nothing(seed: u32) {
   var rng = random.new(seed)
   var (yard, pickup) = random_block(edit rng, 12, 4, u8(2 + rng.below(11)))
   pickup = with_carry(edit rng, yard, pickup)
@@ -385,4 +389,14 @@ test "if the stacks within the carry will do, the plan is as if there were no ot
   near = yard.stacks.filter(stack => is_within_carry(stack.slot, source.slot, pickup))
   moves = plan(Yard { stacks: near }, Pickup { ..pickup, carry: none }) catch _ { return }
   expect plan(yard, pickup) == moves
+}
+
+test "if the stacks within the carry will do, the plan is as if there were no others" (seed: u32) {
+  expect_far_stacks_to_change_nothing(seed)
+}
+
+// In these, the search runs out of effort if it tries more of the far stacks than it needs to.
+test "and both hold in the hardest digs with a carry that are known" {
+  expect_the_best_with_a_carry(1_112_861_514)
+  expect_far_stacks_to_change_nothing(769)
 }
