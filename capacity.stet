@@ -94,6 +94,8 @@ fn is_enough_for(room: Tally, boxes: Tally, length: Length) -> Bool {
 
 // How many of the boxes are left without a place, when as many as possible are given one.
 pub fn shortfall(room: Tally, boxes: Tally) -> Int {
+  claim result >= 0
+
   shortfall_for(room, boxes, :feet20)
     + shortfall_for(room, boxes, :feet40)
     + shortfall_for(room, boxes, :feet45)
@@ -127,6 +129,11 @@ pub fn kinds_to_spare(need: Kind, room: Tally, others: Tally) -> List<Kind> {
 
 pub fn can_spare(kind: Kind, need: Kind, room: Tally, others: Tally) -> Bool {
   kind.serves(need) and room.of(kind) > 0 and is_enough(room.without(kind), others)
+}
+
+// Whether a box can have a near place of this kind, with at most `limit` of the others going far.
+pub fn can_spare_near(kind: Kind, near: Tally, others: Tally, limit: Int) -> Bool {
+  near.of(kind) > 0 and shortfall(near.without(kind), others) <= limit
 }
 
 // Returns the index of the first box that can't be placed along with all those before it.

@@ -3,8 +3,9 @@
 part proofs/placement
 
 import ./capacity {
-  Kind, Space, Tally, can_spare, counting_is_exact, counts_boxes, counts_room, has_placement,
-  is_enough, kinds_to_spare, room_of, shortfall, some_kind_can_be_spared, tally_boxes, tally_room,
+  Kind, Space, Tally, can_spare, can_spare_near, counting_is_exact, counts_boxes, counts_room,
+  has_placement, is_enough, kinds_to_spare, room_of, shortfall, shortfall_is_least,
+  some_kind_keeps_the_shortfall, tally_boxes, tally_room,
 }
 
 // Higher for a box that's due sooner.
@@ -47,6 +48,21 @@ pub spec fn spaces_in(spots: [Spot]) -> [Space] {
   spots.map(spot => Space { kind: spot.kind, room: spot.room })
 }
 
+spec fn near_spaces_in(spots: [Spot]) -> [Space] {
+  spots.map(spot => Space { kind: spot.kind, room: if spot.is_far { 0 } else { spot.room } })
+}
+
+pub spec fn gone_far(placement: [Size], spots: [Spot]) -> Int {
+  placement.count(at => at < spots.size and spots[at].is_far)
+}
+
+// Says that no placement of all the boxes takes fewer than this many of them far.
+pub spec fn is_fewest_far(count: Int, boxes: [Load], spots: [Spot]) -> Bool {
+  every other: [Size] {
+    if other.size == boxes.size and fits(other, boxes, spots) { count <= gone_far(other, spots) }
+  }
+}
+
 // For each box that buries another, the most urgent box below it, with the highest first. Of two
 // costs, the lower by `<` spares the most urgent box that they differ on.
 type Cost = List<Urgency>
@@ -58,7 +74,9 @@ const search_effort = 2_000_000
 // Says that `now` is what's left of the spots once a placement has used some of their room.
 spec fn is_left_by(now: [Spot], placement: [Size], spots: [Spot]) -> Bool {
   now.size == spots.size and every at, spot in spots {
-    now[at].kind == spot.kind and now[at].room == spot.room - placement.count_of(at)
+    now[at].kind == spot.kind
+      and now[at].is_far == spot.is_far
+      and now[at].room == spot.room - placement.count_of(at)
   }
 }
 
@@ -66,6 +84,7 @@ spec fn is_left_by(now: [Spot], placement: [Size], spots: [Spot]) -> Bool {
 pub fn place(boxes: [Load], spots: [Spot]) -> List<Size> {
   proved require has_placement(needs_in(boxes), spaces_in(spots))
   claim result.size == boxes.size and fits(result, boxes, spots)
+  claim is_fewest_far(gone_far(result, spots), boxes, spots)
 
   safest = improve(place_one_by_one(boxes, spots), boxes, spots, :fewer_burials, search_effort)
   for i, at in safest {
@@ -82,18 +101,23 @@ pub fn place(boxes: [Load], spots: [Spot]) -> List<Size> {
 fn place_one_by_one(boxes: [Load], spots: [Spot]) -> List<Size> {
   proved require has_placement(needs_in(boxes), spaces_in(spots))
   claim result.size == boxes.size and fits(result, boxes, spots)
+  claim is_fewest_far(gone_far(result, spots), boxes, spots)
 
   var placement = List<Size>(), now = copy spots
   var room = room_in(spots), near = near_room_in(spots), later = needs_of(boxes)
   proof counting_is_exact(room, later, needs_in(boxes), spaces_in(spots))
+  spec fewest = shortfall(near, later)
+  proof no_placement_has_fewer_far(near, later, boxes, spots)
   for i, box in boxes {
     invariant placement.size == i
       and fits(placement, boxes, spots)
       and is_left_by(now, placement, spots)
     invariant counts_room(room, spaces_in(now)) and counts_boxes(later, needs_in(boxes)[i..])
     invariant is_enough(room, later)
+    invariant counts_room(near, near_spaces_in(now))
+    invariant gone_far(placement, spots) + shortfall(near, later) <= fewest
 
-    proof some_spot_can_be_spared(box.need, room, later, now)
+    proof some_spot_can_be_spared(box.need, room, near, later, now)
     must_go_far = shortfall(near, later)
     later = later.without(box.need)
     kinds = kinds_to_spare(box.need, room, later)
@@ -109,11 +133,6 @@ fn place_one_by_one(boxes: [Load], spots: [Spot]) -> List<Size> {
   }
 
   placement
-}
-
-// Whether a box can have a near place of this kind, with at most `limit` of the others going far.
-fn can_spare_near(kind: Kind, near: Tally, others: Tally, limit: Int) -> Bool {
-  near.of(kind) > 0 and shortfall(near.without(kind), others) <= limit
 }
 
 // Returns the index of the best spot for a box, among the far or the near ones of these kinds that
@@ -149,6 +168,8 @@ fn room_in(spots: [Spot]) -> Tally {
 }
 
 fn near_room_in(spots: [Spot]) -> Tally {
+  claim counts_room(result, near_spaces_in(spots))
+
   tally_room(spots.map(spot => Space {
     kind: spot.kind,
     room: if spot.is_far { 0 } else { spot.room },
@@ -158,6 +179,7 @@ fn near_room_in(spots: [Spot]) -> Tally {
 // How many boxes a placement takes beyond the carry.
 fn far_count(placement: [Size], spots: [Spot]) -> Int {
   proved require every at in placement { at < spots.size }
+  claim result == gone_far(placement, spots)
 
   placement.count(at => spots[at].is_far)
 }
@@ -185,6 +207,7 @@ fn improve(
 ) -> List<Size> {
   proved require first.size == boxes.size and fits(first, boxes, spots)
   claim result.size == boxes.size and fits(result, boxes, spots)
+  claim gone_far(result, spots) <= gone_far(first, spots)
 
   // The shortlist looks at every spot for each box, and even that may be too much.
   if boxes.is_empty() or spots.size > effort / boxes.size { return first }
@@ -203,6 +226,7 @@ fn improve(
   var pending: List<List<Size>> = [[]], effort_left = effort
   while effort_left > 0 and pending.pop() is some(partial) {
     invariant best.size == boxes.size and fits(best, boxes, spots)
+    invariant gone_far(best, spots) <= far_limit
     invariant every other in pending { fits(other, boxes, candidates) }
 
     effort_left -= 1 + candidates.size + boxes.size
@@ -217,6 +241,7 @@ fn improve(
     }
 
     if rest.is_empty() {
+      prove gone_far(partial, candidates) <= far_limit by { cases has_far }
       (best, best_cost) = (partial.map(at => listed[at]), trial.cost)
       proof shortlisted_placement_fits(partial, listed, boxes, spots)
       if goal is :fewer_facilities { break }

@@ -6,7 +6,7 @@ import ./capacity {
   only_the_kinds_matter, only_the_total_matters, ordinary, tally_boxes, tally_room,
 }
 import ./moves { Move, Reach, are_legal, is_in_reach, lifts_legally, pile, places_legally }
-import ./placement { Load, Spot, Urgency, needs_in, spaces_in }
+import ./placement { Load, Spot, Urgency, fits, gone_far, is_fewest_far, needs_in, spaces_in }
 import ./rules { StackingRules, is_described, need_of, offer_of, suits }
 import ./yard {
   Flaw, Slot, Stack, Yard, find_flaw, has_distinct_slots, has_flaw, is_sound, is_within_limits,
@@ -130,6 +130,41 @@ spec fn respects_blocks(moves: [Move], yard: Yard, pickup: Pickup, blocked: [Slo
   }
 }
 
+// This repeats the test in `spot_for`, so that a slip in one doesn't get past the claims.
+spec fn is_beyond(slot: Slot, from: Slot, carry: u32?) -> Bool {
+  carry is some(bays) and (slot.bay > from.bay + bays or slot.bay + bays < from.bay)
+}
+
+// Says that no way of giving the boxes in the way suitable places among these stacks takes fewer of
+// them beyond the carry than these moves do.
+spec fn takes_fewest_beyond(moves: [Move], from: Slot, stacks: [Stack], pickup: Pickup) -> Bool {
+  opaque
+  boxes = moves[..max(moves.size - 1, 0)].map(move => move.container)
+  every chosen: [Size] {
+    if is_allowed(chosen, boxes, stacks, [], pickup.rules) {
+      moves.count(move => move.to is :stack(to) and is_beyond(to, from, pickup.carry))
+        <= chosen.count(at => at < stacks.size and is_beyond(stacks[at].slot, from, pickup.carry))
+    }
+  }
+}
+
+// Says that as few boxes as possible go beyond the carry, given the blocked slots that are left
+// out. Those are the latest ones, and the moves use none of them.
+spec fn keeps_carry(moves: [Move], yard: Yard, pickup: Pickup, blocked: [Slot]) -> Bool {
+  opaque
+  first = moves.first() else return false
+  around = neighbors(first.from, yard, pickup.reach)
+  any i in 0..=blocked.size {
+    (every move in moves { not (move.to is :stack(to) and blocked[i..].has(to)) })
+      and takes_fewest_beyond(
+        moves,
+        first.from,
+        around.filter(stack => not blocked[i..].has(stack.slot)),
+        pickup,
+      )
+  }
+}
+
 // The boxes above a container, from the top down. There are none if it isn't in this stack.
 spec fn boxes_above(container: Text, stack: Stack) -> [Text] {
   tier = stack.containers.find(container) else return []
@@ -180,6 +215,7 @@ export fn plan(yard: Yard, pickup: Pickup) -> List<Move> fails Refusal {
   claim if succeeds { delivers(result, pickup.container) }
   claim if succeeds { is_shortest(result, yard, pickup.container) }
   claim if succeeds { keeps_rules(result, yard, pickup.rules) }
+  claim if succeeds { keeps_carry(result, yard, pickup, []) }
   claim if fails Refusal(refusal) { is_justified(refusal, yard, pickup) }
 
   plan_avoiding(yard, pickup, [])
@@ -193,6 +229,7 @@ pub fn plan_avoiding(yard: Yard, pickup: Pickup, blocked: [Slot]) -> List<Move> 
   claim if succeeds { is_shortest(result, yard, pickup.container) }
   claim if succeeds { keeps_rules(result, yard, pickup.rules) }
   claim if succeeds { respects_blocks(result, yard, pickup, blocked) }
+  claim if succeeds { keeps_carry(result, yard, pickup, blocked) }
   claim if fails Refusal(refusal) { is_justified(refusal, yard, pickup) }
 
   if find_flaw(yard) is some(flaw) { fail :bad_yard(flaw) }
@@ -240,6 +277,8 @@ pub fn plan_avoiding(yard: Yard, pickup: Pickup, blocked: [Slot]) -> List<Move> 
   proof placed_moves_respect_blocks(
     yard, pickup, source, others, chosen, moves, needs, blocked, overlooked,
   )
+  proof placed_moves_take_fewest_beyond(pickup, source, others, chosen, moves, boxes, loads, spots)
+  proof placed_moves_keep_carry(yard, pickup, source, others, chosen, moves, blocked, overlooked)
   moves
 }
 

@@ -1,4 +1,5 @@
-// Why counting tells exactly whether there's a placement. This is Hall's theorem, for twelve kinds.
+// Why counting tells exactly whether there's a placement, and how few boxes can go far. This is
+// Hall's theorem, for twelve kinds.
 part of capacity
 
 pub proof fn counting_is_exact(room: Tally, boxes: Tally, needs: [Kind], spaces: [Space]) {
@@ -138,4 +139,172 @@ pub proof fn only_the_kinds_matter(needs: [Kind], spaces: [Space], others: [Spac
   claim has_placement(needs, spaces) == has_placement(needs, others)
 
   counting_is_exact(tally_room(spaces), tally_boxes(needs), needs, others)
+}
+
+// However the boxes are placed, at least the shortfall of them go far. `near` has the room of the
+// spaces that aren't far.
+pub proof fn shortfall_is_least(
+  room: Tally,
+  boxes: Tally,
+  placement: [Size],
+  needs: [Kind],
+  near: [Space],
+  is_far: [Bool],
+) {
+  require counts_room(room, near), counts_boxes(boxes, needs)
+  require placement.size == needs.size, is_far.size == near.size
+  require every i, at in placement { at < near.size and near[at].kind.serves(needs[i]) }
+  require every at, space in near { is_far[at] or placement.count_of(at) <= space.room }
+  claim shortfall(room, boxes) <= placement.count(at => at < is_far.size and is_far[at])
+  decreases needs.size
+
+  if placement.last() is some(at) {
+    spec last = needs.size - 1
+    spec others = boxes.without(needs[last])
+    one_box_adds_at_most_one(needs[last], near[at].kind, room, boxes)
+    if is_far[at] {
+      shortfall_is_least(room, others, placement[..last], needs[..last], near, is_far)
+    } else {
+      spec left = room.without(near[at].kind)
+      shortfall_is_least(
+        left,
+        others,
+        placement[..last],
+        needs[..last],
+        with_one_taken(near, at),
+        is_far,
+      )
+    }
+  } else {
+    surpluses_are_counted(room, boxes, needs, near, :feet20)
+    surpluses_are_counted(room, boxes, needs, near, :feet40)
+    surpluses_are_counted(room, boxes, needs, near, :feet45)
+  }
+}
+
+// One more box adds at most one to the shortfall, and nothing if it comes with a place that serves
+// it.
+proof fn one_box_adds_at_most_one(need: Kind, kind: Kind, room: Tally, boxes: Tally) {
+  require boxes.of(need) > 0, kind.serves(need)
+  claim shortfall(room, boxes) <= shortfall(room, boxes.without(need)) + 1
+  claim if room.of(kind) > 0 {
+    shortfall(room, boxes) <= shortfall(room.without(kind), boxes.without(need))
+  }
+}
+
+// Says that a box can be given a place of this kind, near or far, with a place left for each of the
+// others, and with no more going far in all than had to.
+pub spec fn keeps_shortfall(
+  kind: Kind,
+  need: Kind,
+  room: Tally,
+  near: Tally,
+  boxes: Tally,
+) -> Bool {
+  require boxes.of(need) > 0
+
+  others = boxes.without(need)
+  can_spare(kind, need, room, others)
+    and (can_spare_near(kind, near, others, shortfall(near, boxes))
+      or (room.of(kind) > near.of(kind) and shortfall(near, others) < shortfall(near, boxes)))
+}
+
+// So a box at a time can be placed, and the fewest still go far in the end.
+pub proof fn some_kind_keeps_the_shortfall(need: Kind, room: Tally, near: Tally, boxes: Tally) {
+  require is_enough(room, boxes), boxes.of(need) > 0
+  require every kind: Kind { near.of(kind) <= room.of(kind) }
+  claim any kind: Kind { keeps_shortfall(kind, need, room, near, boxes) }
+
+  spec neither = Kind { length: need.length }
+  spec power = Kind { ..neither, power: true }
+  spec approval = Kind { ..neither, approval: true }
+  spec both = Kind { ..neither, power: true, approval: true }
+  prove is_enough_for(room, boxes, need.length)
+  prove near.of(neither) <= room.of(neither) and near.of(power) <= room.of(power)
+  prove near.of(approval) <= room.of(approval) and near.of(both) <= room.of(both)
+  one_of_four_will_do(
+    need,
+    counts_of(room, need.length),
+    counts_of(near, need.length),
+    counts_of(boxes, need.length),
+  )
+  only_its_length_matters(neither, need, room, near, boxes)
+  only_its_length_matters(power, need, room, near, boxes)
+  only_its_length_matters(approval, need, room, near, boxes)
+  only_its_length_matters(both, need, room, near, boxes)
+}
+
+// A tally's counts for one length. With only these, the arithmetic is small enough for the prover.
+spec data Counts { neither: Int, power: Int, approval: Int, both: Int }
+
+spec fn counts_of(tally: Tally, length: Length) -> Counts {
+  Counts {
+    neither: tally.of(Kind { length }),
+    power: tally.of(Kind { length, power: true }),
+    approval: tally.of(Kind { length, approval: true }),
+    both: tally.of(Kind { length, power: true, approval: true }),
+  }
+}
+
+spec fn count_for(counts: Counts, kind: Kind) -> Int {
+  if kind.power {
+    if kind.approval { counts.both } else { counts.power }
+  } else {
+    if kind.approval { counts.approval } else { counts.neither }
+  }
+}
+
+spec fn less_one(counts: Counts, kind: Kind) -> Counts {
+  Counts {
+    neither: counts.neither - Int(not kind.power and not kind.approval),
+    power: counts.power - Int(kind.power and not kind.approval),
+    approval: counts.approval - Int(not kind.power and kind.approval),
+    both: counts.both - Int(kind.power and kind.approval),
+  }
+}
+
+spec fn lack(room: Counts, boxes: Counts) -> Int {
+  neither = room.neither - boxes.neither
+  power = room.power - boxes.power
+  approval = room.approval - boxes.approval
+  both = room.both - boxes.both
+  max(-min(both + min(power, 0) + min(approval, 0), both + power + approval + neither), 0)
+}
+
+// `keeps_shortfall`, for one length.
+spec fn will_do(kind: Kind, need: Kind, room: Counts, near: Counts, boxes: Counts) -> Bool {
+  others = less_one(boxes, need)
+  kind.serves(need)
+    and count_for(room, kind) > 0
+    and lack(less_one(room, kind), others) == 0
+    and ((count_for(near, kind) > 0 and lack(less_one(near, kind), others) <= lack(near, boxes))
+      or (count_for(room, kind) > count_for(near, kind) and lack(near, others) < lack(near, boxes)))
+}
+
+proof fn one_of_four_will_do(need: Kind, room: Counts, near: Counts, boxes: Counts) {
+  require 0 <= near.neither <= room.neither, 0 <= near.power <= room.power
+  require 0 <= near.approval <= room.approval, 0 <= near.both <= room.both
+  require boxes.neither >= 0, boxes.power >= 0, boxes.approval >= 0, boxes.both >= 0
+  require lack(room, boxes) == 0, count_for(boxes, need) > 0
+  claim will_do(Kind { length: need.length }, need, room, near, boxes)
+    or will_do(Kind { length: need.length, power: true }, need, room, near, boxes)
+    or will_do(Kind { length: need.length, approval: true }, need, room, near, boxes)
+    or will_do(Kind { length: need.length, power: true, approval: true }, need, room, near, boxes)
+}
+
+proof fn only_its_length_matters(kind: Kind, need: Kind, room: Tally, near: Tally, boxes: Tally) {
+  require is_enough(room, boxes), boxes.of(need) > 0
+
+  spec length = need.length
+  claim if will_do(
+    kind,
+    need,
+    counts_of(room, length),
+    counts_of(near, length),
+    counts_of(boxes, length),
+  ) {
+    keeps_shortfall(kind, need, room, near, boxes)
+  } by {
+    cases need.length
+  }
 }

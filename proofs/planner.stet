@@ -1,5 +1,5 @@
-// Why the moves that follow a placement are legal and keep the stacking rules, and why what's
-// true of kinds and spaces is true of the boxes and stacks that they stand for.
+// Why the moves that follow a placement are legal and keep the stacking rules and the carry, and
+// why what's true of kinds and spaces is true of the boxes and stacks that they stand for.
 part of planner
 
 // Says that `others` are different stacks of the yard, all in reach, and that none is in `slot`.
@@ -258,6 +258,70 @@ proof fn placed_moves_respect_blocks(
       if move.to == :stack(slot) { i < overlooked }
     }
   }
+}
+
+proof fn placed_moves_take_fewest_beyond(
+  pickup: Pickup,
+  source: Stack,
+  others: [Stack],
+  chosen: [Size],
+  moves: [Move],
+  boxes: [Text],
+  loads: [Load],
+  spots: [Spot],
+) {
+  require follow(moves, source, others, chosen), is_within_limits(others)
+  require moves[..moves.size - 1].map(move => move.container) == boxes
+  require are_needs_of(needs_in(loads), boxes, pickup.rules)
+  require spaces_in(spots) == spaces_without(others, [], pickup.rules)
+  require every at, spot in spots {
+    spot.is_far == is_beyond(others[at].slot, source.slot, pickup.carry)
+  }
+
+  require is_fewest_far(gone_far(chosen, spots), loads, spots)
+  claim takes_fewest_beyond(moves, source.slot, others, pickup)
+
+  prove moves[..chosen.size].count(
+    move => move.to is :stack(to) and is_beyond(to, source.slot, pickup.carry)
+  ) == gone_far(chosen, spots)
+  prove every other: [Size] {
+    if is_allowed(other, boxes, others, [], pickup.rules) {
+      gone_far(chosen, spots) <= other.count(
+        at => at < others.size and is_beyond(others[at].slot, source.slot, pickup.carry)
+      )
+    }
+  } by {
+    spaces_stand_for_stacks(other, needs_in(loads), boxes, others, [], pickup.rules)
+    prove fits(other, loads, spots)
+  }
+}
+
+proof fn placed_moves_keep_carry(
+  yard: Yard,
+  pickup: Pickup,
+  source: Stack,
+  others: [Stack],
+  chosen: [Size],
+  moves: [Move],
+  blocked: [Slot],
+  overlooked: Size,
+) {
+  require follow(moves, source, others, chosen), overlooked <= blocked.size
+  require others == neighbors(source.slot, yard, pickup.reach)
+    .filter(stack => not blocked[overlooked..].has(stack.slot))
+  require takes_fewest_beyond(moves, source.slot, others, pickup)
+  claim keeps_carry(moves, yard, pickup, blocked)
+
+  prove every move in moves {
+    not (move.to is :stack(to) and blocked[overlooked..].has(to))
+  }
+}
+
+// The harm that a carry never does: a truck is only turned away for a reason that would be as true
+// without it.
+pub proof fn a_carry_justifies_no_refusal(refusal: Refusal, yard: Yard, pickup: Pickup) {
+  require is_justified(refusal, yard, pickup)
+  claim is_justified(refusal, yard, Pickup { ..pickup, carry: none })
 }
 
 // The harm that these moves never do: no box is put above one of another length, even one that an
