@@ -53,6 +53,7 @@ spec fn near_spaces_in(spots: [Spot]) -> [Space] {
 }
 
 pub spec fn gone_far(placement: [Size], spots: [Spot]) -> Int {
+  opaque
   placement.count(at => at < spots.size and spots[at].is_far)
 }
 
@@ -244,6 +245,7 @@ fn improve(
       prove gone_far(partial, candidates) <= far_limit by { cases has_far }
       (best, best_cost) = (partial.map(at => listed[at]), trial.cost)
       proof shortlisted_placement_fits(partial, listed, boxes, spots)
+      prove gone_far(best, spots) == gone_far(partial, candidates)
       if goal is :fewer_facilities { break }
     } else {
       var next = choices(trial.spots, rest, is_mixed)
