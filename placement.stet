@@ -115,6 +115,9 @@ fn place_one_by_one(boxes: [Load], spots: [Spot]) -> List<Size> {
       and is_left_by(now, placement, spots)
     invariant counts_room(room, spaces_in(now)) and counts_boxes(later, needs_in(boxes)[i..])
     invariant is_enough(room, later)
+
+    // The boxes that have gone far, and those that still must, are no more than had to at the
+    // start.
     invariant counts_room(near, near_spaces_in(now))
     invariant gone_far(placement, spots) + shortfall(near, later) <= fewest
 
@@ -242,7 +245,7 @@ fn improve(
     }
 
     if rest.is_empty() {
-      prove gone_far(partial, candidates) <= far_limit by { cases has_far }
+      prove gone_far(partial, candidates) <= far_limit
       (best, best_cost) = (partial.map(at => listed[at]), trial.cost)
       proof shortlisted_placement_fits(partial, listed, boxes, spots)
       prove gone_far(best, spots) == gone_far(partial, candidates)

@@ -220,14 +220,6 @@ pub proof fn some_kind_keeps_the_shortfall(need: Kind, room: Tally, near: Tally,
   spec approval = Kind { ..neither, approval: true }
   spec both = Kind { ..neither, power: true, approval: true }
   prove is_enough_for(room, boxes, need.length)
-  prove near.of(neither) <= room.of(neither) and near.of(power) <= room.of(power)
-  prove near.of(approval) <= room.of(approval) and near.of(both) <= room.of(both)
-  one_of_four_will_do(
-    need,
-    counts_of(room, need.length),
-    counts_of(near, need.length),
-    counts_of(boxes, need.length),
-  )
   only_its_length_matters(neither, need, room, near, boxes)
   only_its_length_matters(power, need, room, near, boxes)
   only_its_length_matters(approval, need, room, near, boxes)
@@ -281,17 +273,6 @@ spec fn will_do(kind: Kind, need: Kind, room: Counts, near: Counts, boxes: Count
       or (count_for(room, kind) > count_for(near, kind) and lack(near, others) < lack(near, boxes)))
 }
 
-proof fn one_of_four_will_do(need: Kind, room: Counts, near: Counts, boxes: Counts) {
-  require 0 <= near.neither <= room.neither, 0 <= near.power <= room.power
-  require 0 <= near.approval <= room.approval, 0 <= near.both <= room.both
-  require boxes.neither >= 0, boxes.power >= 0, boxes.approval >= 0, boxes.both >= 0
-  require lack(room, boxes) == 0, count_for(boxes, need) > 0
-  claim will_do(Kind { length: need.length }, need, room, near, boxes)
-    or will_do(Kind { length: need.length, power: true }, need, room, near, boxes)
-    or will_do(Kind { length: need.length, approval: true }, need, room, near, boxes)
-    or will_do(Kind { length: need.length, power: true, approval: true }, need, room, near, boxes)
-}
-
 proof fn only_its_length_matters(kind: Kind, need: Kind, room: Tally, near: Tally, boxes: Tally) {
   require is_enough(room, boxes), boxes.of(need) > 0
 
@@ -304,7 +285,5 @@ proof fn only_its_length_matters(kind: Kind, need: Kind, room: Tally, near: Tall
     counts_of(boxes, length),
   ) {
     keeps_shortfall(kind, need, room, near, boxes)
-  } by {
-    cases need.length
   }
 }

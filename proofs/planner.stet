@@ -292,7 +292,6 @@ proof fn placed_moves_take_fewest_beyond(
     }
   } by {
     spaces_stand_for_stacks(other, needs_in(loads), boxes, others, [], pickup.rules)
-    prove fits(other, loads, spots)
   }
 }
 
@@ -311,10 +310,6 @@ proof fn placed_moves_keep_carry(
     .filter(stack => not blocked[overlooked..].has(stack.slot))
   require takes_fewest_beyond(moves, source.slot, others, pickup)
   claim keeps_carry(moves, yard, pickup, blocked)
-
-  prove every move in moves {
-    not (move.to is :stack(to) and blocked[overlooked..].has(to))
-  }
 }
 
 // The harm that a carry never does: a truck is only turned away for a reason that would be as true
