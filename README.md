@@ -2,8 +2,9 @@
 
 A library for a container terminal's crane controller, which is written in Rust. It plans the moves
 that dig a container out of the yard's stacks, and keeps boxes that are due soon from being buried.
-Given stacking rules, it puts each box only where it may stand. It sends each move to the crane with
-a deadline. If one fails, it asks the crane what's really in the yard, and plans again from that.
+Given stacking rules, it puts each box only where it may stand, and given a carry, it keeps them
+near the dig. It sends each move to the crane with a deadline. If one fails, it asks the crane
+what's really in the yard, and plans again from that.
 
 ## Try it
 Build the crate, and run the demo, which serves four trucks with a simulated crane:
@@ -64,9 +65,9 @@ and is approved if it's dangerous goods. Describe every box and slot in reach, a
 date as boxes arrive. A stack takes nothing if its slot isn't described, or if it holds a box that's
 undescribed or isn't of the slot's length. Empty rules are still rules.
 
-Every box in the way gets a stack that suits it. Boxes that are due soon are spared next, and then
-each box takes the slot with the fewest facilities that it doesn't need. There are two more
-refusals, which come after the others:
+Every box in the way gets a stack that suits it. Any carry comes next, then sparing boxes that are
+due soon, and then each box takes the slot with the fewest facilities that it doesn't need. There
+are two more refusals, which come after the others:
 
 | Refusal | It names |
 |-|-|
@@ -74,6 +75,24 @@ refusals, which come after the others:
 | `NoSuitableStack` | The first box, going down, that can't be placed along with all those above it |
 
 **Weights aren't covered, and nor are the distances between classes of dangerous goods.**
+
+## Keeping rehandles near the dig
+With no carry, a box in the way may go anywhere in reach. To keep it within some number of bays of
+the wanted container's stack, for `plan` or for `fetch`, set the pickup's `carry`. The sample
+controller has a field of the same name.
+
+```rust
+fn keep_near(pickup: &mut stet_reshuffle::Pickup) {
+    pickup.carry = Some(2); // A dig in bay 7 uses bays 5 to 9, in any row that's in reach.
+}
+```
+
+A carry of 0 means the same bay. It comes before sparing boxes and saving facilities, and doesn't
+widen the reach. Each replan measures it from where the survey shows the container.
+
+**A carry never turns a truck away, so it isn't a hard limit.** If the stacks within it can't take
+every box, because they're full, don't suit the box or were found blocked, as few boxes as possible
+go beyond it. Those may go anywhere in reach. To keep the crane out of a bay, narrow the reach.
 
 ## Your side
 Implement the trait `Crane`, and run one pickup at a time on each crane.
@@ -114,6 +133,9 @@ Plans:
 - A plan is refused for want of a suitable stack only if there's no way to give one to every box in
   the way, however deep the dig is. Both refusals that come from the rules name the box that the
   table above says, and neither is given to a pickup with no rules.
+- No other way of giving the boxes in the way suitable stacks in reach takes fewer of them beyond
+  the carry, however deep the dig is. So none goes beyond it if they can all stay within it. A carry
+  is never the reason for a refusal.
 - A yard state is found flawed exactly when it has a container in two places, a stack over its
   limit or a slot listed twice, and no plan is made from such a state. The container or slot that
   the flaw names is really at fault.
@@ -121,7 +143,8 @@ Plans:
 Pickups:
 - The crane gets only the latest plan's moves, in order. After a failure it gets none until there's
   been a new survey, and the next plan is made from that survey. Each of those plans keeps the
-  stacking rules.
+  stacking rules, and takes as few boxes beyond the carry as it can without the blocked slots that
+  it leaves out.
 - It gets no move once it has answered `CalledOff`, and a pickup makes no more than `max_replans`
   fresh attempts after its first.
 - It gets no move once a survey doesn't show the box whose move between stacks just failed. The
@@ -155,6 +178,8 @@ Each survey is also checked for flaws at run time, as it arrives.
   find the best in every yard.
 - With stacking rules, the same comparisons, in blocks up to 8 high, and that a box takes the fewest
   facilities that it can. A dig of 8 among 3,000 stacks is planned in about a hundredth of a second.
+- With a carry, the same comparisons in small yards and in blocks up to 8 high. Also that, when the
+  stacks within it can take every box, the choice is the same as if there were no others.
 - That a move or a survey is given up on when its time is over, that an order which may still be on
   its way is waited out, and the default options.
 - That a pickup with enough replans gets past slots that stay blocked, if the others have room.
