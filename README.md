@@ -133,26 +133,28 @@ Plans:
 - A plan is refused for want of a suitable stack only if there's no way to give one to every box in
   the way, however deep the dig is. Both refusals that come from the rules name the box that the
   table above says, and neither is given to a pickup with no rules.
-- No other way of giving the boxes in the way suitable stacks in reach takes fewer of them beyond
-  the carry, however deep the dig is. So none goes beyond it if they can all stay within it. A carry
-  is never the reason for a refusal.
+- A plan takes as few boxes beyond the carry as possible, however deep the dig is, and so none if
+  they can all stay within it. A replan does the same, among the stacks that it doesn't leave out
+  for being blocked. That limits how many boxes go beyond the carry, and not how far they go.
+- A carry is never the reason for a refusal.
 - A yard state is found flawed exactly when it has a container in two places, a stack over its
   limit or a slot listed twice, and no plan is made from such a state. The container or slot that
   the flaw names is really at fault.
 
-Pickups:
+Within one pickup (the next remembers nothing of it):
 - The crane gets only the latest plan's moves, in order. After a failure it gets none until there's
-  been a new survey, and the next plan is made from that survey. Each of those plans keeps the
-  stacking rules, and takes as few boxes beyond the carry as it can without the blocked slots that
-  it leaves out.
+  been a new survey, and the next plan is made from that survey, with the same reach, stacking rules
+  and carry.
 - It gets no move once it has answered `CalledOff`, and a pickup makes no more than `max_replans`
   fresh attempts after its first.
-- It gets no move once a survey doesn't show the box whose move between stacks just failed. The
-  report then names that box as missing, whatever other reason is true. No box is called missing
-  otherwise.
-- A plan only uses a slot that the crane has answered `SlotBlocked` for in that pickup if the boxes
-  in the way can't all be given suitable places in the unblocked stacks and the slots whose latest
-  block is older. Blocked slots never cause a refusal for want of room, or of a suitable stack.
+- If a move between stacks fails, and an accepted survey doesn't show its box, the crane gets no
+  more moves. The report names that box as missing, whatever other reason is true. No box is called
+  missing otherwise. So a lost box isn't named if the survey fails too, or the pickup is called off.
+- Once the crane has answered `SlotBlocked` for a slot, a plan only uses it as a last resort: when
+  the unblocked stacks, and the slots whose latest block is older, can't give every box in the way a
+  suitable place.
+- Blocked slots never cause a refusal for want of room, or of a suitable stack. They can still use
+  up the replans.
 - The deadline that's sent with a move is `move_time` after the clock's reading. That the library
   stops waiting then is only tested.
 - The library's code doesn't panic.
@@ -167,9 +169,10 @@ Reports:
   be followed by a survey. It has no flaw, and doesn't hold a container that was delivered.
 - That yard is missing only when the pickup was canceled, a survey failed, or yours was flawed.
 - A pickup gives up only for a reason that's true. For one, `too_many_failures` means that its
-  replans were used up.
+  replans were used up. For `survey_rejected` and `survey_timed_out`, it's only proved that the
+  survey ended that way. That a sound survey which comes in time is accepted is only tested.
 
-Each survey is also checked for flaws at run time, as it arrives.
+Each survey is checked for flaws at run time, as it arrives, and one with a flaw is never accepted.
 
 ## What's only tested
 - The choice of stacks. Plans and replans are compared with trying every placement in small yards,
