@@ -45,3 +45,46 @@ These keep to README.md and NOTES.md, but could hurt a user. The stacks are in b
    booked. Bays 1 and 2 have power and a limit of 1, and bay 2 stays blocked. B takes bay 1, R is
    sent to bay 2 six times, and the pickup ends as `too_many_failures`. The last ticket settled
    this, so it's listed only as a reminder.
+
+## 2027-01-07, a second look, at 7c5ff84
+**No bug found.** This looked where the review above didn't, again from Rust against the release.
+
+### What was tried
+- The ticket's "same answers as today", against a build of 0b01fad, from before the carry. 24,000
+  plans and 8,000 faulty pickups, up to 40 high, matched it with no carry and with 4,000,000,000.
+- About 24,000 digs with 5 to 7 boxes in the way, against trying every placement with all the
+  tie-breaks in NOTES.md. Each was also mirrored to the last bays, with its bookings moved to around
+  1970 and a stack added out of reach. All agreed.
+- 72,000 pickups through the sample controller, in shifts with boxes arriving. All were delivered,
+  with about a fifth fewer rehandles than always taking the lowest stack.
+- A million pickups in one process, three in five of them dropped or aborted, then 30,000 on threads
+  of their own, and 16 threads at once. Memory, threads and open files didn't build up.
+- `move_ended` returning `Err` at each move, a pickup that's polled late or by a new waker, threads
+  with 32 KB of stack, the largest options, and 100,000 long ids that are nearly alike.
+
+### For the owner to decide
+These go on from the six above, and the yards are written in the same way.
+
+7. **One blocked bay can turn the same truck away again and again.** Take 3 bays of 6 rows. [A B] is
+   in bay 0, the other stacks of bays 0 and 1 have one box each, and bay 2 is empty but blocked, as
+   by a parked vehicle. B is sent to each row of bay 2, and the pickup ends as `too_many_failures`,
+   with 11 clear stacks untried. Each new pickup makes the same six moves, since it remembers no
+   block. Should the controller remember blocks, or a replan prefer another bay?
+8. **So can one slot where moves time out.** In [A B] [] [], every move to bay 1 times out. B is
+   sent there six times, which is half an hour by default, and never to bay 2. The next pickup does
+   the same. Only `SlotBlocked` is held against a slot. Should a repeated failure be too?
+9. **A failed move can leave a reefer without power, and nothing says so.** In [A R] [] [], R is a
+   reefer, and only bay 2 has power. Bay 2 is blocked, so the crane sets R down in bay 1, and the
+   survey shows that. The pickup ends with A delivered, and only the report's yard shows where R is.
+   NOTES.md allows a box in the wrong place. Should the report name one that its move left there?
+10. **Burials are counted by the boxes put on top, and not by the booked boxes underneath.** In
+    [A B C] [D] [X E], D and then E are booked. C goes on E and B on D, though putting both on D
+    would spare E. In [A B] [D E] [X F], with D, E and F due together, B buries D and E, and not F
+    alone. Neither takes more rehandles, but NOTES.md's "bury the least" can be read the other way.
+11. **The remembered yard of point 2 can also bury a booked box, with no stacking rules.** The
+    controller remembers [A B] [] []. N then arrives in bay 1, and is booked. B is put on N, though
+    bay 2 is empty.
+12. **"A wide reach doesn't use that work up", in NOTES.md, has a limit,** though no real crane's
+    reach comes near it. With a limit of 9, the boxes in the way are due at 50, 60, 59, 6, 5, 4, 3
+    and 2, from the top. Three stacks, as soonest booking/room, are 70/2 80/1 10/8, and the rest are
+    closed. Among 250,000 other stacks nothing is buried. Among 250,001, the box due at 50 is.
