@@ -14,12 +14,24 @@ pub enum Behavior {
     MoveAndHang,
     /// The controller's own code returns an error.
     BreakDown,
+    /// The box falls, and the crane then does this, which mustn't move it.
+    LoseBoxAnd(Box<Behavior>),
+}
+
+/// What the crane does when it's asked for a survey.
+pub enum Survey {
+    Obey,
+    Answer(CraneSurvey),
+    Hang,
+    BreakDown,
 }
 
 pub struct SimulatedCrane {
     pub yard: Mutex<Yard>,
     /// One for each of the next moves. It obeys the rest.
     pub script: Mutex<VecDeque<Behavior>>,
+    /// One for each of the next surveys. It obeys the rest.
+    pub surveys: Mutex<VecDeque<Survey>>,
     pub log: Mutex<Vec<MoveRecord>>,
 }
 
@@ -28,11 +40,12 @@ impl SimulatedCrane {
         SimulatedCrane {
             yard: Mutex::new(yard),
             script: Mutex::new(script.into()),
+            surveys: Mutex::default(),
             log: Mutex::default(),
         }
     }
 
-    fn make(&self, order: Move) {
+    fn lift(&self, order: &Move) {
         let mut yard = self.yard.lock().unwrap();
         let lifted = stack_at(&mut yard, order.from).containers.pop();
         assert_eq!(
@@ -40,8 +53,12 @@ impl SimulatedCrane {
             Some(&order.container),
             "that box isn't on top"
         );
+    }
 
+    fn make(&self, order: Move) {
+        self.lift(&order);
         if let Destination::Stack(slot) = order.to {
+            let mut yard = self.yard.lock().unwrap();
             let stack = stack_at(&mut yard, slot);
             assert!(
                 stack.containers.len() < stack.height_limit.into(),
@@ -60,29 +77,37 @@ impl Crane for SimulatedCrane {
             )));
         }
 
-        let behavior = self
-            .script
-            .lock()
-            .unwrap()
-            .pop_front()
-            .unwrap_or(Behavior::Obey);
-        match behavior {
-            Behavior::Obey => {
-                self.make(order);
-                Ok(CranePerform::Done)
+        let next = self.script.lock().unwrap().pop_front();
+        let mut behavior = next.unwrap_or(Behavior::Obey);
+        loop {
+            match behavior {
+                Behavior::Obey => {
+                    self.make(order);
+                    return Ok(CranePerform::Done);
+                }
+                Behavior::Answer(answer) => return Ok(answer),
+                Behavior::Hang => return pending().await,
+                Behavior::MoveAndHang => {
+                    self.make(order);
+                    return pending().await;
+                }
+                Behavior::BreakDown => return Err("the bus is down".into()),
+                Behavior::LoseBoxAnd(then) => {
+                    self.lift(&order);
+                    behavior = *then;
+                }
             }
-            Behavior::Answer(answer) => Ok(answer),
-            Behavior::Hang => pending().await,
-            Behavior::MoveAndHang => {
-                self.make(order);
-                pending().await
-            }
-            Behavior::BreakDown => Err("the bus is down".into()),
         }
     }
 
     async fn survey(&self) -> Result<CraneSurvey, BoxError> {
-        Ok(CraneSurvey::Seen(self.yard.lock().unwrap().clone()))
+        let next = self.surveys.lock().unwrap().pop_front();
+        match next.unwrap_or(Survey::Obey) {
+            Survey::Obey => Ok(CraneSurvey::Seen(self.yard.lock().unwrap().clone())),
+            Survey::Answer(answer) => Ok(answer),
+            Survey::Hang => pending().await,
+            Survey::BreakDown => Err("the bus is down".into()),
+        }
     }
 
     fn move_ended(&self, record: MoveRecord) -> Result<(), BoxError> {
