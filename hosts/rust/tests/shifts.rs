@@ -1,6 +1,9 @@
 //! The controller over several pickups, while boxes fall, arrive and leave.
 use controller::simulated::{one_bay, Behavior, SimulatedCrane, Survey};
 use controller::Controller;
+use std::future::{poll_fn, Future};
+use std::pin::pin;
+use std::task::Poll;
 use stet_reshuffle::stet::block_on;
 use stet_reshuffle::*;
 
@@ -97,4 +100,111 @@ fn a_box_whose_move_was_called_off_is_looked_for() {
         (Ending::Undelivered(Reason::Canceled), 1)
     );
     assert_eq!(ask_for_a(&mut controller), (missing("B"), 0));
+}
+
+/// Repeatable numbers, by SplitMix64.
+struct Rng(u64);
+
+impl Rng {
+    fn below(&mut self, limit: usize) -> usize {
+        self.0 = self.0.wrapping_add(0x9e37_79b9_7f4a_7c15);
+        let n = (self.0 ^ (self.0 >> 30)).wrapping_mul(0xbf58_476d_1ce4_e5b9);
+        let n = (n ^ (n >> 27)).wrapping_mul(0x94d0_49bb_1331_11eb);
+        (n ^ (n >> 31)) as usize % limit
+    }
+}
+
+fn random_move(rng: &mut Rng) -> Behavior {
+    let failure = match rng.below(12) {
+        0 => Behavior::Answer(CranePerform::Failed(Fault::SpreaderWontLock)),
+        1 => Behavior::Answer(CranePerform::Failed(Fault::SlotBlocked)),
+        2 => Behavior::Answer(CranePerform::CalledOff),
+        3 => Behavior::Answer(CranePerform::TimedOut),
+        4 => Behavior::Hang,
+        5 => Behavior::BreakDown,
+        6 => return Behavior::MoveAndHang,
+        _ => return Behavior::Obey,
+    };
+    match rng.below(2) {
+        0 => Behavior::LoseBoxAnd(Box::new(failure)),
+        _ => failure,
+    }
+}
+
+fn random_survey(rng: &mut Rng) -> Survey {
+    match rng.below(12) {
+        0 => fog(),
+        1 => Survey::Answer(CraneSurvey::TimedOut),
+        // It's rejected, so it neither finds a box nor misses one.
+        2 => Survey::Answer(CraneSurvey::Seen(yard_of(&["B C E", "B"]))),
+        3 => Survey::Hang,
+        4 => Survey::BreakDown,
+        _ => Survey::Obey,
+    }
+}
+
+/// Returns no report if the pickup is aborted, or has to wait, in which case it's dropped.
+fn pick_up_or_drop(controller: &mut Simulated, id: &str) -> Option<Report> {
+    let mut pickup = pin!(controller.pick_up(id));
+    match block_on(poll_fn(|context| {
+        Poll::Ready(pickup.as_mut().poll(context))
+    })) {
+        Poll::Ready(result) => result.ok(),
+        Poll::Pending => None,
+    }
+}
+
+fn ids_in(controller: &Simulated) -> Vec<String> {
+    let yard = controller.crane.yard.lock().unwrap();
+    let stacks = yard.stacks.iter();
+    stacks.flat_map(|stack| stack.containers.clone()).collect()
+}
+
+#[test]
+fn the_crane_never_moves_between_losing_a_box_and_naming_it_or_seeing_it_again() {
+    let mut named = 0;
+    for seed in 0..1000 {
+        let mut rng = Rng(seed);
+        let mut controller = controller_of(&["A B C", "D E", "F G H", "I J", "K", "", ""]);
+        let mut lost: Option<String> = None;
+        for _ in 0..8 {
+            let moves = [(); 4].map(|_| random_move(&mut rng));
+            set_scripts(&controller, moves, [(); 4].map(|_| random_survey(&mut rng)));
+            let before = ids_in(&controller);
+            let Some(wanted) = before.get(rng.below(before.len().max(1))) else {
+                break;
+            };
+
+            let report = pick_up_or_drop(&mut controller, wanted);
+            let log = std::mem::take(&mut *controller.crane.log.lock().unwrap());
+            assert!(lost.is_none() || log.is_empty(), "seed {seed}");
+
+            let after = ids_in(&controller);
+            for id in before.iter().filter(|id| *id != wanted) {
+                if !after.contains(id) {
+                    assert_eq!(log.last().unwrap().issued.container, *id, "seed {seed}");
+                    lost = Some(id.clone());
+                }
+            }
+
+            // A pickup with an accepted survey names the box that's lost, and no pickup names another.
+            match report.map(|report| (report.ending, report.yard)) {
+                Some((Ending::Undelivered(Reason::ContainerMissing(id)), _)) => {
+                    assert_eq!(lost.take(), Some(id), "seed {seed}");
+                    named += 1;
+                }
+                Some((_, Some(_))) => assert_eq!(lost, None, "seed {seed}"),
+                _ => {}
+            }
+
+            // Someone may find it, and put it on a stack, before it's named.
+            if let Some(id) = lost.take_if(|_| rng.below(4) == 0) {
+                let mut yard = controller.crane.yard.lock().unwrap();
+                let open = yard.stacks.iter_mut().find(|s| s.containers.len() < 3);
+                open.unwrap().containers.push(id);
+            }
+        }
+    }
+
+    assert!(named > 100);
 }
