@@ -22,7 +22,8 @@
 8. A report's yard takes in every move that was issued, or else is left out, since the controller
    plans its next pickup from it.
 9. Once a survey doesn't show the box whose move between stacks just failed, the crane gets no
-   further move in that pickup, and the report names that box. No box is called missing otherwise.
+   further move in that pickup, and the report names that box. The same goes for a pickup's
+   `look_for` and its first survey. No box is called missing otherwise.
 10. A blocked slot is never used while the unblocked stacks, and the slots whose latest block is
     older, have room enough. That's judged as each plan is made, for all the boxes in the way. With
     stacking rules, it means that each of them can be given a stack that suits it.
@@ -35,6 +36,9 @@
 13. A box is never taken beyond the carry just to spare a booked box, save a facility or win a tie.
     Each plan takes as few boxes beyond it as rules 7 and 10 to 12 allow, and so none if the
     unblocked stacks within it can take them all.
+14. The controller in hosts/rust never moves the crane after losing a box between stacks, until it
+    has named that box or seen it again. That holds even if the pickup that lost it was called off,
+    dropped or aborted. The pickup after the one that names it goes on.
 
 ## Other rules
 - Ids are compared exactly as they're spelled. A height limit is at most 255.

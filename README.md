@@ -115,6 +115,16 @@ another pickup. A stale yard of yours that lists a box which had already left st
 the same way, since the library can't tell the two apart. A new pickup from the report's yard goes
 on with the job.
 
+**A pickup can end before it has looked for that box:** its survey may fail, or it may be called
+off, dropped or aborted. Your controller then has to remember the box, as the sample one does:
+
+1. In `move_ended`, keep the box's id if it's a failed move between stacks. Forget it at any other.
+2. Give the id that you've kept as each pickup's `look_for`. That pickup begins with a survey, even
+   if you pass a yard. If the box is in no stack, it makes no move, and ends as `ContainerMissing`.
+3. Forget it when a report has a yard, since the box has then been seen or named.
+
+The sample keeps the id in memory only. Save yours if it has to outlast a restart.
+
 ## What's proved
 These hold for every input, and are about the yard state that the library was given or last
 surveyed, and the stacking rules that it was given. Nothing can show that those match the real yard.

@@ -23,6 +23,9 @@ pub data Pickup {
   // How many bays from the container's stack a box in the way may go. Only as many go farther as
   // the stacks within it can't take. With none, a box may go anywhere in reach.
   carry: u32? = none,
+  // A box whose move between stacks failed in an earlier pickup, with no accepted survey since.
+  // `fetch` then begins with a survey, and makes no move unless that shows it. `plan` ignores this.
+  look_for: Text? = none,
 }
 
 // Why there's no plan.

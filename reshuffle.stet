@@ -33,8 +33,8 @@ pub type Reason =
   | survey_unavailable(Text)
   | survey_timed_out
   | canceled
-  // This box's move between stacks failed, and the survey shows it nowhere. It may have fallen, so
-  // someone has to look before the crane moves again.
+  // This box's move between stacks failed, or it's the pickup's `look_for`, and the survey shows it
+  // nowhere. It may have fallen, so someone has to look before the crane moves again.
   | container_missing(Text)
 
 Reason is Shown {
@@ -144,6 +144,12 @@ spec fn has_lost_box(record: MoveRecord, seen: Yard) -> Bool {
     and places(seen.stacks, record.issued.container) == 0
 }
 
+// Says that no move has been issued, and that the box which the pickup has to look for is nowhere
+// in `seen`.
+spec fn has_not_found_box(pickup: Pickup, records: [MoveRecord], seen: Yard) -> Bool {
+  records.is_empty() and pickup.look_for is some(box) and places(seen.stacks, box) == 0
+}
+
 // Says that what this reason tells the caller has really happened. `yard` is the report's, or the
 // caller's if that was rejected.
 spec fn is_true(
@@ -167,15 +173,15 @@ spec fn is_true(
     :survey_unavailable(why) => last Crane.survey returned :unavailable(why)
     :survey_timed_out => last Crane.survey returned :timed_out
     :canceled => last_outcome == :failed(:interrupted) or last Crane.survey returned :canceled
-    :container_missing(container) => records.last() is some(record)
-      and record.issued.container == container
-      and yard is some(seen)
-      and has_lost_box(record, seen)
+    :container_missing(container) => yard is some(seen) and match records.last() {
+      some(record) => record.issued.container == container and has_lost_box(record, seen)
+      none => pickup.look_for == container and has_not_found_box(pickup, records, seen)
+    }
   }
 }
 
 // Digs out a container and puts it on its truck. The first plan is made from `yard`, or from a
-// survey if that's none. A crane can only serve one pickup at a time.
+// survey if that's none or there's a box to look for. A crane can only serve one pickup at a time.
 export fn fetch(pickup: Pickup, yard: Yard?, options: Options) waits -> Report {
   // The report has every move that was issued, as it ended, and the crane gets no others.
   claim records_each_issue(result.moves, [])
@@ -244,6 +250,17 @@ export fn fetch(pickup: Pickup, yard: Yard?, options: Options) waits -> Report {
     has_lost_box(record, left) == (result.ending is :undelivered(:container_missing(_)))
   }
 
+  // A box that an earlier pickup may have lost is seen before the first move, or else it's named.
+  claim before crane.issue(_, _) {
+    if pickup.look_for is some(box) and not crane.issue called {
+      last Crane.survey returned :seen(seen) and places(seen.stacks, box) > 0
+    }
+  }
+
+  claim if result.yard is some(left) and has_not_found_box(pickup, result.moves, left) {
+    result.ending is :undelivered(:container_missing(_))
+  }
+
   // Every move is counted once: as a rehandle, as a failure or as the delivery.
   claim result.rehandles == rehandles_done()
   claim result.moves.size
@@ -267,7 +284,7 @@ export fn fetch(pickup: Pickup, yard: Yard?, options: Options) waits -> Report {
     places(left.stacks, container) == 0
   }
 
-  var records = List<MoveRecord>(), known = yard
+  var records = List<MoveRecord>(), known = if pickup.look_for is none { yard } else { none }
   ending: Ending = {
     dig(pickup, options, edit known, edit records)
     :delivered(pickup.container)
@@ -284,7 +301,7 @@ export fn fetch(pickup: Pickup, yard: Yard?, options: Options) waits -> Report {
 // doubt.
 fn dig(pickup: Pickup, options: Options, edit known: Yard?, edit records: List<MoveRecord>)
     fails Reason {
-  proved require records.is_empty()
+  proved require records.is_empty(), pickup.look_for is none or known is none
   claim records_each_issue(records, [])
   claim succeeds == has_delivery(records, pickup.container)
   claim rehandles_in(records) == rehandles_done()
@@ -323,9 +340,9 @@ fn dig(pickup: Pickup, options: Options, edit known: Yard?, edit records: List<M
       or (known == old known and not Crane.survey called and not crane.issue called)
 
     yard = known.take() else survey(options.survey_time)
-    if records.last() is some(record) and is_missing(record.issued, yard) {
+    if box_in_doubt(pickup, records) is some(box) and is_missing(box, yard) {
       known = yard
-      fail :container_missing(record.issued.container)
+      fail :container_missing(box)
     }
 
     moves = plan_avoiding(yard, pickup, blocked_slots(records)) catch refusal {
@@ -364,10 +381,15 @@ fn survey(time_limit: TimeLimit) -> Yard fails Reason {
   }
 }
 
-// Whether a failed move has left its box unaccounted for. One that was going to the truck may be
-// there, which `reason_for` sees to.
-fn is_missing(failed: Move, seen: Yard) -> Bool {
-  failed.to is :stack(_) and not seen.stacks.any(stack => stack.containers.has(failed.container))
+// Returns the box that a survey has to show, at the start or after a failed move. One that was
+// going to the truck may be there, which `reason_for` sees to.
+fn box_in_doubt(pickup: Pickup, records: [MoveRecord]) -> Text? {
+  failed = records.last() else return pickup.look_for
+  if failed.issued.to is :stack(_) { failed.issued.container } else { none }
+}
+
+fn is_missing(box: Text, seen: Yard) -> Bool {
+  not seen.stacks.any(stack => stack.containers.has(box))
 }
 
 // A survey only shows containers, so it misses a slot that's blocked by something else. A slot is

@@ -146,6 +146,26 @@ test "a container that's gone after its move to the truck failed isn't called mi
   expect fetch_a(yard_of(3, ["A", ""])).ending == :undelivered(:delivery_unconfirmed)
 }
 
+fn fetch_a_after_doubt_of(box: Text) -> Report {
+  fetch(Pickup { container: "A", reach: bays(0, 2), look_for: box }, usual_yard(), Options {})
+}
+
+test "a box to look for is named before any move or other reason, whatever the caller's yard shows" {
+  Crane.yard = yard_of(3, [each("A B", "B"), "", "D"])
+  expect fetch_a_after_doubt_of("C") == Report {
+    ending: :undelivered(:container_missing("C")),
+    moves: [],
+    rehandles: 0,
+    yard: Crane.yard,
+  }
+}
+
+test "a box to look for may be out of reach, and is only looked for in the first survey" {
+  Crane.survey.answer_next(:seen(yard_of(3, ["A B C", "", "D", "Z"])))
+  Crane.script = [:refuse(:spreader_wont_lock)]
+  expect fetch_a_after_doubt_of("Z").ending == :delivered("A")
+}
+
 test "a pickup gives up once its replans are used up, and not before" {
   max_replans = each(0, 1, 3)
   is_enough = each(true, false)

@@ -1,9 +1,10 @@
 //! A small crane controller, which calls the library for each pickup.
 pub mod simulated;
 
-use std::{collections::BTreeMap, time::SystemTime};
+use std::{collections::BTreeMap, future::Future, sync::Mutex, time::SystemTime};
 use stet_reshuffle::{
-    fetch, stet, Crane, Ending, Options, Pickup, Reach, Reason, Report, StackingRules, Yard,
+    fetch, stet, stet::BoxError, Crane, CranePerform, CraneSurvey, Destination, Ending, Move,
+    MoveRecord, Options, Outcome, Pickup, Reach, Reason, Report, StackingRules, Yard,
 };
 
 pub struct Controller<C> {
@@ -18,6 +19,8 @@ pub struct Controller<C> {
     pub carry: Option<u32>,
     /// The yard as the last pickup left it. While this is `None`, a pickup begins with a survey.
     pub yard: Option<Yard>,
+    /// The box whose move between stacks failed, if no survey has been accepted since.
+    in_doubt: Option<String>,
 }
 
 impl<C: Crane> Controller<C> {
@@ -30,6 +33,7 @@ impl<C: Crane> Controller<C> {
             rules: None,
             carry: None,
             yard: None,
+            in_doubt: None,
         }
     }
 
@@ -41,16 +45,26 @@ impl<C: Crane> Controller<C> {
             due: self.bookings.clone(),
             rules: self.rules.clone(),
             carry: self.carry,
+            look_for: self.in_doubt.clone(),
+        };
+        let crane = Watched {
+            crane: &self.crane,
+            in_doubt: Mutex::new(&mut self.in_doubt),
         };
 
         // The yard is taken, so that a pickup that's dropped or aborted leaves no stale one behind.
         let yard = self.yard.take();
-        let mut report = fetch(&pickup, yard.as_ref(), &self.options, &self.crane).await?;
+        let mut report = fetch(&pickup, yard.as_ref(), &self.options, &crane).await?;
 
         // Boxes may have come and gone since, so a truck isn't turned away from memory.
         let is_refused = matches!(report.ending, Ending::Undelivered(Reason::NoPlan(_)));
         if is_refused && yard.is_some() && report.moves.is_empty() {
-            report = fetch(&pickup, None, &self.options, &self.crane).await?;
+            report = fetch(&pickup, None, &self.options, &crane).await?;
+        }
+
+        // A report only has a yard once any box in doubt has been seen, or is named as missing.
+        if report.yard.is_some() {
+            self.in_doubt = None;
         }
 
         if let Ending::Delivered(id) = &report.ending {
@@ -59,5 +73,35 @@ impl<C: Crane> Controller<C> {
 
         self.yard = report.yard.clone();
         Ok(report)
+    }
+}
+
+/// Notes a box in doubt as soon as its move ends, since a pickup that's dropped or aborted has no
+/// report to learn it from.
+struct Watched<'a, C> {
+    crane: &'a C,
+    in_doubt: Mutex<&'a mut Option<String>>,
+}
+
+impl<C: Crane> Crane for Watched<'_, C> {
+    fn perform(
+        &self,
+        order: Move,
+        deadline: SystemTime,
+    ) -> impl Future<Output = Result<CranePerform, BoxError>> {
+        self.crane.perform(order, deadline)
+    }
+
+    fn survey(&self) -> impl Future<Output = Result<CraneSurvey, BoxError>> {
+        self.crane.survey()
+    }
+
+    fn move_ended(&self, record: MoveRecord) -> Result<(), BoxError> {
+        // This move wouldn't have been issued unless a survey had shown the last box in doubt.
+        **self.in_doubt.lock().unwrap() = match (&record.outcome, &record.issued.to) {
+            (Outcome::Failed(_), Destination::Stack(_)) => Some(record.issued.container.clone()),
+            _ => None,
+        };
+        self.crane.move_ended(record)
     }
 }
