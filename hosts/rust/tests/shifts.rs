@@ -1,9 +1,10 @@
 //! The controller over several pickups, while boxes fall, arrive and leave.
-use controller::simulated::{one_bay, Behavior, SimulatedCrane, Survey};
+use controller::simulated::{one_bay, plain_rules, Behavior, SimulatedCrane, Survey};
 use controller::Controller;
 use std::future::{poll_fn, Future};
 use std::pin::pin;
 use std::task::Poll;
+use std::time::SystemTime;
 use stet_reshuffle::stet::block_on;
 use stet_reshuffle::*;
 
@@ -100,6 +101,33 @@ fn a_box_whose_move_was_called_off_is_looked_for() {
         (Ending::Undelivered(Reason::Canceled), 1)
     );
     assert_eq!(ask_for_a(&mut controller), (missing("B"), 0));
+}
+
+#[test]
+fn a_box_that_arrived_since_the_last_pickup_is_not_built_on() {
+    for has_rules in [true, false] {
+        let mut controller = controller_of(&["A B", "", "D Z"]);
+        controller.rules = has_rules.then(|| plain_rules(&yard_of(&["A B", "", "D Z"])));
+        let report = block_on(controller.pick_up("Z")).unwrap();
+        assert_eq!(report.ending, Ending::Delivered("Z".into()));
+
+        *controller.crane.yard.lock().unwrap() = yard_of(&["A B", "T", "D"]);
+        if let Some(rules) = &mut controller.rules {
+            let short = BoxRule {
+                length: Length::Feet20,
+                ..rules.boxes["B"]
+            };
+            rules.boxes.insert("T".into(), short);
+        } else {
+            controller.bookings.insert("T".into(), SystemTime::now());
+        }
+
+        block_on(controller.pick_up("A")).unwrap();
+        assert_eq!(
+            *controller.crane.yard.lock().unwrap(),
+            yard_of(&["", "T", "D B"])
+        );
+    }
 }
 
 /// Repeatable numbers, by SplitMix64.
