@@ -236,3 +236,61 @@ fn the_crane_never_moves_between_losing_a_box_and_naming_it_or_seeing_it_again()
 
     assert!(named > 100);
 }
+
+/// Puts a box on a stack or takes one off, as another crane might. A new one is 20 or 40 feet, and
+/// may be booked.
+fn change_the_yard(rng: &mut Rng, controller: &mut Simulated, new_id: String) {
+    let mut yard = controller.crane.yard.lock().unwrap();
+    let at = rng.below(yard.stacks.len());
+    let containers = &mut yard.stacks[at].containers;
+    if containers.len() == 3 || rng.below(3) == 0 {
+        containers.pop();
+        return;
+    }
+
+    containers.push(new_id.clone());
+    if let Some(rules) = &mut controller.rules {
+        let length = [Length::Feet20, Length::Feet40][rng.below(2)];
+        let rule = BoxRule {
+            length,
+            ..rules.boxes["A"]
+        };
+        rules.boxes.insert(new_id.clone(), rule);
+    }
+
+    if rng.below(2) == 0 {
+        controller.bookings.insert(new_id, SystemTime::now());
+    }
+}
+
+#[test]
+fn whatever_happened_before_it_a_pickup_goes_as_a_new_controllers_would() {
+    for seed in 0..300 {
+        let mut rng = Rng(seed);
+        let stacks = ["A B C", "D E", "F G H", "I J", "K", "", ""];
+        let mut controller = controller_of(&stacks);
+        controller.rules = (seed % 2 == 0).then(|| plain_rules(&yard_of(&stacks)));
+        for turn in 0..8 {
+            for n in 0..rng.below(3) {
+                change_the_yard(&mut rng, &mut controller, format!("N{turn}-{n}"));
+            }
+
+            let mut new = controller_of(&[]);
+            *new.crane.yard.lock().unwrap() = controller.crane.yard.lock().unwrap().clone();
+            new.rules = controller.rules.clone();
+            new.bookings = controller.bookings.clone();
+            if rng.below(4) == 0 {
+                set_scripts(&controller, [], [fog()]);
+                set_scripts(&new, [], [fog()]);
+            }
+
+            let ids = ids_in(&controller);
+            let wanted = ids.get(rng.below(ids.len() + 1)).map_or("Z", |id| id);
+            assert_eq!(
+                block_on(controller.pick_up(wanted)).unwrap(),
+                block_on(new.pick_up(wanted)).unwrap(),
+                "seed {seed}"
+            );
+        }
+    }
+}
