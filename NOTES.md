@@ -19,8 +19,8 @@
 6. A container is reported as delivered only if the crane confirmed its move to the truck.
 7. A plan moves no box that it doesn't have to, and a pickup is never refused for want of room when
    there is room.
-8. A report's yard takes in every move that was issued, or else is left out, since the controller
-   plans its next pickup from it.
+8. A report's yard takes in every move that was issued, or else is left out, since a caller may
+   plan its next pickup from it.
 9. Once a survey doesn't show the box whose move between stacks just failed, the crane gets no
    further move in that pickup, and the report names that box. The same goes for a pickup's
    `look_for` and its first survey. No box is called missing otherwise.
@@ -90,7 +90,7 @@
 - If a move's answer is garbled, or is a timeout that comes early, the pickup waits for that move's
   deadline before it surveys, since the order may still reach the crane.
 - A survey that's rejected, unavailable or late ends the pickup, and isn't asked for again.
-- If the caller's own yard state allows no plan, the pickup ends without a survey. The controller in
-  hosts/rust then tries once more, from a survey, before it turns the truck away.
-- That controller drops a container's booking once its delivery is confirmed. It never changes its
-  stacking rules by itself.
+- If the caller's own yard state allows no plan, the pickup ends without a survey.
+- The controller in hosts/rust remembers no yard. Each of its pickups begins with a survey, and ends
+  if that fails. It drops a container's booking once its delivery is confirmed, and never changes
+  its stacking rules by itself.

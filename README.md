@@ -103,17 +103,20 @@ Implement the trait `Crane`, and run one pickup at a time on each crane.
   answered. Don't block the thread, or the deadline can't end the wait.
 - The crane mustn't start a move after its deadline. It should fail one whose container isn't the
   one on top, or whose stack is full, since a yard that you pass to `fetch` is trusted until a move
-  fails. Pass `None` if anything else may have moved a box since.
+  fails.
 - `survey` reports the yard. It mustn't do so while an earlier move could still change it, even one
   from a pickup that was dropped.
 - `move_ended` is told how each move ended. If you drop the future, or one of your methods returns
   `Err`, there's no report, and this is your record. So return a crane's trouble as `Failed`.
 
+**Begin each pickup with a survey,** by passing `None` for the yard, as the sample controller does.
+Only pass the last report's yard if nothing can have arrived, left or moved since. The library can't
+see a box that's not in it, so it could put a 40-foot box on a 20-foot one, or bury a booked one.
+
 If a move between stacks fails, and the survey shows its box in no stack, the pickup ends as
 `ContainerMissing`, with that box's id. It may have fallen, so have someone look before you start
 another pickup. A stale yard of yours that lists a box which had already left stops the pickup in
-the same way, since the library can't tell the two apart. A new pickup from the report's yard goes
-on with the job.
+the same way, since the library can't tell the two apart. A new pickup goes on with the job.
 
 **A pickup can end before it has looked for that box:** its survey may fail, or it may be called
 off, dropped or aborted. Your controller then has to remember the box, as the sample one does:

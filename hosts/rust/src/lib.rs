@@ -4,7 +4,7 @@ pub mod simulated;
 use std::{collections::BTreeMap, future::Future, sync::Mutex, time::SystemTime};
 use stet_reshuffle::{
     fetch, stet, stet::BoxError, Crane, CranePerform, CraneSurvey, Destination, Ending, Move,
-    MoveRecord, Options, Outcome, Pickup, Reach, Reason, Report, StackingRules, Yard,
+    MoveRecord, Options, Outcome, Pickup, Reach, Report, StackingRules,
 };
 
 pub struct Controller<C> {
@@ -17,8 +17,6 @@ pub struct Controller<C> {
     pub rules: Option<StackingRules>,
     /// How many bays a box in the way may be carried. While this is `None`, it may go anywhere.
     pub carry: Option<u32>,
-    /// The yard as the last pickup left it. While this is `None`, a pickup begins with a survey.
-    pub yard: Option<Yard>,
     /// The box whose move between stacks failed, if no survey has been accepted since.
     in_doubt: Option<String>,
 }
@@ -32,7 +30,6 @@ impl<C: Crane> Controller<C> {
             bookings: BTreeMap::new(),
             rules: None,
             carry: None,
-            yard: None,
             in_doubt: None,
         }
     }
@@ -52,15 +49,8 @@ impl<C: Crane> Controller<C> {
             in_doubt: Mutex::new(&mut self.in_doubt),
         };
 
-        // The yard is taken, so that a pickup that's dropped or aborted leaves no stale one behind.
-        let yard = self.yard.take();
-        let mut report = fetch(&pickup, yard.as_ref(), &self.options, &crane).await?;
-
-        // Boxes may have come and gone since, so a truck isn't turned away from memory.
-        let is_refused = matches!(report.ending, Ending::Undelivered(Reason::NoPlan(_)));
-        if is_refused && yard.is_some() && report.moves.is_empty() {
-            report = fetch(&pickup, None, &self.options, &crane).await?;
-        }
+        // Boxes may have come and gone since the last pickup, so each begins with a survey.
+        let report = fetch(&pickup, None, &self.options, &crane).await?;
 
         // A report only has a yard once any box in doubt has been seen, or is named as missing.
         if report.yard.is_some() {
@@ -71,7 +61,6 @@ impl<C: Crane> Controller<C> {
             self.bookings.remove(id);
         }
 
-        self.yard = report.yard.clone();
         Ok(report)
     }
 }

@@ -1,5 +1,5 @@
 //! What only shows across the boundary: real time, bad values, errors and dropped futures.
-use controller::simulated::{one_bay, plain_rules, Behavior, SimulatedCrane};
+use controller::simulated::{one_bay, plain_rules, Behavior, SimulatedCrane, Survey};
 use controller::Controller;
 use std::future::{pending, poll_fn, Future};
 use std::task::Poll;
@@ -22,9 +22,14 @@ fn usual_yard() -> Yard {
 }
 
 fn controller_with<const N: usize>(script: [Behavior; N]) -> Controller<SimulatedCrane> {
-    let mut controller = Controller::new(SimulatedCrane::new(usual_yard(), script), REACH);
-    controller.yard = Some(usual_yard());
-    controller
+    Controller::new(SimulatedCrane::new(usual_yard(), script), REACH)
+}
+
+/// The next survey shows the usual yard, and the crane then turns out to have this one.
+fn change_yard_after_survey(controller: &Controller<SimulatedCrane>, yard: Yard) {
+    let usual = Survey::Answer(CraneSurvey::Seen(usual_yard()));
+    controller.crane.surveys.lock().unwrap().push_back(usual);
+    *controller.crane.yard.lock().unwrap() = yard;
 }
 
 fn logged(controller: &Controller<SimulatedCrane>) -> Vec<Outcome> {
@@ -59,6 +64,15 @@ fn a_plan_can_be_made_without_a_crane() {
         refusal,
         Err(stet::Error::Failed(Refusal::NoRoom { boxes: 1, room: 0 }))
     ));
+}
+
+#[test]
+fn a_yard_that_the_caller_gives_is_trusted() {
+    let crane = SimulatedCrane::new(usual_yard(), []);
+    crane.surveys.lock().unwrap().push_back(Survey::BreakDown);
+    let (pickup, yard) = (Pickup::with_defaults("A".into(), REACH), usual_yard());
+    let report = block_on(fetch(&pickup, Some(&yard), &Options::default(), &crane)).unwrap();
+    assert_eq!(report.ending, Ending::Delivered("A".into()));
 }
 
 #[test]
@@ -117,7 +131,7 @@ fn a_survey_that_cannot_be_real_is_rejected() {
             Fault::SpreaderWontLock,
         ))]);
         assert!(find_flaw(&yard).unwrap().is_some());
-        *controller.crane.yard.lock().unwrap() = yard;
+        change_yard_after_survey(&controller, yard);
 
         let report = block_on(controller.pick_up("A")).unwrap();
         assert_eq!(report.ending, Ending::Undelivered(Reason::SurveyRejected));
@@ -280,11 +294,16 @@ fn a_truck_is_only_turned_away_for_what_is_true_of_the_real_yard() {
         one_bay(3, &["B", "A", ""]),
         usual_yard(),
     ];
-    for remembered in &yards[..4] {
+    for earlier in &yards[..4] {
         for real in &yards {
-            let [stale, fresh] = [Some(remembered.clone()), None].map(|yard| {
+            let [stale, fresh] = [Some(earlier.clone()), None].map(|yard| {
                 let mut controller = Controller::new(SimulatedCrane::new(real.clone(), []), REACH);
-                controller.yard = yard;
+                if let Some(yard) = yard {
+                    let seen = Survey::Answer(CraneSurvey::Seen(yard));
+                    controller.crane.surveys.lock().unwrap().push_back(seen);
+                    block_on(controller.pick_up("A")).unwrap();
+                }
+
                 block_on(controller.pick_up("A")).unwrap()
             });
             assert_eq!(stale.ending, fresh.ending);
@@ -297,7 +316,7 @@ fn a_truck_is_only_turned_away_for_what_is_true_of_the_real_yard() {
 fn a_refusal_that_follows_a_move_keeps_that_move_in_its_report() {
     let fault = CranePerform::Failed(Fault::SpreaderWontLock);
     let mut controller = controller_with([Behavior::Answer(fault)]);
-    *controller.crane.yard.lock().unwrap() = one_bay(3, &["B C", "", "D"]);
+    change_yard_after_survey(&controller, one_bay(3, &["B C", "", "D"]));
 
     let report = block_on(controller.pick_up("A")).unwrap();
     let not_in_yard = Reason::NoPlan(Refusal::NotInYard);
@@ -318,7 +337,6 @@ fn a_booking_ends_when_its_container_is_delivered_and_not_before() {
 
     // D comes back with no pickup booked, so B belongs on D and not on E.
     *controller.crane.yard.lock().unwrap() = one_bay(3, &["A B", "E", "D"]);
-    controller.yard = None;
     let report = block_on(controller.pick_up("A")).unwrap();
     assert_eq!(report.yard, Some(one_bay(3, &["", "E", "D B"])));
 }
@@ -327,7 +345,7 @@ fn a_booking_ends_when_its_container_is_delivered_and_not_before() {
 fn a_missing_box_ends_the_pickup_and_the_next_one_goes_on() {
     let fault = CranePerform::Failed(Fault::SpreaderWontLock);
     let mut controller = controller_with([Behavior::Obey, Behavior::Answer(fault)]);
-    *controller.crane.yard.lock().unwrap() = one_bay(3, &["A C", "", "D"]);
+    change_yard_after_survey(&controller, one_bay(3, &["A C", "", "D"]));
 
     let report = block_on(controller.pick_up("A")).unwrap();
     let missing = Reason::ContainerMissing("B".into());
@@ -396,7 +414,7 @@ fn the_controller_keeps_its_stacking_rules_and_surveys_before_it_refuses_by_them
         Ending::Undelivered(Reason::NoPlan(undescribed))
     );
 
-    // C has left since, which the controller's own yard doesn't show.
+    // C has left since.
     *controller.crane.yard.lock().unwrap() = one_bay(3, &["A B", "", "D"]);
     let report = block_on(controller.pick_up("A")).unwrap();
     let no_place = Refusal::NoSuitableStack("B".into());

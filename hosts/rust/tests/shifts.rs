@@ -92,6 +92,19 @@ fn a_box_that_the_next_survey_shows_is_not_missing() {
 }
 
 #[test]
+fn a_box_that_has_been_seen_again_is_free_to_leave() {
+    let mut controller = lose_b_in_the_fog();
+    *controller.crane.yard.lock().unwrap() = yard_of(&["A", "B", "D"]);
+    assert_eq!(block_on(controller.pick_up("Z")).unwrap().moves, []);
+
+    *controller.crane.yard.lock().unwrap() = yard_of(&["A", "", "D"]);
+    assert_eq!(
+        ask_for_a(&mut controller),
+        (Ending::Delivered("A".into()), 1)
+    );
+}
+
+#[test]
 fn a_box_whose_move_was_called_off_is_looked_for() {
     let mut controller = controller_of(&["A B", "", "D"]);
     let fall = lose_box_and_answer(CranePerform::CalledOff);
