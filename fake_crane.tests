@@ -17,6 +17,9 @@ pub shared type FakeCrane {
   pub script: List<Behavior> = [],
   // How many more moves to each of these slots it finds blocked. Those don't use up the script.
   pub blocks: Map<Slot, Int> = Map(),
+  // Where it sets the box down in each of the next moves that it refuses, whatever the rules say.
+  // With none, or a stack that's full, the box stays where it was.
+  pub strays: List<Slot?> = [],
   pub survey_takes: Duration = 0s,
   pub on_truck: List<Text> = [],
   pub log: List<MoveRecord> = [],
@@ -35,7 +38,11 @@ pub FakeCrane is Crane {
     }
 
     behavior = if @script.is_empty() { Behavior.obey } else { @script.remove(0) }
-    if behavior is :refuse(fault) { return :failed(fault) }
+    if behavior is :refuse(fault) {
+      if not @strays.is_empty() and @strays.remove(0) is some(slot) { @set_down(order, slot) }
+      return :failed(fault)
+    }
+
     if behavior is not :hang { @make(order) }
     Sim.delay(if behavior is :obey { move_ms } else { hang_ms })
     :done
@@ -62,6 +69,14 @@ fn FakeCrane.make(edit self, move: Move) {
       expect @yard.stacks[to].containers.size <= @yard.stacks[to].height_limit
     }
   }
+}
+
+fn FakeCrane.set_down(edit self, move: Move, slot: Slot) {
+  from = @index_in_reach(move.from)
+  to = @yard.stacks.find_where(stack => stack.slot == slot) else panic("there's no such slot")
+  if @yard.stacks[to].containers.size == @yard.stacks[to].height_limit { return }
+  expect @yard.stacks[from].containers.pop() == move.container
+  @yard.stacks[to].containers.push(move.container)
 }
 
 fn FakeCrane.index_in_reach(self, slot: Slot) -> Size {

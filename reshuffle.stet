@@ -5,6 +5,7 @@ must not panic
 
 import tasks
 import ./crane { Crane, Failure, MoveRecord, TimeLimit }
+import ./misplaced { Misplaced }
 import ./moves { Move, is_after, legal_moves_leave_a_sound_yard, yard_after }
 import ./planner { Pickup, Refusal, delivers, is_justified, keeps_rules, plan_avoiding }
 import ./yard { Slot, Yard, is_sound, places }
@@ -62,6 +63,9 @@ pub data Report {
   rehandles: Size,
   // The yard as it was left, or none if that isn't known.
   yard: Yard?,
+  // Each box whose move failed, and that `yard` shows on a stack that doesn't suit it, unless it
+  // began the pickup there. They're in order of first failure. Someone has to see to them.
+  misplaced: List<Misplaced> = [],
 }
 
 // Says that the crane has confirmed this container's move to the truck.

@@ -1,0 +1,75 @@
+// Pickups in which a failed move leaves its box somewhere else.
+import ./crane { Crane }
+import ./fake_crane { FakeCrane }
+import ./planner { Pickup }
+import ./reshuffle { Options, Report, fetch }
+import ./rules { StackingRules }
+import ./sketches { bay, bays, plain_rules, yard_of }
+import ./yard { Slot, Yard }
+
+with Crane = FakeCrane { yard: yard_of(3, ["A R", "", ""]), reach: bays(0, 9) }
+
+// R and S are reefers, and only bay 2 has power.
+fn reefer_rules() -> StackingRules {
+  var rules = plain_rules(Crane.yard)
+  (rules.slots.get(bay(2)) else panic("it's described")).has_power = true
+  for id in ["R", "S"] {
+    if edit rules.boxes.get(id) is some(box) { box.is_reefer = true }
+  }
+
+  rules
+}
+
+// The first few moves fail, and the crane sets their boxes down in these bays.
+fn fetch_with_strays(
+  strays: [Int],
+  rules: StackingRules?,
+  options: Options = Options {},
+) -> Report {
+  Crane.script = List.filled(strays.size, :refuse(:other("high wind")))
+  Crane.strays = strays.map(at => some(bay(at)))
+  given = if each(true, false) { some(Crane.yard) } else { none }
+  fetch(Pickup { container: "A", reach: Crane.reach, rules }, given, options)
+}
+
+fn at_bay(container: Str, at: Int) -> Misplaced { Misplaced { container, slot: bay(at) } }
+
+test "a reefer that's set down with no power is listed, and the pickup goes on" {
+  report = fetch_with_strays([1], reefer_rules())
+  expect report.ending == :delivered("A") and report.moves.size == 2 and report.rehandles == 0
+  expect report.misplaced == [at_bay("R", 1)]
+}
+
+test "one that's set down where it suits isn't, and nor is any with no stacking rules" {
+  (at, rules) = each((2, some(reefer_rules())), (1, none))
+  report = fetch_with_strays([at], rules)
+  expect report.ending == :delivered("A") and report.misplaced.is_empty()
+}
+
+test "nor is one that's still where it began" {
+  report = fetch_with_strays([0], reefer_rules(), Options { max_replans: 0 })
+  expect report.ending is :undelivered(:too_many_failures(_)) and report.misplaced.is_empty()
+}
+
+test "each box is listed once, in order of its first failure" {
+  Crane.yard = yard_of(3, ["A R S", "", "", ""])
+  expect fetch_with_strays([0, 3, 0, 1], reefer_rules()).misplaced
+    == [at_bay("S", 3), at_bay("R", 1)]
+}
+
+test "the wanted container is listed too, if its move to the truck leaves it astray" {
+  Crane.yard = yard_of(3, ["A", "T", ""])
+  var rules = reefer_rules()
+  (rules.boxes.get("T") else panic("it's described")).length = :feet20
+  expect fetch_with_strays([1], rules, Options { max_replans: 0 }).misplaced == [at_bay("A", 1)]
+}
+
+test "a report with no yard lists nothing" {
+  Crane.script = [:refuse(:slot_blocked), :refuse(:slot_blocked)]
+  Crane.strays = [bay(1)]
+  Crane.survey.answer_next(:seen(yard_of(3, ["A", "R", ""])))
+  Crane.survey.answer_next(:unavailable("fog"))
+  pickup = Pickup { container: "A", reach: Crane.reach, rules: reefer_rules() }
+  report = fetch(pickup, yard_of(3, ["A R", "", ""]), Options {})
+  expect report.moves.size == 2 and report.yard is none and report.misplaced.is_empty()
+}
