@@ -1,10 +1,12 @@
 // Pickups in which a failed move leaves its box somewhere else.
+import random
+import ./burials { may_stand }
 import ./crane { Crane }
-import ./fake_crane { FakeCrane }
+import ./fake_crane { Behavior, FakeCrane }
 import ./planner { Pickup }
 import ./reshuffle { Options, Report, fetch }
 import ./rules { StackingRules }
-import ./sketches { bay, bays, plain_rules, yard_of }
+import ./sketches { bay, bays, plain_rules, random_block, random_rules, yard_of }
 import ./yard { Slot, Yard }
 
 with Crane = FakeCrane { yard: yard_of(3, ["A R", "", ""]), reach: bays(0, 9) }
@@ -72,4 +74,38 @@ test "a report with no yard lists nothing" {
   pickup = Pickup { container: "A", reach: Crane.reach, rules: reefer_rules() }
   report = fetch(pickup, yard_of(3, ["A R", "", ""]), Options {})
   expect report.moves.size == 2 and report.yard is none and report.misplaced.is_empty()
+}
+
+// This goes by the crane's own yard and log.
+test "wherever failed moves leave their boxes, those that need seeing to are listed" (seed: u32) {
+  var rng = random.new(seed)
+  for _ in 0..20 {
+    var (before, pickup) = random_block(edit rng, 4, 3, 4)
+    pickup.rules = random_rules(edit rng, before)
+    (Crane.yard, Crane.reach, Crane.rules, Crane.log) = (before, pickup.reach, pickup.rules, [])
+    behaviors: [Behavior] = [
+      :obey,
+      :move_and_hang,
+      :refuse(:slot_blocked),
+      :refuse(:spreader_wont_lock),
+    ]
+    Crane.script = List.filled_by(rng.below(9), _ => behaviors[rng.below(behaviors.size)])
+    Crane.strays = List.filled_by(8, _ => some(before.stacks[rng.below(before.stacks.size)].slot))
+    given = if rng.below(2) == 0 { some(before) } else { none }
+    report = fetch(pickup, given, Options { max_replans: rng.below(6) })
+
+    var expected = List<Misplaced>()
+    for record in Crane.log.filter(record => record.outcome is not :confirmed) {
+      container = record.issued.container
+      for at, stack in Crane.yard.stacks {
+        has_come =
+          stack.containers.has(container) and not before.stacks[at].containers.has(container)
+        if has_come and not may_stand(container, stack, pickup.rules) {
+          expected.push_unique(Misplaced { container, slot: stack.slot })
+        }
+      }
+    }
+
+    expect report.misplaced == expected
+  }
 }
