@@ -62,6 +62,9 @@
   ignored, and the wanted container and its slot needn't be described.
 - A box that already stands in the wrong place doesn't make the yard flawed, and is only moved if
   it's in the way. A reefer or dangerous goods in the wrong slot doesn't close that stack.
+- For the report's misplaced boxes, a box began the pickup where the caller's yard shows it, or the
+  first survey if the pickup began with one. A box that isn't described suits no stack, so that goes
+  for the wanted container too, if its move to the truck fails and leaves it on another stack.
 - Too little room is counted without the stacking rules, and is refused first. Next comes the
   topmost box in the way that isn't described. Last comes the first box, going down, that can't be
   placed along with all those above it, even with every blocked slot. A replan can end in any of

@@ -35,7 +35,7 @@ async fn serve_truck(crane: &impl Crane) -> Result<(), stet::CallError> {
 
 | Function | What it does |
 |-|-|
-| `fetch` | Carries out a pickup. Its report has the container or the reason it wasn't delivered, every move and how it ended, the count of rehandles, and the yard as it was left, if that's known |
+| `fetch` | Carries out a pickup. Its report has the container or the reason it wasn't delivered, every move and how it ended, the count of rehandles, the yard as it was left, if that's known, and any boxes that failed moves left in the wrong place |
 | `plan` | Returns the moves, and sends nothing to the crane |
 | `find_flaw` | Says why a yard state would be rejected |
 
@@ -75,6 +75,19 @@ are two more refusals, which come after the others:
 | `NoSuitableStack` | The first box, going down, that can't be placed along with all those above it |
 
 **Weights aren't covered, and nor are the distances between classes of dangerous goods.**
+
+### Boxes that a failed move leaves in the wrong place
+A crane that can't finish a move may set the box down anywhere, such as a reefer where there's no
+power. **Check the report's `misplaced`, even after a delivery.** It has the id and slot of each box
+whose move failed, and that the report's yard shows on a stack that doesn't suit it, unless it began
+the pickup there. Each is listed once, in order of first failure.
+
+An empty list doesn't mean that all is well:
+- It's empty with no stacking rules, and when the report has no yard, as after a failed survey or
+  `CalledOff`. A pickup that's dropped or aborted has no list at all.
+- It only covers that pickup's failed moves. No later report lists the box for being left there, and
+  none lists a box that was already in the wrong place, or that another crane put there.
+- The library doesn't move a listed box to a better place, and the pickup ends as it would have.
 
 ## Keeping rehandles near the dig
 With no carry, a box in the way may go anywhere in reach. To keep it within some number of bays of

@@ -5,7 +5,7 @@ must not panic
 
 import tasks
 import ./crane { Crane, Failure, MoveRecord, TimeLimit }
-import ./misplaced { Misplaced }
+import ./misplaced { Misplaced, misplaced_boxes }
 import ./moves { Move, is_after, legal_moves_leave_a_sound_yard, yard_after }
 import ./planner { Pickup, Refusal, delivers, is_justified, keeps_rules, plan_avoiding }
 import ./yard { Slot, Yard, is_sound, places }
@@ -288,9 +288,10 @@ export fn fetch(pickup: Pickup, yard: Yard?, options: Options) waits -> Report {
     places(left.stacks, container) == 0
   }
 
-  var records = List<MoveRecord>(), known = if pickup.look_for is none { yard } else { none }
+  var records = List<MoveRecord>(), start: Yard? = none
+  var known = if pickup.look_for is none { yard } else { none }
   ending: Ending = {
-    dig(pickup, options, edit known, edit records)
+    dig(pickup, options, edit known, edit start, edit records)
     :delivered(pickup.container)
   } catch reason {
     :undelivered(reason)
@@ -298,13 +299,23 @@ export fn fetch(pickup: Pickup, yard: Yard?, options: Options) waits -> Report {
 
   rehandles =
     records.count(record => record.outcome is :confirmed and record.issued.to is :stack(_))
-  Report { ending, moves: records, rehandles, yard: known }
+  misplaced: List<Misplaced> = match (start, known) {
+    (some(first), some(left)) => misplaced_boxes(records, first, left, pickup.rules)
+    else => []
+  }
+
+  Report { ending, moves: records, rehandles, yard: known, misplaced }
 }
 
 // Returns once the container is on the truck. `known` is none whenever the yard's state is in
-// doubt.
-fn dig(pickup: Pickup, options: Options, edit known: Yard?, edit records: List<MoveRecord>)
-    fails Reason {
+// doubt. Once a move has failed, `start` is the yard that the first plan was made from.
+fn dig(
+  pickup: Pickup,
+  options: Options,
+  edit known: Yard?,
+  edit start: Yard?,
+  edit records: List<MoveRecord>,
+) fails Reason {
   proved require records.is_empty(), pickup.look_for is none or known is none
   claim records_each_issue(records, [])
   claim succeeds == has_delivery(records, pickup.container)
@@ -371,6 +382,7 @@ fn dig(pickup: Pickup, options: Options, edit known: Yard?, edit records: List<M
       return
     }
 
+    if start is none { start = yard }
     if last_failure is some(:interrupted) { fail :canceled }
   }
 }

@@ -55,3 +55,11 @@ pub fn offer_of(stack: Stack, rules: StackingRules?) -> Kind? {
   if not stack.containers.all(id => given.boxes.get(id)?.length == slot.length) { return none }
   Kind { length: slot.length, power: slot.has_power, approval: slot.is_approved }
 }
+
+pub fn is_suitable(stack: Stack, container: Text, rules: StackingRules?) -> Bool {
+  claim result == suits(stack, container, rules)
+
+  offer_of(stack, rules) is some(kind)
+    and need_of(container, rules) is some(need)
+    and kind.serves(need)
+}

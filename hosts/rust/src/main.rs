@@ -3,7 +3,7 @@
 use controller::simulated::{one_bay, plain_rules, Behavior, SimulatedCrane};
 use controller::Controller;
 use std::time::{Duration, SystemTime};
-use stet_reshuffle::{stet, CranePerform, Ending, Fault, Outcome, Reach, Slot};
+use stet_reshuffle::{stet, CranePerform, Ending, Fault, Misplaced, Outcome, Reach, Slot};
 
 fn main() -> Result<(), stet::CallError> {
     let yard = one_bay(4, &["A B C", "D E", "F", "G H", "J R", "K"]);
@@ -44,6 +44,10 @@ fn main() -> Result<(), stet::CallError> {
                 Outcome::Confirmed => println!("  {}: confirmed", record.issued),
                 Outcome::Failed(failure) => println!("  {}: failed, {failure:?}", record.issued),
             }
+        }
+
+        for Misplaced { container, slot } in &report.misplaced {
+            println!("  {container} was left at {slot}, which doesn't suit it.");
         }
 
         match report.ending {

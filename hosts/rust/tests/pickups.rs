@@ -432,6 +432,26 @@ fn the_controller_keeps_its_stacking_rules_and_surveys_before_it_refuses_by_them
     assert_eq!(controller.rules, Some(rules));
 }
 
+#[test]
+fn the_report_lists_a_reefer_that_was_set_down_without_power() {
+    let mut controller =
+        controller_with([Behavior::Answer(CranePerform::Failed(Fault::SlotBlocked))]);
+    let mut rules = plain_rules(&usual_yard());
+    rules.boxes.get_mut("C").unwrap().is_reefer = true;
+    rules
+        .slots
+        .get_mut(&Slot { bay: 0, row: 2 })
+        .unwrap()
+        .has_power = true;
+    controller.rules = Some(rules);
+    change_yard_after_survey(&controller, one_bay(3, &["A B", "C", "D"]));
+
+    let report = block_on(controller.pick_up("A")).unwrap();
+    assert_eq!(report.ending, Ending::Delivered("A".into()));
+    let (container, slot) = ("C".into(), Slot { bay: 0, row: 1 });
+    assert_eq!(report.misplaced, [Misplaced { container, slot }]);
+}
+
 /// A block with every kind of box and slot, where all boxes are booked, and a pickup from the
 /// bottom of a stack that's `depth` high. The other stacks have room for one box each.
 fn mixed_block(stack_count: u32, height_limit: u8, depth: u8) -> (Yard, Pickup) {
