@@ -1,0 +1,99 @@
+// Pickups in which several moves to one bay fail.
+import ./crane { Crane }
+import ./fake_crane { Behavior, FakeCrane }
+import ./moves { Destination, Reach }
+import ./planner { Pickup }
+import ./reshuffle { Options, fetch }
+import ./sketches { bay, plain_rules, yard_of }
+import ./yard { Slot, Stack }
+
+const everywhere = Reach { first_bay: 0, last_bay: 9, first_row: 0, last_row: 9 }
+const pickup_of_a = Pickup { container: "A", reach: everywhere }
+
+with Crane = FakeCrane { yard: yard_of(3, ["A B", "", ""]), reach: everywhere }
+
+fn slot(bay: Int, row: Int) -> Slot { Slot { bay: u32(bay), row: u32(row) } }
+
+// Gives a bay empty stacks in rows 1 to `last`.
+fn add_rows(bay: Int, last: Int) {
+  for row in 1..=last {
+    Crane.yard.stacks.push(Stack { slot: slot(bay, row), height_limit: 3, containers: [] })
+  }
+}
+
+// The crane is sent to these slots, and A is then delivered.
+fn expect_tries(slots: [Slot], pickup: Pickup = pickup_of_a, rehandles: Int = 1) {
+  report = fetch(pickup, Crane.yard, Options {})
+  expect report.moves.map(record => record.issued.to)
+    == slots.map(to => Destination.stack(to)) + [Destination.truck]
+  expect report.ending == :delivered("A") and report.rehandles == rehandles
+}
+
+test "a bay with two blocked slots is left out" {
+  Crane.yard = yard_of(3, ["A B", "C", ""])
+  add_rows(2, 5)
+  for row in 0..=5 { Crane.blocks[slot(2, row)] = 1000 }
+  expect_tries([slot(2, 0), slot(2, 1), bay(1)])
+}
+
+test "unless the other bays have no room, or none that suits" {
+  is_full = each(true, false)
+  Crane.yard = yard_of(3, ["A B", if is_full { "C D E" } else { "C" }, ""])
+  add_rows(2, 5)
+  for row in 0..=1 { Crane.blocks[slot(2, row)] = 1000 }
+  var rules = plain_rules(Crane.yard)
+  _ = rules.slots.swap_remove(bay(1))
+  pickup = if is_full { pickup_of_a } else { Pickup { ..pickup_of_a, rules } }
+  expect_tries([slot(2, 0), slot(2, 1), slot(2, 2)], pickup)
+}
+
+test "or only have room in a blocked slot" {
+  add_rows(2, 2)
+  Crane.script = List.filled(3, :refuse(:slot_blocked))
+  expect_tries([bay(1), slot(2, 0), slot(2, 1), slot(2, 2)])
+}
+
+test "a bay where two moves time out is left out, and the next pickup doesn't remember it" {
+  Crane.script = [:hang, :hang]
+  expect_tries([1, 1, 2].map(bay))
+
+  Crane.yard = yard_of(3, ["A B", "", ""])
+  expect_tries([bay(1)])
+}
+
+test "so is one where they fail for any other reason" {
+  for _ in 0..2 {
+    Crane.perform.answer_next(each(:timed_out, :malformed, :failed(:other("wind"))))
+  }
+
+  expect_tries([1, 1, 2].map(bay))
+}
+
+test "but a spreader that won't lock doesn't count" {
+  Crane.script = [:refuse(:spreader_wont_lock), each(Behavior.refuse(:spreader_wont_lock), :hang)]
+  expect_tries([1, 1, 1].map(bay))
+}
+
+test "the failures may be of different boxes, and a move that's done doesn't erase one" {
+  Crane.yard = yard_of(3, ["A B C", "", "D"])
+  Crane.script = [:hang, :obey, :hang]
+  expect_tries([1, 1, 1, 2].map(bay), rehandles: 2)
+}
+
+test "leaving a bay out comes before the carry" {
+  Crane.yard = yard_of(3, ["A B", "", "C", ""])
+  Crane.script = [:hang, :hang]
+  expect_tries([1, 1, 2].map(bay), Pickup { ..pickup_of_a, carry: 1 })
+}
+
+test "the dig's own bay is left out too" {
+  Crane.yard = yard_of(3, ["A B", "C"])
+  add_rows(0, 2)
+  Crane.script = [:hang, :hang]
+  expect_tries([slot(0, 1), slot(0, 1), bay(1)], Pickup { ..pickup_of_a, carry: 0 })
+}
+
+test "if two bays can't both be left out, neither is" {
+  Crane.script = List.filled(4, :hang)
+  expect_tries([1, 1, 2, 2, 1].map(bay))
+}
