@@ -1,10 +1,12 @@
 // Pickups in which several moves to one bay fail.
-import ./crane { Crane }
+import random
+import ./burials { best_of_every_placement, score_of, slots_left_out }
+import ./crane { Crane, Fault }
 import ./fake_crane { Behavior, FakeCrane }
-import ./moves { Destination, Reach }
+import ./moves { Destination, Reach, yard_after }
 import ./planner { Pickup }
 import ./reshuffle { Options, fetch }
-import ./sketches { bay, plain_rules, yard_of }
+import ./sketches { bay, plain_rules, random_block, random_rules, yard_of }
 import ./yard { Slot, Stack }
 
 const everywhere = Reach { first_bay: 0, last_bay: 9, first_row: 0, last_row: 9 }
@@ -96,4 +98,36 @@ test "the dig's own bay is left out too" {
 test "if two bays can't both be left out, neither is" {
   Crane.script = List.filled(4, :hang)
   expect_tries([1, 1, 2, 2, 1].map(bay))
+}
+
+test "whatever has failed, each plan leaves out what it should, and no more" (seed: u32) {
+  var rng = random.new(seed)
+  for _ in 0..10 {
+    var (yard, pickup) = random_block(edit rng, 2 + rng.below(3), 1 + rng.below(3), 4)
+    if rng.below(2) == 0 { pickup.rules = random_rules(edit rng, yard) }
+    if rng.below(2) == 0 { pickup.carry = u32(rng.below(2)) }
+    if best_of_every_placement(yard, pickup) is none { continue }
+
+    // None of the failures moves a box.
+    faults = [Fault.slot_blocked, :slot_blocked, :spreader_wont_lock, :other("wind")]
+    behaviors = [Behavior.obey, Behavior.hang] + faults.map(fault => Behavior.refuse(fault))
+    Crane.script = List.filled_by(rng.below(9), _ => behaviors[rng.below(behaviors.size)])
+    (Crane.yard, Crane.reach, Crane.rules) = (yard, pickup.reach, pickup.rules)
+    report = fetch(pickup, yard, Options { max_replans: 8 })
+    expect report.ending is :delivered(_)
+
+    var left_out = List<Slot>(), plan_start = 0, planned_from = yard
+    for i, record in report.moves {
+      expect not left_out.any(slot => record.issued.to == :stack(slot))
+      if record.outcome is :failed(_) {
+        made = report.moves[plan_start..i].map(earlier => earlier.issued)
+        (planned_from, plan_start) = (yard_after(planned_from, made), i + 1)
+        left_out = slots_left_out(planned_from, pickup, report.moves[..=i])
+      }
+    }
+
+    last_plan = report.moves[plan_start..].map(record => record.issued)
+    expect score_of(last_plan, planned_from, pickup)
+      == best_of_every_placement(planned_from, pickup, left_out)
+  }
 }

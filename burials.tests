@@ -1,5 +1,6 @@
 // Judges a plan by the boxes that it takes beyond the carry, and those that it buries. This works
 // from the yard and the pickup, as NOTES.md words the rules, and shares no code with the planner.
+import ./crane { MoveRecord }
 import ./moves { Move }
 import ./planner { Pickup, Refusal }
 import ./rules { StackingRules }
@@ -119,6 +120,32 @@ fn dig_for(yard: Yard, pickup: Pickup, blocked: [Slot]) -> Dig? {
 pub fn best_of_every_placement(yard: Yard, pickup: Pickup, blocked: [Slot] = []) -> Score? {
   dig = try dig_for(yard, pickup, blocked)
   best_from(dig.boxes, dig.from, dig.stacks, pickup, Score {})
+}
+
+// The slots that a plan has to leave out, after these moves of the same pickup.
+pub fn slots_left_out(yard: Yard, pickup: Pickup, earlier: [MoveRecord]) -> List<Slot> {
+  // Each blocked slot is here once, and the one whose latest block is the oldest comes first.
+  var blocked = List<Slot>(), failures_by_bay = Map<u32, Int>()
+  for record in earlier {
+    :stack(slot) = record.issued.to else continue
+    if record.outcome is :confirmed | :failed(:fault(:spreader_wont_lock)) { continue }
+    failures_by_bay.increment(slot.bay)
+    if record.outcome is :failed(:fault(:slot_blocked)) {
+      blocked.retain(other => other != slot)
+      blocked.push(slot)
+    }
+  }
+
+  slots = yard.stacks.map(stack => stack.slot)
+  with_bays = blocked + slots.filter(slot => (failures_by_bay.get(slot.bay) else 0) >= 2)
+  if best_of_every_placement(yard, pickup, with_bays) is not none { return with_bays }
+
+  // The blocked slots count as free one at a time, until there's a plan.
+  while not blocked.is_empty() and best_of_every_placement(yard, pickup, blocked) is none {
+    _ = blocked.remove(0)
+  }
+
+  blocked
 }
 
 // Why a container that's in reach can't be dug out, or none if it can be.

@@ -2,7 +2,7 @@
 import random
 import ./burials {
   best_of_every_placement, best_stack_by_stack, burials_of, expected_refusal, is_within_carry,
-  may_stand, score_of,
+  may_stand, score_of, slots_left_out,
 }
 import ./crane { Crane }
 import ./fake_crane { FakeCrane }
@@ -48,22 +48,10 @@ test "nor than a replan does, in the surveyed yard and without the blocked slots
     (Crane.yard, Crane.reach, Crane.rules) = (actual, pickup.reach, pickup.rules)
     Crane.script =
       List.filled(failures, :refuse(if is_blocked { :slot_blocked } else { :spreader_wont_lock }))
-    moves = fetch(pickup, believed, Options {}).moves.map(record => record.issued)
+    records = fetch(pickup, believed, Options {}).moves
+    moves = records.map(record => record.issued)
 
-    // Each slot is here once, and the one whose latest block is the oldest comes first.
-    var blocked = List<Slot>()
-    for move in moves.first_items(failures) {
-      if is_blocked and move.to is :stack(slot) {
-        blocked.retain(other => other != slot)
-        blocked.push(slot)
-      }
-    }
-
-    // They count as free one at a time, until there's a plan.
-    while not blocked.is_empty() and best_of_every_placement(actual, pickup, blocked) is none {
-      _ = blocked.remove(0)
-    }
-
+    blocked = slots_left_out(actual, pickup, records.first_items(failures))
     best = best_of_every_placement(actual, pickup, blocked) else continue
     expect score_of(moves[failures..], actual, pickup) == best
     for slot in blocked {
