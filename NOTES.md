@@ -34,11 +34,13 @@
 12. A pickup is never refused for want of a place when the boxes in the way can all be given
     suitable stacks in reach, however deep the dig is, and whichever slots were blocked.
 13. A box is never taken beyond the carry just to spare a booked box, save a facility or win a tie.
-    Each plan takes as few boxes beyond it as rules 7 and 10 to 12 allow, and so none if the
-    unblocked stacks within it can take them all.
+    Each plan takes as few boxes beyond it as the stacks that it may use allow. Those are the ones
+    in reach, less the blocked slots and troubled bays that it leaves out.
 14. The controller in hosts/rust never moves the crane after losing a box between stacks, until it
     has named that box or seen it again. That holds even if the pickup that lost it was called off,
     dropped or aborted. The pickup after the one that names it goes on.
+15. Leaving a troubled bay out never causes a refusal, or a try at a blocked slot that could be
+    avoided.
 
 ## Other rules
 - Ids are compared exactly as they're spelled. A height limit is at most 255.
@@ -76,6 +78,9 @@
 - Each replan works that out afresh, and there's no pause between tries. A slot that counts as free
   is chosen like any other stack. A move that succeeds there doesn't erase its block, but the next
   pickup doesn't remember it.
+- A bay is troubled once any two moves to it have failed in one pickup, whichever boxes and rows they
+  were for. A move that succeeds there doesn't erase that, and a move to the truck doesn't count.
+  Each replan decides afresh whether it can leave the troubled bays out.
 - No plan moves a box twice to get past a blocked slot. So if a box has taken one of the two slots
   that suit a reefer below it, and the other stays blocked, the pickup ends as `too_many_failures`.
 - Only confirmed moves count as rehandles. One that timed out doesn't, even if the crane made it.

@@ -104,8 +104,21 @@ A carry of 0 means the same bay. It comes before sparing boxes and saving facili
 widen the reach. Each replan measures it from where the survey shows the container.
 
 **A carry never turns a truck away, so it isn't a hard limit.** If the stacks within it can't take
-every box, because they're full, don't suit the box or were found blocked, as few boxes as possible
-go beyond it. Those may go anywhere in reach. To keep the crane out of a bay, narrow the reach.
+every box, because they're full, don't suit the box, were found blocked or are in a troubled bay, as
+few boxes as possible go beyond it. Those may go anywhere in reach. To keep the crane out of a bay,
+narrow the reach.
+
+## Troubled bays
+Once two moves to stacks in one bay have failed, for any reason but `SpreaderWontLock`, that
+pickup's later plans put no box in that bay, even if it's the dig's own. That comes before the
+carry. It has limits:
+
+- If the boxes in the way can't all be placed on unblocked stacks outside the troubled bays, no bay
+  is left out of that plan, not even one of several. One slot may then still get every try.
+- It takes two failures to find each bay, so three troubled bays can use up the default replans.
+- The next pickup remembers none of it, and makes the same two tries. With the default options, two
+  timeouts take ten minutes. If you know that a bay is closed, narrow the reach, or have the survey
+  give its stacks a limit of what they hold.
 
 ## Your side
 Implement the trait `Crane`, and run one pickup at a time on each crane.

@@ -151,20 +151,43 @@ spec fn takes_fewest_beyond(moves: [Move], from: Slot, stacks: [Stack], pickup: 
   }
 }
 
-// Says that as few boxes as possible go beyond the carry, given the blocked slots that are left
-// out. Those are the latest ones, and the moves use none of them.
-spec fn keeps_carry(moves: [Move], yard: Yard, pickup: Pickup, blocked: [Slot]) -> Bool {
+// Says that the moves use none of the avoided slots, and keep to the carry as well as the other
+// stacks allow.
+spec fn does_without(
+  avoided: [Slot],
+  moves: [Move],
+  from: Slot,
+  yard: Yard,
+  pickup: Pickup,
+) -> Bool {
+  usable = neighbors(from, yard, pickup.reach).filter(stack => not avoided.has(stack.slot))
+  (every move in moves { not (move.to is :stack(to) and avoided.has(to)) })
+    and takes_fewest_beyond(moves, from, usable, pickup)
+}
+
+// The slots of these stacks whose bay has had two failed moves.
+spec fn troubled_slots(stacks: [Stack], failed_bays: [u32]) -> [Slot] {
+  stacks.map(stack => stack.slot).filter(slot => failed_bays.count_of(slot.bay) >= 2)
+}
+
+// Says that the moves do without the troubled bays and every blocked slot, if the boxes in the way
+// can. If not, no bay is left out, and the blocked slots that are left out are the latest ones.
+spec fn uses_the_right_stacks(
+  moves: [Move],
+  yard: Yard,
+  pickup: Pickup,
+  blocked: [Slot],
+  failed_bays: [u32],
+) -> Bool {
   opaque
   first = moves.first() else return false
+  boxes = moves[..moves.size - 1].map(move => move.container)
   around = neighbors(first.from, yard, pickup.reach)
-  any i in 0..=blocked.size {
-    (every move in moves { not (move.to is :stack(to) and blocked[i..].has(to)) })
-      and takes_fewest_beyond(
-        moves,
-        first.from,
-        around.filter(stack => not blocked[i..].has(stack.slot)),
-        pickup,
-      )
+  unwanted = blocked + troubled_slots(around, failed_bays)
+  if can_place(boxes, around, unwanted, pickup.rules) {
+    does_without(unwanted, moves, first.from, yard, pickup)
+  } else {
+    any i in 0..=blocked.size { does_without(blocked[i..], moves, first.from, yard, pickup) }
   }
 }
 
@@ -218,21 +241,26 @@ export fn plan(yard: Yard, pickup: Pickup) -> List<Move> fails Refusal {
   claim if succeeds { delivers(result, pickup.container) }
   claim if succeeds { is_shortest(result, yard, pickup.container) }
   claim if succeeds { keeps_rules(result, yard, pickup.rules) }
-  claim if succeeds { keeps_carry(result, yard, pickup, []) }
+  claim if succeeds { uses_the_right_stacks(result, yard, pickup, [], []) }
   claim if fails Refusal(refusal) { is_justified(refusal, yard, pickup) }
 
-  plan_avoiding(yard, pickup, [])
+  plan_avoiding(yard, pickup, [], [])
 }
 
-// Plans as `plan` does, but only uses as many of the blocked slots as it needs for room. `blocked`
-// has a slot for each block, with the oldest first.
-pub fn plan_avoiding(yard: Yard, pickup: Pickup, blocked: [Slot]) -> List<Move> fails Refusal {
+// Plans as `plan` does, but only uses as many of the blocked slots as it needs for room, and leaves
+// out the troubled bays if it can. `blocked` has a slot for each block, with the oldest first, and
+// `failed_bays` has a bay for each failure that's held against one.
+pub fn plan_avoiding(yard: Yard, pickup: Pickup, blocked: [Slot], failed_bays: [u32]) -> List<Move>
+    fails Refusal {
   claim if succeeds { is_sound(yard) and are_legal(yard, pickup.reach, result) }
   claim if succeeds { delivers(result, pickup.container) }
   claim if succeeds { is_shortest(result, yard, pickup.container) }
   claim if succeeds { keeps_rules(result, yard, pickup.rules) }
   claim if succeeds { respects_blocks(result, yard, pickup, blocked) }
-  claim if succeeds { keeps_carry(result, yard, pickup, blocked) }
+  claim if succeeds {
+    uses_the_right_stacks(result, yard, pickup, blocked, failed_bays)
+  }
+
   claim if fails Refusal(refusal) { is_justified(refusal, yard, pickup) }
 
   if find_flaw(yard) is some(flaw) { fail :bad_yard(flaw) }
@@ -255,10 +283,21 @@ pub fn plan_avoiding(yard: Yard, pickup: Pickup, blocked: [Slot]) -> List<Move> 
     fail :no_suitable_stack(boxes[i])
   }
 
-  // Some blocked slots are left out, but the stacks that remain still have a place for every box.
-  overlooked = blocks_to_overlook(needs, others, spaces, blocked)
-  avoided = blocked[overlooked..]
-  others.retain(stack => not avoided.has(stack.slot))
+  // Some slots and bays are left out, but the stacks that remain still have a place for every box.
+  avoids_bays = can_avoid_trouble(needs, others, spaces, blocked, failed_bays)
+  overlooked = if avoids_bays { 0 } else { blocks_to_overlook(needs, others, spaces, blocked) }
+  others.retain(stack => {
+    not blocked[overlooked..].has(stack.slot)
+      and not (avoids_bays and is_troubled(stack.slot, failed_bays))
+  })
+
+  spec avoided = if avoids_bays {
+    blocked + troubled_slots(around, failed_bays)
+  } else {
+    blocked[overlooked..]
+  }
+
+  prove others == around.filter(stack => not avoided.has(stack.slot))
   prove are_around(others, source.slot, yard, pickup.reach)
 
   spots = others.map(other => spot_for(other, source.slot, pickup))
@@ -281,7 +320,9 @@ pub fn plan_avoiding(yard: Yard, pickup: Pickup, blocked: [Slot]) -> List<Move> 
     yard, pickup, source, others, chosen, moves, needs, blocked, overlooked,
   )
   proof placed_moves_take_fewest_beyond(pickup, source, others, chosen, moves, boxes, loads, spots)
-  proof placed_moves_keep_carry(yard, pickup, source, others, chosen, moves, blocked, overlooked)
+  proof placed_moves_use_the_right_stacks(
+    yard, pickup, source, others, chosen, moves, needs, blocked, failed_bays, overlooked, avoided,
+  )
   moves
 }
 
@@ -328,6 +369,34 @@ fn loads_for(boxes: [Text], pickup: Pickup) -> List<Load> fails Refusal {
   }
 
   loads
+}
+
+fn is_troubled(slot: Slot, failed_bays: [u32]) -> Bool {
+  failed_bays.count(bay => bay == slot.bay) >= 2
+}
+
+// Whether each box can have a place on an unblocked stack outside the troubled bays. `spaces` has
+// one for each stack.
+fn can_avoid_trouble(
+  needs: [Kind],
+  stacks: [Stack],
+  spaces: [Space],
+  blocked: [Slot],
+  failed_bays: [u32],
+) -> Bool {
+  proved require spaces.size == stacks.size
+  spec unwanted = blocked + troubled_slots(stacks, failed_bays)
+  claim result == has_placement(needs, without_slots(spaces, stacks, unwanted))
+
+  free = List.filled_by(spaces.size, at => {
+    slot = stacks[at].slot
+    if blocked.has(slot) or is_troubled(slot, failed_bays) { no_space } else { spaces[at] }
+  })
+
+  (room, boxes) = (tally_room(free), tally_boxes(needs))
+  prove free == without_slots(spaces, stacks, unwanted)
+  proof counting_is_exact(room, boxes, needs, free)
+  is_enough(room, boxes)
 }
 
 // Returns how many of the oldest blocks have to be overlooked to give each box a place. A slot only

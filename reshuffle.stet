@@ -137,6 +137,19 @@ spec fn blocks_in(records: [MoveRecord]) -> [Slot] {
   })
 }
 
+// The bay of each move between stacks that the crane hasn't answered `done` or `spreader_wont_lock`
+// to, in order.
+spec fn bay_failures_answered() -> [u32] {
+  Crane.perform.calls.filter_map(call => match (call.result, call.args.order.to) {
+    (some(:done | :failed(:spreader_wont_lock)), _) | (_, :truck) => none
+    (_, :stack(slot)) => slot.bay
+  })
+}
+
+spec fn bay_failures_in(records: [MoveRecord]) -> [u32] {
+  records.filter_map(record => bay_to_blame(record))
+}
+
 spec fn failures(records: [MoveRecord]) -> Int {
   records.count(record => record.outcome is :failed(_))
 }
@@ -199,11 +212,11 @@ export fn fetch(pickup: Pickup, yard: Yard?, options: Options) waits -> Report {
     after carry_out returned _ { plan_avoiding called }
   }
 
-  claim before plan_avoiding(_, _, _) {
+  claim before plan_avoiding(_, _, _, _) {
     after carry_out returned _ { Crane.survey called }
   }
 
-  claim before plan_avoiding(believed, wanted, _) {
+  claim before plan_avoiding(believed, wanted, _, _) {
     identical(wanted, pickup)
       and if Crane.survey called {
         last Crane.survey returned :seen(seen) and seen == believed
@@ -222,7 +235,10 @@ export fn fetch(pickup: Pickup, yard: Yard?, options: Options) waits -> Report {
   }
 
   // Each plan is told of every block so far, in order, so that it can take those slots in turn.
-  claim before plan_avoiding(_, _, blocked) { blocked == blocks_answered() }
+  claim before plan_avoiding(_, _, blocked, _) { blocked == blocks_answered() }
+
+  // It's also told of every failure that's held against a bay.
+  claim before plan_avoiding(_, _, _, bays) { bays == bay_failures_answered() }
 
   // Each wait has the time limit that's meant for it.
   claim before crane.issue(_, time_limit) { time_limit == options.move_time }
@@ -342,6 +358,7 @@ fn dig(
     invariant records_each_issue(records, []) and not has_delivery(records, pickup.container)
     invariant rehandles_in(records) == rehandles_done()
     invariant blocks_in(records) == blocks_answered()
+    invariant bay_failures_in(records) == bay_failures_answered()
     invariant records.size == rehandles_in(records) + failures(records)
     invariant replans <= options.max_replans
       and failures(records) == replans + Int(last_failure is not none)
@@ -360,7 +377,8 @@ fn dig(
       fail :container_missing(box)
     }
 
-    moves = plan_avoiding(yard, pickup, blocked_slots(records)) catch refusal {
+    failed_bays = records.filter_map(record => bay_to_blame(record))
+    moves = plan_avoiding(yard, pickup, blocked_slots(records), failed_bays) catch refusal {
       if refusal is not :bad_yard(_) { known = yard }
       fail reason_for(refusal, records)
     }
@@ -417,6 +435,13 @@ fn blocked_slots(records: [MoveRecord]) -> List<Slot> {
   })
 }
 
+// A failure is held against the bay that the box was going to, unless the spreader wouldn't lock.
+fn bay_to_blame(record: MoveRecord) -> u32? {
+  :stack(slot) = record.issued.to else return none
+  if record.outcome is :confirmed | :failed(:fault(:spreader_wont_lock)) { return none }
+  slot.bay
+}
+
 fn reason_for(refusal: Refusal, records: [MoveRecord]) -> Reason {
   was_sent_to_truck = records.any(record => record.issued.to is :truck)
   if refusal is :not_in_yard and was_sent_to_truck {
@@ -445,6 +470,7 @@ fn carry_out(moves: [Move], time_limit: TimeLimit, edit records: List<MoveRecord
     == if result is none { since_last_failure(old records) + moves } else { [] }
   claim rehandles_in(records) == rehandles_in(old records) + rehandles_done()
   claim blocks_in(records) == blocks_in(old records) + blocks_answered()
+  claim bay_failures_in(records) == bay_failures_in(old records) + bay_failures_answered()
   claim if result is some(failure) {
     records.last() is some(record) and record.outcome == :failed(failure)
   }
@@ -463,6 +489,7 @@ fn carry_out(moves: [Move], time_limit: TimeLimit, edit records: List<MoveRecord
     invariant since_last_failure(records) == since_last_failure(old records) + moves[..at]
     invariant rehandles_in(records) == rehandles_in(old records) + rehandles_done()
     invariant blocks_in(records) == blocks_in(old records) + blocks_answered()
+    invariant bay_failures_in(records) == bay_failures_in(old records) + bay_failures_answered()
     invariant rehandles_in(records)
       == rehandles_in(old records) + moves[..at].count(earlier => earlier.to is :stack(_))
     invariant failures(records) == failures(old records) and records.size == (old records).size + at

@@ -295,21 +295,36 @@ proof fn placed_moves_take_fewest_beyond(
   }
 }
 
-proof fn placed_moves_keep_carry(
+proof fn placed_moves_use_the_right_stacks(
   yard: Yard,
   pickup: Pickup,
   source: Stack,
   others: [Stack],
   chosen: [Size],
   moves: [Move],
+  needs: [Kind],
   blocked: [Slot],
+  failed_bays: [u32],
   overlooked: Size,
+  avoided: [Slot],
 ) {
   require follow(moves, source, others, chosen), overlooked <= blocked.size
-  require others == neighbors(source.slot, yard, pickup.reach)
-    .filter(stack => not blocked[overlooked..].has(stack.slot))
+
+  spec boxes = moves[..moves.size - 1].map(move => move.container)
+  spec around = neighbors(source.slot, yard, pickup.reach)
+  spec unwanted = blocked + troubled_slots(around, failed_bays)
+  spec spaces = without_slots(spaces_without(around, [], pickup.rules), around, unwanted)
+
+  require are_needs_of(needs, boxes, pickup.rules), is_within_limits(around)
+  require avoided == if has_placement(needs, spaces) { unwanted } else { blocked[overlooked..] }
+  require others == around.filter(stack => not avoided.has(stack.slot))
   require takes_fewest_beyond(moves, source.slot, others, pickup)
-  claim keeps_carry(moves, yard, pickup, blocked)
+
+  claim uses_the_right_stacks(moves, yard, pickup, blocked, failed_bays)
+
+  prove spaces == spaces_without(around, unwanted, pickup.rules)
+  placements_agree(needs, boxes, around, unwanted, pickup.rules)
+  prove does_without(avoided, moves, source.slot, yard, pickup)
 }
 
 // The harm that a carry never does: a truck is only turned away for a reason that would be as true
