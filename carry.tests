@@ -123,9 +123,38 @@ test "a replan measures the carry from where the survey shows the container" {
   expect_tries(believed, pickup_with(1), [rehandle("B", 0, 1)] + dig_from(4, [("B", 3)]))
 }
 
-test "with no room within the carry, a box goes beyond it, to the stack that it would with none" {
-  yard = yard_of(3, ["A B", "C D E", "F", ""])
-  expect_moves(yard, pickup_with(u32(each(0, 1))), dig_from(0, [("B", 3)]))
+test "with no room within the carry, a box goes to the nearest bay, even to bury another" {
+  yard = yard_of(3, ["A B", "C D E", "F", "G H", ""])
+  booked: List<Str> = if each(true, false) { ["F"] } else { [] }
+  expect_moves(yard, pickup_with(u32(each(0, 1)), booked), dig_from(0, [("B", 2)]))
+  expect_moves(yard, pickup_with(none, booked), dig_from(0, [("B", 4)]))
+}
+
+test "or to take a facility" {
+  yard = yard_of(3, ["A B", "C D E", "", ""])
+  expect_moves(yard, pickup_with(1, [], with_power(yard, [2])), dig_from(0, [("B", 2)]))
+}
+
+test "the bays beyond it are counted over the whole dig, and a tie gives the higher box the shorter way" {
+  yard = yard_of(3, ["A R B", "C D E", "F G", "H I", ""])
+  rules = with_power(yard, [2, 4], ["R"])
+  expect_moves(yard, pickup_with(1, [], rules), dig_from(0, [("B", 3), ("R", 2)]))
+  expect_moves(yard, pickup_with(1), dig_from(0, [("B", 2), ("R", 3)]))
+}
+
+test "a booking may decide which box goes farther, or which way" {
+  yard = yard_of(3, ["A B C", "D E F", "G H", "I J", ""])
+  expect_moves(yard, pickup_with(1, ["B", "G"]), dig_from(0, [("C", 3), ("B", 2)]))
+
+  both_ways = yard_of(3, ["", "C", "A B", "D E", ""])
+  expect_moves(both_ways, pickup_with(0, ["C"]), dig_from(2, [("B", 3)]))
+}
+
+test "the bays beyond it go by bay numbers, up to the very last" {
+  last = Int(u32.max_value())
+  var yard = yard_of(3, ["A B C", "", "D E"])
+  (yard.stacks[1].slot, yard.stacks[2].slot) = (bay(last), bay(last - 1))
+  expect_moves(yard, pickup_with(0), dig_from(0, [("C", last - 1), ("B", last)]))
 }
 
 test "only the boxes that there's no room for go beyond it, though the rest bury one" {
