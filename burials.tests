@@ -20,17 +20,18 @@ fn is_better(a: [Moment], b: [Moment]) -> Bool {
   false
 }
 
-// `beyond` is how many boxes go beyond the carry, which comes before what's buried.
-pub data Score { beyond: Int = 0, burials: Burials = [] }
+// `beyond` is how many boxes go beyond the carry, and `bays` is how far beyond it they go in all.
+// Those come in that order, and before what's buried.
+pub data Score { beyond: Int = 0, bays: Int = 0, burials: Burials = [] }
 
 fn Score.plus(self, other: Score) -> Score {
-  Score { beyond: @beyond + other.beyond, burials: (@burials + other.burials).sorted() }
+  Score { beyond: @beyond + other.beyond, bays: @bays + other.bays, burials: (@burials + other.burials).sorted() }
 }
 
 fn keep_better(edit best: Score?, found: Score) {
   if best is some(other) {
-    if found.beyond > other.beyond { return }
-    if found.beyond == other.beyond and not is_better(found.burials, other.burials) { return }
+    if (found.beyond, found.bays) > (other.beyond, other.bays) { return }
+    if (found.beyond, found.bays) == (other.beyond, other.bays) and not is_better(found.burials, other.burials) { return }
   }
 
   best = found
@@ -39,6 +40,11 @@ fn keep_better(edit best: Score?, found: Score) {
 pub fn is_within_carry(slot: Slot, from: Slot, pickup: Pickup) -> Bool {
   carry = pickup.carry else return true
   Int(from.bay) - carry <= slot.bay <= Int(from.bay) + carry
+}
+
+pub fn bays_past_carry(slot: Slot, from: Slot, pickup: Pickup) -> Int {
+  carry = pickup.carry else return 0
+  if is_within_carry(slot, from, pickup) { 0 } else { (Int(slot.bay) - from.bay).abs() - carry }
 }
 
 // What's buried by putting these boxes on a stack, in this order.
@@ -69,6 +75,7 @@ pub fn burials_of(moves: [Move], yard: Yard, pickup: Pickup) -> Burials {
 fn score_on(stack: Stack, boxes: [Text], from: Slot, pickup: Pickup) -> Score {
   Score {
     beyond: if is_within_carry(stack.slot, from, pickup) { 0 } else { boxes.size },
+    bays: boxes.size * bays_past_carry(stack.slot, from, pickup),
     burials: burials_on(stack, boxes, pickup),
   }
 }
@@ -78,6 +85,7 @@ pub fn score_of(moves: [Move], yard: Yard, pickup: Pickup) -> Score {
     beyond: moves.count(
       move => move.to is :stack(to) and not is_within_carry(to, move.from, pickup)
     ),
+    bays: moves.sum(move => if move.to is :stack(to) { bays_past_carry(to, move.from, pickup) } else { 0 }),
     burials: burials_of(moves, yard, pickup),
   }
 }

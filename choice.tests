@@ -1,8 +1,8 @@
 // The choice of stacks, from the yard and the bookings all the way to the crane's moves.
 import random
 import ./burials {
-  best_of_every_placement, best_stack_by_stack, burials_of, expected_refusal, is_within_carry,
-  may_stand, score_of, slots_left_out,
+  bays_past_carry, best_of_every_placement, best_stack_by_stack, burials_of, expected_refusal,
+  is_within_carry, may_stand, score_of, slots_left_out,
 }
 import ./crane { Crane }
 import ./fake_crane { FakeCrane }
@@ -312,7 +312,7 @@ fn with_carry(edit rng: random.Rng, yard: Yard, pickup: Pickup) -> Pickup {
   Pickup { ..pickup, rules, carry: u32(rng.below(3)) }
 }
 
-test "a plan takes the fewest boxes beyond the carry, and then buries the least" (seed: u32) {
+test "a plan goes the least beyond the carry, and then buries the least" (seed: u32) {
   var rng = random.new(seed)
   for _ in 0..10 {
     var (yard, pickup) = if rng.below(2) == 0 {
@@ -344,7 +344,7 @@ test "with a carry, a plan is the best there is in a block up to 8 high" (seed: 
   expect_the_best_with_a_carry(seed)
 }
 
-test "however deep the dig, no box goes beyond the carry and leaves its place there unused" (
+test "however deep the dig, no box goes beyond the carry and leaves a nearer place unused" (
   seed: u32,
 ) {
   var rng = random.new(seed)
@@ -358,9 +358,12 @@ test "however deep the dig, no box goes beyond the carry and leaves its place th
   left = yard_after(yard, moves)
   for move in moves {
     :stack(to) = move.to else continue
-    if is_within_carry(to, move.from, pickup) { continue }
+    gone = bays_past_carry(to, move.from, pickup)
     for stack in left.stacks {
-      if stack.slot == move.from or not is_within_carry(stack.slot, move.from, pickup) { continue }
+      if stack.slot == move.from or bays_past_carry(stack.slot, move.from, pickup) >= gone {
+        continue
+      }
+
       expect stack.containers.size == stack.height_limit
         or not may_stand(move.container, stack, pickup.rules)
     }

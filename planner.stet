@@ -151,6 +151,24 @@ spec fn takes_fewest_beyond(moves: [Move], from: Slot, stacks: [Stack], pickup: 
   }
 }
 
+// How many bays beyond the carry a slot is.
+spec fn bays_beyond(slot: Slot, from: Slot, carry: u32?) -> Int {
+  bays = carry else return 0
+  max(max(slot.bay - (from.bay + bays), from.bay - (slot.bay + bays)), 0)
+}
+
+// Says that no such way takes them fewer bays beyond the carry, in total.
+spec fn goes_least_beyond(moves: [Move], from: Slot, stacks: [Stack], pickup: Pickup) -> Bool {
+  opaque
+  boxes = moves[..max(moves.size - 1, 0)].map(move => move.container)
+  every chosen: [Size] {
+    if is_allowed(chosen, boxes, stacks, [], pickup.rules) {
+      moves.sum(move => if move.to is :stack(to) { bays_beyond(to, from, pickup.carry) } else { 0 })
+        <= chosen.sum(at => if at < stacks.size { bays_beyond(stacks[at].slot, from, pickup.carry) } else { 0 })
+    }
+  }
+}
+
 // Says that the moves use none of the avoided slots, and keep to the carry as well as the other
 // stacks allow.
 spec fn does_without(
@@ -163,6 +181,7 @@ spec fn does_without(
   usable = neighbors(from, yard, pickup.reach).filter(stack => not avoided.has(stack.slot))
   (every move in moves { not (move.to is :stack(to) and avoided.has(to)) })
     and takes_fewest_beyond(moves, from, usable, pickup)
+    and goes_least_beyond(moves, from, usable, pickup)
 }
 
 // The slots of these stacks whose bay has had two failed moves.

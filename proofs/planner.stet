@@ -319,6 +319,7 @@ proof fn placed_moves_use_the_right_stacks(
   require avoided == if has_placement(needs, spaces) { unwanted } else { blocked[overlooked..] }
   require others == around.filter(stack => not avoided.has(stack.slot))
   require takes_fewest_beyond(moves, source.slot, others, pickup)
+  require goes_least_beyond(moves, source.slot, others, pickup)
 
   claim uses_the_right_stacks(moves, yard, pickup, blocked, failed_bays)
 
