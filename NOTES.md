@@ -1,12 +1,7 @@
 # Notes
 
 ## Open questions
-1. What should happen when the stacks within the carry can't take every box in the way? The ticket
-   doesn't say, and rules 7 and 12 forbid a refusal. For now the carry gives way, for as few boxes
-   as possible. By rule 10, it also gives way before a blocked slot within it is tried again.
-2. When some boxes have to go beyond the carry, which ones, and how far? For now that's chosen as
-   any stack is, so sparing a booked box can decide which box goes, and can send it to the far end
-   of the reach. It never adds to the number that go.
+None.
 
 ## Rules that must always hold
 1. The crane is only ever told to lift the top container of a stack.
@@ -41,6 +36,8 @@
     dropped or aborted. The pickup after the one that names it goes on.
 15. Leaving a troubled bay out never causes a refusal, or a try at a blocked slot that could be
     avoided.
+16. No plan carries its boxes more bays beyond the carry, in total, than the stacks that it may use
+    require, however deep the dig is.
 
 ## Other rules
 - Ids are compared exactly as they're spelled. A height limit is at most 255.
@@ -53,12 +50,14 @@
   facilities (power, approval) that it doesn't need. That's judged a box at a time, and not over the
   whole dig, so a plain box may take a slot with power, and leave a reefer below it to one that's
   also approved.
-- Where that leaves a choice of which box goes beyond the carry, the higher box stays within it.
+- A booking may decide which box goes beyond the carry, or which goes farther. Where neither that nor
+  the facilities do, the higher box stays within it, or gets the shorter way beyond it.
+- The carry gives way before a blocked slot within it is tried again.
 - After the facilities and that, of stacks that bury nothing, a box goes on the one whose soonest
   pickup is closest to its own. Ties go to the lower stack, then the nearer. That gives way where it
   spares a later burial.
 - The search for the best stacks does a fixed amount of work, some milliseconds' worth. A very deep
-  dig gets the best found by then. That never adds a move, takes one more box beyond the carry, or
+  dig gets the best found by then. That never adds a move, goes farther beyond the carry, or
   causes a refusal. A wide reach doesn't use that work up.
 - Empty stacking rules are still rules. Entries for boxes or slots that aren't in the yard are
   ignored, and the wanted container and its slot needn't be described.

@@ -105,8 +105,8 @@ widen the reach. Each replan measures it from where the survey shows the contain
 
 **A carry never turns a truck away, so it isn't a hard limit.** If the stacks within it can't take
 every box, because they're full, don't suit the box, were found blocked or are in a troubled bay, as
-few boxes as possible go beyond it. Those may go anywhere in reach. To keep the crane out of a bay,
-narrow the reach.
+few boxes as possible go beyond it. Those go as few bays beyond it as possible, in total, even if
+that buries a booked box or uses a facility. To keep the crane out of a bay, narrow the reach.
 
 ## Troubled bays
 Once two moves to stacks in one bay have failed, for any reason but `SpreaderWontLock`, that

@@ -25,13 +25,20 @@ fn is_better(a: [Moment], b: [Moment]) -> Bool {
 pub data Score { beyond: Int = 0, bays: Int = 0, burials: Burials = [] }
 
 fn Score.plus(self, other: Score) -> Score {
-  Score { beyond: @beyond + other.beyond, bays: @bays + other.bays, burials: (@burials + other.burials).sorted() }
+  Score {
+    beyond: @beyond + other.beyond,
+    bays: @bays + other.bays,
+    burials: (@burials + other.burials).sorted(),
+  }
 }
 
 fn keep_better(edit best: Score?, found: Score) {
   if best is some(other) {
     if (found.beyond, found.bays) > (other.beyond, other.bays) { return }
-    if (found.beyond, found.bays) == (other.beyond, other.bays) and not is_better(found.burials, other.burials) { return }
+    if (found.beyond, found.bays) == (other.beyond, other.bays)
+        and not is_better(found.burials, other.burials) {
+      return
+    }
   }
 
   best = found
@@ -85,7 +92,11 @@ pub fn score_of(moves: [Move], yard: Yard, pickup: Pickup) -> Score {
     beyond: moves.count(
       move => move.to is :stack(to) and not is_within_carry(to, move.from, pickup)
     ),
-    bays: moves.sum(move => if move.to is :stack(to) { bays_past_carry(to, move.from, pickup) } else { 0 }),
+    bays: moves.sum(move => if move.to is :stack(to) {
+      bays_past_carry(to, move.from, pickup)
+    } else {
+      0
+    }),
     burials: burials_of(moves, yard, pickup),
   }
 }

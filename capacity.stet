@@ -71,6 +71,15 @@ pub fn tally_room(spaces: [Space]) -> Tally {
   room
 }
 
+pub fn Tally.add(edit self, kind: Kind, count: u8) {
+  proved require @of(kind) + count <= 1 << 56
+  claim every other: Kind {
+    @of(other) == (old self).of(other) + if other == kind { count } else { 0 }
+  }
+
+  @counts[kind.index()] += count
+}
+
 // Returns the tally with one fewer of this kind.
 pub fn Tally.without(self, kind: Kind) -> Tally {
   proved require @of(kind) > 0
@@ -115,25 +124,23 @@ fn shortfall_for(room: Tally, boxes: Tally, length: Length) -> Int {
 
 fn surplus(room: Tally, boxes: Tally, kind: Kind) -> Int { room.of(kind) - boxes.of(kind) }
 
-// Returns the kinds of place that a box can be given, and still leave one for each of the others.
-pub fn kinds_to_spare(need: Kind, room: Tally, others: Tally) -> List<Kind> {
-  claim every kind: Kind { result.has(kind) == can_spare(kind, need, room, others) }
+// Returns the kinds of place that a box can be given, with at most `limit` of the others left
+// without one.
+pub fn kinds_to_spare(need: Kind, room: Tally, others: Tally, limit: Int) -> List<Kind> {
+  claim every kind: Kind {
+    result.has(kind) == can_spare(kind, need, room, others, limit)
+  }
 
   [
     Kind { length: need.length },
     Kind { length: need.length, power: true },
     Kind { length: need.length, approval: true },
     Kind { length: need.length, power: true, approval: true },
-  ].filter(kind => can_spare(kind, need, room, others))
+  ].filter(kind => can_spare(kind, need, room, others, limit))
 }
 
-pub fn can_spare(kind: Kind, need: Kind, room: Tally, others: Tally) -> Bool {
-  kind.serves(need) and room.of(kind) > 0 and is_enough(room.without(kind), others)
-}
-
-// Whether a box can have a near place of this kind, with at most `limit` of the others going far.
-pub fn can_spare_near(kind: Kind, near: Tally, others: Tally, limit: Int) -> Bool {
-  near.of(kind) > 0 and shortfall(near.without(kind), others) <= limit
+pub fn can_spare(kind: Kind, need: Kind, room: Tally, others: Tally, limit: Int) -> Bool {
+  kind.serves(need) and room.of(kind) > 0 and shortfall(room.without(kind), others) <= limit
 }
 
 // Returns the index of the first box that can't be placed along with all those before it.

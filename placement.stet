@@ -1,11 +1,12 @@
-// Chooses a stack for each box that's in the way, so that each gets one that suits it, as few as
-// possible go beyond the carry, and boxes which are due soon stay on top.
+// Chooses a stack for each box that's in the way, so that each gets one that suits it, they go as
+// little as possible beyond the carry, and boxes which are due soon stay on top.
 part proofs/placement
 
 import ./capacity {
-  Kind, Space, Tally, can_spare, can_spare_near, counting_is_exact, counts_boxes, counts_room,
-  has_placement, is_enough, kinds_to_spare, room_of, shortfall, shortfall_is_least,
-  some_kind_keeps_the_shortfall, tally_boxes, tally_room,
+  Kind, Space, Tally, a_box_that_may_go_does_no_harm, can_spare, counting_is_exact, counts_boxes,
+  counts_room, has_placement, is_enough, kinds_to_spare, may_take, more_room_changes_neither,
+  must_stay, only_the_counts_matter, room_of, shortfall, shortfall_is_least, some_kind_may_be_taken,
+  tally_boxes, tally_room,
 }
 
 // Higher for a box that's due sooner.
@@ -30,8 +31,8 @@ pub data Spot {
   urgency: Urgency,
   // How far the crane has to carry a box to get there.
   distance: Int,
-  // Whether it's beyond the pickup's carry.
-  is_far: Bool = false,
+  // How many bays beyond the pickup's carry it is.
+  excess: u32 = 0,
 } where Int(height) + room <= 255
 
 // A placement has the index of a spot for each of the first few boxes. This says that each of those
@@ -48,19 +49,33 @@ pub spec fn spaces_in(spots: [Spot]) -> [Space] {
   spots.map(spot => Space { kind: spot.kind, room: spot.room })
 }
 
-spec fn near_spaces_in(spots: [Spot]) -> [Space] {
-  spots.map(spot => Space { kind: spot.kind, room: if spot.is_far { 0 } else { spot.room } })
+spec fn spaces_within(excess: u32, spots: [Spot]) -> [Space] {
+  spots.map(spot => Space {
+    kind: spot.kind,
+    room: if spot.excess > excess { 0 } else { spot.room },
+  })
 }
 
-pub spec fn gone_far(placement: [Size], spots: [Spot]) -> Int {
+// How many boxes a placement takes more than this many bays beyond the carry.
+pub spec fn gone_past(excess: Int, placement: [Size], spots: [Spot]) -> Int {
   opaque
-  placement.count(at => at < spots.size and spots[at].is_far)
+  placement.count(at => at < spots.size and spots[at].excess > excess)
 }
 
-// Says that no placement of all the boxes takes fewer than this many of them far.
-pub spec fn is_fewest_far(count: Int, boxes: [Load], spots: [Spot]) -> Bool {
+// Says that, for any number of bays, a placement takes no more boxes past it than the other does.
+// So it takes no more beyond the carry, and takes them no more bays beyond it in total.
+pub spec fn goes_no_farther(placement: [Size], other: [Size], spots: [Spot]) -> Bool {
+  every excess: u32 {
+    gone_past(excess, placement, spots) <= gone_past(excess, other, spots)
+  }
+}
+
+// Says that it goes no farther than any placement of all the boxes.
+pub spec fn is_shortest_way(placement: [Size], boxes: [Load], spots: [Spot]) -> Bool {
   every other: [Size] {
-    if other.size == boxes.size and fits(other, boxes, spots) { count <= gone_far(other, spots) }
+    if other.size == boxes.size and fits(other, boxes, spots) {
+      goes_no_farther(placement, other, spots)
+    }
   }
 }
 
@@ -76,7 +91,7 @@ const search_effort = 2_000_000
 spec fn is_left_by(now: [Spot], placement: [Size], spots: [Spot]) -> Bool {
   now.size == spots.size and every at, spot in spots {
     now[at].kind == spot.kind
-      and now[at].is_far == spot.is_far
+      and now[at].excess == spot.excess
       and now[at].room == spot.room - placement.count_of(at)
   }
 }
@@ -85,7 +100,7 @@ spec fn is_left_by(now: [Spot], placement: [Size], spots: [Spot]) -> Bool {
 pub fn place(boxes: [Load], spots: [Spot]) -> List<Size> {
   proved require has_placement(needs_in(boxes), spaces_in(spots))
   claim result.size == boxes.size and fits(result, boxes, spots)
-  claim is_fewest_far(gone_far(result, spots), boxes, spots)
+  claim is_shortest_way(result, boxes, spots)
 
   safest = improve(place_one_by_one(boxes, spots), boxes, spots, :fewer_burials, search_effort)
   for i, at in safest {
@@ -97,69 +112,98 @@ pub fn place(boxes: [Load], spots: [Spot]) -> List<Size> {
   safest
 }
 
-// Gives each box its best spot, of those that leave a place for every later box, and don't add to
-// the number that have to go far.
+// Gives each box its best spot, of those that its leeway allows.
 fn place_one_by_one(boxes: [Load], spots: [Spot]) -> List<Size> {
   proved require has_placement(needs_in(boxes), spaces_in(spots))
   claim result.size == boxes.size and fits(result, boxes, spots)
-  claim is_fewest_far(gone_far(result, spots), boxes, spots)
+  claim is_shortest_way(result, boxes, spots)
 
   var placement = List<Size>(), now = copy spots
-  var room = room_in(spots), near = near_room_in(spots), later = needs_of(boxes)
-  proof counting_is_exact(room, later, needs_in(boxes), spaces_in(spots))
-  spec fewest = shortfall(near, later)
-  proof no_placement_has_fewer_far(near, later, boxes, spots)
+  var near = room_within(0, spots), later = needs_of(boxes)
+  spec all = later
+  proof none_must_go_past_the_last(all, boxes, spots)
   for i, box in boxes {
     invariant placement.size == i
       and fits(placement, boxes, spots)
       and is_left_by(now, placement, spots)
-    invariant counts_room(room, spaces_in(now)) and counts_boxes(later, needs_in(boxes)[i..])
-    invariant is_enough(room, later)
+    invariant near == room_within(0, now) and counts_boxes(later, needs_in(boxes)[i..])
 
-    // The boxes that have gone far, and those that still must, are no more than had to at the
-    // start.
-    invariant counts_room(near, near_spaces_in(now))
-    invariant gone_far(placement, spots) + shortfall(near, later) <= fewest
+    // However many bays it is, the boxes that have gone past it, and those that still must, are no
+    // more than had to at the start.
+    invariant is_on_course(placement, now, later, spots, all)
 
-    proof some_spot_can_be_spared(box.need, room, near, later, now)
-    must_go_far = shortfall(near, later)
+    leeway = leeway_for(box.need, later, near, now)
+    proof some_spot_is_allowed(leeway, box.need, placement, now, later, spots, all)
+    at = best_spot(now, leeway, box) else panic("there's a place for every box")
+    proof an_allowed_spot_stays_on_course(
+      leeway,
+      box.need,
+      at,
+      with_box(now[at], box),
+      placement,
+      now,
+      later,
+      spots,
+      all,
+    )
+    proof using_a_spot(0, now, at, with_box(now[at], box))
+    if now[at].excess == 0 { near = near.without(now[at].kind) }
     later = later.without(box.need)
-    kinds = kinds_to_spare(box.need, room, later)
-    near_kinds = kinds.filter(kind => can_spare_near(kind, near, later, must_go_far))
-    at = best_spot(now, near_kinds, box, is_far: false)
-      else best_spot(now, kinds, box, is_far: true)
-      else panic("there's a place for every box")
-    proof using_a_spot(now, at, with_box(now[at], box))
-    room = room.without(now[at].kind)
-    if not now[at].is_far { near = near.without(now[at].kind) }
     now[at] = with_box(now[at], box)
     placement.push(at)
   }
 
+  proof staying_on_course_is_shortest(placement, now, later, boxes, spots, all)
   placement
 }
 
-// Returns the index of the best spot for a box, among the far or the near ones of these kinds that
-// have room.
-fn best_spot(spots: [Spot], kinds: [Kind], box: Load, is_far: Bool) -> Size? {
-  claim if result is some(at) {
-    at < spots.size
-      and spots[at].room > 0
-      and kinds.has(spots[at].kind)
-      and spots[at].is_far == is_far
+// Where a box may go, so that each of the later ones has a place, and the dig goes no farther
+// beyond the carry than it has to.
+data Leeway { excess: u32, kinds: List<Kind> }
+
+fn Leeway.allows(self, spot: Spot) -> Bool {
+  spot.room > 0 and spot.excess <= @excess and @kinds.has(spot.kind)
+}
+
+// A box may pass over the nearer spots for as long as the others could make as much use of them
+// without it. `boxes` counts this one and the later ones, and `near` is the room within the carry.
+fn leeway_for(need: Kind, boxes: Tally, near: Tally, spots: [Spot]) -> Leeway {
+  proved require boxes.of(need) > 0, near == room_within(0, spots)
+  claim is_leeway(result, need, boxes, spots)
+
+  others = boxes.without(need)
+  var low: u32 = 0, high: u32 = 0
+  if shortfall(near, others) != shortfall(near, boxes) { (low, high) = (1, u32.max_value()) }
+
+  // Once a box has to stay within some excess, it has to within any greater one, so this can search
+  // by halves. It doubles its way up first, since the answer is usually small.
+  while low < high {
+    invariant low <= high
+    invariant low == 0 or not must_stay(need, room_within(low - 1, spots), boxes)
+    invariant high == u32.max_value() or must_stay(need, room_within(high, spots), boxes)
+
+    excess = low + min(low, (high - low) / 2)
+    room = room_within(excess, spots)
+    if shortfall(room, others) == shortfall(room, boxes) { high = excess } else { low = excess + 1 }
   }
 
+  room = if high == 0 { near } else { room_within(high, spots) }
+  Leeway { excess: high, kinds: kinds_to_spare(need, room, others, shortfall(room, boxes)) }
+}
+
+// Returns the index of the best spot for a box, of the allowed ones that are least beyond the
+// carry.
+fn best_spot(spots: [Spot], leeway: Leeway, box: Load) -> Size? {
+  claim if result is some(at) { at < spots.size and leeway.allows(spots[at]) }
   claim if result is none {
-    every spot in spots {
-      spot.room == 0 or not kinds.has(spot.kind) or spot.is_far != is_far
-    }
+    every spot in spots { not leeway.allows(spot) }
   }
 
-  var best: Size? = none
+  var best: Size? = none, best_rank = (u32(0), (0, 0, 0, 0, 0))
   for at, spot in spots {
-    if spot.room == 0 or spot.is_far != is_far { continue }
-    if best is some(other) and preference(spot, box) >= preference(spots[other], box) { continue }
-    if kinds.has(spot.kind) { best = at }
+    if spot.room == 0 or spot.excess > leeway.excess { continue }
+    rank = (spot.excess, preference(spot, box))
+    if (best is none or rank < best_rank) and leeway.allows(spot) { (best, best_rank) = (at, rank) }
   }
 
   best
@@ -171,21 +215,28 @@ fn room_in(spots: [Spot]) -> Tally {
   tally_room(spots.map(spot => Space { kind: spot.kind, room: spot.room }))
 }
 
-fn near_room_in(spots: [Spot]) -> Tally {
-  claim counts_room(result, near_spaces_in(spots))
+fn room_within(excess: u32, spots: [Spot]) -> Tally {
+  claim counts_room(result, spaces_within(excess, spots))
 
-  tally_room(spots.map(spot => Space {
-    kind: spot.kind,
-    room: if spot.is_far { 0 } else { spot.room },
-  }))
+  var room = tally_room([])
+  for at, spot in spots {
+    invariant counts_room(room, spaces_within(excess, spots[..at]))
+    invariant every kind: Kind { room.of(kind) <= 255 * at }
+
+    if spot.excess <= excess { room.add(spot.kind, spot.room) }
+  }
+
+  room
 }
 
-// How many boxes a placement takes beyond the carry.
-fn far_count(placement: [Size], spots: [Spot]) -> Int {
+// How far beyond the carry a placement's boxes go, with the least first.
+fn excesses_of(placement: [Size], spots: [Spot]) -> List<u32> {
   proved require every at in placement { at < spots.size }
-  claim result == gone_far(placement, spots)
+  claim every excess: u32 {
+    result.count(other => other > excess) == gone_past(excess, placement, spots)
+  }
 
-  placement.count(at => spots[at].is_far)
+  placement.map(at => spots[at].excess).sorted()
 }
 
 fn needs_of(boxes: [Load]) -> Tally {
@@ -200,8 +251,8 @@ type Goal =
   // That can be one where an earlier box does the burying in place of a later one.
   | fewer_facilities
 
-// Searches depth first for a better placement that takes no more boxes far, and drops each partial
-// one that can't lead to it.
+// Searches depth first for a better placement that goes no farther beyond the carry, and drops each
+// partial one that can't lead to it.
 fn improve(
   take first: List<Size>,
   boxes: [Load],
@@ -211,26 +262,25 @@ fn improve(
 ) -> List<Size> {
   proved require first.size == boxes.size and fits(first, boxes, spots)
   claim result.size == boxes.size and fits(result, boxes, spots)
-  claim gone_far(result, spots) <= gone_far(first, spots)
+  claim goes_no_farther(result, first, spots)
 
   // The shortlist looks at every spot for each box, and even that may be too much.
   if boxes.is_empty() or spots.size > effort / boxes.size { return first }
   var listed = shortlist(boxes, spots)
 
-  // If no box has to go far, the far spots would only spoil the bound that `least_cost` gives.
-  far_limit = far_count(first, spots)
-  if far_limit == 0 { listed.retain(at => not spots[at].is_far) }
+  // Spots beyond those that any box has to go to would only spoil the bound of `least_cost`.
+  farthest = first.map(at => spots[at].excess).max() else 0
+  listed.retain(at => spots[at].excess <= farthest)
 
   candidates = listed.map(at => spots[at])
   needs = Set.of(boxes.map(box => box.need)).keys()
-  has_far = candidates.any(spot => spot.is_far)
-  is_mixed = has_far or needs.any(need => candidates.any(spot => spot.kind != need))
+  is_mixed = farthest > 0 or needs.any(need => candidates.any(spot => spot.kind != need))
 
   var best_cost = try_out(first, boxes, spots).cost, best = first
   var pending: List<List<Size>> = [[]], effort_left = effort
   while effort_left > 0 and pending.pop() is some(partial) {
     invariant best.size == boxes.size and fits(best, boxes, spots)
-    invariant gone_far(best, spots) <= far_limit
+    invariant goes_no_farther(best, first, spots)
     invariant every other in pending { fits(other, boxes, candidates) }
 
     effort_left -= 1 + candidates.size + boxes.size
@@ -239,16 +289,13 @@ fn improve(
     least = least_cost(trial, rest, needs)
     if (if goal is :fewer_burials { least >= best_cost } else { least > best_cost }) { continue }
     if is_mixed and not is_enough(room_in(trial.spots), needs_of(rest)) { continue }
-    if has_far {
-      must_go_far = shortfall(near_room_in(trial.spots), needs_of(rest))
-      if far_count(partial, candidates) + must_go_far > far_limit { continue }
-    }
 
     if rest.is_empty() {
-      prove gone_far(partial, candidates) <= far_limit
-      (best, best_cost) = (partial.map(at => listed[at]), trial.cost)
+      // `choices` keeps to the shortest way. With this test, the claim doesn't depend on that.
+      found = partial.map(at => listed[at])
+      if excesses_of(found, spots) != excesses_of(first, spots) { continue }
+      (best, best_cost) = (found, trial.cost)
       proof shortlisted_placement_fits(partial, listed, boxes, spots)
-      prove gone_far(best, spots) == gone_far(partial, candidates)
       if goal is :fewer_facilities { break }
     } else {
       var next = choices(trial.spots, rest, is_mixed)
@@ -331,16 +378,20 @@ fn choices(spots: [Spot], rest: [Load], is_mixed: Bool) -> List<Size> {
 
   box = rest[0]
   var open = open_spots(spots, box)
+  if spots.any(spot => spot.excess > 0) {
+    leeway = leeway_for(box.need, needs_of(rest), room_within(0, spots), spots)
+    open.retain(at => leeway.allows(spots[at]))
+  }
 
   // As in `shortlist`, a box never needs a worse spot than these. So seven boxes have at most 5,040
   // placements, and the search finishes. With one kind and none far it does well enough without,
   // and a very deep dig keeps the answer that it had before there were stacking rules.
   if is_mixed { open.truncate(rest.size) }
 
-  var uses = Set<(Int, Urgency, Kind, Bool)>(), chosen = List<Size>()
+  var uses = Set<(Int, Urgency, Kind, u32)>(), chosen = List<Size>()
   for at in open {
     spot = spots[at]
-    use = (min(spot.room, rest.size), max(spot.urgency, box.urgency), spot.kind, spot.is_far)
+    use = (min(spot.room, rest.size), max(spot.urgency, box.urgency), spot.kind, spot.excess)
     if uses.has(use) { continue }
     uses.add(use)
     chosen.push(at)
@@ -349,8 +400,8 @@ fn choices(spots: [Spot], rest: [Load], is_mixed: Bool) -> List<Size> {
   chosen
 }
 
-// Returns the indexes of the spots that could take this box, with the near ones first, and then the
-// best for it.
+// Returns the indexes of the spots that could take this box, with those that are least beyond the
+// carry first, and then the best for it.
 fn open_spots(spots: [Spot], box: Load) -> List<Size> {
   claim every at in result { at < spots.size and takes(spots[at], box.need) }
 
@@ -360,7 +411,7 @@ fn open_spots(spots: [Spot], box: Load) -> List<Size> {
   }
 
   open.sort_by(at => preference(spots[at], box))
-  if spots.any(spot => spot.is_far) { open.sort_by(at => spots[at].is_far) }
+  if spots.any(spot => spot.excess > 0) { open.sort_by(at => spots[at].excess) }
   open
 }
 

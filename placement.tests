@@ -100,7 +100,7 @@ test "if one of two boxes has to bury another, the first still takes the fewest 
   expect place(loads([1, 1]), [spot(1, 1, powered), spot(9, 1)]) == [1, 0]
 }
 
-fn far_off(near: Spot) -> Spot { Spot { ..near, is_far: true } }
+fn far_off(near: Spot, excess: u32 = 1) -> Spot { Spot { ..near, excess } }
 
 test "a box stays near, even to bury another, take a facility or go higher" {
   near = each(spot(9, 1), spot(1, 1, powered), Spot { ..spot(1, 1), height: 9 })
@@ -126,6 +126,18 @@ test "a box goes far to leave a later one its only place" {
 
 test "if one of two boxes has to go far, it's the one that would bury another" {
   expect place(loads([1, 9]), [spot(5, 1), far_off(spot(not_due, 2))]) == [1, 0]
+}
+
+test "a box goes the shorter way, even to bury another, take a facility or go higher" {
+  nearer = each(spot(9, 1), spot(1, 1, powered), Spot { ..spot(1, 1), height: 9 })
+  expect place([load(1)], [far_off(spot(1, 1), 3), far_off(nearer, 2)]) == [1]
+}
+
+test "a box goes farther to save a later one more, even when there's no effort for a search" {
+  boxes = [load(1), load(1, powered)]
+  spots = [far_off(spot(1, 1, powered), 1), far_off(spot(1, 1), 2), far_off(spot(1, 1, powered), 3)]
+  expect place_one_by_one(boxes, spots) == [1, 0]
+  expect place(boxes, spots) == [1, 0]
 }
 
 // The plain version stacks the boxes up for real, and tries every spot for each.
@@ -201,18 +213,26 @@ test "nor is one when the boxes and the spots are of mixed kinds" (seed: u32) {
   }
 }
 
+// How many boxes go beyond the carry, and how far in all.
+fn way_of(placement: [Size], spots: [Spot]) -> (Int, Int) {
+  (placement.count(at => spots[at].excess > 0), placement.sum(at => Int(spots[at].excess)))
+}
+
 // Goes through every placement, with each box's spots in the order that it prefers them.
-fn first_of_the_best(boxes: [Load], spots: [Spot], so_far: [Size]) -> ((Int, Cost), List<Size>)? {
+fn first_of_the_best(
+  boxes: [Load],
+  spots: [Spot],
+  so_far: [Size],
+) -> (((Int, Int), Cost), List<Size>)? {
   trial = try_out(so_far, boxes, spots)
-  gone_far = Int(so_far.count(at => spots[at].is_far))
-  box = boxes.get(so_far.size) else return ((gone_far, trial.cost), copy so_far)
+  box = boxes.get(so_far.size) else return ((way_of(so_far, spots), trial.cost), copy so_far)
   List
     .filled_by(spots.size, at => Size(at))
     .filter(at => takes(trial.spots[at], box.need))
     .sorted_by(
       at => (
         spots[at].kind.unneeded_by(box.need),
-        spots[at].is_far,
+        spots[at].excess,
         preference(trial.spots[at], box),
       )
     )
@@ -252,11 +272,12 @@ test "nor does it with mixed kinds, and nor does trying only a box's best few sp
   expect place(boxes, spots) == best
 }
 
-test "nor does it when some spots are far, and no placement takes fewer boxes far" (seed: u32) {
+test "nor does it when some spots are far, and no placement goes a shorter way" (seed: u32) {
   var rng = random.new(seed)
   for _ in 0..5 {
     times = 2 + rng.below(20)
     chance = rng.below(2)
+    farthest = 1 + rng.below(5)
     boxes =
       List.filled_by(2 + rng.below(3), _ => load(rng.below(times), random_kind(edit rng, chance)))
     spots = List.filled_by(3 + rng.below(8), _ => Spot {
@@ -265,11 +286,11 @@ test "nor does it when some spots are far, and no placement takes fewer boxes fa
       kind: random_kind(edit rng, 2 * chance),
       urgency: rng.below(times),
       distance: rng.below(2),
-      is_far: rng.below(3) > 0,
+      excess: if rng.below(3) > 0 { u32(1 + rng.below(farthest)) } else { 0 },
     })
 
-    ((fewest, _), best) = first_of_the_best(boxes, spots, []) else continue
+    ((shortest, _), best) = first_of_the_best(boxes, spots, []) else continue
     expect place(boxes, spots) == best
-    expect place_one_by_one(boxes, spots).count(at => spots[at].is_far) == fewest
+    expect way_of(place_one_by_one(boxes, spots), spots) == shortest
   }
 }

@@ -6,7 +6,10 @@ import ./capacity {
   only_the_kinds_matter, only_the_total_matters, ordinary, tally_boxes, tally_room,
 }
 import ./moves { Move, Reach, are_legal, is_in_reach, lifts_legally, pile, places_legally }
-import ./placement { Load, Spot, Urgency, fits, gone_far, is_fewest_far, needs_in, spaces_in }
+import ./placement {
+  Load, Spot, Urgency, bays_up_to, fits, goes_no_farther, gone_past, is_shortest_way, needs_in,
+  no_farther_is_no_more_bays, spaces_in,
+}
 import ./rules { StackingRules, is_described, need_of, offer_of, suits }
 import ./yard {
   Flaw, Slot, Stack, Yard, find_flaw, has_distinct_slots, has_flaw, is_sound, is_within_limits,
@@ -21,7 +24,8 @@ pub data Pickup {
   // Where each box may stand. With none, any box may go on any stack.
   rules: StackingRules? = none,
   // How many bays from the container's stack a box in the way may go. Only as many go farther as
-  // the stacks within it can't take. With none, a box may go anywhere in reach.
+  // the stacks within it can't take, and by as few bays as possible. With none, a box may go
+  // anywhere in reach.
   carry: u32? = none,
   // A box whose move between stacks failed in an earlier pickup, with no accepted survey since.
   // `fetch` then begins with a survey, and makes no move unless that shows it. `plan` ignores this.
@@ -164,7 +168,11 @@ spec fn goes_least_beyond(moves: [Move], from: Slot, stacks: [Stack], pickup: Pi
   every chosen: [Size] {
     if is_allowed(chosen, boxes, stacks, [], pickup.rules) {
       moves.sum(move => if move.to is :stack(to) { bays_beyond(to, from, pickup.carry) } else { 0 })
-        <= chosen.sum(at => if at < stacks.size { bays_beyond(stacks[at].slot, from, pickup.carry) } else { 0 })
+        <= chosen.sum(at => if at < stacks.size {
+          bays_beyond(stacks[at].slot, from, pickup.carry)
+        } else {
+          0
+        })
     }
   }
 }
@@ -338,7 +346,7 @@ pub fn plan_avoiding(yard: Yard, pickup: Pickup, blocked: [Slot], failed_bays: [
   proof placed_moves_respect_blocks(
     yard, pickup, source, others, chosen, moves, needs, blocked, overlooked,
   )
-  proof placed_moves_take_fewest_beyond(pickup, source, others, chosen, moves, boxes, loads, spots)
+  proof placed_moves_keep_carry(pickup, source, others, chosen, moves, boxes, loads, spots)
   proof placed_moves_use_the_right_stacks(
     yard, pickup, source, others, chosen, moves, needs, blocked, failed_bays, overlooked, avoided,
   )
@@ -503,6 +511,6 @@ fn spot_for(stack: Stack, from: Slot, pickup: Pickup) -> Spot {
     kind: space.kind,
     urgency: stack.containers.map(box => urgency_of(box, pickup)).max() else placement.not_due,
     distance: bays + (Int(stack.slot.row) - from.row).abs(),
-    is_far: pickup.carry is some(carry) and bays > carry,
+    excess: if pickup.carry is some(carry) and bays > carry { u32(bays - carry) } else { 0 },
   }
 }

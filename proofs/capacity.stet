@@ -14,16 +14,20 @@ pub proof fn counting_is_exact(room: Tally, boxes: Tally, needs: [Kind], spaces:
   }
 }
 
+spec fn leaves_enough(kind: Kind, need: Kind, room: Tally, others: Tally) -> Bool {
+  kind.serves(need) and room.of(kind) > 0 and is_enough(room.without(kind), others)
+}
+
 // While there's enough, some kind can be spared for any of the boxes.
-pub proof fn some_kind_can_be_spared(need: Kind, room: Tally, boxes: Tally) {
+proof fn some_kind_can_be_spared(need: Kind, room: Tally, boxes: Tally) {
   require is_enough(room, boxes), boxes.of(need) > 0
-  claim any kind: Kind { can_spare(kind, need, room, boxes.without(need)) }
+  claim any kind: Kind { leaves_enough(kind, need, room, boxes.without(need)) }
 
   spec others = boxes.without(need)
-  prove can_spare(need, need, room, others)
-    or can_spare(Kind { ..need, power: true }, need, room, others)
-    or can_spare(Kind { ..need, approval: true }, need, room, others)
-    or can_spare(Kind { ..need, power: true, approval: true }, need, room, others)
+  prove leaves_enough(need, need, room, others)
+    or leaves_enough(Kind { ..need, power: true }, need, room, others)
+    or leaves_enough(Kind { ..need, approval: true }, need, room, others)
+    or leaves_enough(Kind { ..need, power: true, approval: true }, need, room, others)
 }
 
 spec fn with_one_taken(spaces: [Space], at: Size) -> [Space] {
@@ -43,7 +47,7 @@ proof fn enough_gives_a_placement(room: Tally, boxes: Tally, needs: [Kind], spac
     spec others = boxes.without(need)
     some_kind_can_be_spared(need, room, boxes)
 
-    if spaces.find_where(space => space.room > 0 and can_spare(space.kind, need, room, others))
+    if spaces.find_where(space => space.room > 0 and leaves_enough(space.kind, need, room, others))
         is some(at) {
       spec left = with_one_taken(spaces, at)
       enough_gives_a_placement(room.without(spaces[at].kind), others, earlier, left)
@@ -192,38 +196,81 @@ proof fn one_box_adds_at_most_one(need: Kind, kind: Kind, room: Tally, boxes: Ta
   }
 }
 
-// Says that a box can be given a place of this kind, near or far, with a place left for each of the
-// others, and with no more going far in all than had to.
-pub spec fn keeps_shortfall(
-  kind: Kind,
-  need: Kind,
-  room: Tally,
-  near: Tally,
-  boxes: Tally,
-) -> Bool {
-  require boxes.of(need) > 0
+pub proof fn only_the_counts_matter(tally: Tally, same: Tally) {
+  require every kind: Kind { tally.of(kind) == same.of(kind) }
+  claim tally == same
 
-  others = boxes.without(need)
-  can_spare(kind, need, room, others)
-    and (can_spare_near(kind, near, others, shortfall(near, boxes))
-      or (room.of(kind) > near.of(kind) and shortfall(near, others) < shortfall(near, boxes)))
+  prove counts_of(tally, :feet20) == counts_of(same, :feet20)
+  prove counts_of(tally, :feet40) == counts_of(same, :feet40)
+  prove counts_of(tally, :feet45) == counts_of(same, :feet45)
 }
 
-// So a box at a time can be placed, and the fewest still go far in the end.
-pub proof fn some_kind_keeps_the_shortfall(need: Kind, room: Tally, near: Tally, boxes: Tally) {
-  require is_enough(room, boxes), boxes.of(need) > 0
-  require every kind: Kind { near.of(kind) <= room.of(kind) }
-  claim any kind: Kind { keeps_shortfall(kind, need, room, near, boxes) }
+// Says that a box with this need has to have a place, if as many boxes as possible are to have one.
+pub spec fn must_stay(need: Kind, room: Tally, boxes: Tally) -> Bool {
+  require boxes.of(need) > 0
+
+  shortfall(room, boxes.without(need)) == shortfall(room, boxes)
+}
+
+// Says that it can have a place of this kind, and leave no more boxes without one than had to be.
+pub spec fn may_take(kind: Kind, need: Kind, room: Tally, boxes: Tally) -> Bool {
+  require boxes.of(need) > 0
+
+  can_spare(kind, need, room, boxes.without(need), shortfall(room, boxes))
+}
+
+// A box that has to stay can have some kind of place, and they all have to if there's enough.
+pub proof fn some_kind_may_be_taken(need: Kind, room: Tally, boxes: Tally) {
+  require boxes.of(need) > 0, must_stay(need, room, boxes) or shortfall(room, boxes) == 0
+  claim must_stay(need, room, boxes) and any kind: Kind { may_take(kind, need, room, boxes) }
 
   spec neither = Kind { length: need.length }
   spec power = Kind { ..neither, power: true }
   spec approval = Kind { ..neither, approval: true }
   spec both = Kind { ..neither, power: true, approval: true }
-  prove is_enough_for(room, boxes, need.length)
-  only_its_length_matters(neither, need, room, near, boxes)
-  only_its_length_matters(power, need, room, near, boxes)
-  only_its_length_matters(approval, need, room, near, boxes)
-  only_its_length_matters(both, need, room, near, boxes)
+  only_its_length_matters(neither, need, room, boxes)
+  only_its_length_matters(power, need, room, boxes)
+  only_its_length_matters(approval, need, room, boxes)
+  only_its_length_matters(both, need, room, boxes)
+  prove must_stay(need, room, boxes)
+  prove may_take(neither, need, room, boxes)
+    or may_take(power, need, room, boxes)
+    or may_take(approval, need, room, boxes)
+    or may_take(both, need, room, boxes)
+}
+
+// A box that needn't stay does no harm, whether it goes or takes any place that serves it.
+pub proof fn a_box_that_may_go_does_no_harm(kind: Kind, need: Kind, room: Tally, boxes: Tally) {
+  require boxes.of(need) > 0, not must_stay(need, room, boxes), kind.serves(need)
+  claim shortfall(room, boxes.without(need)) < shortfall(room, boxes)
+  claim if room.of(kind) > 0 { may_take(kind, need, room, boxes) }
+
+  only_its_length_matters(kind, need, room, boxes)
+}
+
+// With more room, a box that had to stay still has to, and may still take the kinds that it could.
+pub proof fn more_room_changes_neither(
+  kind: Kind,
+  need: Kind,
+  near: Tally,
+  room: Tally,
+  boxes: Tally,
+) {
+  require boxes.of(need) > 0, must_stay(need, near, boxes), kind.serves(need)
+  require every other: Kind { near.of(other) <= room.of(other) }
+  claim must_stay(need, room, boxes)
+  claim if may_take(kind, need, near, boxes) { may_take(kind, need, room, boxes) }
+
+  spec length = need.length
+  only_its_length_matters(kind, need, near, boxes)
+  only_its_length_matters(kind, need, room, boxes)
+  more_of_one_length(
+    kind,
+    need,
+    counts_of(near, length),
+    counts_of(room, length),
+    counts_of(boxes, length),
+  )
 }
 
 // A tally's counts for one length. With only these, the arithmetic is small enough for the prover.
@@ -235,14 +282,6 @@ spec fn counts_of(tally: Tally, length: Length) -> Counts {
     power: tally.of(Kind { length, power: true }),
     approval: tally.of(Kind { length, approval: true }),
     both: tally.of(Kind { length, power: true, approval: true }),
-  }
-}
-
-spec fn count_for(counts: Counts, kind: Kind) -> Int {
-  if kind.power {
-    if kind.approval { counts.both } else { counts.power }
-  } else {
-    if kind.approval { counts.approval } else { counts.neither }
   }
 }
 
@@ -263,27 +302,30 @@ spec fn lack(room: Counts, boxes: Counts) -> Int {
   max(-min(both + min(power, 0) + min(approval, 0), both + power + approval + neither), 0)
 }
 
-// `keeps_shortfall`, for one length.
-spec fn will_do(kind: Kind, need: Kind, room: Counts, near: Counts, boxes: Counts) -> Bool {
-  others = less_one(boxes, need)
-  kind.serves(need)
-    and count_for(room, kind) > 0
-    and lack(less_one(room, kind), others) == 0
-    and ((count_for(near, kind) > 0 and lack(less_one(near, kind), others) <= lack(near, boxes))
-      or (count_for(room, kind) > count_for(near, kind) and lack(near, others) < lack(near, boxes)))
+proof fn more_of_one_length(kind: Kind, need: Kind, near: Counts, room: Counts, boxes: Counts) {
+  spec others = less_one(boxes, need)
+
+  require near.neither <= room.neither, near.power <= room.power
+  require near.approval <= room.approval, near.both <= room.both
+  require kind.serves(need), lack(near, others) == lack(near, boxes)
+
+  claim lack(room, others) == lack(room, boxes)
+  claim if lack(less_one(near, kind), others) <= lack(near, boxes) {
+    lack(less_one(room, kind), others) <= lack(room, boxes)
+  }
 }
 
-proof fn only_its_length_matters(kind: Kind, need: Kind, room: Tally, near: Tally, boxes: Tally) {
-  require is_enough(room, boxes), boxes.of(need) > 0
+// Taking away a box, or a box and a place of its length, only changes that length's shortfall.
+proof fn only_its_length_matters(kind: Kind, need: Kind, room: Tally, boxes: Tally) {
+  require boxes.of(need) > 0, kind.length == need.length
 
-  spec length = need.length
-  claim if will_do(
-    kind,
-    need,
-    counts_of(room, length),
-    counts_of(near, length),
-    counts_of(boxes, length),
-  ) {
-    keeps_shortfall(kind, need, room, near, boxes)
+  spec places = counts_of(room, need.length)
+  spec wanted = counts_of(boxes, need.length)
+  spec elsewhere = shortfall(room, boxes) - lack(places, wanted)
+  claim elsewhere >= 0
+  claim shortfall(room, boxes.without(need)) == elsewhere + lack(places, less_one(wanted, need))
+  claim if room.of(kind) > 0 {
+    shortfall(room.without(kind), boxes.without(need))
+      == elsewhere + lack(less_one(places, kind), less_one(wanted, need))
   }
 }

@@ -1,5 +1,5 @@
 // Why a placement that fits the shortlist also fits the spots that it was drawn from, and why
-// placing the boxes one by one never gets stuck, and takes the fewest of them far.
+// placing the boxes one by one never gets stuck, and takes the shortest way beyond the carry.
 part of placement
 
 spec fn are_distinct_spots(listed: [Size], spots: [Spot]) -> Bool {
@@ -16,65 +16,257 @@ proof fn shortlisted_placement_fits(
 ) {
   require are_distinct_spots(listed, spots), fits(placement, boxes, listed.map(at => spots[at]))
   claim fits(placement.map(at => listed[at]), boxes, spots)
-  claim gone_far(placement.map(at => listed[at]), spots)
-    == gone_far(placement, listed.map(at => spots[at]))
 }
 
-proof fn some_spot_can_be_spared(
-  need: Kind,
-  room: Tally,
-  near: Tally,
-  boxes: Tally,
+// How many of the boxes the spots within this excess can't take.
+spec fn must_go_past(excess: u32, boxes: Tally, spots: [Spot]) -> Int {
+  opaque
+
+  require spots.size <= 1 << 48
+
+  shortfall(room_within(excess, spots), boxes)
+}
+
+// Says that the leeway has the least excess that the box has to stay within, and the kinds that it
+// may take there.
+spec fn is_leeway(leeway: Leeway, need: Kind, boxes: Tally, spots: [Spot]) -> Bool {
+  require boxes.of(need) > 0, spots.size <= 1 << 48
+
+  room = room_within(leeway.excess, spots)
+  (leeway.excess == 0 or not must_stay(need, room_within(leeway.excess - 1, spots), boxes))
+    and (leeway.excess == u32.max_value() or must_stay(need, room, boxes))
+    and every kind: Kind { leeway.kinds.has(kind) == may_take(kind, need, room, boxes) }
+}
+
+// `now` and `later` are the spots and the boxes that the placement leaves, of `spots` and `all`.
+spec fn is_on_course(
+  placement: [Size],
+  now: [Spot],
+  later: Tally,
   spots: [Spot],
+  all: Tally,
+) -> Bool {
+  opaque
+
+  require now.size <= 1 << 48, spots.size <= 1 << 48
+
+  every excess: u32 {
+    gone_past(excess, placement, spots) + must_go_past(excess, later, now)
+      <= must_go_past(excess, all, spots)
+  }
+}
+
+proof fn none_must_go_past_the_last(all: Tally, boxes: [Load], spots: [Spot]) {
+  require spots.size <= 1 << 48, counts_boxes(all, needs_in(boxes))
+  require has_placement(needs_in(boxes), spaces_in(spots))
+  claim must_go_past(u32.max_value(), all, spots) == 0
+
+  prove spaces_within(u32.max_value(), spots) == spaces_in(spots)
+
+  counting_is_exact(room_within(u32.max_value(), spots), all, needs_in(boxes), spaces_in(spots))
+}
+
+proof fn some_spot_is_allowed(
+  leeway: Leeway,
+  need: Kind,
+  placement: [Size],
+  now: [Spot],
+  later: Tally,
+  spots: [Spot],
+  all: Tally,
 ) {
-  require counts_room(room, spaces_in(spots)), is_enough(room, boxes), boxes.of(need) > 0
-  require counts_room(near, near_spaces_in(spots))
+  require now.size <= 1 << 48, spots.size <= 1 << 48, later.of(need) > 0
+  require is_leeway(leeway, need, later, now), is_on_course(placement, now, later, spots, all)
+  require must_go_past(u32.max_value(), all, spots) == 0
+  claim must_stay(need, room_within(leeway.excess, now), later)
+  claim any spot in now { leeway.allows(spot) }
 
+  spec room = room_within(leeway.excess, now)
+  prove must_go_past(u32.max_value(), later, now) <= 0
+  some_kind_may_be_taken(need, room, later)
+  prove every kind: Kind {
+    if may_take(kind, need, room, later) {
+      any spot in now { leeway.allows(spot) }
+    }
+  }
+}
+
+proof fn an_allowed_spot_stays_on_course(
+  leeway: Leeway,
+  need: Kind,
+  at: Size,
+  used: Spot,
+  placement: [Size],
+  now: [Spot],
+  later: Tally,
+  spots: [Spot],
+  all: Tally,
+) {
+  require now.size == spots.size <= 1 << 48, later.of(need) > 0, at < now.size
+  require is_leeway(leeway, need, later, now), is_on_course(placement, now, later, spots, all)
+  require must_stay(need, room_within(leeway.excess, now), later)
+  require leeway.allows(now[at]), is_used(used, now[at]), now[at].excess == spots[at].excess
+
+  spec next = now.with_item_at(at, used)
+  claim is_on_course(placement + [at], next, later.without(need), spots, all)
+
+  prove every excess: u32 {
+    gone_past(excess, placement + [at], spots) + must_go_past(excess, later.without(need), next)
+      <= must_go_past(excess, all, spots)
+  } by {
+    prove gone_past(excess, placement + [at], spots)
+      == gone_past(excess, placement, spots) + Int(used.excess > excess)
+    an_allowed_spot_adds_none(excess, leeway, need, at, used, now, later)
+  }
+}
+
+spec fn is_used(used: Spot, spot: Spot) -> Bool {
+  used.kind == spot.kind and used.excess == spot.excess and used.room == spot.room - 1
+}
+
+proof fn an_allowed_spot_adds_none(
+  excess: u32,
+  leeway: Leeway,
+  need: Kind,
+  at: Size,
+  used: Spot,
+  spots: [Spot],
+  boxes: Tally,
+) {
+  require spots.size <= 1 << 48, boxes.of(need) > 0, at < spots.size
+  require is_leeway(leeway, need, boxes, spots),
+    must_stay(need, room_within(leeway.excess, spots), boxes)
+  require leeway.allows(spots[at]), is_used(used, spots[at])
+
+  spec next = spots.with_item_at(at, used)
   spec others = boxes.without(need)
+  claim Int(used.excess > excess) + must_go_past(excess, others, next)
+    <= must_go_past(excess, boxes, spots)
 
-  claim any spot in spots {
-    spot.room > 0
-      and can_spare(spot.kind, need, room, others)
-      and if spot.is_far {
-        shortfall(near, others) < shortfall(near, boxes)
-      } else {
-        can_spare_near(spot.kind, near, others, shortfall(near, boxes))
-      }
+  spec room = room_within(excess, spots)
+  using_a_spot(excess, spots, at, used)
+  prove may_take(used.kind, need, room_within(leeway.excess, spots), boxes)
+  if excess >= leeway.excess {
+    room_grows(leeway.excess, excess, spots)
+    more_room_changes_neither(used.kind, need, room_within(leeway.excess, spots), room, boxes)
+  } else {
+    if must_stay(need, room, boxes) {
+      room_grows(excess, leeway.excess - 1, spots)
+      more_room_changes_neither(used.kind, need, room, room_within(leeway.excess - 1, spots), boxes)
+    }
+
+    a_box_that_may_go_does_no_harm(used.kind, need, room, boxes)
+  }
+}
+
+proof fn room_grows(less: u32, more: u32, spots: [Spot]) {
+  require less <= more, spots.size <= 1 << 48
+  claim every kind: Kind {
+    room_within(less, spots).of(kind) <= room_within(more, spots).of(kind)
   }
 
-  some_kind_keeps_the_shortfall(need, room, near, boxes)
+  prove every kind: Kind {
+    room_of(spaces_within(less, spots), kind) <= room_of(spaces_within(more, spots), kind)
+  }
 }
 
-proof fn no_placement_has_fewer_far(near: Tally, tally: Tally, boxes: [Load], spots: [Spot]) {
-  require counts_room(near, near_spaces_in(spots)), counts_boxes(tally, needs_in(boxes))
-  claim is_fewest_far(shortfall(near, tally), boxes, spots)
+proof fn using_a_spot(excess: u32, spots: [Spot], at: Size, used: Spot) {
+  require spots.size <= 1 << 48, at < spots.size, is_used(used, spots[at])
+
+  spec room = room_within(excess, spots)
+  spec next = spots.with_item_at(at, used)
+  claim if used.excess > excess {
+    room_within(excess, next) == room
+  } else {
+    room.of(used.kind) > 0 and room_within(excess, next) == room.without(used.kind)
+  }
+
+  prove every kind: Kind {
+    room_of(spaces_within(excess, next), kind)
+      == room_of(spaces_within(excess, spots), kind)
+        - Int(kind == used.kind and used.excess <= excess)
+  }
+
+  spec left = room_within(excess, next)
+  if used.excess > excess {
+    only_the_counts_matter(left, room)
+  } else {
+    prove left.of(used.kind) == room.of(used.kind) - 1
+    only_the_counts_matter(left, room.without(used.kind))
+  }
+}
+
+proof fn staying_on_course_is_shortest(
+  placement: [Size],
+  now: [Spot],
+  later: Tally,
+  boxes: [Load],
+  spots: [Spot],
+  all: Tally,
+) {
+  require now.size <= 1 << 48, spots.size <= 1 << 48, counts_boxes(all, needs_in(boxes))
+  require is_on_course(placement, now, later, spots, all)
+  claim is_shortest_way(placement, boxes, spots)
 
   prove every other: [Size] {
     if other.size == boxes.size and fits(other, boxes, spots) {
-      shortfall(near, tally) <= gone_far(other, spots)
+      goes_no_farther(placement, other, spots)
     }
   } by {
-    shortfall_is_least(
-      near,
-      tally,
-      other,
-      needs_in(boxes),
-      near_spaces_in(spots),
-      spots.map(spot => spot.is_far),
-    )
+    prove every excess: u32 {
+      gone_past(excess, placement, spots) <= gone_past(excess, other, spots)
+    } by {
+      prove must_go_past(excess, later, now) >= 0
+      no_placement_takes_fewer_past(excess, other, all, boxes, spots)
+    }
   }
 }
 
-proof fn using_a_spot(spots: [Spot], at: Size, used: Spot) {
-  require at < spots.size, used.kind == spots[at].kind, used.room == spots[at].room - 1
-  require used.is_far == spots[at].is_far
-  claim every kind: Kind {
-    room_of(spaces_in(spots.with_item_at(at, used)), kind)
-      == room_of(spaces_in(spots), kind) - Int(kind == used.kind)
-  }
+proof fn no_placement_takes_fewer_past(
+  excess: u32,
+  placement: [Size],
+  all: Tally,
+  boxes: [Load],
+  spots: [Spot],
+) {
+  require spots.size <= 1 << 48, counts_boxes(all, needs_in(boxes))
+  require placement.size == boxes.size, fits(placement, boxes, spots)
+  claim must_go_past(excess, all, spots) <= gone_past(excess, placement, spots)
 
-  claim every kind: Kind {
-    room_of(near_spaces_in(spots.with_item_at(at, used)), kind)
-      == room_of(near_spaces_in(spots), kind) - Int(kind == used.kind and not used.is_far)
+  shortfall_is_least(
+    room_within(excess, spots),
+    all,
+    placement,
+    needs_in(boxes),
+    spaces_within(excess, spots),
+    spots.map(spot => spot.excess > excess),
+  )
+}
+
+// The bays that a placement's boxes go beyond the carry, counting at most `most` for each.
+pub spec fn bays_up_to(most: Int, placement: [Size], spots: [Spot]) -> Int {
+  placement.sum(at => if at < spots.size { min(Int(spots[at].excess), most) } else { 0 })
+}
+
+// Each further bay adds one to the total for every box that goes past the one before.
+pub proof fn no_farther_is_no_more_bays(
+  most: u32,
+  placement: [Size],
+  other: [Size],
+  spots: [Spot],
+) {
+  require goes_no_farther(placement, other, spots)
+  claim bays_up_to(most, placement, spots) <= bays_up_to(most, other, spots)
+  decreases most
+
+  if most > 0 {
+    no_farther_is_no_more_bays(most - 1, placement, other, spots)
+    one_more_bay(most - 1, placement, spots)
+    one_more_bay(most - 1, other, spots)
   }
+}
+
+proof fn one_more_bay(most: Int, placement: [Size], spots: [Spot]) {
+  claim bays_up_to(most + 1, placement, spots)
+    == bays_up_to(most, placement, spots) + gone_past(most, placement, spots)
 }

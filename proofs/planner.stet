@@ -260,7 +260,7 @@ proof fn placed_moves_respect_blocks(
   }
 }
 
-proof fn placed_moves_take_fewest_beyond(
+proof fn placed_moves_keep_carry(
   pickup: Pickup,
   source: Stack,
   others: [Stack],
@@ -275,23 +275,46 @@ proof fn placed_moves_take_fewest_beyond(
   require are_needs_of(needs_in(loads), boxes, pickup.rules)
   require spaces_in(spots) == spaces_without(others, [], pickup.rules)
   require every at, spot in spots {
-    spot.is_far == is_beyond(others[at].slot, source.slot, pickup.carry)
+    spot.excess == bays_beyond(others[at].slot, source.slot, pickup.carry)
   }
 
-  require is_fewest_far(gone_far(chosen, spots), loads, spots)
+  require is_shortest_way(chosen, loads, spots)
   claim takes_fewest_beyond(moves, source.slot, others, pickup)
+  claim goes_least_beyond(moves, source.slot, others, pickup)
 
+  spec from = source.slot
   prove moves[..chosen.size].count(
-    move => move.to is :stack(to) and is_beyond(to, source.slot, pickup.carry)
-  ) == gone_far(chosen, spots)
+    move => move.to is :stack(to) and is_beyond(to, from, pickup.carry)
+  ) == gone_past(0, chosen, spots)
   prove every other: [Size] {
     if is_allowed(other, boxes, others, [], pickup.rules) {
-      gone_far(chosen, spots) <= other.count(
-        at => at < others.size and is_beyond(others[at].slot, source.slot, pickup.carry)
-      )
+      gone_past(0, chosen, spots)
+        <= other.count(at => at < others.size and is_beyond(others[at].slot, from, pickup.carry))
     }
   } by {
     spaces_stand_for_stacks(other, needs_in(loads), boxes, others, [], pickup.rules)
+    prove goes_no_farther(chosen, other, spots)
+    prove gone_past(0, chosen, spots) <= gone_past(0, other, spots)
+  }
+
+  spec bays = bays_up_to(u32.max_value(), chosen, spots)
+  prove moves[..chosen.size].sum(move => if move.to is :stack(to) {
+    bays_beyond(to, from, pickup.carry)
+  } else {
+    0
+  }) == bays
+
+  prove every other: [Size] {
+    if is_allowed(other, boxes, others, [], pickup.rules) {
+      bays <= other.sum(at => if at < others.size {
+        bays_beyond(others[at].slot, from, pickup.carry)
+      } else {
+        0
+      })
+    }
+  } by {
+    spaces_stand_for_stacks(other, needs_in(loads), boxes, others, [], pickup.rules)
+    no_farther_is_no_more_bays(u32.max_value(), chosen, other, spots)
   }
 }
 

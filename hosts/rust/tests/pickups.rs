@@ -572,16 +572,18 @@ fn the_tallest_stack_is_dug_out_of_a_whole_terminal_with_a_carry() {
     // Each stack has room for one box, and a bay has ten stacks.
     let (yard, mut pickup) = mixed_block(25_000, 5, u8::MAX);
     pickup.rules = None;
-    for (carry, beyond) in [(0, 245), (2, 225), (25, 0)] {
+    for (carry, beyond, bays) in [(0, 245, 3125), (2, 225, 2645), (25, 0, 0)] {
         pickup.carry = Some(carry);
         let start = Instant::now();
         let moves = plan(&yard, &pickup).unwrap();
         assert!(start.elapsed() < TOO_LONG);
         assert_eq!(moves.len(), 255);
 
-        let gone_beyond = moves
-            .iter()
-            .filter(|order| matches!(order.to, Destination::Stack(slot) if slot.bay > carry));
-        assert_eq!(gone_beyond.count(), beyond);
+        let gone_beyond = moves.iter().filter_map(|order| match order.to {
+            Destination::Stack(slot) if slot.bay > carry => Some(slot.bay - carry),
+            _ => None,
+        });
+        assert_eq!(gone_beyond.clone().count(), beyond);
+        assert_eq!(gone_beyond.sum::<u32>(), bays);
     }
 }
