@@ -304,8 +304,12 @@ fn improve(
       }
 
       for at in reverse next {
+        invariant every other in pending { fits(other, boxes, candidates) }
+
         if effort_left <= 0 { break }
         effort_left -= partial.size
+        prove at < trial.spots.size and takes(trial.spots[at], boxes[partial.size].need)
+        prove fits(partial + [at], boxes, candidates)
         pending.push(partial + [at])
       }
     }

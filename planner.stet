@@ -324,7 +324,9 @@ pub fn plan_avoiding(yard: Yard, pickup: Pickup, blocked: [Slot], failed_bays: [
     blocked[overlooked..]
   }
 
-  prove others == around.filter(stack => not avoided.has(stack.slot))
+  proof the_avoided_slots_are_left_out(
+    others, around, blocked, failed_bays, overlooked, avoids_bays, avoided,
+  )
   prove are_around(others, source.slot, yard, pickup.reach)
 
   spots = others.map(other => spot_for(other, source.slot, pickup))

@@ -5,7 +5,7 @@ must not panic
 
 import tasks
 import ./crane { Crane, Failure, MoveRecord, TimeLimit }
-import ./misplaced { Misplaced, misplaced_boxes }
+import ./misplaced { Misplaced, are_misplaced, misplaced_boxes }
 import ./moves { Move, is_after, legal_moves_leave_a_sound_yard, yard_after }
 import ./planner { Pickup, Refusal, delivers, is_justified, keeps_rules, plan_avoiding }
 import ./yard { Slot, Yard, is_sound, places }
@@ -96,6 +96,15 @@ spec fn follows_from_latest(left: Yard, given: Yard?, moves: [Move]) -> Bool {
     last Crane.survey returned :seen(seen) and is_after(left, seen, moves)
   } else {
     given is some(yard) and is_after(left, yard, moves)
+  }
+}
+
+// Says that `first` is the yard that was given, or the first survey if there was none.
+spec fn began_from(first: Yard, given: Yard?) -> Bool {
+  if given is some(yard) {
+    first == yard
+  } else {
+    Crane.survey.calls.first() is some(call) and call.result is some(:seen(seen)) and first == seen
   }
 }
 
@@ -304,6 +313,17 @@ export fn fetch(pickup: Pickup, yard: Yard?, options: Options) waits -> Report {
     places(left.stacks, container) == 0
   }
 
+  // The report lists just the boxes that failed moves have left in the wrong place.
+  claim if result.yard is some(left) {
+    every first: Yard {
+      if began_from(first, if pickup.look_for is none { yard } else { none }) {
+        are_misplaced(result.misplaced, result.moves, first, left, pickup.rules)
+      }
+    }
+  } else {
+    result.misplaced.is_empty()
+  }
+
   var records = List<MoveRecord>(), start: Yard? = none
   var known = if pickup.look_for is none { yard } else { none }
   ending: Ending = {
@@ -332,7 +352,7 @@ fn dig(
   edit start: Yard?,
   edit records: List<MoveRecord>,
 ) fails Reason {
-  proved require records.is_empty(), pickup.look_for is none or known is none
+  proved require records.is_empty(), start is none, pickup.look_for is none or known is none
   claim records_each_issue(records, [])
   claim succeeds == has_delivery(records, pickup.container)
   claim rehandles_in(records) == rehandles_done()
@@ -352,6 +372,8 @@ fn dig(
     follows_from_latest(left, old known, since_last_failure(records))
   }
 
+  claim if start is some(first) { began_from(first, old known) } else { failures(records) == 0 }
+
   var last_failure: Failure? = none, replans = 0
   loop {
     // Each pass begins with every move so far on record, and the container still to be delivered.
@@ -368,6 +390,12 @@ fn dig(
 
     invariant if last crane.issue returned record { records.last() == record }
     invariant since_last_failure(records).is_empty()
+    invariant if start is some(first) {
+      began_from(first, old known)
+    } else {
+      last_failure is none and known == old known and not Crane.survey called
+    }
+
     invariant known is none
       or (known == old known and not Crane.survey called and not crane.issue called)
 
@@ -462,6 +490,7 @@ fn carry_out(moves: [Move], time_limit: TimeLimit, edit records: List<MoveRecord
   }
 
   claim records_each_issue(records, old records)
+  claim if last crane.issue returned record { records.last() == record }
   claim if result is none {
     every crane.issue returned record { record.outcome is :confirmed }
   }

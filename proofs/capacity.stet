@@ -200,10 +200,24 @@ pub proof fn only_the_counts_matter(tally: Tally, same: Tally) {
   require every kind: Kind { tally.of(kind) == same.of(kind) }
   claim tally == same
 
-  prove counts_of(tally, :feet20) == counts_of(same, :feet20)
-  prove counts_of(tally, :feet40) == counts_of(same, :feet40)
-  prove counts_of(tally, :feet45) == counts_of(same, :feet45)
+  each_count_is_at_most(tally, same, :feet20)
+  each_count_is_at_most(same, tally, :feet20)
+  each_count_is_at_most(tally, same, :feet40)
+  each_count_is_at_most(same, tally, :feet40)
+  each_count_is_at_most(tally, same, :feet45)
+  each_count_is_at_most(same, tally, :feet45)
 }
+
+// This too names the four kinds of a length.
+proof fn each_count_is_at_most(less: Tally, more: Tally, length: Length) {
+  require every kind: Kind { less.of(kind) <= more.of(kind) }
+  claim is_at_most(less, more, Kind { length })
+    and is_at_most(less, more, Kind { length, power: true })
+    and is_at_most(less, more, Kind { length, approval: true })
+    and is_at_most(less, more, Kind { length, power: true, approval: true })
+}
+
+spec fn is_at_most(less: Tally, more: Tally, kind: Kind) -> Bool { less.of(kind) <= more.of(kind) }
 
 // Says that a box with this need has to have a place, if as many boxes as possible are to have one.
 pub spec fn must_stay(need: Kind, room: Tally, boxes: Tally) -> Bool {
@@ -262,6 +276,7 @@ pub proof fn more_room_changes_neither(
   claim if may_take(kind, need, near, boxes) { may_take(kind, need, room, boxes) }
 
   spec length = need.length
+  each_count_is_at_most(near, room, length)
   only_its_length_matters(kind, need, near, boxes)
   only_its_length_matters(kind, need, room, boxes)
   more_of_one_length(

@@ -188,6 +188,43 @@ proof fn refusal_names_the_first(
   without_rules_any_room_will_do(boxes, around, [])
 }
 
+proof fn the_avoided_slots_are_left_out(
+  others: [Stack],
+  around: [Stack],
+  blocked: [Slot],
+  failed_bays: [u32],
+  overlooked: Size,
+  avoids_bays: Bool,
+  avoided: [Slot],
+) {
+  require overlooked <= blocked.size,
+    failed_bays.size <= 1 << 48,
+    if avoids_bays { overlooked == 0 }
+  require avoided
+    == if avoids_bays {
+      blocked + troubled_slots(around, failed_bays)
+    } else {
+      blocked[overlooked..]
+    }
+
+  require others == around.filter(stack => {
+    not blocked[overlooked..].has(stack.slot)
+      and not (avoids_bays and is_troubled(stack.slot, failed_bays))
+  })
+
+  claim others == around.filter(stack => not avoided.has(stack.slot))
+
+  prove every stack in around {
+    troubled_slots(around, failed_bays).has(stack.slot) == is_troubled(stack.slot, failed_bays)
+  }
+
+  prove every stack in around {
+    avoided.has(stack.slot)
+      == (blocked[overlooked..].has(stack.slot)
+        or (avoids_bays and is_troubled(stack.slot, failed_bays)))
+  }
+}
+
 proof fn leaving_out_is_closing(
   needs: [Kind],
   stacks: [Stack],
