@@ -7,7 +7,6 @@ import ./planner { Pickup }
 import ./reshuffle { Options, Report, fetch }
 import ./rules { StackingRules }
 import ./sketches { bay, bays, plain_rules, random_block, random_rules, yard_of }
-import ./yard { Slot, Yard }
 
 with Crane = FakeCrane { yard: yard_of(3, ["A R", "", ""]), reach: bays(0, 9) }
 

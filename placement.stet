@@ -178,7 +178,7 @@ fn leeway_for(need: Kind, boxes: Tally, near: Tally, spots: [Spot]) -> Leeway {
   // Once a box has to stay within some excess, it has to within any greater one, so this can search
   // by halves. It doubles its way up first, since the answer is usually small.
   while low < high {
-    invariant low <= high
+    // The box needn't stay within less than `low`, and has to within `high` if that's been tried.
     invariant low == 0 or not must_stay(need, room_within(low - 1, spots), boxes)
     invariant high == u32.max_value() or must_stay(need, room_within(high, spots), boxes)
 
@@ -221,7 +221,6 @@ fn room_within(excess: u32, spots: [Spot]) -> Tally {
   var room = tally_room([])
   for at, spot in spots {
     invariant counts_room(room, spaces_within(excess, spots[..at]))
-    invariant every kind: Kind { room.of(kind) <= 255 * at }
 
     if spot.excess <= excess { room.add(spot.kind, spot.room) }
   }
@@ -304,8 +303,6 @@ fn improve(
       }
 
       for at in reverse next {
-        invariant every other in pending { fits(other, boxes, candidates) }
-
         if effort_left <= 0 { break }
         effort_left -= partial.size
         prove at < trial.spots.size and takes(trial.spots[at], boxes[partial.size].need)

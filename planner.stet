@@ -443,8 +443,6 @@ fn blocks_to_overlook(needs: [Kind], stacks: [Stack], spaces: [Space], blocked: 
   // Overlooking one more block never takes a place away, so this can search by halves.
   var low = 0, high = blocked.size
   while low < high {
-    invariant 0 <= low <= high <= blocked.size
-
     // Overlooking `high` blocks is enough, and overlooking fewer than `low` isn't.
     invariant has_placement(needs, without_slots(spaces, stacks, blocked[high..]))
     invariant low == 0

@@ -201,11 +201,8 @@ pub proof fn only_the_counts_matter(tally: Tally, same: Tally) {
   claim tally == same
 
   each_count_is_at_most(tally, same, :feet20)
-  each_count_is_at_most(same, tally, :feet20)
   each_count_is_at_most(tally, same, :feet40)
-  each_count_is_at_most(same, tally, :feet40)
   each_count_is_at_most(tally, same, :feet45)
-  each_count_is_at_most(same, tally, :feet45)
 }
 
 // This too names the four kinds of a length.
@@ -246,11 +243,6 @@ pub proof fn some_kind_may_be_taken(need: Kind, room: Tally, boxes: Tally) {
   only_its_length_matters(power, need, room, boxes)
   only_its_length_matters(approval, need, room, boxes)
   only_its_length_matters(both, need, room, boxes)
-  prove must_stay(need, room, boxes)
-  prove may_take(neither, need, room, boxes)
-    or may_take(power, need, room, boxes)
-    or may_take(approval, need, room, boxes)
-    or may_take(both, need, room, boxes)
 }
 
 // A box that needn't stay does no harm, whether it goes or takes any place that serves it.
@@ -279,13 +271,6 @@ pub proof fn more_room_changes_neither(
   each_count_is_at_most(near, room, length)
   only_its_length_matters(kind, need, near, boxes)
   only_its_length_matters(kind, need, room, boxes)
-  more_of_one_length(
-    kind,
-    need,
-    counts_of(near, length),
-    counts_of(room, length),
-    counts_of(boxes, length),
-  )
 }
 
 // A tally's counts for one length. With only these, the arithmetic is small enough for the prover.
@@ -315,19 +300,6 @@ spec fn lack(room: Counts, boxes: Counts) -> Int {
   approval = room.approval - boxes.approval
   both = room.both - boxes.both
   max(-min(both + min(power, 0) + min(approval, 0), both + power + approval + neither), 0)
-}
-
-proof fn more_of_one_length(kind: Kind, need: Kind, near: Counts, room: Counts, boxes: Counts) {
-  spec others = less_one(boxes, need)
-
-  require near.neither <= room.neither, near.power <= room.power
-  require near.approval <= room.approval, near.both <= room.both
-  require kind.serves(need), lack(near, others) == lack(near, boxes)
-
-  claim lack(room, others) == lack(room, boxes)
-  claim if lack(less_one(near, kind), others) <= lack(near, boxes) {
-    lack(less_one(room, kind), others) <= lack(room, boxes)
-  }
 }
 
 // Taking away a box, or a box and a place of its length, only changes that length's shortfall.

@@ -61,8 +61,6 @@ proof fn none_must_go_past_the_last(all: Tally, boxes: [Load], spots: [Spot]) {
   require has_placement(needs_in(boxes), spaces_in(spots))
   claim must_go_past(u32.max_value(), all, spots) == 0
 
-  prove spaces_within(u32.max_value(), spots) == spaces_in(spots)
-
   counting_is_exact(room_within(u32.max_value(), spots), all, needs_in(boxes), spaces_in(spots))
 }
 
@@ -82,13 +80,7 @@ proof fn some_spot_is_allowed(
   claim any spot in now { leeway.allows(spot) }
 
   spec room = room_within(leeway.excess, now)
-  prove must_go_past(u32.max_value(), later, now) <= 0
   some_kind_may_be_taken(need, room, later)
-  prove every kind: Kind {
-    if may_take(kind, need, room, later) {
-      any spot in now { leeway.allows(spot) }
-    }
-  }
 }
 
 proof fn an_allowed_spot_stays_on_course(
@@ -114,8 +106,6 @@ proof fn an_allowed_spot_stays_on_course(
     gone_past(excess, placement + [at], spots) + must_go_past(excess, later.without(need), next)
       <= must_go_past(excess, all, spots)
   } by {
-    prove gone_past(excess, placement + [at], spots)
-      == gone_past(excess, placement, spots) + Int(used.excess > excess)
     an_allowed_spot_adds_none(excess, leeway, need, at, used, now, later)
   }
 }
@@ -145,11 +135,12 @@ proof fn an_allowed_spot_adds_none(
 
   spec room = room_within(excess, spots)
   using_a_spot(excess, spots, at, used)
-  prove may_take(used.kind, need, room_within(leeway.excess, spots), boxes)
   if excess >= leeway.excess {
+    // There's more room here than at the leeway, so the box may still take its spot.
     room_grows(leeway.excess, excess, spots)
     more_room_changes_neither(used.kind, need, room_within(leeway.excess, spots), room, boxes)
   } else {
+    // It needn't stay within this excess, or it would have to just short of the leeway too.
     if must_stay(need, room, boxes) {
       room_grows(excess, leeway.excess - 1, spots)
       more_room_changes_neither(used.kind, need, room, room_within(leeway.excess - 1, spots), boxes)
@@ -164,10 +155,6 @@ proof fn room_grows(less: u32, more: u32, spots: [Spot]) {
   claim every kind: Kind {
     room_within(less, spots).of(kind) <= room_within(more, spots).of(kind)
   }
-
-  prove every kind: Kind {
-    room_of(spaces_within(less, spots), kind) <= room_of(spaces_within(more, spots), kind)
-  }
 }
 
 proof fn using_a_spot(excess: u32, spots: [Spot], at: Size, used: Spot) {
@@ -181,17 +168,10 @@ proof fn using_a_spot(excess: u32, spots: [Spot], at: Size, used: Spot) {
     room.of(used.kind) > 0 and room_within(excess, next) == room.without(used.kind)
   }
 
-  prove every kind: Kind {
-    room_of(spaces_within(excess, next), kind)
-      == room_of(spaces_within(excess, spots), kind)
-        - Int(kind == used.kind and used.excess <= excess)
-  }
-
   spec left = room_within(excess, next)
   if used.excess > excess {
     only_the_counts_matter(left, room)
   } else {
-    prove left.of(used.kind) == room.of(used.kind) - 1
     only_the_counts_matter(left, room.without(used.kind))
   }
 }
@@ -216,7 +196,6 @@ proof fn staying_on_course_is_shortest(
     prove every excess: u32 {
       gone_past(excess, placement, spots) <= gone_past(excess, other, spots)
     } by {
-      prove must_go_past(excess, later, now) >= 0
       no_placement_takes_fewer_past(excess, other, all, boxes, spots)
     }
   }
@@ -262,6 +241,8 @@ pub proof fn no_farther_is_no_more_bays(
   if most > 0 {
     no_farther_is_no_more_bays(most - 1, placement, other, spots)
     one_more_bay(most - 1, placement, spots)
+
+    // The same goes for the other, which has at least as many boxes past that bay.
     one_more_bay(most - 1, other, spots)
   }
 }

@@ -385,7 +385,6 @@ proof fn placed_moves_use_the_right_stacks(
 
   prove spaces == spaces_without(around, unwanted, pickup.rules)
   placements_agree(needs, boxes, around, unwanted, pickup.rules)
-  prove does_without(avoided, moves, source.slot, yard, pickup)
 }
 
 // The harm that a carry never does: a truck is only turned away for a reason that would be as true
