@@ -587,3 +587,28 @@ fn the_tallest_stack_is_dug_out_of_a_whole_terminal_with_a_carry() {
         assert_eq!(gone_beyond.sum::<u32>(), bays);
     }
 }
+
+#[test]
+fn the_tallest_stack_is_dug_out_of_a_whole_terminal_past_troubled_bays() {
+    let (yard, pickup) = mixed_block(25_000, 5, u8::MAX);
+    let wind = || Behavior::Answer(CranePerform::Failed(Fault::Other("wind".into())));
+    let script: Vec<_> = (0..10).map(|_| wind()).collect();
+    let mut controller = Controller::new(SimulatedCrane::new(yard, script), pickup.reach);
+    (controller.bookings, controller.rules) = (pickup.due, pickup.rules);
+    (controller.carry, controller.options.max_replans) = (Some(0), 10);
+
+    let start = Instant::now();
+    let report = block_on(controller.pick_up("0-0")).unwrap();
+    assert!(start.elapsed() < TOO_LONG);
+    assert_eq!((report.rehandles, report.misplaced), (254, vec![]));
+
+    // Each of five bays gets two tries, and no box after that.
+    let bay_of = |record: &MoveRecord| match record.issued.to {
+        Destination::Stack(slot) => Some(slot.bay),
+        Destination::Truck => None,
+    };
+    let bays: Vec<_> = report.moves.iter().filter_map(bay_of).collect();
+    for bay in &bays[..10] {
+        assert_eq!(bays.iter().filter(|other| *other == bay).count(), 2);
+    }
+}

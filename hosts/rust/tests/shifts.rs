@@ -5,7 +5,7 @@ use std::future::{poll_fn, Future};
 use std::pin::pin;
 use std::task::Poll;
 use std::time::SystemTime;
-use stet_reshuffle::stet::block_on;
+use stet_reshuffle::stet::{block_on, BoxError};
 use stet_reshuffle::*;
 
 type Simulated = Controller<SimulatedCrane>;
@@ -114,6 +114,32 @@ fn a_box_whose_move_was_called_off_is_looked_for() {
         (Ending::Undelivered(Reason::Canceled), 1)
     );
     assert_eq!(ask_for_a(&mut controller), (missing("B"), 0));
+}
+
+#[test]
+fn a_box_is_looked_for_even_if_its_move_could_not_be_logged() {
+    struct NoLog(SimulatedCrane);
+    impl Crane for NoLog {
+        async fn perform(&self, order: Move, by: SystemTime) -> Result<CranePerform, BoxError> {
+            self.0.perform(order, by).await
+        }
+        async fn survey(&self) -> Result<CraneSurvey, BoxError> {
+            self.0.survey().await
+        }
+        fn move_ended(&self, _: MoveRecord) -> Result<(), BoxError> {
+            Err("the log is full".into())
+        }
+    }
+
+    let usual = controller_of(&["A B", "", "D"]);
+    let fall = lose_box_and_answer(CranePerform::Failed(Fault::SlotBlocked));
+    set_scripts(&usual, [fall], []);
+    let mut controller = Controller::new(NoLog(usual.crane), usual.reach);
+    assert!(block_on(controller.pick_up("A")).is_err());
+    assert_eq!(
+        block_on(controller.pick_up("A")).unwrap().ending,
+        missing("B")
+    );
 }
 
 #[test]
