@@ -43,22 +43,21 @@ None.
 - Ids are compared exactly as they're spelled. A height limit is at most 255.
 - "Due soon" has no cut-off. A box counts as buried when one that's due later, or isn't booked, is
   put above it. The box that's due soonest is protected first, even if that buries several that are
-  due later.
+  due later. Each box that's put on top counts once, however many booked ones are under it.
 - A box doesn't bury one that's due at the same time. A booking that's overdue is the most urgent.
 - A suitable stack for every box in the way comes first, then the carry, and then sparing boxes. Of
   the plans that bury the least, each box, from the top down, then takes the slot with the fewest
   facilities (power, approval) that it doesn't need. That's judged a box at a time, and not over the
   whole dig, so a plain box may take a slot with power, and leave a reefer below it to one that's
   also approved.
-- A booking may decide which box goes beyond the carry, or which goes farther. Where neither that nor
-  the facilities do, the higher box stays within it, or gets the shorter way beyond it.
-- The carry gives way before a blocked slot within it is tried again.
+- A booking may decide which box goes beyond the carry, or which goes farther. Where neither that
+  nor the facilities do, the higher box stays within it, or gets the shorter way beyond it.
 - After the facilities and that, of stacks that bury nothing, a box goes on the one whose soonest
   pickup is closest to its own. Ties go to the lower stack, then the nearer. That gives way where it
   spares a later burial.
-- The search for the best stacks does a fixed amount of work, some milliseconds' worth. A very deep
-  dig gets the best found by then. That never adds a move, goes farther beyond the carry, or
-  causes a refusal. A wide reach doesn't use that work up.
+- The search for the best stacks does a fixed amount of work, some milliseconds' worth. A dig of 8
+  or more boxes may get only the best found by then. That never adds a move, goes farther beyond the
+  carry, or causes a refusal. A wide reach doesn't use that work up, short of README.md's limit.
 - Empty stacking rules are still rules. Entries for boxes or slots that aren't in the yard are
   ignored, and the wanted container and its slot needn't be described.
 - A box that already stands in the wrong place doesn't make the yard flawed, and is only moved if
@@ -77,9 +76,11 @@ None.
 - Each replan works that out afresh, and there's no pause between tries. A slot that counts as free
   is chosen like any other stack. A move that succeeds there doesn't erase its block, but the next
   pickup doesn't remember it.
-- A bay is troubled once any two moves to it have failed in one pickup, whichever boxes and rows they
-  were for. A move that succeeds there doesn't erase that, and a move to the truck doesn't count.
-  Each replan decides afresh whether it can leave the troubled bays out.
+- A bay is troubled once any two moves to it have failed in one pickup, whichever boxes and rows
+  they were for. A move that succeeds there doesn't erase that. A move to the truck doesn't count,
+  and nor does a spreader that won't lock. Each replan decides afresh whether it can leave the
+  troubled bays out.
+- The carry gives way before a blocked slot within it is tried again.
 - No plan moves a box twice to get past a blocked slot. So if a box has taken one of the two slots
   that suit a reefer below it, and the other stays blocked, the pickup ends as `too_many_failures`.
 - Only confirmed moves count as rehandles. One that timed out doesn't, even if the crane made it.

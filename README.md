@@ -154,6 +154,14 @@ off, dropped or aborted. Your controller then has to remember the box, as the sa
 
 The sample keeps the id in memory only. Save yours if it has to outlast a restart.
 
+## Other limits
+- Burials are counted by the boxes that are put on top, and not by the booked boxes underneath. So
+  a plan may cover more booked boxes than it has to, though it takes no more rehandles.
+- In a block that's 9 high or more, the search can settle for a burial that another plan would
+  spare. So it can when the stacks in reach, times the boxes in the way, come to over two million.
+- No box is moved twice. One that spares a booking may take the only clear place for a later box,
+  and if that box's other slots stay blocked, the truck is turned away.
+
 ## What's proved
 These hold for every input, and are about the yard state that the library was given or last
 surveyed, and the stacking rules that it was given. Nothing can show that those match the real yard.
@@ -173,8 +181,8 @@ Plans:
   the way, however deep the dig is. Both refusals that come from the rules name the box that the
   table above says, and neither is given to a pickup with no rules.
 - A plan takes as few boxes beyond the carry as possible, however deep the dig is, and so none if
-  they can all stay within it. A replan does the same, among the stacks that it doesn't leave out
-  for being blocked. That limits how many boxes go beyond the carry, and not how far they go.
+  they can all stay within it. It also takes them as few bays beyond it as possible, in total. A
+  replan does the same, among the stacks that it doesn't leave out as blocked or in a troubled bay.
 - A carry is never the reason for a refusal.
 - A yard state is found flawed exactly when it has a container in two places, a stack over its
   limit or a slot listed twice, and no plan is made from such a state. The container or slot that
@@ -187,13 +195,17 @@ Within one pickup (the next remembers nothing of it):
 - It gets no move once it has answered `CalledOff`, and a pickup makes no more than `max_replans`
   fresh attempts after its first.
 - If a move between stacks fails, and an accepted survey doesn't show its box, the crane gets no
-  more moves. The report names that box as missing, whatever other reason is true. No box is called
-  missing otherwise. So a lost box isn't named if the survey fails too, or the pickup is called off.
+  more moves. The report names that box as missing, whatever other reason is true.
+- A pickup with a `look_for` makes no move until a survey has shown that box, and names it as
+  missing if its first survey is accepted and doesn't. No box is called missing otherwise. That the
+  sample controller remembers which box to look for is only tested.
 - Once the crane has answered `SlotBlocked` for a slot, a plan only uses it as a last resort: when
   the unblocked stacks, and the slots whose latest block is older, can't give every box in the way a
   suitable place.
-- Blocked slots never cause a refusal for want of room, or of a suitable stack. They can still use
-  up the replans.
+- Once two moves to a bay have failed, other than by `SpreaderWontLock`, a plan puts no box there,
+  if the unblocked stacks outside all such bays can give every box in the way a suitable place.
+- Neither blocked slots nor troubled bays ever cause a refusal for want of room, or of a suitable
+  stack. They can still use up the replans.
 - The deadline that's sent with a move is `move_time` after the clock's reading. That the library
   stops waiting then is only tested.
 - The library's code doesn't panic.
@@ -207,6 +219,8 @@ Reports:
   were confirmed since then. It never leaves out a move that was issued, since a failed one has to
   be followed by a survey. It has no flaw, and doesn't hold a container that was delivered.
 - That yard is missing only when the pickup was canceled, a survey failed, or yours was flawed.
+- `misplaced` has just the boxes that are described above, once each, and is empty if the report has
+  no yard. Their order is only tested.
 - A pickup gives up only for a reason that's true. For one, `too_many_failures` means that its
   replans were used up. For `survey_rejected` and `survey_timed_out`, it's only proved that the
   survey ended that way. That a sound survey which comes in time is accepted is only tested.
@@ -221,7 +235,9 @@ Each survey is checked for flaws at run time, as it arrives, and one with a flaw
 - With stacking rules, the same comparisons, in blocks up to 8 high, and that a box takes the fewest
   facilities that it can. A dig of 8 among 3,000 stacks is planned in about a hundredth of a second.
 - With a carry, the same comparisons in small yards and in blocks up to 8 high. Also that, when the
-  stacks within it can take every box, the choice is the same as if there were no others.
+  stacks within it can take every box, the choice is the same as if there were no others, and that
+  a tie gives the higher box the shorter way.
+- That a plan chooses among the stacks of troubled bays as usual, when it can't leave them all out.
 - That a move or a survey is given up on when its time is over, that an order which may still be on
   its way is waited out, and the default options.
 - That a pickup with enough replans gets past slots that stay blocked, if the others have room.
@@ -230,6 +246,8 @@ Each survey is checked for flaws at run time, as it arrives, and one with a flaw
 - Whether a move with no proper answer is called `timed_out` or `garbled`, and which reason is given
   when several are true and no box is missing.
 - That `move_ended` is called even if the pickup is dropped or aborted.
+- That the sample controller never moves the crane between losing a box and naming it or seeing it
+  again, and that each of its pickups goes by a fresh survey. Both are tried in drawn shifts.
 - Whole pickups with lost, late and slow messages, and the Rust controller. Its largest tests dig
   out a stack of 255 in a yard of 100,000 containers. That takes about a quarter of a second, or
-  about a second with 20 replans for blocked slots.
+  about a second with 20 replans for blocked slots, or with 10 and stacking rules.

@@ -1,4 +1,6 @@
 # Reviews
+The owner has since settled the twelve points below. 1 to 3, 7 to 9 and 11 were mended, and the rest
+stay as they behave. README.md and NOTES.md give those as limits.
 
 ## 2027-01-07, at fcd3cab
 **No bug found.** The release build was called from Rust, by callers that aren't committed.
