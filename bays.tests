@@ -7,7 +7,7 @@ import ./moves { Destination, Reach, yard_after }
 import ./planner { Pickup }
 import ./reshuffle { Options, fetch }
 import ./sketches { bay, plain_rules, random_block, random_rules, yard_of }
-import ./yard { Slot, Stack }
+import ./yard { Slot, Stack, Yard }
 
 const everywhere = Reach { first_bay: 0, last_bay: 9, first_row: 0, last_row: 9 }
 const pickup_of_a = Pickup { container: "A", reach: everywhere }
@@ -93,6 +93,25 @@ test "the dig's own bay is left out too" {
   add_rows(0, 2)
   Crane.script = [:hang, :hang]
   expect_tries([slot(0, 1), slot(0, 1), bay(1)], Pickup { ..pickup_of_a, carry: 0 })
+}
+
+test "a failed move to the truck isn't held against the dig's bay" {
+  given = Yard {
+    stacks: yard_of(3, ["A", ""]).stacks
+      + [Stack { slot: slot(0, 1), height_limit: 3, containers: ["C"] }],
+  }
+
+  Crane.script = List.filled(2, :refuse(:other("high wind")))
+
+  // The first survey shows no change, and the second shows B on A.
+  Crane.survey.answer_next(:seen(given))
+  Crane.yard = given
+  Crane.yard.stacks[0].containers.push("B")
+
+  report = fetch(Pickup { ..pickup_of_a, carry: 0 }, given, Options {})
+  expect report.moves.map(record => record.issued.to)
+    == [:truck, :truck, :stack(slot(0, 1)), :truck]
+  expect report.ending == :delivered("A") and report.rehandles == 1
 }
 
 test "if two bays can't both be left out, neither is" {

@@ -6,7 +6,9 @@ import ./fake_crane { Behavior, FakeCrane }
 import ./planner { Pickup }
 import ./reshuffle { Options, Report, fetch }
 import ./rules { StackingRules }
-import ./sketches { bay, bays, plain_rules, random_block, random_rules, yard_of }
+import ./sketches {
+  bay, bays, delivery, plain_rules, random_block, random_rules, rehandle, yard_of,
+}
 
 with Crane = FakeCrane { yard: yard_of(3, ["A R", "", ""]), reach: bays(0, 9) }
 
@@ -63,6 +65,54 @@ test "the wanted container is listed too, if its move to the truck leaves it ast
   var rules = reefer_rules()
   (rules.boxes.get("T") else panic("it's described")).length = :feet20
   expect fetch_with_strays([1], rules, Options { max_replans: 0 }).misplaced == [at_bay("A", 1)]
+}
+
+test "so is a container that isn't described, unless a replan delivers it" {
+  Crane.yard = yard_of(3, ["A", ""])
+  var rules = plain_rules(Crane.yard)
+  _ = rules.boxes.swap_remove("A")
+  if each(true, false) {
+    report = fetch_with_strays([1], rules, Options { max_replans: 0 })
+    expect report.ending == :undelivered(:too_many_failures(:fault(:other("high wind"))))
+    expect report.misplaced == [at_bay("A", 1)]
+  } else {
+    report = fetch_with_strays([1], rules)
+    expect report.ending == :delivered("A") and report.moves.size == 2
+    expect report.misplaced.is_empty()
+  }
+}
+
+test "with a box to look for, a box began where the first survey showed it" {
+  (Crane.script, Crane.strays) = ([:refuse(:other("high wind"))], [bay(1)])
+  pickup = Pickup { container: "A", reach: Crane.reach, rules: reefer_rules(), look_for: "R" }
+  report = fetch(pickup, yard_of(3, ["A", "R", ""]), Options {})
+  expect report.moves.map(record => record.issued) == [rehandle("R", 0, 2), delivery("A", 0)]
+  expect report.ending == :delivered("A") and report.rehandles == 0
+  expect report.misplaced == [at_bay("R", 1)]
+}
+
+test "a box that's set down out of reach is listed" {
+  (Crane.yard, Crane.reach) = (yard_of(3, ["A R", "", "", ""]), bays(0, 2))
+  report = fetch_with_strays([3], reefer_rules())
+  expect report.moves.map(record => record.issued) == [rehandle("R", 0, 2), delivery("A", 0)]
+  expect report.ending == :delivered("A") and report.misplaced == [at_bay("R", 3)]
+}
+
+test "a pickup that ends with a box missing lists an earlier one, and the next pickup doesn't" {
+  given = yard_of(3, ["A B R", "", ""])
+  Crane.yard = given
+  pickup = Pickup { container: "A", reach: Crane.reach, rules: reefer_rules() }
+  Crane.script = List.filled(2, :refuse(:other("high wind")))
+  Crane.survey.answer_next(:seen(yard_of(3, ["A B", "R", ""])))
+  Crane.yard = yard_of(3, ["A", "R", ""])
+
+  report = fetch(pickup, given, Options {})
+  expect report.moves.map(record => record.issued) == [rehandle("R", 0, 2), rehandle("B", 0, 1)]
+  expect report.ending == :undelivered(:container_missing("B"))
+  expect report.misplaced == [at_bay("R", 1)]
+
+  next = fetch(pickup, report.yard, Options {})
+  expect next.ending == :delivered("A") and next.moves.size == 1 and next.misplaced.is_empty()
 }
 
 test "a report with no yard lists nothing" {

@@ -79,6 +79,11 @@ test "a pickup that can't be planned says why" {
   )
 }
 
+test "a plan ignores a box to look for" {
+  expect plan(yard_of(3, ["A B", ""]), Pickup { ..pickup_of("A"), look_for: "Z" })
+    == [rehandle("B", 0, 1), delivery("A", 0)]
+}
+
 test "a refusal reads as a sentence" {
   expect "{Refusal.bad_yard(:slot_listed_twice(bay(1)))}"
     == "the yard state can't be right: bay 1 row 0 is listed twice"

@@ -166,6 +166,25 @@ test "a box to look for may be out of reach, and is only looked for in the first
   expect fetch_a_after_doubt_of("Z").ending == :delivered("A")
 }
 
+test "a wanted container that's also the box to look for is named as missing" {
+  Crane.yard = yard_of(3, ["B", ""])
+  pickup = Pickup { container: "A", reach: bays(0, 1) }
+  report = fetch(Pickup { ..pickup, look_for: "A" }, yard_of(3, ["B A", ""]), Options {})
+  expect report.ending == :undelivered(:container_missing("A")) and report.moves.is_empty()
+  expect fetch(pickup, none, Options {}).ending == :undelivered(:no_plan(:not_in_yard))
+}
+
+test "with a box to look for, a flaw in the caller's yard doesn't matter" {
+  Crane.yard = yard_of(3, ["A B", ""])
+  flawed = yard_of(3, ["A B", "B"])
+  pickup = Pickup { container: "A", reach: bays(0, 1) }
+  report = fetch(Pickup { ..pickup, look_for: "B" }, flawed, Options {})
+  expect report.moves == [rehandle("B", 0, 1), delivery("A", 0)].map(confirmed)
+  expect report.ending == :delivered("A")
+  expect fetch(pickup, flawed, Options {}).ending
+    == :undelivered(:no_plan(:bad_yard(:container_in_two_places("B"))))
+}
+
 test "a pickup gives up once its replans are used up, and not before" {
   max_replans = each(0, 1, 3)
   is_enough = each(true, false)
