@@ -88,19 +88,44 @@ pub fn plan_avoiding(yard: Yard, pickup: Pickup, blocked: [Slot], failed_bays: [
 
   claim if fails Refusal(refusal) { is_justified(refusal, yard, pickup) }
 
+  dig = Dig(yard, pickup)
+  avoided = dig.slots_to_avoid(blocked, failed_bays)
+  moves = dig.moves_without(avoided)
+  proof the_blocks_are_respected(dig, moves, avoided, blocked, failed_bays)
+  proof the_right_stacks_are_used(dig, moves, avoided, blocked, failed_bays)
+  moves
+}
+
+// The boxes that are in a pickup's way, and the stacks that they could go to.
+type Dig {
+  yard: read Yard,
+  pickup: read Pickup,
+  source: read Stack,
+  // One for each box in the way, from the top down.
+  loads: List<Load>,
+  // The other stacks in reach, and a space for each.
+  around: List<read Stack>,
+  spaces: List<Space>,
+}
+
+// Every refusal is made here, before any slot is left out, so leaving one out can't cause one.
+fn Dig.new(yard: Yard, pickup: Pickup) -> Dig fails Refusal {
+  claim if succeeds { result.yard == yard and identical(result.pickup, pickup) }
+  claim if succeeds { result.is_valid() and result.has_places([]) }
+  claim if fails Refusal(refusal) { is_justified(refusal, yard, pickup) }
+
   if find_flaw(yard) is some(flaw) { fail :bad_yard(flaw) }
   (at, tier) = locate(yard, pickup.container) else fail :not_in_yard
   source = yard.stacks[at]
   if not pickup.reach.covers(source.slot) { fail :out_of_reach(source.slot) }
 
   boxes = source.containers[tier + 1..].reversed()
-  var others = stacks_around(source.slot, yard, pickup.reach)
-  if total_room(others) < boxes.size { fail :no_room(boxes.size, total_room(others)) }
+  around = stacks_around(source.slot, yard, pickup.reach)
+  if total_room(around) < boxes.size { fail :no_room(boxes.size, total_room(around)) }
 
   loads = loads_for(boxes, pickup)
   needs = loads.map(load => load.need)
-  spaces = others.map(other => space_in(other, pickup.rules))
-  spec around = others
+  spaces = around.map(stack => space_in(stack, pickup.rules))
   prove boxes == boxes_above(pickup.container, source)
   prove spaces == spaces_without(around, [], pickup.rules)
   if first_without_place(needs, spaces) is some(i) {
@@ -108,49 +133,88 @@ pub fn plan_avoiding(yard: Yard, pickup: Pickup, blocked: [Slot], failed_bays: [
     fail :no_suitable_stack(boxes[i])
   }
 
-  // Some slots and bays are left out, but the stacks that remain still have a place for every box.
-  avoids_bays = can_avoid_trouble(needs, others, spaces, blocked, failed_bays)
-  overlooked = if avoids_bays { 0 } else { blocks_to_overlook(needs, others, spaces, blocked) }
-  others.retain(stack => {
-    not blocked[overlooked..].has(stack.slot)
-      and not (avoids_bays and is_troubled(stack.slot, failed_bays))
-  })
+  proof placements_agree(needs, boxes, around, [], pickup.rules)
+  Dig { yard, pickup, source, loads, around, spaces }
+}
 
-  spec avoided = if avoids_bays {
-    blocked + troubled_slots(around, failed_bays)
-  } else {
-    blocked[overlooked..]
+// Returns the blocked slots and those of the troubled bays, if the boxes can do without them all.
+// If not, it returns as many of the latest blocks as they can do without.
+fn Dig.slots_to_avoid(self, blocked: [Slot], failed_bays: [u32]) -> List<Slot> {
+  proved require @is_valid(), @has_places([])
+  claim @has_places(result) and @are_slots_to_avoid(result, blocked, failed_bays)
+
+  unwanted = blocked + in_troubled_bays(@around.map(stack => stack.slot), failed_bays)
+  if @can_do_without(unwanted) { unwanted } else { copy blocked[@blocks_to_overlook(blocked)..] }
+}
+
+fn in_troubled_bays(slots: [Slot], failed_bays: [u32]) -> List<Slot> {
+  claim result == slots.filter(slot => failed_bays.count_of(slot.bay) >= 2)
+
+  slots.filter(slot => failed_bays.count(bay => bay == slot.bay) >= 2)
+}
+
+// Returns how many of the oldest blocks have to be overlooked to give each box a place. A slot only
+// counts as free once its latest block is among them.
+fn Dig.blocks_to_overlook(self, blocked: [Slot]) -> Size {
+  proved require @is_valid(), @has_places([])
+  claim result <= blocked.size and @has_places(blocked[result..])
+  claim result == 0 or not @has_places(blocked[result - 1..])
+
+  // Overlooking one more block never takes a place away, so this can search by halves.
+  var low = 0, high = blocked.size
+  while low < high {
+    // Overlooking `high` blocks is enough, and overlooking fewer than `low` isn't.
+    invariant @has_places(blocked[high..])
+    invariant low == 0 or not @has_places(blocked[low - 1..])
+
+    count = (low + high) / 2
+    if @can_do_without(blocked[count..]) { high = count } else { low = count + 1 }
   }
 
-  proof the_avoided_slots_are_left_out(
-    others, around, blocked, failed_bays, overlooked, avoids_bays, avoided,
-  )
-  prove are_around(others, source.slot, yard, pickup.reach)
+  high
+}
 
-  spots = others.map(other => spot_for(other, source.slot, pickup))
+// Whether each box can have a place outside these slots.
+fn Dig.can_do_without(self, avoided: [Slot]) -> Bool {
+  proved require @is_valid()
+  claim result == @has_places(avoided)
 
-  // Leaving a stack out comes to the same as giving it no room, as `blocks_to_overlook` did.
-  prove spaces_in(spots) == spaces_without(others, [], pickup.rules)
-  prove without_slots(spaces, around, avoided) == spaces_without(around, avoided, pickup.rules)
-  proof leaving_out_is_closing(needs, around, avoided, pickup.rules)
+  closed = @slot_set(avoided)
+  free = List.filled_by(@spaces.size, at => {
+    if closed.has(@around[at].slot) { no_space } else { @spaces[at] }
+  })
 
-  chosen = placement.place(loads, spots)
-  moves = moves_for(source, others, chosen)
+  needs = @loads.map(load => load.need)
+  (room, boxes) = (tally_room(free), tally_boxes(needs))
+  prove free == spaces_without(@around, avoided, @pickup.rules)
+  proof counting_is_exact(room, boxes, needs, free)
+  proof placements_agree(needs, @boxes(), @around, avoided, @pickup.rules)
+  is_enough(room, boxes)
+}
 
-  // What `place` claims of kinds and spots carries over to the boxes and the stacks.
-  prove is_placement(chosen, needs, spaces_without(others, [], pickup.rules))
-  proof spaces_stand_for_stacks(chosen, needs, boxes, others, [], pickup.rules)
-  prove moves[..moves.size - 1].map(move => move.container) == boxes
-  proof placed_moves_are_legal(yard, pickup.reach, source, others, chosen, moves)
-  proof placed_moves_keep_rules(yard, pickup, source, others, chosen, moves, boxes)
-  proof placed_moves_respect_blocks(
-    yard, pickup, source, others, chosen, moves, needs, blocked, overlooked,
-  )
-  proof placed_moves_keep_carry(pickup, source, others, chosen, moves, boxes, loads, spots)
-  proof placed_moves_use_the_right_stacks(
-    yard, pickup, source, others, chosen, moves, needs, blocked, failed_bays, overlooked, avoided,
-  )
+// Gives each box a stack outside these slots, and returns the moves.
+fn Dig.moves_without(self, avoided: [Slot]) -> List<Move> {
+  proved require @is_valid(), @has_places(avoided)
+  claim @is_done_by(result, avoided)
+
+  closed = @slot_set(avoided)
+  others = @around.filter(stack => not closed.has(stack.slot))
+  spots = others.map(other => spot_for(other, @source.slot, @pickup))
+  proof the_rest_have_places(self, avoided, others, spots)
+
+  chosen = placement.place(@loads, spots)
+  moves = moves_for(@source, others, chosen)
+  proof placed_moves_do_the_dig(self, avoided, others, spots, chosen, moves)
   moves
+}
+
+// Returns a set to look the stacks' slots up in. After many replans, the list can be much longer
+// than there are stacks, and it's then quicker to search it for each of them than to hash it all.
+fn Dig.slot_set(self, slots: [Slot]) -> Set<Slot> {
+  claim every stack in @around { result.has(stack.slot) == slots.has(stack.slot) }
+
+  if slots.size <= @around.size { return Set.of(slots) }
+  Set.of(@around.map(stack => stack.slot).filter(slot => slots.has(slot)))
 }
 
 // Returns the index of the container's stack, and its tier in that stack.
@@ -173,12 +237,17 @@ fn locate(yard: Yard, container: Text) -> (Size, Size)? {
 }
 
 // Returns the stacks that could take boxes from the one in `slot`.
-fn stacks_around(slot: Slot, yard: Yard, reach: Reach) -> List<Stack> {
+fn stacks_around(slot: Slot, yard: Yard, reach: Reach) -> List<read Stack> {
   proved require is_sound(yard)
   claim are_around(result, slot, yard, reach)
   claim result == neighbors(slot, yard, reach)
 
-  yard.stacks.filter(stack => stack.slot != slot and reach.covers(stack.slot))
+  var around = List<read Stack>()
+  for stack in yard.stacks {
+    if stack.slot != slot and reach.covers(stack.slot) { around.push(stack) }
+  }
+
+  around
 }
 
 fn loads_for(boxes: [Text], pickup: Pickup) -> List<Load> fails Refusal {
@@ -198,70 +267,8 @@ fn loads_for(boxes: [Text], pickup: Pickup) -> List<Load> fails Refusal {
   loads
 }
 
-fn is_troubled(slot: Slot, failed_bays: [u32]) -> Bool {
-  failed_bays.count(bay => bay == slot.bay) >= 2
-}
-
-// Whether each box can have a place on an unblocked stack outside the troubled bays. `spaces` has
-// one for each stack.
-fn can_avoid_trouble(
-  needs: [Kind],
-  stacks: [Stack],
-  spaces: [Space],
-  blocked: [Slot],
-  failed_bays: [u32],
-) -> Bool {
-  proved require spaces.size == stacks.size
-  spec unwanted = blocked + troubled_slots(stacks, failed_bays)
-  claim result == has_placement(needs, without_slots(spaces, stacks, unwanted))
-
-  free = List.filled_by(spaces.size, at => {
-    slot = stacks[at].slot
-    if blocked.has(slot) or is_troubled(slot, failed_bays) { no_space } else { spaces[at] }
-  })
-
-  (room, boxes) = (tally_room(free), tally_boxes(needs))
-  prove free == without_slots(spaces, stacks, unwanted)
-  proof counting_is_exact(room, boxes, needs, free)
-  is_enough(room, boxes)
-}
-
-// Returns how many of the oldest blocks have to be overlooked to give each box a place. A slot only
-// counts as free once its latest block is among them. `spaces` has one for each stack.
-fn blocks_to_overlook(needs: [Kind], stacks: [Stack], spaces: [Space], blocked: [Slot]) -> Size {
-  proved require spaces.size == stacks.size, has_placement(needs, spaces)
-  claim result <= blocked.size
-  claim has_placement(needs, without_slots(spaces, stacks, blocked[result..]))
-  claim result == 0
-    or not has_placement(needs, without_slots(spaces, stacks, blocked[result - 1..]))
-
-  boxes = tally_boxes(needs)
-  latest_blocks = stacks.map(stack => blocked.find_last_where(slot => slot == stack.slot))
-
-  // Overlooking one more block never takes a place away, so this can search by halves.
-  var low = 0, high = blocked.size
-  while low < high {
-    // Overlooking `high` blocks is enough, and overlooking fewer than `low` isn't.
-    invariant has_placement(needs, without_slots(spaces, stacks, blocked[high..]))
-    invariant low == 0
-      or not has_placement(needs, without_slots(spaces, stacks, blocked[low - 1..]))
-
-    count = (low + high) / 2
-    free = List.filled_by(spaces.size, at => {
-      if latest_blocks[at] is some(latest) and latest >= count { no_space } else { spaces[at] }
-    })
-
-    room = tally_room(free)
-    prove free == without_slots(spaces, stacks, blocked[count..])
-    proof counting_is_exact(room, boxes, needs, free)
-    if is_enough(room, boxes) { high = count } else { low = count + 1 }
-  }
-
-  high
-}
-
 // Sends the top boxes of `source` to the chosen stacks, and then the next one to the truck.
-fn moves_for(source: Stack, others: [Stack], chosen: [Size]) -> List<Move> {
+fn moves_for(source: Stack, others: [read Stack], chosen: [Size]) -> List<Move> {
   proved require chosen.size < source.containers.size, every at in chosen { at < others.size }
   claim follow(result, source, others, chosen)
 
@@ -272,13 +279,13 @@ fn moves_for(source: Stack, others: [Stack], chosen: [Size]) -> List<Move> {
   })
 }
 
-fn total_room(stacks: [Stack]) -> Size {
+fn total_room(stacks: [read Stack]) -> Size {
   proved require is_within_limits(stacks)
 
-  stacks.sum(stack => Int(room_in(stack)))
+  stacks.sum(stack => Int(room_left_in(stack)))
 }
 
-fn room_in(stack: Stack) -> u8 {
+fn room_left_in(stack: Stack) -> u8 {
   proved require stack.containers.size <= stack.height_limit
 
   stack.height_limit - u8(stack.containers.size)
@@ -291,7 +298,11 @@ fn space_in(stack: Stack, rules: StackingRules?) -> Space {
   proved require stack.containers.size <= stack.height_limit
   claim result == space_of(stack, rules)
 
-  if offer_of(stack, rules) is some(kind) { Space { kind, room: room_in(stack) } } else { no_space }
+  if offer_of(stack, rules) is some(kind) {
+    Space { kind, room: room_left_in(stack) }
+  } else {
+    no_space
+  }
 }
 
 fn urgency_of(container: Str, pickup: Pickup) -> Urgency {

@@ -2,6 +2,47 @@
 // why what's true of kinds and spaces is true of the boxes and stacks that they stand for.
 part of planner
 
+// The boxes in the way, from the top down.
+spec fn Dig.boxes(self) -> [Text] { boxes_above(@pickup.container, @source) }
+
+// Says that the dig's fields describe its yard and its pickup.
+spec fn Dig.is_valid(self) -> Bool {
+  is_sound(@yard)
+    and @yard.stacks.has(@source)
+    and @source.containers.has(@pickup.container)
+    and is_in_reach(@source.slot, @pickup.reach)
+    and are_needs_of(needs_in(@loads), @boxes(), @pickup.rules)
+    and @around == neighbors(@source.slot, @yard, @pickup.reach)
+    and are_around(@around, @source.slot, @yard, @pickup.reach)
+    and @spaces == spaces_without(@around, [], @pickup.rules)
+}
+
+spec fn Dig.has_places(self, avoided: [Slot]) -> Bool {
+  can_place(@boxes(), @around, avoided, @pickup.rules)
+}
+
+// Says that `avoided` has the blocks and the troubled bays' slots, if the boxes can do without
+// those, and otherwise that it has the latest blocks, and that one more would be too many.
+spec fn Dig.are_slots_to_avoid(self, avoided: [Slot], blocked: [Slot], failed_bays: [u32]) -> Bool {
+  unwanted = blocked + troubled_slots(@around, failed_bays)
+  if @has_places(unwanted) { return avoided == unwanted }
+  overlooked = blocked.size - avoided.size
+  overlooked >= 0
+    and avoided == blocked[overlooked..]
+    and (overlooked == 0 or not @has_places(blocked[overlooked - 1..]))
+}
+
+// Says that the moves are a plan for this dig that uses none of the avoided slots.
+spec fn Dig.is_done_by(self, moves: [Move], avoided: [Slot]) -> Bool {
+  are_legal(@yard, @pickup.reach, moves)
+    and delivers(moves, @pickup.container)
+    and is_shortest(moves, @yard, @pickup.container)
+    and keeps_rules(moves, @yard, @pickup.rules)
+    and does_without(avoided, moves, @source.slot, @yard, @pickup)
+    and moves[..moves.size - 1].map(move => move.container) == @boxes()
+    and every move in moves { move.from == @source.slot }
+}
+
 // Says that `others` are different stacks of the yard, all in reach, and that none is in `slot`.
 spec fn are_around(others: [Stack], slot: Slot, yard: Yard, reach: Reach) -> Bool {
   has_distinct_slots(others) and every other in others {
@@ -84,14 +125,6 @@ spec fn space_of(stack: Stack, rules: StackingRules?) -> Space {
 
 spec fn spaces_without(stacks: [Stack], avoided: [Slot], rules: StackingRules?) -> [Space] {
   stacks.map(stack => if avoided.has(stack.slot) { no_space } else { space_of(stack, rules) })
-}
-
-// `spaces` has one for each stack.
-spec fn without_slots(spaces: [Space], stacks: [Stack], avoided: [Slot]) -> [Space] {
-  require spaces.size == stacks.size
-
-  range_list(0, spaces.size)
-    .map(at => if avoided.has(stacks[at].slot) { no_space } else { spaces[at] })
 }
 
 proof fn spaces_stand_for_stacks(
@@ -188,125 +221,99 @@ proof fn refusal_names_the_first(
   without_rules_any_room_will_do(boxes, around, [])
 }
 
-proof fn the_avoided_slots_are_left_out(
-  others: [Stack],
-  around: [Stack],
-  blocked: [Slot],
-  failed_bays: [u32],
-  overlooked: Size,
-  avoids_bays: Bool,
-  avoided: [Slot],
-) {
-  require overlooked <= blocked.size,
-    failed_bays.size <= 1 << 48,
-    if avoids_bays { overlooked == 0 }
-  require avoided
-    == if avoids_bays {
-      blocked + troubled_slots(around, failed_bays)
-    } else {
-      blocked[overlooked..]
-    }
-
-  require others == around.filter(stack => {
-    not blocked[overlooked..].has(stack.slot)
-      and not (avoids_bays and is_troubled(stack.slot, failed_bays))
-  })
-
-  claim others == around.filter(stack => not avoided.has(stack.slot))
-
-  prove every stack in around {
-    troubled_slots(around, failed_bays).has(stack.slot) == is_troubled(stack.slot, failed_bays)
-  }
-
-  prove every stack in around {
-    avoided.has(stack.slot)
-      == (blocked[overlooked..].has(stack.slot)
-        or (avoids_bays and is_troubled(stack.slot, failed_bays)))
-  }
-}
-
 proof fn leaving_out_is_closing(
   needs: [Kind],
   stacks: [Stack],
   avoided: [Slot],
+  others: [Stack],
   rules: StackingRules?,
 ) {
-  spec left = spaces_without(stacks.filter(stack => not avoided.has(stack.slot)), [], rules)
+  spec left = spaces_without(others, [], rules)
   spec closed = spaces_without(stacks, avoided, rules)
 
   require needs.size <= 1 << 48, stacks.size <= 1 << 48
+  require others == stacks.filter(stack => not avoided.has(stack.slot))
 
   claim has_placement(needs, left) == has_placement(needs, closed)
 
   only_the_kinds_matter(needs, closed, left)
 }
 
-proof fn placed_moves_keep_rules(
-  yard: Yard,
-  pickup: Pickup,
-  source: Stack,
-  others: [Stack],
-  chosen: [Size],
-  moves: [Move],
-  boxes: [Text],
-) {
-  require has_distinct_slots(yard.stacks), are_around(others, source.slot, yard, pickup.reach)
-  require follow(moves, source, others, chosen), is_allowed(chosen, boxes, others, [], pickup.rules)
-  require moves[..moves.size - 1].map(move => move.container) == boxes
-  claim keeps_rules(moves, yard, pickup.rules)
+// Says that `others` are the stacks that aren't avoided, and that there's a spot for each.
+spec fn Dig.leaves(self, avoided: [Slot], others: [Stack], spots: [Spot]) -> Bool {
+  others == @around.filter(stack => not avoided.has(stack.slot))
+    and spaces_in(spots) == spaces_without(others, [], @pickup.rules)
+    and every at, spot in spots {
+      spot.excess == bays_beyond(others[at].slot, @source.slot, @pickup.carry)
+    }
 }
 
-proof fn placed_moves_respect_blocks(
-  yard: Yard,
-  pickup: Pickup,
-  source: Stack,
+proof fn the_rest_have_places(dig: Dig, avoided: [Slot], others: [Stack], spots: [Spot]) {
+  require dig.is_valid(), dig.has_places(avoided), dig.leaves(avoided, others, spots)
+  claim has_placement(needs_in(dig.loads), spaces_in(spots))
+
+  placements_agree(needs_in(dig.loads), dig.boxes(), dig.around, avoided, dig.pickup.rules)
+  leaving_out_is_closing(needs_in(dig.loads), dig.around, avoided, others, dig.pickup.rules)
+}
+
+// What `place` claims of kinds and spots carries over to the boxes and the stacks.
+proof fn placed_moves_do_the_dig(
+  dig: Dig,
+  avoided: [Slot],
   others: [Stack],
+  spots: [Spot],
   chosen: [Size],
   moves: [Move],
-  needs: [Kind],
-  blocked: [Slot],
-  overlooked: Size,
 ) {
-  require follow(moves, source, others, chosen), overlooked <= blocked.size
+  require dig.is_valid(), dig.leaves(avoided, others, spots)
+  require chosen.size == dig.loads.size, fits(chosen, dig.loads, spots)
+  require is_shortest_way(chosen, dig.loads, spots), follow(moves, dig.source, others, chosen)
+  claim dig.is_done_by(moves, avoided)
 
-  spec boxes = moves[..moves.size - 1].map(move => move.container)
-  spec around = neighbors(source.slot, yard, pickup.reach)
+  spec needs = needs_in(dig.loads)
+  prove are_around(others, dig.source.slot, dig.yard, dig.pickup.reach)
+  prove is_placement(chosen, needs, spaces_without(others, [], dig.pickup.rules))
+  spaces_stand_for_stacks(chosen, needs, dig.boxes(), others, [], dig.pickup.rules)
+  prove moves[..moves.size - 1].map(move => move.container) == dig.boxes()
+  placed_moves_are_legal(dig.yard, dig.pickup.reach, dig.source, others, chosen, moves)
+  placed_moves_keep_rules(dig, others, chosen, moves)
+  placed_moves_keep_carry(dig, others, spots, chosen, moves)
+  the_others_are_the_usable(dig, avoided, others, moves)
+}
 
-  require are_needs_of(needs, boxes, pickup.rules), is_within_limits(around)
-  require every other in others { not blocked[overlooked..].has(other.slot) }
-  require overlooked == 0
-    or not has_placement(
-      needs,
-      without_slots(spaces_without(around, [], pickup.rules), around, blocked[overlooked - 1..]),
-    )
+proof fn the_others_are_the_usable(dig: Dig, avoided: [Slot], others: [Stack], moves: [Move]) {
+  spec from = dig.source.slot
 
-  claim respects_blocks(moves, yard, pickup, blocked)
+  require others
+    == neighbors(from, dig.yard, dig.pickup.reach).filter(stack => not avoided.has(stack.slot))
+  require every move in moves { not (move.to is :stack(to) and avoided.has(to)) }
+  require takes_fewest_beyond(moves, from, others, dig.pickup),
+    goes_least_beyond(moves, from, others, dig.pickup)
 
-  prove every i in 0..overlooked { not can_place(boxes, around, blocked[i..], pickup.rules) } by {
-    spec latest = blocked[overlooked - 1..]
-    prove without_slots(spaces_without(around, [], pickup.rules), around, latest)
-      == spaces_without(around, latest, pickup.rules)
-    placements_agree(needs, boxes, around, latest, pickup.rules)
-    less_is_no_harder(boxes, boxes.size, around, blocked[i..], latest, pickup.rules)
-  }
+  claim does_without(avoided, moves, from, dig.yard, dig.pickup)
+}
 
-  prove every move in moves {
-    every i, slot in blocked {
-      if move.to == :stack(slot) { i < overlooked }
-    }
-  }
+proof fn placed_moves_keep_rules(dig: Dig, others: [Stack], chosen: [Size], moves: [Move]) {
+  require has_distinct_slots(dig.yard.stacks)
+  require are_around(others, dig.source.slot, dig.yard, dig.pickup.reach)
+  require follow(moves, dig.source, others, chosen)
+  require is_allowed(chosen, dig.boxes(), others, [], dig.pickup.rules)
+  require moves[..moves.size - 1].map(move => move.container) == dig.boxes()
+  claim keeps_rules(moves, dig.yard, dig.pickup.rules)
 }
 
 proof fn placed_moves_keep_carry(
-  pickup: Pickup,
-  source: Stack,
+  dig: Dig,
   others: [Stack],
+  spots: [Spot],
   chosen: [Size],
   moves: [Move],
-  boxes: [Text],
-  loads: [Load],
-  spots: [Spot],
 ) {
+  spec pickup = dig.pickup
+  spec source = dig.source
+  spec loads = dig.loads
+  spec boxes = dig.boxes()
+
   require follow(moves, source, others, chosen), is_within_limits(others)
   require moves[..moves.size - 1].map(move => move.container) == boxes
   require are_needs_of(needs_in(loads), boxes, pickup.rules)
@@ -316,6 +323,7 @@ proof fn placed_moves_keep_carry(
   }
 
   require is_shortest_way(chosen, loads, spots)
+
   claim takes_fewest_beyond(moves, source.slot, others, pickup)
   claim goes_least_beyond(moves, source.slot, others, pickup)
 
@@ -355,36 +363,47 @@ proof fn placed_moves_keep_carry(
   }
 }
 
-proof fn placed_moves_use_the_right_stacks(
-  yard: Yard,
-  pickup: Pickup,
-  source: Stack,
-  others: [Stack],
-  chosen: [Size],
+proof fn the_blocks_are_respected(
+  dig: Dig,
   moves: [Move],
-  needs: [Kind],
+  avoided: [Slot],
   blocked: [Slot],
   failed_bays: [u32],
-  overlooked: Size,
-  avoided: [Slot],
 ) {
-  require follow(moves, source, others, chosen), overlooked <= blocked.size
+  require dig.is_valid(), dig.is_done_by(moves, avoided)
+  require dig.are_slots_to_avoid(avoided, blocked, failed_bays)
+  claim respects_blocks(moves, dig.yard, dig.pickup, blocked)
 
-  spec boxes = moves[..moves.size - 1].map(move => move.container)
-  spec around = neighbors(source.slot, yard, pickup.reach)
-  spec unwanted = blocked + troubled_slots(around, failed_bays)
-  spec spaces = without_slots(spaces_without(around, [], pickup.rules), around, unwanted)
+  spec overlooked = max(blocked.size - avoided.size, 0)
+  prove every i in 0..overlooked { not dig.has_places(blocked[i..]) } by {
+    spec latest = blocked[overlooked - 1..]
+    less_is_no_harder(
+      dig.boxes(),
+      dig.loads.size,
+      dig.around,
+      blocked[i..],
+      latest,
+      dig.pickup.rules,
+    )
+  }
 
-  require are_needs_of(needs, boxes, pickup.rules), is_within_limits(around)
-  require avoided == if has_placement(needs, spaces) { unwanted } else { blocked[overlooked..] }
-  require others == around.filter(stack => not avoided.has(stack.slot))
-  require takes_fewest_beyond(moves, source.slot, others, pickup)
-  require goes_least_beyond(moves, source.slot, others, pickup)
+  prove every move in moves {
+    every i, slot in blocked {
+      if move.to == :stack(slot) { i < overlooked }
+    }
+  }
+}
 
-  claim uses_the_right_stacks(moves, yard, pickup, blocked, failed_bays)
-
-  prove spaces == spaces_without(around, unwanted, pickup.rules)
-  placements_agree(needs, boxes, around, unwanted, pickup.rules)
+proof fn the_right_stacks_are_used(
+  dig: Dig,
+  moves: [Move],
+  avoided: [Slot],
+  blocked: [Slot],
+  failed_bays: [u32],
+) {
+  require dig.is_valid(), dig.is_done_by(moves, avoided)
+  require dig.are_slots_to_avoid(avoided, blocked, failed_bays)
+  claim uses_the_right_stacks(moves, dig.yard, dig.pickup, blocked, failed_bays)
 }
 
 // The harm that a carry never does: a truck is only turned away for a reason that would be as true
