@@ -2,8 +2,9 @@
 part specs/planner, proofs/planner
 
 import ./capacity {
-  Kind, Space, counting_is_exact, first_without_place, has_placement, is_enough, is_placement,
-  only_the_kinds_matter, only_the_total_matters, ordinary, tally_boxes, tally_room,
+  Kind, Space, Tally, counting_is_exact, counts_boxes, first_without_place, has_placement,
+  is_enough, is_placement, only_the_kinds_matter, only_the_total_matters, ordinary, tally_boxes,
+  tally_room,
 }
 import ./moves { Move, Reach, are_legal, is_in_reach, lifts_legally, pile, places_legally }
 import ./placement {
@@ -103,6 +104,8 @@ type Dig {
   source: read Stack,
   // One for each box in the way, from the top down.
   loads: List<Load>,
+  // How many of them have each need.
+  needs: Tally,
   // The other stacks in reach, and a space for each.
   around: List<read Stack>,
   spaces: List<Space>,
@@ -134,7 +137,7 @@ fn Dig.new(yard: Yard, pickup: Pickup) -> Dig fails Refusal {
   }
 
   proof placements_agree(needs, boxes, around, [], pickup.rules)
-  Dig { yard, pickup, source, loads, around, spaces }
+  Dig { yard, pickup, source, loads, needs: tally_boxes(needs), around, spaces }
 }
 
 // Returns the blocked slots and those of the troubled bays, if the boxes can do without them all.
@@ -184,12 +187,12 @@ fn Dig.can_do_without(self, avoided: [Slot]) -> Bool {
     if closed.has(@around[at].slot) { no_space } else { @spaces[at] }
   })
 
-  needs = @loads.map(load => load.need)
-  (room, boxes) = (tally_room(free), tally_boxes(needs))
+  room = tally_room(free)
+  spec needs = needs_in(@loads)
   prove free == spaces_without(@around, avoided, @pickup.rules)
-  proof counting_is_exact(room, boxes, needs, free)
+  proof counting_is_exact(room, @needs, needs, free)
   proof placements_agree(needs, @boxes(), @around, avoided, @pickup.rules)
-  is_enough(room, boxes)
+  is_enough(room, @needs)
 }
 
 // Gives each box a stack outside these slots, and returns the moves.
@@ -208,13 +211,13 @@ fn Dig.moves_without(self, avoided: [Slot]) -> List<Move> {
   moves
 }
 
-// Returns a set to look the stacks' slots up in. After many replans, the list can be much longer
-// than there are stacks, and it's then quicker to search it for each of them than to hash it all.
+// Returns a set to look the stacks' slots up in. After many replans, the list can be mostly
+// repeats, and it's then quicker to search it for each stack than to hash it all.
 fn Dig.slot_set(self, slots: [Slot]) -> Set<Slot> {
   claim every stack in @around { result.has(stack.slot) == slots.has(stack.slot) }
 
-  if slots.size <= @around.size { return Set.of(slots) }
-  Set.of(@around.map(stack => stack.slot).filter(slot => slots.has(slot)))
+  if slots.size <= 2 * @around.size { return Set.of(slots) }
+  Set.of(@around.filter_map(stack => if slots.has(stack.slot) { stack.slot } else { none }))
 }
 
 // Returns the index of the container's stack, and its tier in that stack.

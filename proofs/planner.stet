@@ -12,6 +12,7 @@ spec fn Dig.is_valid(self) -> Bool {
     and @source.containers.has(@pickup.container)
     and is_in_reach(@source.slot, @pickup.reach)
     and are_needs_of(needs_in(@loads), @boxes(), @pickup.rules)
+    and counts_boxes(@needs, needs_in(@loads))
     and @around == neighbors(@source.slot, @yard, @pickup.reach)
     and are_around(@around, @source.slot, @yard, @pickup.reach)
     and @spaces == spaces_without(@around, [], @pickup.rules)
