@@ -6,7 +6,7 @@ must not panic
 import tasks
 import ./crane { Crane, Failure, MoveRecord, TimeLimit }
 import ./misplaced { Misplaced, are_misplaced, misplaced_boxes }
-import ./moves { Move, is_after, legal_moves_leave_a_sound_yard, yard_after }
+import ./moves { Move, are_legal, is_after, legal_moves_leave_a_sound_yard, yard_after }
 import ./planner { Pickup, Refusal, delivers, is_justified, keeps_rules, plan_avoiding }
 import ./yard { Slot, Yard, is_sound, places }
 
@@ -66,6 +66,13 @@ pub data Report {
   // Each box whose move failed, and that `yard` shows on a stack that doesn't suit it, unless it
   // began the pickup there. They're in order of first failure. Someone has to see to them.
   misplaced: List<Misplaced> = [],
+}
+
+spec fn is_plan_for(pickup: Pickup, yard: Yard, moves: [Move]) -> Bool {
+  is_sound(yard)
+    and are_legal(yard, pickup.reach, moves)
+    and delivers(moves, pickup.container)
+    and keeps_rules(moves, yard, pickup.rules)
 }
 
 // Says that the crane has confirmed this container's move to the truck.
@@ -156,7 +163,10 @@ spec fn bay_failures_answered() -> [u32] {
 }
 
 spec fn bay_failures_in(records: [MoveRecord]) -> [u32] {
-  records.filter_map(record => bay_to_blame(record))
+  records.filter_map(record => match (record.outcome, record.issued.to) {
+    (:confirmed | :failed(:fault(:spreader_wont_lock)), _) | (_, :truck) => none
+    (_, :stack(slot)) => slot.bay
+  })
 }
 
 spec fn failures(records: [MoveRecord]) -> Int {
@@ -324,113 +334,129 @@ export fn fetch(pickup: Pickup, yard: Yard?, options: Options) waits -> Report {
     result.misplaced.is_empty()
   }
 
-  var records = List<MoveRecord>(), start: Yard? = none
-  var known = if pickup.look_for is none { yard } else { none }
-  ending: Ending = {
-    dig(pickup, options, edit known, edit start, edit records)
-    :delivered(pickup.container)
-  } catch reason {
-    :undelivered(reason)
+  // Only a survey can show whether a box to look for is there.
+  given = if pickup.look_for is none { yard } else { none }
+  start = (given else survey(options.survey_time)) catch reason { return unstarted(reason, none) }
+  if pickup.look_for is some(box) and is_missing(box, start) {
+    return unstarted(:container_missing(box), start)
   }
 
+  first_plan = plan_avoiding(start, pickup, [], []) catch refusal {
+    return unstarted(:no_plan(refusal), if refusal is :bad_yard(_) { none } else { start })
+  }
+
+  var records = List<MoveRecord>()
+  (ending, known) = dig(pickup, options, start, first_plan, edit records)
   rehandles =
     records.count(record => record.outcome is :confirmed and record.issued.to is :stack(_))
-  misplaced: List<Misplaced> = match (start, known) {
-    (some(first), some(left)) => misplaced_boxes(records, first, left, pickup.rules)
-    else => []
+  misplaced: List<Misplaced> = match known {
+    some(left) => misplaced_boxes(records, start, left, pickup.rules)
+    none => []
   }
 
   Report { ending, moves: records, rehandles, yard: known, misplaced }
 }
 
-// Returns once the container is on the truck. `known` is none whenever the yard's state is in
-// doubt. Once a move has failed, `start` is the yard that the first plan was made from.
+// The report of a pickup that ends before its first move.
+fn unstarted(take reason: Reason, take yard: Yard?) -> Report {
+  Report { ending: :undelivered(reason), moves: [], rehandles: 0, yard }
+}
+
+// Carries out the plan that was made from `start`, and makes a new one after each failure. Returns
+// how that ended, and the yard as it was left, or none if that's in doubt.
 fn dig(
   pickup: Pickup,
   options: Options,
-  edit known: Yard?,
-  edit start: Yard?,
+  start: Yard,
+  take first_plan: List<Move>,
   edit records: List<MoveRecord>,
-) fails Reason {
-  proved require records.is_empty(), start is none, pickup.look_for is none or known is none
-  claim records_each_issue(records, [])
-  claim succeeds == has_delivery(records, pickup.container)
+) -> (Ending, Yard?) {
+  proved require records.is_empty(), is_plan_for(pickup, start, first_plan)
+  spec ending = result.0
+  spec known = result.1
+  claim records_each_issue(records, []) and not records.is_empty()
+  claim (ending is :delivered(_)) == has_delivery(records, pickup.container)
   claim rehandles_in(records) == rehandles_done()
-  claim records.size == rehandles_in(records) + failures(records) + Int(succeeds)
-  claim failures(records) + Int(succeeds) <= options.max_replans + 1
-  claim if fails Reason(reason) {
-    is_true(reason, records, known else old known, pickup, options)
+  claim records.size == rehandles_in(records) + failures(records) + Int(ending is :delivered(_))
+  claim failures(records) + Int(ending is :delivered(_)) <= options.max_replans + 1
+  claim match ending {
+    :delivered(container) =>
+      container == pickup.container and known is some(left) and places(left.stacks, container) == 0
+    :undelivered(reason) =>
+      is_true(reason, records, known, pickup, options) and (known is none) == leaves_doubt(reason)
   }
 
-  claim if fails Reason(reason) { (known is none) == leaves_doubt(reason) }
-  claim if succeeds {
-    known is some(left) and places(left.stacks, pickup.container) == 0
+  claim if records.last() is some(record) and known is some(left) {
+    has_lost_box(record, left) == (ending is :undelivered(:container_missing(_)))
   }
 
   claim if known is some(left) { is_sound(left) and has_surveyed_failures() }
   claim if known is some(left) {
-    follows_from_latest(left, old known, since_last_failure(records))
+    follows_from_latest(left, start, since_last_failure(records))
   }
 
-  claim if start is some(first) { began_from(first, old known) } else { failures(records) == 0 }
-
-  var last_failure: Failure? = none, replans = 0
+  var moves = first_plan, last_survey: Yard? = none
   loop {
-    // Each pass begins with every move so far on record, and the container still to be delivered.
+    // Each pass begins with every move so far on record, and a plan for the latest yard.
     invariant records_each_issue(records, []) and not has_delivery(records, pickup.container)
     invariant rehandles_in(records) == rehandles_done()
     invariant blocks_in(records) == blocks_answered()
     invariant bay_failures_in(records) == bay_failures_answered()
     invariant records.size == rehandles_in(records) + failures(records)
-    invariant replans <= options.max_replans
-      and failures(records) == replans + Int(last_failure is not none)
-    invariant if last_failure is some(failure) {
-      records.last() is some(record) and record.outcome == :failed(failure)
-    }
-
-    invariant if last crane.issue returned record { records.last() == record }
+    invariant failures(records) <= options.max_replans
     invariant since_last_failure(records).is_empty()
-    invariant if start is some(first) {
-      began_from(first, old known)
+    invariant is_plan_for(pickup, last_survey else start, moves)
+    invariant if last crane.issue returned record { records.last() == record }
+    invariant if records.last() is some(record) {
+      last_survey is some(seen) and not has_lost_box(record, seen)
+    }
+
+    invariant if last_survey is some(seen) {
+      crane.issue called and last Crane.survey returned :seen(latest) and latest == seen
     } else {
-      last_failure is none and known == old known and not Crane.survey called
+      not Crane.survey called and not crane.issue called
     }
 
-    invariant known is none
-      or (known == old known and not Crane.survey called and not crane.issue called)
-
-    yard = known.take() else survey(options.survey_time)
-    if box_in_doubt(pickup, records) is some(box) and is_missing(box, yard) {
-      known = yard
-      fail :container_missing(box)
+    failed = carry_out(moves, options.move_time, edit records) else {
+      left = yard_after(last_survey else start, moves)
+      proof legal_moves_leave_a_sound_yard(left, last_survey else start, pickup.reach, moves)
+      return (:delivered(pickup.container), left)
     }
 
-    failed_bays = records.filter_map(record => bay_to_blame(record))
-    moves = plan_avoiding(yard, pickup, blocked_slots(records), failed_bays) catch refusal {
-      if refusal is not :bad_yard(_) { known = yard }
-      fail reason_for(refusal, records)
+    if failed.failure is :interrupted { return (:undelivered(:canceled), none) }
+    seen = survey(options.survey_time) catch reason { return (:undelivered(reason), none) }
+    moves = replan(pickup, options, seen, failed, records) catch reason {
+      return (:undelivered(reason), seen)
     }
 
-    if last_failure is some(failure) {
-      if replans == options.max_replans {
-        known = yard
-        fail :too_many_failures(failure)
-      }
-
-      replans += 1
-    }
-
-    last_failure = carry_out(moves, options.move_time, edit records)
-    if last_failure is none {
-      left = yard_after(yard, moves)
-      proof legal_moves_leave_a_sound_yard(left, yard, pickup.reach, moves)
-      known = left
-      return
-    }
-
-    if start is none { start = yard }
-    if last_failure is some(:interrupted) { fail :canceled }
+    last_survey = seen
   }
+}
+
+// Returns a new plan from the survey that followed a failed move, unless the pickup has to end.
+fn replan(
+  pickup: Pickup,
+  options: Options,
+  seen: Yard,
+  failed: FailedMove,
+  records: [MoveRecord],
+) -> List<Move> fails Reason {
+  // A container that was going to the truck may be on it, which `reason_for` sees to.
+  box = failed.move.container
+  if failed.move.to is :stack(_) and is_missing(box, seen) { fail :container_missing(box) }
+
+  moves = plan_avoiding(seen, pickup, blocked_slots(records), failed_bays(records)) catch refusal {
+    fail reason_for(refusal, records)
+  }
+
+  if has_used_up_replans(records, options) { fail :too_many_failures(failed.failure) }
+  moves
+}
+
+// Each failure takes one replan. With too few records for that, they needn't be counted.
+fn has_used_up_replans(records: [MoveRecord], options: Options) -> Bool {
+  records.size > options.max_replans
+    and records.count(record => record.outcome is :failed(_)) > options.max_replans
 }
 
 fn survey(time_limit: TimeLimit) -> Yard fails Reason {
@@ -441,13 +467,6 @@ fn survey(time_limit: TimeLimit) -> Yard fails Reason {
     :timed_out => fail :survey_timed_out
     :canceled => fail :canceled
   }
-}
-
-// Returns the box that a survey has to show, at the start or after a failed move. One that was
-// going to the truck may be there, which `reason_for` sees to.
-fn box_in_doubt(pickup: Pickup, records: [MoveRecord]) -> Text? {
-  failed = records.last() else return pickup.look_for
-  if failed.issued.to is :stack(_) { failed.issued.container } else { none }
 }
 
 fn is_missing(box: Text, seen: Yard) -> Bool {
@@ -463,11 +482,13 @@ fn blocked_slots(records: [MoveRecord]) -> List<Slot> {
   })
 }
 
-// A failure is held against the bay that the box was going to, unless the spreader wouldn't lock.
-fn bay_to_blame(record: MoveRecord) -> u32? {
-  :stack(slot) = record.issued.to else return none
-  if record.outcome is :confirmed | :failed(:fault(:spreader_wont_lock)) { return none }
-  slot.bay
+// A failure is held against the bay that the box was going to, unless the spreader wouldn't lock. A
+// bay is listed for each such failure.
+fn failed_bays(records: [MoveRecord]) -> List<u32> {
+  records.filter_map(record => match (record.outcome, record.issued.to) {
+    (:confirmed | :failed(:fault(:spreader_wont_lock)), _) | (_, :truck) => none
+    (_, :stack(slot)) => slot.bay
+  })
 }
 
 fn reason_for(refusal: Refusal, records: [MoveRecord]) -> Reason {
@@ -479,8 +500,10 @@ fn reason_for(refusal: Refusal, records: [MoveRecord]) -> Reason {
   }
 }
 
-// Issues the moves in order until one fails, and returns that failure.
-fn carry_out(moves: [Move], time_limit: TimeLimit, edit records: List<MoveRecord>) -> Failure? {
+data FailedMove { move: Move, failure: Failure }
+
+// Issues the moves in order until one fails, and returns that one.
+fn carry_out(moves: [Move], time_limit: TimeLimit, edit records: List<MoveRecord>) -> FailedMove? {
   claim before crane.issue(move, _) {
     crane.issue.calls.size < moves.size and move == moves[crane.issue.calls.size]
   }
@@ -500,8 +523,10 @@ fn carry_out(moves: [Move], time_limit: TimeLimit, edit records: List<MoveRecord
   claim rehandles_in(records) == rehandles_in(old records) + rehandles_done()
   claim blocks_in(records) == blocks_in(old records) + blocks_answered()
   claim bay_failures_in(records) == bay_failures_in(old records) + bay_failures_answered()
-  claim if result is some(failure) {
-    records.last() is some(record) and record.outcome == :failed(failure)
+  claim if result is some(failed) {
+    records.last() is some(record)
+      and record.issued == failed.move
+      and record.outcome == :failed(failed.failure)
   }
 
   claim failures(records) == failures(old records) + Int(result is not none)
@@ -525,7 +550,7 @@ fn carry_out(moves: [Move], time_limit: TimeLimit, edit records: List<MoveRecord
 
     record = crane.issue(move, time_limit)
     records.push(record)
-    if record.outcome is :failed(failure) { return failure }
+    if record.outcome is :failed(failure) { return FailedMove { move, failure } }
   }
 
   none
