@@ -49,7 +49,7 @@ pub fn is_within_carry(slot: Slot, from: Slot, pickup: Pickup) -> Bool {
   Int(from.bay) - carry <= slot.bay <= Int(from.bay) + carry
 }
 
-pub fn bays_past_carry(slot: Slot, from: Slot, pickup: Pickup) -> Int {
+pub fn bays_beyond_carry(slot: Slot, from: Slot, pickup: Pickup) -> Int {
   carry = pickup.carry else return 0
   if is_within_carry(slot, from, pickup) { 0 } else { (Int(slot.bay) - from.bay).abs() - carry }
 }
@@ -82,7 +82,7 @@ pub fn burials_of(moves: [Move], yard: Yard, pickup: Pickup) -> Burials {
 fn score_on(stack: Stack, boxes: [Text], from: Slot, pickup: Pickup) -> Score {
   Score {
     beyond: if is_within_carry(stack.slot, from, pickup) { 0 } else { boxes.size },
-    bays: boxes.size * bays_past_carry(stack.slot, from, pickup),
+    bays: boxes.size * bays_beyond_carry(stack.slot, from, pickup),
     burials: burials_on(stack, boxes, pickup),
   }
 }
@@ -93,7 +93,7 @@ pub fn score_of(moves: [Move], yard: Yard, pickup: Pickup) -> Score {
       move => move.to is :stack(to) and not is_within_carry(to, move.from, pickup)
     ),
     bays: moves.sum(move => if move.to is :stack(to) {
-      bays_past_carry(to, move.from, pickup)
+      bays_beyond_carry(to, move.from, pickup)
     } else {
       0
     }),

@@ -1,7 +1,7 @@
 // The choice of stacks, from the yard and the bookings all the way to the crane's moves.
 import random
 import ./burials {
-  bays_past_carry, best_of_every_placement, best_stack_by_stack, burials_of, expected_refusal,
+  bays_beyond_carry, best_of_every_placement, best_stack_by_stack, burials_of, expected_refusal,
   is_within_carry, may_stand, score_of, slots_left_out,
 }
 import ./crane { Crane }
@@ -358,9 +358,9 @@ test "however deep the dig, no box goes beyond the carry and leaves a nearer pla
   left = yard_after(yard, moves)
   for move in moves {
     :stack(to) = move.to else continue
-    gone = bays_past_carry(to, move.from, pickup)
+    gone = bays_beyond_carry(to, move.from, pickup)
     for stack in left.stacks {
-      if stack.slot == move.from or bays_past_carry(stack.slot, move.from, pickup) >= gone {
+      if stack.slot == move.from or bays_beyond_carry(stack.slot, move.from, pickup) >= gone {
         continue
       }
 
@@ -370,24 +370,25 @@ test "however deep the dig, no box goes beyond the carry and leaves a nearer pla
   }
 }
 
-fn expect_far_stacks_to_change_nothing(seed: u32) {
+fn expect_stacks_beyond_to_change_nothing(seed: u32) {
   var rng = random.new(seed)
   var (yard, pickup) = random_block(edit rng, 12, 4, u8(2 + rng.below(11)))
   pickup = with_carry(edit rng, yard, pickup)
   source = yard.stacks.first_where(stack => stack.containers.has(pickup.container))
     else panic("the container is in the block")
 
-  near = yard.stacks.filter(stack => is_within_carry(stack.slot, source.slot, pickup))
-  moves = plan(Yard { stacks: near }, Pickup { ..pickup, carry: none }) catch _ { return }
+  within = yard.stacks.filter(stack => is_within_carry(stack.slot, source.slot, pickup))
+  moves = plan(Yard { stacks: within }, Pickup { ..pickup, carry: none }) catch _ { return }
   expect plan(yard, pickup) == moves
 }
 
 test "if the stacks within the carry will do, the plan is as if there were no others" (seed: u32) {
-  expect_far_stacks_to_change_nothing(seed)
+  expect_stacks_beyond_to_change_nothing(seed)
 }
 
-// In these, the search runs out of effort if it tries more of the far stacks than it needs to.
+// In these, the search runs out of effort if it tries more stacks beyond the carry than it needs
+// to.
 test "and both hold in the hardest digs with a carry that are known" {
   expect_the_best_with_a_carry(1_112_861_514)
-  expect_far_stacks_to_change_nothing(769)
+  expect_stacks_beyond_to_change_nothing(769)
 }

@@ -32,7 +32,7 @@ pub data Spot {
   // How far the crane has to carry a box to get there.
   distance: Int,
   // How many bays beyond the pickup's carry it is.
-  excess: u32 = 0,
+  bays_beyond: u32 = 0,
 } where Int(height) + room <= 255
 
 // A placement has the index of a spot for each of the first few boxes. This says that each of those
@@ -49,32 +49,32 @@ pub spec fn spaces_in(spots: [Spot]) -> [Space] {
   spots.map(spot => Space { kind: spot.kind, room: spot.room })
 }
 
-spec fn spaces_within(excess: u32, spots: [Spot]) -> [Space] {
+spec fn spaces_within(bays: u32, spots: [Spot]) -> [Space] {
   spots.map(spot => Space {
     kind: spot.kind,
-    room: if spot.excess > excess { 0 } else { spot.room },
+    room: if spot.bays_beyond > bays { 0 } else { spot.room },
   })
 }
 
 // How many boxes a placement takes more than this many bays beyond the carry.
-pub spec fn gone_past(excess: Int, placement: [Size], spots: [Spot]) -> Int {
+pub spec fn gone_beyond(bays: Int, placement: [Size], spots: [Spot]) -> Int {
   opaque
-  placement.count(at => at < spots.size and spots[at].excess > excess)
+  placement.count(at => at < spots.size and spots[at].bays_beyond > bays)
 }
 
-// Says that, for any number of bays, a placement takes no more boxes past it than the other does.
-// So it takes no more beyond the carry, and takes them no more bays beyond it in total.
-pub spec fn goes_no_farther(placement: [Size], other: [Size], spots: [Spot]) -> Bool {
-  every excess: u32 {
-    gone_past(excess, placement, spots) <= gone_past(excess, other, spots)
+// Says that, for any number of bays, a placement takes no more boxes over that many beyond the
+// carry than the other does. So it takes no more beyond it, and no more bays beyond it in total.
+pub spec fn is_no_more_beyond(placement: [Size], other: [Size], spots: [Spot]) -> Bool {
+  every bays: u32 {
+    gone_beyond(bays, placement, spots) <= gone_beyond(bays, other, spots)
   }
 }
 
-// Says that it goes no farther than any placement of all the boxes.
-pub spec fn is_shortest_way(placement: [Size], boxes: [Load], spots: [Spot]) -> Bool {
+// Says that it goes no more beyond the carry than any placement of all the boxes.
+pub spec fn is_least_beyond(placement: [Size], boxes: [Load], spots: [Spot]) -> Bool {
   every other: [Size] {
     if other.size == boxes.size and fits(other, boxes, spots) {
-      goes_no_farther(placement, other, spots)
+      is_no_more_beyond(placement, other, spots)
     }
   }
 }
@@ -91,7 +91,7 @@ const search_effort = 2_000_000
 spec fn is_left_by(now: [Spot], placement: [Size], spots: [Spot]) -> Bool {
   now.size == spots.size and every at, spot in spots {
     now[at].kind == spot.kind
-      and now[at].excess == spot.excess
+      and now[at].bays_beyond == spot.bays_beyond
       and now[at].room == spot.room - placement.count_of(at)
   }
 }
@@ -100,7 +100,7 @@ spec fn is_left_by(now: [Spot], placement: [Size], spots: [Spot]) -> Bool {
 pub fn place(boxes: [Load], spots: [Spot]) -> List<Size> {
   proved require has_placement(needs_in(boxes), spaces_in(spots))
   claim result.size == boxes.size and fits(result, boxes, spots)
-  claim is_shortest_way(result, boxes, spots)
+  claim is_least_beyond(result, boxes, spots)
 
   safest = improve(place_one_by_one(boxes, spots), boxes, spots, :fewer_burials, search_effort)
   for i, at in safest {
@@ -116,23 +116,23 @@ pub fn place(boxes: [Load], spots: [Spot]) -> List<Size> {
 fn place_one_by_one(boxes: [Load], spots: [Spot]) -> List<Size> {
   proved require has_placement(needs_in(boxes), spaces_in(spots))
   claim result.size == boxes.size and fits(result, boxes, spots)
-  claim is_shortest_way(result, boxes, spots)
+  claim is_least_beyond(result, boxes, spots)
 
   var placement = List<Size>(), now = copy spots
-  var near = room_within(0, spots), later = needs_of(boxes)
+  var within = room_within(0, spots), later = tally_needs(boxes)
   spec all = later
-  proof none_must_go_past_the_last(all, boxes, spots)
+  proof none_must_go_beyond_the_last(all, boxes, spots)
   for i, box in boxes {
     invariant placement.size == i
       and fits(placement, boxes, spots)
       and is_left_by(now, placement, spots)
-    invariant near == room_within(0, now) and counts_boxes(later, needs_in(boxes)[i..])
+    invariant within == room_within(0, now) and counts_boxes(later, needs_in(boxes)[i..])
 
-    // However many bays it is, the boxes that have gone past it, and those that still must, are no
-    // more than had to at the start.
+    // However many bays it is, the boxes that have gone beyond that, and those that still must, are
+    // no more than had to at the start.
     invariant is_on_course(placement, now, later, spots, all)
 
-    leeway = leeway_for(box.need, later, near, now)
+    leeway = leeway_for(box.need, later, within, now)
     proof some_spot_is_allowed(leeway, box.need, placement, now, later, spots, all)
     at = best_spot(now, leeway, box) else panic("there's a place for every box")
     proof an_allowed_spot_stays_on_course(
@@ -147,48 +147,48 @@ fn place_one_by_one(boxes: [Load], spots: [Spot]) -> List<Size> {
       all,
     )
     proof using_a_spot(0, now, at, with_box(now[at], box))
-    if now[at].excess == 0 { near = near.without(now[at].kind) }
+    if now[at].bays_beyond == 0 { within = within.without(now[at].kind) }
     later = later.without(box.need)
     now[at] = with_box(now[at], box)
     placement.push(at)
   }
 
-  proof staying_on_course_is_shortest(placement, now, later, boxes, spots, all)
+  proof staying_on_course_is_least_beyond(placement, now, later, boxes, spots, all)
   placement
 }
 
-// Where a box may go, so that each of the later ones has a place, and the dig goes no farther
-// beyond the carry than it has to.
-data Leeway { excess: u32, kinds: List<Kind> }
+// Where a box may go, so that each of the later ones has a place, and the dig goes no more beyond
+// the carry than it has to. `max_beyond` is how many bays beyond it this box may go.
+data Leeway { max_beyond: u32, kinds: List<Kind> }
 
 fn Leeway.allows(self, spot: Spot) -> Bool {
-  spot.room > 0 and spot.excess <= @excess and @kinds.has(spot.kind)
+  spot.room > 0 and spot.bays_beyond <= @max_beyond and @kinds.has(spot.kind)
 }
 
-// A box may pass over the nearer spots for as long as the others could make as much use of them
-// without it. `boxes` counts this one and the later ones, and `near` is the room within the carry.
-fn leeway_for(need: Kind, boxes: Tally, near: Tally, spots: [Spot]) -> Leeway {
-  proved require boxes.of(need) > 0, near == room_within(0, spots)
+// A box may go beyond some spots for as long as the others could make as much use of them without
+// it. `boxes` counts this one and the later ones, and `within` is the room within the carry.
+fn leeway_for(need: Kind, boxes: Tally, within: Tally, spots: [Spot]) -> Leeway {
+  proved require boxes.of(need) > 0, within == room_within(0, spots)
   claim is_leeway(result, need, boxes, spots)
 
   others = boxes.without(need)
   var low: u32 = 0, high: u32 = 0
-  if shortfall(near, others) != shortfall(near, boxes) { (low, high) = (1, u32.max_value()) }
+  if shortfall(within, others) != shortfall(within, boxes) { (low, high) = (1, u32.max_value()) }
 
-  // Once a box has to stay within some excess, it has to within any greater one, so this can search
-  // by halves. It doubles its way up first, since the answer is usually small.
+  // Once a box has to stay within some number of bays, it has to within any more, so this can
+  // search by halves. It doubles its way up first, since the answer is usually small.
   while low < high {
     // The box needn't stay within less than `low`, and has to within `high` if that's been tried.
     invariant low == 0 or not must_stay(need, room_within(low - 1, spots), boxes)
     invariant high == u32.max_value() or must_stay(need, room_within(high, spots), boxes)
 
-    excess = low + min(low, (high - low) / 2)
-    room = room_within(excess, spots)
-    if shortfall(room, others) == shortfall(room, boxes) { high = excess } else { low = excess + 1 }
+    bays = low + min(low, (high - low) / 2)
+    room = room_within(bays, spots)
+    if shortfall(room, others) == shortfall(room, boxes) { high = bays } else { low = bays + 1 }
   }
 
-  room = if high == 0 { near } else { room_within(high, spots) }
-  Leeway { excess: high, kinds: kinds_to_spare(need, room, others, shortfall(room, boxes)) }
+  room = if high == 0 { within } else { room_within(high, spots) }
+  Leeway { max_beyond: high, kinds: kinds_to_spare(need, room, others, shortfall(room, boxes)) }
 }
 
 // Returns the index of the best spot for a box, of the allowed ones that are least beyond the
@@ -201,44 +201,39 @@ fn best_spot(spots: [Spot], leeway: Leeway, box: Load) -> Size? {
 
   var best: Size? = none, best_rank = (u32(0), (0, 0, 0, 0, 0))
   for at, spot in spots {
-    if spot.room == 0 or spot.excess > leeway.excess { continue }
-    rank = (spot.excess, preference(spot, box))
+    if spot.room == 0 or spot.bays_beyond > leeway.max_beyond { continue }
+    rank = (spot.bays_beyond, preference(spot, box))
     if (best is none or rank < best_rank) and leeway.allows(spot) { (best, best_rank) = (at, rank) }
   }
 
   best
 }
 
-fn room_in(spots: [Spot]) -> Tally {
-  claim counts_room(result, spaces_in(spots))
-
-  tally_room(spots.map(spot => Space { kind: spot.kind, room: spot.room }))
-}
-
-fn room_within(excess: u32, spots: [Spot]) -> Tally {
-  claim counts_room(result, spaces_within(excess, spots))
+// The room in the spots that are at most this many bays beyond the carry.
+fn room_within(bays: u32, spots: [Spot]) -> Tally {
+  claim counts_room(result, spaces_within(bays, spots))
 
   var room = tally_room([])
   for at, spot in spots {
-    invariant counts_room(room, spaces_within(excess, spots[..at]))
+    invariant counts_room(room, spaces_within(bays, spots[..at]))
 
-    if spot.excess <= excess { room.add(spot.kind, spot.room) }
+    if spot.bays_beyond <= bays { room.add(spot.kind, spot.room) }
   }
 
   room
 }
 
-// How far beyond the carry a placement's boxes go, with the least first.
-fn excesses_of(placement: [Size], spots: [Spot]) -> List<u32> {
+// How many bays beyond the carry each of a placement's boxes goes, with the least first.
+fn sorted_bays_beyond(placement: [Size], spots: [Spot]) -> List<u32> {
   proved require every at in placement { at < spots.size }
-  claim every excess: u32 {
-    result.count(other => other > excess) == gone_past(excess, placement, spots)
+  claim every bays: u32 {
+    result.count(other => other > bays) == gone_beyond(bays, placement, spots)
   }
 
-  placement.map(at => spots[at].excess).sorted()
+  placement.map(at => spots[at].bays_beyond).sorted()
 }
 
-fn needs_of(boxes: [Load]) -> Tally {
+fn tally_needs(boxes: [Load]) -> Tally {
   claim counts_boxes(result, needs_in(boxes))
 
   tally_boxes(boxes.map(box => box.need))
@@ -250,7 +245,7 @@ type Goal =
   // That can be one where an earlier box does the burying in place of a later one.
   | fewer_facilities
 
-// Searches depth first for a better placement that goes no farther beyond the carry, and drops each
+// Searches depth first for a better placement that goes no more beyond the carry, and drops each
 // partial one that can't lead to it.
 fn improve(
   take first: List<Size>,
@@ -261,25 +256,25 @@ fn improve(
 ) -> List<Size> {
   proved require first.size == boxes.size and fits(first, boxes, spots)
   claim result.size == boxes.size and fits(result, boxes, spots)
-  claim goes_no_farther(result, first, spots)
+  claim is_no_more_beyond(result, first, spots)
 
   // The shortlist looks at every spot for each box, and even that may be too much.
   if boxes.is_empty() or spots.size > effort / boxes.size { return first }
   var listed = shortlist(boxes, spots)
 
   // Spots beyond those that any box has to go to would only spoil the bound of `least_cost`.
-  farthest = first.map(at => spots[at].excess).max() else 0
-  listed.retain(at => spots[at].excess <= farthest)
+  most_beyond = first.map(at => spots[at].bays_beyond).max() else 0
+  listed.retain(at => spots[at].bays_beyond <= most_beyond)
 
   candidates = listed.map(at => spots[at])
   needs = Set.of(boxes.map(box => box.need)).keys()
-  is_mixed = farthest > 0 or needs.any(need => candidates.any(spot => spot.kind != need))
+  is_mixed = most_beyond > 0 or needs.any(need => candidates.any(spot => spot.kind != need))
 
   var best_cost = try_out(first, boxes, spots).cost, best = first
   var pending: List<List<Size>> = [[]], effort_left = effort
   while effort_left > 0 and pending.pop() is some(partial) {
     invariant best.size == boxes.size and fits(best, boxes, spots)
-    invariant goes_no_farther(best, first, spots)
+    invariant is_no_more_beyond(best, first, spots)
     invariant every other in pending { fits(other, boxes, candidates) }
 
     effort_left -= 1 + candidates.size + boxes.size
@@ -287,12 +282,14 @@ fn improve(
     rest = boxes[partial.size..]
     least = least_cost(trial, rest, needs)
     if (if goal is :fewer_burials { least >= best_cost } else { least > best_cost }) { continue }
-    if is_mixed and not is_enough(room_in(trial.spots), needs_of(rest)) { continue }
+    if is_mixed and not is_enough(room_within(u32.max_value(), trial.spots), tally_needs(rest)) {
+      continue
+    }
 
     if rest.is_empty() {
-      // `choices` keeps to the shortest way. With this test, the claim doesn't depend on that.
+      // `choices` goes the least beyond the carry. With this test, the claim doesn't rely on that.
       found = partial.map(at => listed[at])
-      if excesses_of(found, spots) != excesses_of(first, spots) { continue }
+      if sorted_bays_beyond(found, spots) != sorted_bays_beyond(first, spots) { continue }
       (best, best_cost) = (found, trial.cost)
       proof shortlisted_placement_fits(partial, listed, boxes, spots)
       if goal is :fewer_facilities { break }
@@ -379,8 +376,8 @@ fn choices(spots: [Spot], rest: [Load], is_mixed: Bool) -> List<Size> {
 
   box = rest[0]
   var open = open_spots(spots, box)
-  if spots.any(spot => spot.excess > 0) {
-    leeway = leeway_for(box.need, needs_of(rest), room_within(0, spots), spots)
+  if spots.any(spot => spot.bays_beyond > 0) {
+    leeway = leeway_for(box.need, tally_needs(rest), room_within(0, spots), spots)
     open.retain(at => leeway.allows(spots[at]))
   }
 
@@ -392,7 +389,7 @@ fn choices(spots: [Spot], rest: [Load], is_mixed: Bool) -> List<Size> {
   var uses = Set<(Int, Urgency, Kind, u32)>(), chosen = List<Size>()
   for at in open {
     spot = spots[at]
-    use = (min(spot.room, rest.size), max(spot.urgency, box.urgency), spot.kind, spot.excess)
+    use = (min(spot.room, rest.size), max(spot.urgency, box.urgency), spot.kind, spot.bays_beyond)
     if uses.has(use) { continue }
     uses.add(use)
     chosen.push(at)
@@ -412,7 +409,7 @@ fn open_spots(spots: [Spot], box: Load) -> List<Size> {
   }
 
   open.sort_by(at => preference(spots[at], box))
-  if spots.any(spot => spot.excess > 0) { open.sort_by(at => spots[at].excess) }
+  if spots.any(spot => spot.bays_beyond > 0) { open.sort_by(at => spots[at].bays_beyond) }
   open
 }
 

@@ -55,8 +55,8 @@ test "a box leaves the safe stack to the ones that follow it" {
 }
 
 test "of the stacks that it could go to instead, it takes the nearest" {
-  far = Spot { ..spot(6, 1), distance: 7 }
-  expect place(loads([5, 1, 1]), [spot(not_due, 2), far, spot(6, 1), far]) == [2, 0, 0]
+  distant = Spot { ..spot(6, 1), distance: 7 }
+  expect place(loads([5, 1, 1]), [spot(not_due, 2), distant, spot(6, 1), distant]) == [2, 0, 0]
 }
 
 test "a stack counts as higher for the boxes that were just put on it" {
@@ -100,42 +100,47 @@ test "if one of two boxes has to bury another, the first still takes the fewest 
   expect place(loads([1, 1]), [spot(1, 1, powered), spot(9, 1)]) == [1, 0]
 }
 
-fn far_off(near: Spot, excess: u32 = 1) -> Spot { Spot { ..near, excess } }
+fn beyond_carry(spot: Spot, bays_beyond: u32 = 1) -> Spot { Spot { ..spot, bays_beyond } }
 
-test "a box stays near, even to bury another, take a facility or go higher" {
-  near = each(spot(9, 1), spot(1, 1, powered), Spot { ..spot(1, 1), height: 9 })
-  expect place([load(1)], [far_off(spot(1, 1)), near]) == [1]
+test "a box stays within the carry, even to bury another, take a facility or go higher" {
+  within = each(spot(9, 1), spot(1, 1, powered), Spot { ..spot(1, 1), height: 9 })
+  expect place([load(1)], [beyond_carry(spot(1, 1)), within]) == [1]
 }
 
-test "only the boxes that the near spots can't take go far, and the higher ones stay" {
-  spots = [far_off(spot(not_due, 3)), spot(9, 2)]
+test "only the boxes that can't stay within it go beyond it, and the higher ones stay" {
+  spots = [beyond_carry(spot(not_due, 3)), spot(9, 2)]
   expect place_one_by_one(loads([1, 1, 1]), spots) == [1, 1, 0]
   expect place(loads([1, 1, 1]), spots) == [1, 1, 0]
 }
 
-test "a box leaves a later one its only near place, even when there's no effort for a search" {
+test "a box leaves a later one its only place within it, even with no effort for a search" {
   boxes = [load(1), load(1, powered)]
-  spots = [spot(1, 1, powered), spot(9, 1), far_off(spot(1, 1, powered))]
+  spots = [spot(1, 1, powered), spot(9, 1), beyond_carry(spot(1, 1, powered))]
   expect place_one_by_one(boxes, spots) == [1, 0]
   expect place(boxes, spots) == [1, 0]
 }
 
-test "a box goes far to leave a later one its only place" {
-  expect place([load(1), load(1, powered)], [spot(1, 1, powered), far_off(spot(1, 1))]) == [1, 0]
+test "a box goes beyond it to leave a later one its only place" {
+  expect place([load(1), load(1, powered)], [spot(1, 1, powered), beyond_carry(spot(1, 1))])
+    == [1, 0]
 }
 
-test "if one of two boxes has to go far, it's the one that would bury another" {
-  expect place(loads([1, 9]), [spot(5, 1), far_off(spot(not_due, 2))]) == [1, 0]
+test "if one of two boxes has to go beyond it, it's the one that would bury another" {
+  expect place(loads([1, 9]), [spot(5, 1), beyond_carry(spot(not_due, 2))]) == [1, 0]
 }
 
 test "a box goes the shorter way, even to bury another, take a facility or go higher" {
   nearer = each(spot(9, 1), spot(1, 1, powered), Spot { ..spot(1, 1), height: 9 })
-  expect place([load(1)], [far_off(spot(1, 1), 3), far_off(nearer, 2)]) == [1]
+  expect place([load(1)], [beyond_carry(spot(1, 1), 3), beyond_carry(nearer, 2)]) == [1]
 }
 
 test "a box goes farther to save a later one more, even when there's no effort for a search" {
   boxes = [load(1), load(1, powered)]
-  spots = [far_off(spot(1, 1, powered), 1), far_off(spot(1, 1), 2), far_off(spot(1, 1, powered), 3)]
+  spots = [
+    beyond_carry(spot(1, 1, powered), 1),
+    beyond_carry(spot(1, 1), 2),
+    beyond_carry(spot(1, 1, powered), 3),
+  ]
   expect place_one_by_one(boxes, spots) == [1, 0]
   expect place(boxes, spots) == [1, 0]
 }
@@ -147,7 +152,7 @@ fn piles_of(spots: [Spot]) -> List<Pile> {
   spots.map(spot => Pile { boxes: [spot.urgency], room: spot.room, kind: spot.kind })
 }
 
-// Returns the burials so far, and the one that this box adds, with the most urgent first.
+// Returns the burials so distant, and the one that this box adds, with the most urgent first.
 fn put(edit pile: Pile, box: Int, burials: [Int]) -> List<Int> {
   sooner = pile.boxes.filter(below => below > box)
   pile.boxes.push(box)
@@ -213,9 +218,12 @@ test "nor is one when the boxes and the spots are of mixed kinds" (seed: u32) {
   }
 }
 
-// How many boxes go beyond the carry, and how far in all.
-fn way_of(placement: [Size], spots: [Spot]) -> (Int, Int) {
-  (placement.count(at => spots[at].excess > 0), placement.sum(at => Int(spots[at].excess)))
+// How many boxes go beyond the carry, and by how many bays in all.
+fn beyond_of(placement: [Size], spots: [Spot]) -> (Int, Int) {
+  (
+    placement.count(at => spots[at].bays_beyond > 0),
+    placement.sum(at => Int(spots[at].bays_beyond)),
+  )
 }
 
 // Goes through every placement, with each box's spots in the order that it prefers them.
@@ -225,14 +233,14 @@ fn first_of_the_best(
   so_far: [Size],
 ) -> (((Int, Int), Cost), List<Size>)? {
   trial = try_out(so_far, boxes, spots)
-  box = boxes.get(so_far.size) else return ((way_of(so_far, spots), trial.cost), copy so_far)
+  box = boxes.get(so_far.size) else return ((beyond_of(so_far, spots), trial.cost), copy so_far)
   List
     .filled_by(spots.size, at => Size(at))
     .filter(at => takes(trial.spots[at], box.need))
     .sorted_by(
       at => (
         spots[at].kind.unneeded_by(box.need),
-        spots[at].excess,
+        spots[at].bays_beyond,
         preference(trial.spots[at], box),
       )
     )
@@ -272,12 +280,14 @@ test "nor does it with mixed kinds, and nor does trying only a box's best few sp
   expect place(boxes, spots) == best
 }
 
-test "nor does it when some spots are far, and no placement goes a shorter way" (seed: u32) {
+test "nor does it when some spots are beyond the carry, and no placement goes less beyond it" (
+  seed: u32,
+) {
   var rng = random.new(seed)
   for _ in 0..5 {
     times = 2 + rng.below(20)
     chance = rng.below(2)
-    farthest = 1 + rng.below(5)
+    most_beyond = 1 + rng.below(5)
     boxes =
       List.filled_by(2 + rng.below(3), _ => load(rng.below(times), random_kind(edit rng, chance)))
     spots = List.filled_by(3 + rng.below(8), _ => Spot {
@@ -286,11 +296,11 @@ test "nor does it when some spots are far, and no placement goes a shorter way" 
       kind: random_kind(edit rng, 2 * chance),
       urgency: rng.below(times),
       distance: rng.below(2),
-      excess: if rng.below(3) > 0 { u32(1 + rng.below(farthest)) } else { 0 },
+      bays_beyond: if rng.below(3) > 0 { u32(1 + rng.below(most_beyond)) } else { 0 },
     })
 
-    ((shortest, _), best) = first_of_the_best(boxes, spots, []) else continue
+    ((least, _), best) = first_of_the_best(boxes, spots, []) else continue
     expect place(boxes, spots) == best
-    expect way_of(place_one_by_one(boxes, spots), spots) == shortest
+    expect beyond_of(place_one_by_one(boxes, spots), spots) == least
   }
 }

@@ -8,8 +8,8 @@ import ./capacity {
 }
 import ./moves { Move, Reach, are_legal, is_in_reach, lifts_legally, pile, places_legally }
 import ./placement {
-  Load, Spot, Urgency, bays_up_to, fits, goes_no_farther, gone_past, is_shortest_way, needs_in,
-  no_farther_is_no_more_bays, spaces_in,
+  Load, Spot, Urgency, bays_up_to, fits, is_no_more_beyond, gone_beyond, is_least_beyond, needs_in,
+  no_more_beyond_is_no_more_bays, spaces_in,
 }
 import ./rules { StackingRules, is_described, need_of, offer_of, suits }
 import ./yard {
@@ -323,6 +323,6 @@ fn spot_for(stack: Stack, from: Slot, pickup: Pickup) -> Spot {
     kind: space.kind,
     urgency: stack.containers.map(box => urgency_of(box, pickup)).max() else placement.not_due,
     distance: bays + (Int(stack.slot.row) - from.row).abs(),
-    excess: if pickup.carry is some(carry) and bays > carry { u32(bays - carry) } else { 0 },
+    bays_beyond: if pickup.carry is some(carry) and bays > carry { u32(bays - carry) } else { 0 },
   }
 }

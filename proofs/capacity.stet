@@ -1,5 +1,5 @@
-// Why counting tells exactly whether there's a placement, and how few boxes can go far. This is
-// Hall's theorem, for twelve kinds.
+// Why counting tells exactly whether there's a placement, and how few boxes can go beyond the
+// carry. This is Hall's theorem, for twelve kinds.
 part of capacity
 
 pub proof fn counting_is_exact(room: Tally, boxes: Tally, needs: [Kind], spaces: [Space]) {
@@ -145,44 +145,44 @@ pub proof fn only_the_kinds_matter(needs: [Kind], spaces: [Space], others: [Spac
   counting_is_exact(tally_room(spaces), tally_boxes(needs), needs, others)
 }
 
-// However the boxes are placed, at least the shortfall of them go far. `near` has the room of the
-// spaces that aren't far.
+// However the boxes are placed, at least the shortfall of them go beyond the carry. `within` has
+// the room of the spaces that aren't beyond it.
 pub proof fn shortfall_is_least(
   room: Tally,
   boxes: Tally,
   placement: [Size],
   needs: [Kind],
-  near: [Space],
-  is_far: [Bool],
+  within: [Space],
+  is_beyond: [Bool],
 ) {
-  require counts_room(room, near), counts_boxes(boxes, needs)
-  require placement.size == needs.size, is_far.size == near.size
-  require every i, at in placement { at < near.size and near[at].kind.serves(needs[i]) }
-  require every at, space in near { is_far[at] or placement.count_of(at) <= space.room }
-  claim shortfall(room, boxes) <= placement.count(at => at < is_far.size and is_far[at])
+  require counts_room(room, within), counts_boxes(boxes, needs)
+  require placement.size == needs.size, is_beyond.size == within.size
+  require every i, at in placement { at < within.size and within[at].kind.serves(needs[i]) }
+  require every at, space in within { is_beyond[at] or placement.count_of(at) <= space.room }
+  claim shortfall(room, boxes) <= placement.count(at => at < is_beyond.size and is_beyond[at])
   decreases needs.size
 
   if placement.last() is some(at) {
     spec last = needs.size - 1
     spec others = boxes.without(needs[last])
-    one_box_adds_at_most_one(needs[last], near[at].kind, room, boxes)
-    if is_far[at] {
-      shortfall_is_least(room, others, placement[..last], needs[..last], near, is_far)
+    one_box_adds_at_most_one(needs[last], within[at].kind, room, boxes)
+    if is_beyond[at] {
+      shortfall_is_least(room, others, placement[..last], needs[..last], within, is_beyond)
     } else {
-      spec left = room.without(near[at].kind)
+      spec left = room.without(within[at].kind)
       shortfall_is_least(
         left,
         others,
         placement[..last],
         needs[..last],
-        with_one_taken(near, at),
-        is_far,
+        with_one_taken(within, at),
+        is_beyond,
       )
     }
   } else {
-    surpluses_are_counted(room, boxes, needs, near, :feet20)
-    surpluses_are_counted(room, boxes, needs, near, :feet40)
-    surpluses_are_counted(room, boxes, needs, near, :feet45)
+    surpluses_are_counted(room, boxes, needs, within, :feet20)
+    surpluses_are_counted(room, boxes, needs, within, :feet40)
+    surpluses_are_counted(room, boxes, needs, within, :feet45)
   }
 }
 
@@ -258,18 +258,18 @@ pub proof fn a_box_that_may_go_does_no_harm(kind: Kind, need: Kind, room: Tally,
 pub proof fn more_room_changes_neither(
   kind: Kind,
   need: Kind,
-  near: Tally,
+  within: Tally,
   room: Tally,
   boxes: Tally,
 ) {
-  require boxes.of(need) > 0, must_stay(need, near, boxes), kind.serves(need)
-  require every other: Kind { near.of(other) <= room.of(other) }
+  require boxes.of(need) > 0, must_stay(need, within, boxes), kind.serves(need)
+  require every other: Kind { within.of(other) <= room.of(other) }
   claim must_stay(need, room, boxes)
-  claim if may_take(kind, need, near, boxes) { may_take(kind, need, room, boxes) }
+  claim if may_take(kind, need, within, boxes) { may_take(kind, need, room, boxes) }
 
   spec length = need.length
-  each_count_is_at_most(near, room, length)
-  only_its_length_matters(kind, need, near, boxes)
+  each_count_is_at_most(within, room, length)
+  only_its_length_matters(kind, need, within, boxes)
   only_its_length_matters(kind, need, room, boxes)
 }
 

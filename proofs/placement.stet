@@ -1,5 +1,5 @@
 // Why a placement that fits the shortlist also fits the spots that it was drawn from, and why
-// placing the boxes one by one never gets stuck, and takes the shortest way beyond the carry.
+// placing the boxes one by one never gets stuck, and goes the least beyond the carry.
 part of placement
 
 spec fn are_distinct_spots(listed: [Size], spots: [Spot]) -> Bool {
@@ -18,23 +18,23 @@ proof fn shortlisted_placement_fits(
   claim fits(placement.map(at => listed[at]), boxes, spots)
 }
 
-// How many of the boxes the spots within this excess can't take.
-spec fn must_go_past(excess: u32, boxes: Tally, spots: [Spot]) -> Int {
+// How many of the boxes have to go more than this many bays beyond the carry.
+spec fn must_go_beyond(bays: u32, boxes: Tally, spots: [Spot]) -> Int {
   opaque
 
   require spots.size <= 1 << 48
 
-  shortfall(room_within(excess, spots), boxes)
+  shortfall(room_within(bays, spots), boxes)
 }
 
-// Says that the leeway has the least excess that the box has to stay within, and the kinds that it
+// Says that the leeway has the fewest bays that the box has to stay within, and the kinds that it
 // may take there.
 spec fn is_leeway(leeway: Leeway, need: Kind, boxes: Tally, spots: [Spot]) -> Bool {
   require boxes.of(need) > 0, spots.size <= 1 << 48
 
-  room = room_within(leeway.excess, spots)
-  (leeway.excess == 0 or not must_stay(need, room_within(leeway.excess - 1, spots), boxes))
-    and (leeway.excess == u32.max_value() or must_stay(need, room, boxes))
+  room = room_within(leeway.max_beyond, spots)
+  (leeway.max_beyond == 0 or not must_stay(need, room_within(leeway.max_beyond - 1, spots), boxes))
+    and (leeway.max_beyond == u32.max_value() or must_stay(need, room, boxes))
     and every kind: Kind { leeway.kinds.has(kind) == may_take(kind, need, room, boxes) }
 }
 
@@ -50,16 +50,16 @@ spec fn is_on_course(
 
   require now.size <= 1 << 48, spots.size <= 1 << 48
 
-  every excess: u32 {
-    gone_past(excess, placement, spots) + must_go_past(excess, later, now)
-      <= must_go_past(excess, all, spots)
+  every bays: u32 {
+    gone_beyond(bays, placement, spots) + must_go_beyond(bays, later, now)
+      <= must_go_beyond(bays, all, spots)
   }
 }
 
-proof fn none_must_go_past_the_last(all: Tally, boxes: [Load], spots: [Spot]) {
+proof fn none_must_go_beyond_the_last(all: Tally, boxes: [Load], spots: [Spot]) {
   require spots.size <= 1 << 48, counts_boxes(all, needs_in(boxes))
   require has_placement(needs_in(boxes), spaces_in(spots))
-  claim must_go_past(u32.max_value(), all, spots) == 0
+  claim must_go_beyond(u32.max_value(), all, spots) == 0
 
   counting_is_exact(room_within(u32.max_value(), spots), all, needs_in(boxes), spaces_in(spots))
 }
@@ -75,11 +75,11 @@ proof fn some_spot_is_allowed(
 ) {
   require now.size <= 1 << 48, spots.size <= 1 << 48, later.of(need) > 0
   require is_leeway(leeway, need, later, now), is_on_course(placement, now, later, spots, all)
-  require must_go_past(u32.max_value(), all, spots) == 0
-  claim must_stay(need, room_within(leeway.excess, now), later)
+  require must_go_beyond(u32.max_value(), all, spots) == 0
+  claim must_stay(need, room_within(leeway.max_beyond, now), later)
   claim any spot in now { leeway.allows(spot) }
 
-  spec room = room_within(leeway.excess, now)
+  spec room = room_within(leeway.max_beyond, now)
   some_kind_may_be_taken(need, room, later)
 }
 
@@ -96,26 +96,28 @@ proof fn an_allowed_spot_stays_on_course(
 ) {
   require now.size == spots.size <= 1 << 48, later.of(need) > 0, at < now.size
   require is_leeway(leeway, need, later, now), is_on_course(placement, now, later, spots, all)
-  require must_stay(need, room_within(leeway.excess, now), later)
-  require leeway.allows(now[at]), is_used(used, now[at]), now[at].excess == spots[at].excess
+  require must_stay(need, room_within(leeway.max_beyond, now), later)
+  require leeway.allows(now[at]),
+    is_used(used, now[at]),
+    now[at].bays_beyond == spots[at].bays_beyond
 
   spec next = now.with_item_at(at, used)
   claim is_on_course(placement + [at], next, later.without(need), spots, all)
 
-  prove every excess: u32 {
-    gone_past(excess, placement + [at], spots) + must_go_past(excess, later.without(need), next)
-      <= must_go_past(excess, all, spots)
+  prove every bays: u32 {
+    gone_beyond(bays, placement + [at], spots) + must_go_beyond(bays, later.without(need), next)
+      <= must_go_beyond(bays, all, spots)
   } by {
-    an_allowed_spot_adds_none(excess, leeway, need, at, used, now, later)
+    an_allowed_spot_adds_none(bays, leeway, need, at, used, now, later)
   }
 }
 
 spec fn is_used(used: Spot, spot: Spot) -> Bool {
-  used.kind == spot.kind and used.excess == spot.excess and used.room == spot.room - 1
+  used.kind == spot.kind and used.bays_beyond == spot.bays_beyond and used.room == spot.room - 1
 }
 
 proof fn an_allowed_spot_adds_none(
-  excess: u32,
+  bays: u32,
   leeway: Leeway,
   need: Kind,
   at: Size,
@@ -125,25 +127,31 @@ proof fn an_allowed_spot_adds_none(
 ) {
   require spots.size <= 1 << 48, boxes.of(need) > 0, at < spots.size
   require is_leeway(leeway, need, boxes, spots),
-    must_stay(need, room_within(leeway.excess, spots), boxes)
+    must_stay(need, room_within(leeway.max_beyond, spots), boxes)
   require leeway.allows(spots[at]), is_used(used, spots[at])
 
   spec next = spots.with_item_at(at, used)
   spec others = boxes.without(need)
-  claim Int(used.excess > excess) + must_go_past(excess, others, next)
-    <= must_go_past(excess, boxes, spots)
+  claim Int(used.bays_beyond > bays) + must_go_beyond(bays, others, next)
+    <= must_go_beyond(bays, boxes, spots)
 
-  spec room = room_within(excess, spots)
-  using_a_spot(excess, spots, at, used)
-  if excess >= leeway.excess {
+  spec room = room_within(bays, spots)
+  using_a_spot(bays, spots, at, used)
+  if bays >= leeway.max_beyond {
     // There's more room here than at the leeway, so the box may still take its spot.
-    room_grows(leeway.excess, excess, spots)
-    more_room_changes_neither(used.kind, need, room_within(leeway.excess, spots), room, boxes)
+    room_grows(leeway.max_beyond, bays, spots)
+    more_room_changes_neither(used.kind, need, room_within(leeway.max_beyond, spots), room, boxes)
   } else {
-    // It needn't stay within this excess, or it would have to just short of the leeway too.
+    // It needn't stay within this many bays, or it would have to just short of the leeway too.
     if must_stay(need, room, boxes) {
-      room_grows(excess, leeway.excess - 1, spots)
-      more_room_changes_neither(used.kind, need, room, room_within(leeway.excess - 1, spots), boxes)
+      room_grows(bays, leeway.max_beyond - 1, spots)
+      more_room_changes_neither(
+        used.kind,
+        need,
+        room,
+        room_within(leeway.max_beyond - 1, spots),
+        boxes,
+      )
     }
 
     a_box_that_may_go_does_no_harm(used.kind, need, room, boxes)
@@ -157,26 +165,26 @@ proof fn room_grows(less: u32, more: u32, spots: [Spot]) {
   }
 }
 
-proof fn using_a_spot(excess: u32, spots: [Spot], at: Size, used: Spot) {
+proof fn using_a_spot(bays: u32, spots: [Spot], at: Size, used: Spot) {
   require spots.size <= 1 << 48, at < spots.size, is_used(used, spots[at])
 
-  spec room = room_within(excess, spots)
+  spec room = room_within(bays, spots)
   spec next = spots.with_item_at(at, used)
-  claim if used.excess > excess {
-    room_within(excess, next) == room
+  claim if used.bays_beyond > bays {
+    room_within(bays, next) == room
   } else {
-    room.of(used.kind) > 0 and room_within(excess, next) == room.without(used.kind)
+    room.of(used.kind) > 0 and room_within(bays, next) == room.without(used.kind)
   }
 
-  spec left = room_within(excess, next)
-  if used.excess > excess {
+  spec left = room_within(bays, next)
+  if used.bays_beyond > bays {
     only_the_counts_matter(left, room)
   } else {
     only_the_counts_matter(left, room.without(used.kind))
   }
 }
 
-proof fn staying_on_course_is_shortest(
+proof fn staying_on_course_is_least_beyond(
   placement: [Size],
   now: [Spot],
   later: Tally,
@@ -186,23 +194,23 @@ proof fn staying_on_course_is_shortest(
 ) {
   require now.size <= 1 << 48, spots.size <= 1 << 48, counts_boxes(all, needs_in(boxes))
   require is_on_course(placement, now, later, spots, all)
-  claim is_shortest_way(placement, boxes, spots)
+  claim is_least_beyond(placement, boxes, spots)
 
   prove every other: [Size] {
     if other.size == boxes.size and fits(other, boxes, spots) {
-      goes_no_farther(placement, other, spots)
+      is_no_more_beyond(placement, other, spots)
     }
   } by {
-    prove every excess: u32 {
-      gone_past(excess, placement, spots) <= gone_past(excess, other, spots)
+    prove every bays: u32 {
+      gone_beyond(bays, placement, spots) <= gone_beyond(bays, other, spots)
     } by {
-      no_placement_takes_fewer_past(excess, other, all, boxes, spots)
+      no_placement_takes_fewer_beyond(bays, other, all, boxes, spots)
     }
   }
 }
 
-proof fn no_placement_takes_fewer_past(
-  excess: u32,
+proof fn no_placement_takes_fewer_beyond(
+  bays: u32,
   placement: [Size],
   all: Tally,
   boxes: [Load],
@@ -210,44 +218,44 @@ proof fn no_placement_takes_fewer_past(
 ) {
   require spots.size <= 1 << 48, counts_boxes(all, needs_in(boxes))
   require placement.size == boxes.size, fits(placement, boxes, spots)
-  claim must_go_past(excess, all, spots) <= gone_past(excess, placement, spots)
+  claim must_go_beyond(bays, all, spots) <= gone_beyond(bays, placement, spots)
 
   shortfall_is_least(
-    room_within(excess, spots),
+    room_within(bays, spots),
     all,
     placement,
     needs_in(boxes),
-    spaces_within(excess, spots),
-    spots.map(spot => spot.excess > excess),
+    spaces_within(bays, spots),
+    spots.map(spot => spot.bays_beyond > bays),
   )
 }
 
 // The bays that a placement's boxes go beyond the carry, counting at most `most` for each.
 pub spec fn bays_up_to(most: Int, placement: [Size], spots: [Spot]) -> Int {
-  placement.sum(at => if at < spots.size { min(Int(spots[at].excess), most) } else { 0 })
+  placement.sum(at => if at < spots.size { min(Int(spots[at].bays_beyond), most) } else { 0 })
 }
 
-// Each further bay adds one to the total for every box that goes past the one before.
-pub proof fn no_farther_is_no_more_bays(
+// Each further bay adds one to the total for every box that goes beyond the one before.
+pub proof fn no_more_beyond_is_no_more_bays(
   most: u32,
   placement: [Size],
   other: [Size],
   spots: [Spot],
 ) {
-  require goes_no_farther(placement, other, spots)
+  require is_no_more_beyond(placement, other, spots)
   claim bays_up_to(most, placement, spots) <= bays_up_to(most, other, spots)
   decreases most
 
   if most > 0 {
-    no_farther_is_no_more_bays(most - 1, placement, other, spots)
+    no_more_beyond_is_no_more_bays(most - 1, placement, other, spots)
     one_more_bay(most - 1, placement, spots)
 
-    // The same goes for the other, which has at least as many boxes past that bay.
+    // The same goes for the other, which has at least as many boxes beyond that bay.
     one_more_bay(most - 1, other, spots)
   }
 }
 
 proof fn one_more_bay(most: Int, placement: [Size], spots: [Spot]) {
   claim bays_up_to(most + 1, placement, spots)
-    == bays_up_to(most, placement, spots) + gone_past(most, placement, spots)
+    == bays_up_to(most, placement, spots) + gone_beyond(most, placement, spots)
 }

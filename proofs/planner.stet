@@ -245,7 +245,7 @@ spec fn Dig.leaves(self, avoided: [Slot], others: [Stack], spots: [Spot]) -> Boo
   others == @around.filter(stack => not avoided.has(stack.slot))
     and spaces_in(spots) == spaces_without(others, [], @pickup.rules)
     and every at, spot in spots {
-      spot.excess == bays_beyond(others[at].slot, @source.slot, @pickup.carry)
+      spot.bays_beyond == bays_beyond(others[at].slot, @source.slot, @pickup.carry)
     }
 }
 
@@ -268,7 +268,7 @@ proof fn placed_moves_do_the_dig(
 ) {
   require dig.is_valid(), dig.leaves(avoided, others, spots)
   require chosen.size == dig.loads.size, fits(chosen, dig.loads, spots)
-  require is_shortest_way(chosen, dig.loads, spots), follow(moves, dig.source, others, chosen)
+  require is_least_beyond(chosen, dig.loads, spots), follow(moves, dig.source, others, chosen)
   claim dig.is_done_by(moves, avoided)
 
   spec needs = needs_in(dig.loads)
@@ -320,10 +320,10 @@ proof fn placed_moves_keep_carry(
   require are_needs_of(needs_in(loads), boxes, pickup.rules)
   require spaces_in(spots) == spaces_without(others, [], pickup.rules)
   require every at, spot in spots {
-    spot.excess == bays_beyond(others[at].slot, source.slot, pickup.carry)
+    spot.bays_beyond == bays_beyond(others[at].slot, source.slot, pickup.carry)
   }
 
-  require is_shortest_way(chosen, loads, spots)
+  require is_least_beyond(chosen, loads, spots)
 
   claim takes_fewest_beyond(moves, source.slot, others, pickup)
   claim goes_least_beyond(moves, source.slot, others, pickup)
@@ -331,16 +331,16 @@ proof fn placed_moves_keep_carry(
   spec from = source.slot
   prove moves[..chosen.size].count(
     move => move.to is :stack(to) and is_beyond(to, from, pickup.carry)
-  ) == gone_past(0, chosen, spots)
+  ) == gone_beyond(0, chosen, spots)
   prove every other: [Size] {
     if is_allowed(other, boxes, others, [], pickup.rules) {
-      gone_past(0, chosen, spots)
+      gone_beyond(0, chosen, spots)
         <= other.count(at => at < others.size and is_beyond(others[at].slot, from, pickup.carry))
     }
   } by {
     spaces_stand_for_stacks(other, needs_in(loads), boxes, others, [], pickup.rules)
-    prove goes_no_farther(chosen, other, spots)
-    prove gone_past(0, chosen, spots) <= gone_past(0, other, spots)
+    prove is_no_more_beyond(chosen, other, spots)
+    prove gone_beyond(0, chosen, spots) <= gone_beyond(0, other, spots)
   }
 
   spec bays = bays_up_to(u32.max_value(), chosen, spots)
@@ -360,7 +360,7 @@ proof fn placed_moves_keep_carry(
     }
   } by {
     spaces_stand_for_stacks(other, needs_in(loads), boxes, others, [], pickup.rules)
-    no_farther_is_no_more_bays(u32.max_value(), chosen, other, spots)
+    no_more_beyond_is_no_more_bays(u32.max_value(), chosen, other, spots)
   }
 }
 
