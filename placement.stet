@@ -191,18 +191,17 @@ fn leeway_for(need: Kind, boxes: Tally, within: Tally, spots: [Spot]) -> Leeway 
   Leeway { max_beyond: high, kinds: kinds_to_spare(need, room, others, shortfall(room, boxes)) }
 }
 
-// Returns the index of the best spot for a box, of the allowed ones that are least beyond the
-// carry.
+// Returns the index of the spot that a box prefers, of those that its leeway allows.
 fn best_spot(spots: [Spot], leeway: Leeway, box: Load) -> Size? {
   claim if result is some(at) { at < spots.size and leeway.allows(spots[at]) }
   claim if result is none {
     every spot in spots { not leeway.allows(spot) }
   }
 
-  var best: Size? = none, best_rank = (u32(0), (0, 0, 0, 0, 0))
+  var best: Size? = none, best_rank: Rank = (0, 0, 0, 0, 0, 0)
   for at, spot in spots {
     if spot.room == 0 or spot.bays_beyond > leeway.max_beyond { continue }
-    rank = (spot.bays_beyond, preference(spot, box))
+    rank = preference(spot, box)
     if (best is none or rank < best_rank) and leeway.allows(spot) { (best, best_rank) = (at, rank) }
   }
 
@@ -260,56 +259,116 @@ fn improve(
 
   // The shortlist looks at every spot for each box, and even that may be too much.
   if boxes.is_empty() or spots.size > effort / boxes.size { return first }
-  var listed = shortlist(boxes, spots)
-
-  // Spots beyond those that any box has to go to would only spoil the bound of `least_cost`.
-  most_beyond = first.map(at => spots[at].bays_beyond).max() else 0
-  listed.retain(at => spots[at].bays_beyond <= most_beyond)
-
-  candidates = listed.map(at => spots[at])
-  needs = Set.of(boxes.map(box => box.need)).keys()
-  is_mixed = most_beyond > 0 or needs.any(need => candidates.any(spot => spot.kind != need))
+  search = Search(first, boxes, spots, goal)
 
   var best_cost = try_out(first, boxes, spots).cost, best = first
   var pending: List<List<Size>> = [[]], effort_left = effort
   while effort_left > 0 and pending.pop() is some(partial) {
     invariant best.size == boxes.size and fits(best, boxes, spots)
     invariant is_no_more_beyond(best, first, spots)
-    invariant every other in pending { fits(other, boxes, candidates) }
+    invariant every other in pending { fits(other, boxes, search.candidates) }
 
-    effort_left -= 1 + candidates.size + boxes.size
-    trial = try_out(partial, boxes, candidates)
+    effort_left -= 1 + search.candidates.size + boxes.size
+    trial = try_out(partial, boxes, search.candidates)
     rest = boxes[partial.size..]
-    least = least_cost(trial, rest, needs)
-    if (if goal is :fewer_burials { least >= best_cost } else { least > best_cost }) { continue }
-    if is_mixed and not is_enough(room_within(u32.max_value(), trial.spots), tally_needs(rest)) {
-      continue
-    }
+    if not search.is_promising(trial, rest, best_cost) { continue }
 
     if rest.is_empty() {
       // `choices` goes the least beyond the carry. With this test, the claim doesn't rely on that.
-      found = partial.map(at => listed[at])
+      found = partial.map(at => search.listed[at])
       if sorted_bays_beyond(found, spots) != sorted_bays_beyond(first, spots) { continue }
       (best, best_cost) = (found, trial.cost)
-      proof shortlisted_placement_fits(partial, listed, boxes, spots)
+      proof shortlisted_placement_fits(partial, search.listed, boxes, spots)
+
+      // The choices with the fewest facilities are tried first, so no later one is better.
       if goal is :fewer_facilities { break }
     } else {
-      var next = choices(trial.spots, rest, is_mixed)
-      if goal is :fewer_facilities {
-        next.sort_by(at => trial.spots[at].kind.unneeded_by(rest[0].need))
-      }
-
-      for at in reverse next {
+      for at in reverse search.choices(trial.spots, rest) {
         if effort_left <= 0 { break }
         effort_left -= partial.size
         prove at < trial.spots.size and takes(trial.spots[at], boxes[partial.size].need)
-        prove fits(partial + [at], boxes, candidates)
+        prove fits(partial + [at], boxes, search.candidates)
         pending.push(partial + [at])
       }
     }
   }
 
   best
+}
+
+// What a search is for, and which spots it tries.
+data Search {
+  goal: Goal,
+  // Those spots, and the index that each has among all of them.
+  candidates: List<Spot>,
+  listed: List<Size>,
+  // Each kind of box, once.
+  needs: List<Kind>,
+  // Whether the boxes and the candidates aren't all of one kind.
+  has_mixed_kinds: Bool,
+  // Whether some box has to go beyond the carry.
+  goes_beyond: Bool,
+}
+
+fn Search.new(first: [Size], boxes: [Load], spots: [Spot], goal: Goal) -> Search {
+  proved require every at in first { at < spots.size }
+  claim are_distinct_spots(result.listed, spots)
+  claim result.candidates == result.listed.map(at => spots[at])
+
+  // Spots beyond those that any box has to go to would only spoil the bound of `least_cost`.
+  max_beyond = first.map(at => spots[at].bays_beyond).max() else 0
+  var listed = shortlist(boxes, spots)
+  listed.retain(at => spots[at].bays_beyond <= max_beyond)
+
+  candidates = listed.map(at => spots[at])
+  needs = Set.of(boxes.map(box => box.need)).keys()
+  has_mixed_kinds = needs.any(need => candidates.any(spot => spot.kind != need))
+  Search { goal, candidates, listed, needs, has_mixed_kinds, goes_beyond: max_beyond > 0 }
+}
+
+// Whether placing the rest of the boxes could lead from this trial to the goal.
+fn Search.is_promising(self, trial: Trial, rest: [Load], best_cost: Cost) -> Bool {
+  least = least_cost(trial, rest, @needs)
+  is_cheap_enough = match @goal {
+    :fewer_burials => least < best_cost
+    :fewer_facilities => least <= best_cost
+  }
+
+  // With mixed kinds, an earlier box may have taken the only place for a later one.
+  is_cheap_enough
+    and (not @has_mixed_kinds
+      or is_enough(room_within(u32.max_value(), trial.spots), tally_needs(rest)))
+}
+
+// Returns the spots that are worth trying for the first of these boxes, with the likeliest first.
+// Among spots that have the same use for the rest, and bury the same, the first is as good as any.
+fn Search.choices(self, spots: [Spot], rest: [Load]) -> List<Size> {
+  require not rest.is_empty()
+  claim every at in result { at < spots.size and takes(spots[at], rest[0].need) }
+
+  box = rest[0]
+  var open = open_spots(spots, box)
+  if spots.any(spot => spot.bays_beyond > 0) {
+    leeway = leeway_for(box.need, tally_needs(rest), room_within(0, spots), spots)
+    open.retain(at => leeway.allows(spots[at]))
+  }
+
+  // As in `shortlist`, a box never needs a worse spot than these. So seven boxes have at most 5,040
+  // placements, and the search finishes. With one kind and no box beyond the carry, it does well
+  // enough without. Cutting there too would change which placement a very deep dig settles for.
+  if @has_mixed_kinds or @goes_beyond { open.truncate(rest.size) }
+
+  var uses = Set<(Int, Urgency, Kind, u32)>(), chosen = List<Size>()
+  for at in open {
+    spot = spots[at]
+    use = (min(spot.room, rest.size), max(spot.urgency, box.urgency), spot.kind, spot.bays_beyond)
+    if uses.has(use) { continue }
+    uses.add(use)
+    chosen.push(at)
+  }
+
+  if @goal is :fewer_facilities { chosen.sort_by(at => spots[at].kind.unneeded_by(box.need)) }
+  chosen
 }
 
 // Returns the indexes of the spots that the best placement could use, in order. The number of boxes
@@ -368,38 +427,7 @@ fn add_burial(edit cost: Cost, buried: Urgency) {
   cost.insert(cost.partition_point(other => other >= buried), buried)
 }
 
-// Returns the spots that are worth trying for the first of these boxes, with the likeliest first.
-// Among spots that have the same use for the rest, and bury the same, the first is as good as any.
-fn choices(spots: [Spot], rest: [Load], is_mixed: Bool) -> List<Size> {
-  require not rest.is_empty()
-  claim every at in result { at < spots.size and takes(spots[at], rest[0].need) }
-
-  box = rest[0]
-  var open = open_spots(spots, box)
-  if spots.any(spot => spot.bays_beyond > 0) {
-    leeway = leeway_for(box.need, tally_needs(rest), room_within(0, spots), spots)
-    open.retain(at => leeway.allows(spots[at]))
-  }
-
-  // As in `shortlist`, a box never needs a worse spot than these. So seven boxes have at most 5,040
-  // placements, and the search finishes. With one kind and none far it does well enough without,
-  // and a very deep dig keeps the answer that it had before there were stacking rules.
-  if is_mixed { open.truncate(rest.size) }
-
-  var uses = Set<(Int, Urgency, Kind, u32)>(), chosen = List<Size>()
-  for at in open {
-    spot = spots[at]
-    use = (min(spot.room, rest.size), max(spot.urgency, box.urgency), spot.kind, spot.bays_beyond)
-    if uses.has(use) { continue }
-    uses.add(use)
-    chosen.push(at)
-  }
-
-  chosen
-}
-
-// Returns the indexes of the spots that could take this box, with those that are least beyond the
-// carry first, and then the best for it.
+// Returns the indexes of the spots that could take this box, in the order that it prefers them.
 fn open_spots(spots: [Spot], box: Load) -> List<Size> {
   claim every at in result { at < spots.size and takes(spots[at], box.need) }
 
@@ -409,18 +437,20 @@ fn open_spots(spots: [Spot], box: Load) -> List<Size> {
   }
 
   open.sort_by(at => preference(spots[at], box))
-  if spots.any(spot => spot.bays_beyond > 0) { open.sort_by(at => spots[at].bays_beyond) }
   open
 }
 
 fn takes(spot: Spot, need: Kind) -> Bool { spot.room > 0 and spot.kind.serves(need) }
 
-// The lowest is the best spot for a box, leaving aside the carry and the boxes that follow it. If
-// it has to bury a box, that's the one that can wait longest. The closest urgency keeps the safer
-// stacks free.
-fn preference(spot: Spot, box: Load) -> (Int, Int, Int, Int, Int) {
+// Sorting these is most of the work in a wide reach, so each part is no larger than it has to be.
+type Rank = (u32, Int, u8, Int, u8, Int)
+
+// The lowest is the best spot for a box, leaving aside the boxes that follow it. If it has to bury
+// a box, that's the one that can wait longest. The closest urgency keeps the safer stacks free.
+fn preference(spot: Spot, box: Load) -> Rank {
   gap = spot.urgency - box.urgency
-  (max(gap, 0), spot.kind.unneeded_by(box.need), gap.abs(), spot.height, spot.distance)
+  unneeded = u8(spot.kind.unneeded_by(box.need))
+  (spot.bays_beyond, max(gap, 0), unneeded, gap.abs(), spot.height, spot.distance)
 }
 
 // Whether this box would have to be moved again, to get at one that's due before it.
