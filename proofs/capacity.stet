@@ -14,29 +14,13 @@ pub proof fn counting_is_exact(room: Tally, boxes: Tally, needs: [Kind], spaces:
   }
 }
 
-spec fn leaves_enough(kind: Kind, need: Kind, room: Tally, others: Tally) -> Bool {
-  kind.serves(need) and room.of(kind) > 0 and is_enough(room.without(kind), others)
-}
-
-// While there's enough, some kind can be spared for any of the boxes.
-proof fn some_kind_can_be_spared(need: Kind, room: Tally, boxes: Tally) {
-  require is_enough(room, boxes), boxes.of(need) > 0
-  claim any kind: Kind { leaves_enough(kind, need, room, boxes.without(need)) }
-
-  spec others = boxes.without(need)
-  prove leaves_enough(need, need, room, others)
-    or leaves_enough(Kind { ..need, power: true }, need, room, others)
-    or leaves_enough(Kind { ..need, approval: true }, need, room, others)
-    or leaves_enough(Kind { ..need, power: true, approval: true }, need, room, others)
-}
-
 spec fn with_one_taken(spaces: [Space], at: Size) -> [Space] {
   require at < spaces.size, spaces[at].room > 0
 
   spaces.with_item_at(at, Space { ..spaces[at], room: spaces[at].room - 1 })
 }
 
-// The last box takes a space of a kind that can be spared, and the others have what's left.
+// The last box takes a space of a kind that it may take, and the others have what's left.
 proof fn enough_gives_a_placement(room: Tally, boxes: Tally, needs: [Kind], spaces: [Space]) {
   require counts_room(room, spaces), counts_boxes(boxes, needs), is_enough(room, boxes)
   claim has_placement(needs, spaces)
@@ -45,9 +29,9 @@ proof fn enough_gives_a_placement(room: Tally, boxes: Tally, needs: [Kind], spac
   if needs.last() is some(need) {
     spec earlier = needs[..needs.size - 1]
     spec others = boxes.without(need)
-    some_kind_can_be_spared(need, room, boxes)
+    some_kind_may_be_taken(need, room, boxes)
 
-    if spaces.find_where(space => space.room > 0 and leaves_enough(space.kind, need, room, others))
+    if spaces.find_where(space => space.room > 0 and may_take(space.kind, need, room, boxes))
         is some(at) {
       spec left = with_one_taken(spaces, at)
       enough_gives_a_placement(room.without(spaces[at].kind), others, earlier, left)
