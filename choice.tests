@@ -1,9 +1,5 @@
 // The choice of stacks, from the yard and the bookings all the way to the crane's moves.
 import random
-import ./burials {
-  bays_beyond_carry, best_of_every_placement, best_stack_by_stack, burials_of, expected_refusal,
-  is_within_carry, may_stand, score_of, slots_left_out,
-}
 import ./crane { Crane }
 import ./fake_crane { FakeCrane }
 import ./moves { Move, Reach, yard_after }
@@ -11,6 +7,10 @@ import ./planner { Pickup, plan }
 import ./reshuffle { Options, fetch }
 import ./sketches {
   bays, plain_rules, random_block, random_pickup, random_rules, random_yard, yard_of,
+}
+import ./slow_model {
+  bays_beyond_carry, best_of_every_placement, best_stack_by_stack, burials_of, expected_refusal,
+  is_within_carry, may_stand, score_of, slots_left_out,
 }
 import ./yard { Slot, Stack, Yard }
 
@@ -32,7 +32,7 @@ test "no other placement buries less than a plan does" (seed: u32) {
   }
 }
 
-test "nor than a replan does, in the surveyed yard and without the blocked slots" (seed: u32) {
+test "nor than a replan does, in the surveyed yard and less the slots left out" (seed: u32) {
   has_rules = each(false, true)
   has_carry = each(false, true)
   var rng = random.new(seed)
@@ -51,10 +51,10 @@ test "nor than a replan does, in the surveyed yard and without the blocked slots
     records = fetch(pickup, believed, Options {}).moves
     moves = records.map(record => record.issued)
 
-    blocked = slots_left_out(actual, pickup, records.first_items(failures))
-    best = best_of_every_placement(actual, pickup, blocked) else continue
+    left_out = slots_left_out(actual, pickup, records.first_items(failures))
+    best = best_of_every_placement(actual, pickup, left_out) else continue
     expect score_of(moves[failures..], actual, pickup) == best
-    for slot in blocked {
+    for slot in left_out {
       expect not moves[failures..].any(move => move.to == :stack(slot))
     }
   }

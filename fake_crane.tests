@@ -1,9 +1,9 @@
 // A crane that moves boxes in a yard of its own, and fails the test if it's told to do harm.
 import sim
-import ./burials { may_stand }
 import ./crane { Crane, Fault, MoveRecord }
 import ./moves { Move, Reach }
 import ./rules { StackingRules }
+import ./slow_model { may_stand }
 import ./yard { Slot, Yard }
 
 // What the crane does with a move.

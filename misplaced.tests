@@ -1,6 +1,5 @@
 // Pickups in which a failed move leaves its box somewhere else.
 import random
-import ./burials { may_stand }
 import ./crane { Crane }
 import ./fake_crane { Behavior, FakeCrane }
 import ./planner { Pickup }
@@ -9,6 +8,7 @@ import ./rules { StackingRules }
 import ./sketches {
   bay, bays, delivery, plain_rules, random_block, random_rules, rehandle, yard_of,
 }
+import ./slow_model { may_stand }
 
 with Crane = FakeCrane { yard: yard_of(3, ["A R", "", ""]), reach: bays(0, 9) }
 

@@ -1,4 +1,5 @@
-// Judges a plan by the boxes that it takes beyond the carry, and those that it buries. This works
+// The slow model of the planner. It says where a box may stand, which slots a replan leaves out,
+// which refusal is due, and how good the best plan is, by the carry and by what it buries. It works
 // from the yard and the pickup, as NOTES.md words the rules, and shares no code with the planner.
 import ./crane { MoveRecord }
 import ./moves { Move }
@@ -124,20 +125,20 @@ fn is_in_reach(slot: Slot, pickup: Pickup) -> Bool {
     and pickup.reach.first_row <= slot.row <= pickup.reach.last_row
 }
 
-fn dig_for(yard: Yard, pickup: Pickup, blocked: [Slot]) -> Dig? {
+fn dig_for(yard: Yard, pickup: Pickup, left_out: [Slot]) -> Dig? {
   in_reach = yard.stacks.filter(stack => is_in_reach(stack.slot, pickup))
   source = try in_reach.first_where(stack => stack.containers.has(pickup.container))
   from_top = source.containers.reversed()
   Dig {
     from: source.slot,
     boxes: copy from_top[..try from_top.find(pickup.container)],
-    stacks: in_reach.filter(stack => stack.slot != source.slot and not blocked.has(stack.slot)),
+    stacks: in_reach.filter(stack => stack.slot != source.slot and not left_out.has(stack.slot)),
   }
 }
 
-// Tries every stack for every box. Returns none if there's no plan without the blocked slots.
-pub fn best_of_every_placement(yard: Yard, pickup: Pickup, blocked: [Slot] = []) -> Score? {
-  dig = try dig_for(yard, pickup, blocked)
+// Tries every stack for every box. Returns none if there's no plan without the slots left out.
+pub fn best_of_every_placement(yard: Yard, pickup: Pickup, left_out: [Slot] = []) -> Score? {
+  dig = try dig_for(yard, pickup, left_out)
   best_from(dig.boxes, dig.from, dig.stacks, pickup, Score {})
 }
 

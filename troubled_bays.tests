@@ -1,12 +1,12 @@
 // Pickups in which several moves to one bay fail.
 import random
-import ./burials { best_of_every_placement, score_of, slots_left_out }
 import ./crane { Crane, Fault }
 import ./fake_crane { Behavior, FakeCrane }
 import ./moves { Destination, Reach, yard_after }
 import ./planner { Pickup }
 import ./reshuffle { Options, fetch }
 import ./sketches { bay, plain_rules, random_block, random_rules, yard_of }
+import ./slow_model { best_of_every_placement, score_of, slots_left_out }
 import ./yard { Slot, Stack, Yard }
 
 const everywhere = Reach { first_bay: 0, last_bay: 9, first_row: 0, last_row: 9 }

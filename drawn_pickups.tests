@@ -2,12 +2,12 @@
 // test at a move that lifts from under a box, overfills a stack, leaves its reach or breaks the
 // stacking rules.
 import random
-import ./burials { best_of_every_placement }
 import ./crane { Crane }
 import ./fake_crane { Behavior, FakeCrane }
 import ./planner { Pickup }
 import ./reshuffle { Options, Report, fetch }
 import ./sketches { bays, random_pickup, random_rules, random_yard, yard_of }
+import ./slow_model { best_of_every_placement }
 import ./yard { Slot, Yard }
 
 with Crane = FakeCrane { yard: yard_of(3, ["A B C", "", "D"]), reach: bays(0, 2) }
