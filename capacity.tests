@@ -1,4 +1,5 @@
 import random
+import ./sketches { random_kind }
 
 const reefer = Kind { ..ordinary, power: true }
 const dangerous = Kind { ..ordinary, approval: true }
@@ -39,17 +40,12 @@ fn can_try_out(needs: [Kind], spaces: [Space]) -> Bool {
   false
 }
 
-fn random_kind(edit rng: random.Rng, lengths: [Length]) -> Kind {
-  length = lengths[rng.below(lengths.size)]
-  Kind { length, power: rng.below(2) == 0, approval: rng.below(2) == 0 }
-}
-
 test "counting agrees with trying every placement" (seed: u32, lengths: [Length; 2]) {
   var rng = random.new(seed)
   for _ in 0..20 {
-    needs = List.filled_by(rng.below(7), _ => random_kind(edit rng, lengths))
+    needs = List.filled_by(rng.below(7), _ => random_kind(edit rng, lengths, 2))
     spaces = List.filled_by(rng.below(9), _ => Space {
-      kind: random_kind(edit rng, lengths),
+      kind: random_kind(edit rng, lengths, 2),
       room: u8(rng.below(4)),
     })
 
@@ -76,9 +72,9 @@ fn fewest_left_out(needs: [Kind], spaces: [Space]) -> Int {
 test "the shortfall is the fewest boxes that can be left out" (seed: u32, lengths: [Length; 2]) {
   var rng = random.new(seed)
   for _ in 0..20 {
-    needs = List.filled_by(rng.below(7), _ => random_kind(edit rng, lengths))
+    needs = List.filled_by(rng.below(7), _ => random_kind(edit rng, lengths, 2))
     spaces = List.filled_by(rng.below(6), _ => Space {
-      kind: random_kind(edit rng, lengths),
+      kind: random_kind(edit rng, lengths, 2),
       room: u8(rng.below(3)),
     })
 

@@ -1,14 +1,12 @@
 // Pickups with a carry, from the plan to the report.
 import ./crane { Crane }
+import ./expectations { expect_moves, expect_tries }
 import ./fake_crane { FakeCrane }
 import ./moves { Move, Reach }
 import ./planner { Pickup, plan }
-import ./reshuffle { Options, fetch }
 import ./rules { StackingRules }
-import ./sketches { bay, delivery, plain_rules, rehandle, yard_of }
-import ./yard { Slot, Yard }
-
-const everywhere = Reach { first_bay: 0, last_bay: u32.max_value(), first_row: 0, last_row: 9 }
+import ./sketches { bay, delivery, dig_from, everywhere, reefer_rules, rehandle, yard_of }
+import ./yard { Slot }
 
 with Crane = FakeCrane { yard: yard_of(0, []), reach: everywhere }
 
@@ -17,41 +15,6 @@ fn pickup_with(carry: u32?, booked: [Str] = [], rules: StackingRules? = none) ->
   var due = Map<Text, Moment>()
   for order, id in booked { due[id] = Moment.from_seconds(60 * order) }
   Pickup { container: "A", reach: everywhere, due, rules, carry }
-}
-
-// The moves that take these boxes from A's bay to these bays, and then A to the truck.
-fn dig_from(from: Int, rehandles: [(Str, Int)]) -> List<Move> {
-  rehandles.map(((id, to)) => rehandle(id, from, to)) + [delivery("A", from)]
-}
-
-// These are the moves, in the plan and at the crane.
-fn expect_moves(yard: Yard, pickup: Pickup, moves: [Move]) {
-  expect plan(yard, pickup) == moves
-
-  (Crane.yard, Crane.reach, Crane.rules) = (yard, pickup.reach, pickup.rules)
-  report = fetch(pickup, yard, Options {})
-  expect report.moves.map(record => record.issued) == moves
-  expect report.ending == :delivered("A") and report.rehandles == moves.size - 1
-}
-
-// The crane is sent these moves, and confirms one rehandle before the delivery.
-fn expect_tries(believed: Yard, pickup: Pickup, moves: [Move]) {
-  report = fetch(pickup, believed, Options {})
-  expect report.moves.map(record => record.issued) == moves
-  expect report.ending == :delivered("A") and report.rehandles == 1
-}
-
-fn with_power(yard: Yard, bays: [Int], reefers: [Str] = []) -> StackingRules {
-  var rules = plain_rules(yard)
-  for at in bays {
-    (rules.slots.get(bay(at)) else panic("it's described")).has_power = true
-  }
-
-  for id in reefers {
-    (rules.boxes.get(id) else panic("it's described")).is_reefer = true
-  }
-
-  rules
 }
 
 test "a box goes to the best stack within the carry, and one exactly that far is within it" {
@@ -88,7 +51,7 @@ test "the carry holds on either side, and comes before sparing boxes" {
 
 test "the carry comes before saving facilities" {
   yard = yard_of(3, ["A B", "", ""])
-  rules = with_power(yard, [1])
+  rules = reefer_rules(yard, power: [1])
   expect_moves(yard, pickup_with(1, [], rules), dig_from(0, [("B", 1)]))
   expect_moves(yard, pickup_with(2, [], rules), dig_from(0, [("B", 2)]))
 }
@@ -96,7 +59,7 @@ test "the carry comes before saving facilities" {
 test "a box buries one that's booked, rather than take a reefer's only place within the carry" {
   var yard = yard_of(3, ["A R B", "", "C", ""])
   yard.stacks[1].height_limit = 1
-  rules = with_power(yard, [1, 3], ["R"])
+  rules = reefer_rules(yard, reefers: ["R"], power: [1, 3])
   expect_moves(yard, pickup_with(2, ["C"], rules), dig_from(0, [("B", 2), ("R", 1)]))
   expect_moves(yard, pickup_with(3, ["C"], rules), dig_from(0, [("B", 1), ("R", 3)]))
 }
@@ -132,12 +95,12 @@ test "with no room within the carry, a box goes to the nearest bay, even to bury
 
 test "or to take a facility" {
   yard = yard_of(3, ["A B", "C D E", "", ""])
-  expect_moves(yard, pickup_with(1, [], with_power(yard, [2])), dig_from(0, [("B", 2)]))
+  expect_moves(yard, pickup_with(1, [], reefer_rules(yard, power: [2])), dig_from(0, [("B", 2)]))
 }
 
 test "the bays beyond it are counted over the whole dig, and a tie gives the higher box the shorter way" {
   yard = yard_of(3, ["A R B", "C D E", "F G", "H I", ""])
-  rules = with_power(yard, [2, 4], ["R"])
+  rules = reefer_rules(yard, reefers: ["R"], power: [2, 4])
   expect_moves(yard, pickup_with(1, [], rules), dig_from(0, [("B", 3), ("R", 2)]))
   expect_moves(yard, pickup_with(1), dig_from(0, [("B", 2), ("R", 3)]))
 }
@@ -169,7 +132,7 @@ test "of two boxes that can't both stay within it, the one that would bury anoth
 
 test "a reefer with no power within the carry goes beyond it alone" {
   yard = yard_of(3, ["A B R", "C", "", ""])
-  pickup = pickup_with(1, ["C"], with_power(yard, [3], ["R"]))
+  pickup = pickup_with(1, ["C"], reefer_rules(yard, reefers: ["R"], power: [3]))
   expect_moves(yard, pickup, dig_from(0, [("R", 3), ("B", 1)]))
 }
 

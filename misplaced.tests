@@ -6,22 +6,14 @@ import ./planner { Pickup }
 import ./reshuffle { Options, Report, fetch }
 import ./rules { StackingRules }
 import ./sketches {
-  bay, bays, delivery, plain_rules, random_block, random_rules, rehandle, yard_of,
+  bay, bays, delivery, plain_rules, random_block, random_rules, reefer_rules, rehandle, yard_of,
 }
 import ./slow_model { may_stand }
 
 with Crane = FakeCrane { yard: yard_of(3, ["A R", "", ""]), reach: bays(0, 9) }
 
-// R and S are reefers, and only bay 2 has power.
-fn reefer_rules() -> StackingRules {
-  var rules = plain_rules(Crane.yard)
-  (rules.slots.get(bay(2)) else panic("it's described")).has_power = true
-  for id in ["R", "S"] {
-    if edit rules.boxes.get(id) is some(box) { box.is_reefer = true }
-  }
-
-  rules
-}
+// These are the reefers in the crane's yard, and only bay 2 has power.
+fn rules_for(reefers: [Str]) -> StackingRules { reefer_rules(Crane.yard, reefers, power: [2]) }
 
 // The first few moves fail, and the crane sets their boxes down in these bays.
 fn fetch_with_strays(
@@ -38,31 +30,31 @@ fn fetch_with_strays(
 fn at_bay(container: Str, at: Int) -> Misplaced { Misplaced { container, slot: bay(at) } }
 
 test "a reefer that's set down with no power is listed, and the pickup goes on" {
-  report = fetch_with_strays([1], reefer_rules())
+  report = fetch_with_strays([1], rules_for(["R"]))
   expect report.ending == :delivered("A") and report.moves.size == 2 and report.rehandles == 0
   expect report.misplaced == [at_bay("R", 1)]
 }
 
 test "one that's set down where it suits isn't, and nor is any with no stacking rules" {
-  (at, rules) = each((2, some(reefer_rules())), (1, none))
+  (at, rules) = each((2, some(rules_for(["R"]))), (1, none))
   report = fetch_with_strays([at], rules)
   expect report.ending == :delivered("A") and report.misplaced.is_empty()
 }
 
 test "nor is one that's still where it began" {
-  report = fetch_with_strays([0], reefer_rules(), Options { max_replans: 0 })
+  report = fetch_with_strays([0], rules_for(["R"]), Options { max_replans: 0 })
   expect report.ending is :undelivered(:too_many_failures(_)) and report.misplaced.is_empty()
 }
 
 test "each box is listed once, in order of its first failure" {
   Crane.yard = yard_of(3, ["A R S", "", "", ""])
-  expect fetch_with_strays([0, 3, 0, 1], reefer_rules()).misplaced
+  expect fetch_with_strays([0, 3, 0, 1], rules_for(["R", "S"])).misplaced
     == [at_bay("S", 3), at_bay("R", 1)]
 }
 
 test "the wanted container is listed too, if its move to the truck leaves it astray" {
   Crane.yard = yard_of(3, ["A", "T", ""])
-  var rules = reefer_rules()
+  var rules = rules_for([])
   (rules.boxes.get("T") else panic("it's described")).length = :feet20
   expect fetch_with_strays([1], rules, Options { max_replans: 0 }).misplaced == [at_bay("A", 1)]
 }
@@ -84,7 +76,7 @@ test "so is a container that isn't described, unless a replan delivers it" {
 
 test "with a box to look for, a box began where the first survey showed it" {
   (Crane.script, Crane.strays) = ([:refuse(:other("high wind"))], [bay(1)])
-  pickup = Pickup { container: "A", reach: Crane.reach, rules: reefer_rules(), look_for: "R" }
+  pickup = Pickup { container: "A", reach: Crane.reach, rules: rules_for(["R"]), look_for: "R" }
   report = fetch(pickup, yard_of(3, ["A", "R", ""]), Options {})
   expect report.moves.map(record => record.issued) == [rehandle("R", 0, 2), delivery("A", 0)]
   expect report.ending == :delivered("A") and report.rehandles == 0
@@ -93,7 +85,7 @@ test "with a box to look for, a box began where the first survey showed it" {
 
 test "a box that's set down out of reach is listed" {
   (Crane.yard, Crane.reach) = (yard_of(3, ["A R", "", "", ""]), bays(0, 2))
-  report = fetch_with_strays([3], reefer_rules())
+  report = fetch_with_strays([3], rules_for(["R"]))
   expect report.moves.map(record => record.issued) == [rehandle("R", 0, 2), delivery("A", 0)]
   expect report.ending == :delivered("A") and report.misplaced == [at_bay("R", 3)]
 }
@@ -101,7 +93,7 @@ test "a box that's set down out of reach is listed" {
 test "a pickup that ends with a box missing lists an earlier one, and the next pickup doesn't" {
   given = yard_of(3, ["A B R", "", ""])
   Crane.yard = given
-  pickup = Pickup { container: "A", reach: Crane.reach, rules: reefer_rules() }
+  pickup = Pickup { container: "A", reach: Crane.reach, rules: rules_for(["R"]) }
   Crane.script = List.filled(2, :refuse(:other("high wind")))
   Crane.survey.answer_next(:seen(yard_of(3, ["A B", "R", ""])))
   Crane.yard = yard_of(3, ["A", "R", ""])
@@ -120,7 +112,7 @@ test "a report with no yard lists nothing" {
   Crane.strays = [bay(1)]
   Crane.survey.answer_next(:seen(yard_of(3, ["A", "R", ""])))
   Crane.survey.answer_next(:unavailable("fog"))
-  pickup = Pickup { container: "A", reach: Crane.reach, rules: reefer_rules() }
+  pickup = Pickup { container: "A", reach: Crane.reach, rules: rules_for(["R"]) }
   report = fetch(pickup, yard_of(3, ["A R", "", ""]), Options {})
   expect report.moves.size == 2 and report.yard is none and report.misplaced.is_empty()
 }

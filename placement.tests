@@ -1,5 +1,6 @@
 import random
-import ./capacity { ordinary }
+import ./capacity { Length, ordinary }
+import ./sketches { random_kind }
 
 const powered = Kind { ..ordinary, power: true }
 
@@ -197,21 +198,16 @@ test "no other placement is better" (seed: u32) {
   }
 }
 
-// Has each facility with this chance in 4.
-fn random_kind(edit rng: random.Rng, chance: Int) -> Kind {
-  Kind {
-    length: if rng.below(8) == 0 { :feet20 } else { :feet40 },
-    power: rng.below(4) < chance,
-    approval: rng.below(4) < chance,
-  }
-}
+// One drawn kind in 8 is 20 feet.
+const lengths: List<Length> = [Length.feet20] + List.filled(7, Length.feet40)
 
 test "nor is one when the boxes and the spots are of mixed kinds" (seed: u32) {
   var rng = random.new(seed)
   for _ in 0..10 {
-    boxes = List.filled_by(rng.below(6), _ => load(rng.below(10), random_kind(edit rng, 1)))
+    boxes =
+      List.filled_by(rng.below(6), _ => load(rng.below(10), random_kind(edit rng, lengths, 1)))
     spots = List.filled_by(1 + rng.below(6), _ => {
-      spot(rng.below(10), rng.below(4), random_kind(edit rng, 2))
+      spot(rng.below(10), rng.below(4), random_kind(edit rng, lengths, 2))
     })
 
     expect_the_best(boxes, spots)
@@ -267,11 +263,12 @@ test "the shortlist changes neither the cost nor how ties are settled" (seed: u3
 test "nor does it with mixed kinds, and nor does trying only a box's best few spots" (seed: u32) {
   var rng = random.new(seed)
   times = 2 + rng.below(20)
-  boxes = List.filled_by(2 + rng.below(3), _ => load(rng.below(times), random_kind(edit rng, 1)))
+  boxes =
+    List.filled_by(2 + rng.below(3), _ => load(rng.below(times), random_kind(edit rng, lengths, 1)))
   spots = List.filled_by(4 + rng.below(8), _ => Spot {
     height: u8(rng.below(2)),
     room: u8(if rng.below(3) == 0 { rng.below(4) } else { 1 }),
-    kind: random_kind(edit rng, 2),
+    kind: random_kind(edit rng, lengths, 2),
     urgency: rng.below(times),
     distance: rng.below(2),
   })
@@ -288,12 +285,14 @@ test "nor does it when some spots are beyond the carry, and no placement goes le
     times = 2 + rng.below(20)
     chance = rng.below(2)
     most_beyond = 1 + rng.below(5)
-    boxes =
-      List.filled_by(2 + rng.below(3), _ => load(rng.below(times), random_kind(edit rng, chance)))
+    boxes = List.filled_by(
+      2 + rng.below(3),
+      _ => load(rng.below(times), random_kind(edit rng, lengths, chance)),
+    )
     spots = List.filled_by(3 + rng.below(8), _ => Spot {
       height: u8(rng.below(2)),
       room: u8(if rng.below(3) == 0 { rng.below(4) } else { 1 }),
-      kind: random_kind(edit rng, 2 * chance),
+      kind: random_kind(edit rng, lengths, 2 * chance),
       urgency: rng.below(times),
       distance: rng.below(2),
       bays_beyond: if rng.below(3) > 0 { u32(1 + rng.below(most_beyond)) } else { 0 },

@@ -1,10 +1,11 @@
 // Pickups with stacking rules, from the plan to the report.
 import random
 import ./crane { Crane }
+import ./expectations { expect_moves }
 import ./fake_crane { FakeCrane }
 import ./planner { Pickup, Refusal, plan }
 import ./reshuffle { Options, Report, fetch }
-import ./sketches { bay, bays, delivery, plain_rules, rehandle, yard_of }
+import ./sketches { bay, bays, delivery, dig_from, reefer_rules, rehandle, yard_of }
 import ./yard { Yard, find_flaw }
 
 with Crane = FakeCrane { yard: yard_of(0, []), reach: bays(0, 255) }
@@ -12,9 +13,9 @@ with Crane = FakeCrane { yard: yard_of(0, []), reach: bays(0, 255) }
 // A pickup of A, which a test changes before it tries it.
 data Case { yard: Yard, rules: StackingRules, booked: List<Text> = [] }
 
-fn Case.new(stacks: [Str]) -> Case {
+fn Case.new(stacks: [Str], reefers: [Str] = [], power: [Int] = []) -> Case {
   yard = yard_of(3, stacks)
-  Case { yard, rules: plain_rules(yard) }
+  Case { yard, rules: reefer_rules(yard, reefers, power) }
 }
 
 fn Case.box(self, id: Str) -> edit BoxRule { @rules.boxes.get(id) else panic("it's described") }
@@ -35,13 +36,8 @@ fn Case.fetch_from(self, actual: Yard) -> Report {
 }
 
 // These boxes go to these bays, in the plan and at the crane, and A is then delivered.
-fn Case.expect_moves(self, rehandles: [(Str, Int)]) {
-  moves = rehandles.map(((id, to)) => rehandle(id, 0, to)) + [delivery("A", 0)]
-  expect plan(@yard, @pickup()) == moves
-
-  report = @fetch_from(@yard)
-  expect report.moves.map(record => record.issued) == moves
-  expect report.ending == :delivered("A") and report.rehandles == rehandles.size
+fn Case.expect_dig(self, rehandles: [(Str, Int)]) {
+  expect_moves(@yard, @pickup(), dig_from(0, rehandles))
 }
 
 fn Case.expect_refusal(self, refusal: Refusal) {
@@ -59,22 +55,22 @@ fn Case.expect_refusal(self, refusal: Refusal) {
 test "a box only goes to a slot that takes its length" {
   var case = Case(["A B", "", ""])
   case.slot(1).length = each(:feet20, :feet45)
-  case.expect_moves([("B", 2)])
+  case.expect_dig([("B", 2)])
   expect plan(case.yard, Pickup { ..case.pickup(), rules: none })[0] == rehandle("B", 0, 1)
 
   case.box("B").length = case.slot(1).length
-  case.expect_moves([("B", 1)])
+  case.expect_dig([("B", 1)])
 }
 
 test "a slot that isn't described takes nothing" {
   var case = Case(["A B", "", ""])
   _ = case.rules.slots.swap_remove(bay(1))
-  case.expect_moves([("B", 2)])
+  case.expect_dig([("B", 2)])
 }
 
 test "empty rules are still rules, but a container on top needs none" {
   Case { ..Case(["A B", "", ""]), rules: StackingRules {} }.expect_refusal(:not_in_rules("B"))
-  Case { ..Case(["B A", "", ""]), rules: StackingRules {} }.expect_moves([])
+  Case { ..Case(["B A", "", ""]), rules: StackingRules {} }.expect_dig([])
 }
 
 test "entries for boxes and slots that aren't in the yard are ignored" {
@@ -82,40 +78,36 @@ test "entries for boxes and slots that aren't in the yard are ignored" {
   case.yard.stacks.truncate(2)
   case.yard.stacks[1].height_limit = 4
   case.box("Z").length = :feet20
-  case.expect_moves([("B", 1)])
+  case.expect_dig([("B", 1)])
 }
 
 test "a box buries one that's booked, rather than take a reefer's only place" {
-  var case = Case { ..Case(["A R B", "", "D"]), booked: ["D"] }
-  case.box("R").is_reefer = true
-  case.slot(1).has_power = true
+  var case = Case { ..Case(["A R B", "", "D"], reefers: ["R"], power: [1]), booked: ["D"] }
   case.yard.stacks[1].height_limit = 1
-  case.expect_moves([("B", 2), ("R", 1)])
+  case.expect_dig([("B", 2), ("R", 1)])
 }
 
 test "a box keeps off a facility that it doesn't need, unless that would bury another" {
   var case = Case(["A B", "", "D"])
   if each(true, false) { case.slot(1).has_power = true } else { case.slot(1).is_approved = true }
-  case.expect_moves([("B", 2)])
-  Case { ..case, booked: ["D"] }.expect_moves([("B", 1)])
+  case.expect_dig([("B", 2)])
+  Case { ..case, booked: ["D"] }.expect_dig([("B", 1)])
 }
 
 test "a box leaves a later one the facility that it needs" {
-  var case = Case(["A X B", "", ""])
-  case.slot(1).has_power = true
+  var case = Case(["A X B", "", ""], power: [1])
   case.slot(2).is_approved = true
   for at in 1..=2 { case.yard.stacks[at].height_limit = 1 }
 
   case.box("X").is_reefer = true
-  case.expect_moves([("B", 2), ("X", 1)])
+  case.expect_dig([("B", 2), ("X", 1)])
 
   case.box("X") = BoxRule { length: :feet40, is_reefer: false, is_dangerous: true }
-  case.expect_moves([("B", 1), ("X", 2)])
+  case.expect_dig([("B", 1), ("X", 2)])
 }
 
 test "a box that needs both facilities needs them in one slot" {
-  var case = Case(["A X B", "", ""])
-  case.slot(1).has_power = true
+  var case = Case(["A X B", "", ""], power: [1])
   case.slot(2).is_approved = true
   for at in 1..=2 { case.yard.stacks[at].height_limit = 1 }
   case.box("X") = BoxRule { length: :feet40, is_reefer: true, is_dangerous: true }
@@ -123,9 +115,7 @@ test "a box that needs both facilities needs them in one slot" {
 }
 
 test "too little room is refused first, then an undescribed box, then one with no place" {
-  var case = Case(["A B S R", "", ""])
-  for id in ["S", "R"] { case.box(id).is_reefer = true }
-  case.slot(1).has_power = true
+  var case = Case(["A B S R", "", ""], reefers: ["S", "R"], power: [1])
   (case.yard.stacks[0].height_limit, case.yard.stacks[1].height_limit) = (4, 1)
   case.expect_refusal(:no_suitable_stack("S"))
 
@@ -143,13 +133,12 @@ test "the topmost undescribed box is named, and a stack that takes nothing still
 }
 
 test "a box of the wrong length or with no description closes its stack, and a reefer doesn't" {
-  var case = Case(["A B", "T", "U", "D E"])
+  var case = Case(["A B", "T", "U", "D E"], reefers: ["E"])
   case.box("T").length = :feet20
-  case.box("E").is_reefer = true
   for id in ["U", "A"] { _ = case.rules.boxes.swap_remove(id) }
   _ = case.rules.slots.swap_remove(bay(0))
   expect find_flaw(case.yard) is none
-  case.expect_moves([("B", 3)])
+  case.expect_dig([("B", 3)])
 }
 
 test "a replan is refused for a box that the rules don't know, unless another is missing" {
@@ -170,9 +159,7 @@ test "a replan is refused when a stranger has closed the last stack" {
 }
 
 test "a reefer tries the blocked slots with power in turn, and never one without" {
-  var case = Case(["A R", "", "", ""])
-  case.box("R").is_reefer = true
-  for at in 1..=2 { case.slot(at).has_power = true }
+  case = Case(["A R", "", "", ""], reefers: ["R"], power: [1, 2])
   Crane.blocks = Map.of_pairs([(bay(1), 1000), (bay(2), 1)])
 
   report = case.fetch_from(case.yard)
@@ -182,13 +169,9 @@ test "a reefer tries the blocked slots with power in turn, and never one without
 }
 
 test "a box isn't moved twice to free its place for one whose other slot stays blocked" {
-  var case = Case(["A R B", "", "", "D"])
+  var case = Case(["A R B", "", "", "D"], reefers: ["R"], power: [1, 2])
   case.booked = ["D"]
-  case.box("R").is_reefer = true
-  for at in 1..=2 {
-    case.slot(at).has_power = true
-    case.yard.stacks[at].height_limit = 1
-  }
+  for at in 1..=2 { case.yard.stacks[at].height_limit = 1 }
 
   // B spares D by taking bay 1, since bay 2 is there for R.
   Crane.blocks[bay(2)] = 1000

@@ -1,6 +1,6 @@
-// Short ways to write yards in tests.
+// Short ways to write yards, moves and stacking rules in tests, and to draw them at random.
 import random
-import ./capacity { Length }
+import ./capacity { Kind, Length }
 import ./moves { Move, Reach }
 import ./planner { Pickup }
 import ./rules { BoxRule, SlotRule, StackingRules }
@@ -24,12 +24,19 @@ pub fn bays(first: Int, last: Int) -> Reach {
   Reach { first_bay: u32(first), last_bay: u32(last), first_row: 0, last_row: 0 }
 }
 
+pub const everywhere = Reach { first_bay: 0, last_bay: u32.max_value(), first_row: 0, last_row: 9 }
+
 pub fn rehandle(container: Str, from: Int, to: Int) -> Move {
   Move { container, from: bay(from), to: :stack(bay(to)) }
 }
 
 pub fn delivery(container: Str, from: Int) -> Move {
   Move { container, from: bay(from), to: :truck }
+}
+
+// The moves that take these boxes from A's bay to these bays, and then A to the truck.
+pub fn dig_from(from: Int, rehandles: [(Str, Int)]) -> List<Move> {
+  rehandles.map(((id, to)) => rehandle(id, from, to)) + [delivery("A", from)]
 }
 
 // Describes every box and slot of a yard as 40 feet, with no need and no facility.
@@ -40,6 +47,26 @@ pub fn plain_rules(yard: Yard) -> StackingRules {
     boxes: Map.of(yard.stacks.flat_map(stack => stack.containers), id => (id, box)),
     slots: Map.of(yard.stacks, stack => (stack.slot, slot)),
   }
+}
+
+// As `plain_rules`, but these boxes are reefers, and row 0 of these bays has power.
+pub fn reefer_rules(yard: Yard, reefers: [Str] = [], power: [Int] = []) -> StackingRules {
+  var rules = plain_rules(yard)
+  for id in reefers {
+    (rules.boxes.get(id) else panic("it's in the yard")).is_reefer = true
+  }
+
+  for at in power {
+    (rules.slots.get(bay(at)) else panic("it's in the yard")).has_power = true
+  }
+
+  rules
+}
+
+// Has one of these lengths, and each facility with this chance in 4.
+pub fn random_kind(edit rng: random.Rng, lengths: [Length], chance: Int) -> Kind {
+  length = lengths[rng.below(lengths.size)]
+  Kind { length, power: rng.below(4) < chance, approval: rng.below(4) < chance }
 }
 
 // Most boxes are of their slot's length, and a few boxes and slots aren't described. A box's needs

@@ -1,15 +1,17 @@
 // Pickups in which several moves to one bay fail.
 import random
 import ./crane { Crane, Fault }
+import ./expectations { expect_tries }
 import ./fake_crane { Behavior, FakeCrane }
-import ./moves { Destination, Reach, yard_after }
+import ./moves { Move, yard_after }
 import ./planner { Pickup }
 import ./reshuffle { Options, fetch }
-import ./sketches { bay, plain_rules, random_block, random_rules, yard_of }
+import ./sketches {
+  bay, delivery, dig_from, everywhere, plain_rules, random_block, random_rules, yard_of,
+}
 import ./slow_model { best_of_every_placement, score_of, slots_left_out }
-import ./yard { Slot, Stack, Yard }
+import ./yard { Slot, Stack }
 
-const everywhere = Reach { first_bay: 0, last_bay: 9, first_row: 0, last_row: 9 }
 const pickup_of_a = Pickup { container: "A", reach: everywhere }
 
 with Crane = FakeCrane { yard: yard_of(3, ["A B", "", ""]), reach: everywhere }
@@ -23,19 +25,16 @@ fn add_rows(bay: Int, last: Int) {
   }
 }
 
-// The crane is sent to these slots, and A is then delivered.
-fn expect_tries(slots: [Slot], pickup: Pickup = pickup_of_a, rehandles: Int = 1) {
-  report = fetch(pickup, Crane.yard, Options {})
-  expect report.moves.map(record => record.issued.to)
-    == slots.map(to => Destination.stack(to)) + [Destination.truck]
-  expect report.ending == :delivered("A") and report.rehandles == rehandles
+// The moves that send B from bay 0 to each of these slots, and then A to the truck.
+fn tries_at(slots: [Slot]) -> List<Move> {
+  slots.map(to => Move { container: "B", from: bay(0), to: :stack(to) }) + [delivery("A", 0)]
 }
 
 test "a bay with two blocked slots is left out" {
   Crane.yard = yard_of(3, ["A B", "C", ""])
   add_rows(2, 5)
   for row in 0..=5 { Crane.blocks[slot(2, row)] = 1000 }
-  expect_tries([slot(2, 0), slot(2, 1), bay(1)])
+  expect_tries(Crane.yard, pickup_of_a, tries_at([slot(2, 0), slot(2, 1), bay(1)]))
 }
 
 test "unless the other bays have no room, or none that suits" {
@@ -46,21 +45,21 @@ test "unless the other bays have no room, or none that suits" {
   var rules = plain_rules(Crane.yard)
   _ = rules.slots.swap_remove(bay(1))
   pickup = if is_full { pickup_of_a } else { Pickup { ..pickup_of_a, rules } }
-  expect_tries([slot(2, 0), slot(2, 1), slot(2, 2)], pickup)
+  expect_tries(Crane.yard, pickup, tries_at([slot(2, 0), slot(2, 1), slot(2, 2)]))
 }
 
 test "or only have room in a blocked slot" {
   add_rows(2, 2)
   Crane.script = List.filled(3, :refuse(:slot_blocked))
-  expect_tries([bay(1), slot(2, 0), slot(2, 1), slot(2, 2)])
+  expect_tries(Crane.yard, pickup_of_a, tries_at([bay(1), slot(2, 0), slot(2, 1), slot(2, 2)]))
 }
 
 test "a bay where two moves time out is left out, and the next pickup doesn't remember it" {
   Crane.script = [:hang, :hang]
-  expect_tries([1, 1, 2].map(bay))
+  expect_tries(Crane.yard, pickup_of_a, tries_at([1, 1, 2].map(bay)))
 
   Crane.yard = yard_of(3, ["A B", "", ""])
-  expect_tries([bay(1)])
+  expect_tries(Crane.yard, pickup_of_a, tries_at([bay(1)]))
 }
 
 test "so is one where they fail for any other reason" {
@@ -68,39 +67,38 @@ test "so is one where they fail for any other reason" {
     Crane.perform.answer_next(each(:timed_out, :malformed, :failed(:other("wind"))))
   }
 
-  expect_tries([1, 1, 2].map(bay))
+  expect_tries(Crane.yard, pickup_of_a, tries_at([1, 1, 2].map(bay)))
 }
 
 test "but a spreader that won't lock doesn't count" {
   Crane.script = [:refuse(:spreader_wont_lock), each(Behavior.refuse(:spreader_wont_lock), :hang)]
-  expect_tries([1, 1, 1].map(bay))
+  expect_tries(Crane.yard, pickup_of_a, tries_at([1, 1, 1].map(bay)))
 }
 
 test "the failures may be of different boxes, and a move that's done doesn't erase one" {
   Crane.yard = yard_of(3, ["A B C", "", "D"])
   Crane.script = [:hang, :obey, :hang]
-  expect_tries([1, 1, 1, 2].map(bay), rehandles: 2)
+  moves = dig_from(0, [("C", 1), ("C", 1), ("B", 1), ("B", 2)])
+  expect_tries(Crane.yard, pickup_of_a, moves, rehandles: 2)
 }
 
 test "leaving a bay out comes before the carry" {
   Crane.yard = yard_of(3, ["A B", "", "C", ""])
   Crane.script = [:hang, :hang]
-  expect_tries([1, 1, 2].map(bay), Pickup { ..pickup_of_a, carry: 1 })
+  expect_tries(Crane.yard, Pickup { ..pickup_of_a, carry: 1 }, tries_at([1, 1, 2].map(bay)))
 }
 
 test "the dig's own bay is left out too" {
   Crane.yard = yard_of(3, ["A B", "C"])
   add_rows(0, 2)
   Crane.script = [:hang, :hang]
-  expect_tries([slot(0, 1), slot(0, 1), bay(1)], Pickup { ..pickup_of_a, carry: 0 })
+  moves = tries_at([slot(0, 1), slot(0, 1), bay(1)])
+  expect_tries(Crane.yard, Pickup { ..pickup_of_a, carry: 0 }, moves)
 }
 
 test "a failed move to the truck isn't held against the dig's bay" {
-  given = Yard {
-    stacks: yard_of(3, ["A", ""]).stacks
-      + [Stack { slot: slot(0, 1), height_limit: 3, containers: ["C"] }],
-  }
-
+  var given = yard_of(3, ["A", ""])
+  given.stacks.push(Stack { slot: slot(0, 1), height_limit: 3, containers: ["C"] })
   Crane.script = List.filled(2, :refuse(:other("high wind")))
 
   // The first survey shows no change, and the second shows B on A.
@@ -108,15 +106,13 @@ test "a failed move to the truck isn't held against the dig's bay" {
   Crane.yard = given
   Crane.yard.stacks[0].containers.push("B")
 
-  report = fetch(Pickup { ..pickup_of_a, carry: 0 }, given, Options {})
-  expect report.moves.map(record => record.issued.to)
-    == [:truck, :truck, :stack(slot(0, 1)), :truck]
-  expect report.ending == :delivered("A") and report.rehandles == 1
+  moves = List.filled(2, delivery("A", 0)) + tries_at([slot(0, 1)])
+  expect_tries(given, Pickup { ..pickup_of_a, carry: 0 }, moves)
 }
 
 test "if two bays can't both be left out, neither is" {
   Crane.script = List.filled(4, :hang)
-  expect_tries([1, 1, 2, 2, 1].map(bay))
+  expect_tries(Crane.yard, pickup_of_a, tries_at([1, 1, 2, 2, 1].map(bay)))
 }
 
 test "whatever has failed, each plan leaves out what it should, and no more" (seed: u32) {
