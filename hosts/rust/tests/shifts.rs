@@ -1,34 +1,13 @@
 //! The controller over several pickups, while boxes fall, arrive and leave.
-use controller::simulated::{one_bay, plain_rules, Behavior, SimulatedCrane, Survey};
+mod common;
+
+use common::*;
+use controller::simulated::{plain_rules, Behavior, SimulatedCrane, Survey};
 use controller::Controller;
-use std::future::{poll_fn, Future};
-use std::pin::pin;
 use std::task::Poll;
 use std::time::SystemTime;
 use stet_reshuffle::stet::{block_on, BoxError};
 use stet_reshuffle::*;
-
-type Simulated = Controller<SimulatedCrane>;
-
-/// Each text is a stack from the ground up. They stand in bays 0, 1, 2 and so on, with a limit of 3.
-fn yard_of(stacks: &[&str]) -> Yard {
-    let mut yard = one_bay(3, stacks);
-    for (bay, stack) in (0..).zip(&mut yard.stacks) {
-        stack.slot = Slot { bay, row: 0 };
-    }
-
-    yard
-}
-
-fn controller_of(stacks: &[&str]) -> Simulated {
-    let reach = Reach {
-        first_bay: 0,
-        last_bay: 9,
-        first_row: 0,
-        last_row: 0,
-    };
-    Controller::new(SimulatedCrane::new(yard_of(stacks), []), reach)
-}
 
 fn set_scripts(
     controller: &Simulated,
@@ -59,7 +38,7 @@ fn ask_for_a(controller: &mut Simulated) -> (Ending, usize) {
 
 /// B falls in the first pickup, and neither that nor the second gets a survey after it.
 fn lose_b_in_the_fog() -> Simulated {
-    let mut controller = controller_of(&["A B", "", "D"]);
+    let mut controller = controller_of(yard_of(&["A B", "", "D"]), []);
     let fall = lose_box_and_answer(CranePerform::Failed(Fault::Other("it fell".into())));
     set_scripts(&controller, [fall], [Survey::Obey, fog(), fog()]);
 
@@ -106,7 +85,7 @@ fn a_box_that_has_been_seen_again_is_free_to_leave() {
 
 #[test]
 fn a_box_whose_move_was_called_off_is_looked_for() {
-    let mut controller = controller_of(&["A B", "", "D"]);
+    let mut controller = controller_of(yard_of(&["A B", "", "D"]), []);
     let fall = lose_box_and_answer(CranePerform::CalledOff);
     set_scripts(&controller, [fall], []);
     assert_eq!(
@@ -131,7 +110,7 @@ fn a_box_is_looked_for_even_if_its_move_could_not_be_logged() {
         }
     }
 
-    let usual = controller_of(&["A B", "", "D"]);
+    let usual = controller_of(yard_of(&["A B", "", "D"]), []);
     let fall = lose_box_and_answer(CranePerform::Failed(Fault::SlotBlocked));
     set_scripts(&usual, [fall], []);
     let mut controller = Controller::new(NoLog(usual.crane), usual.reach);
@@ -145,7 +124,7 @@ fn a_box_is_looked_for_even_if_its_move_could_not_be_logged() {
 #[test]
 fn a_box_that_arrived_since_the_last_pickup_is_not_built_on() {
     for has_rules in [true, false] {
-        let mut controller = controller_of(&["A B", "", "D Z"]);
+        let mut controller = controller_of(yard_of(&["A B", "", "D Z"]), []);
         controller.rules = has_rules.then(|| plain_rules(&yard_of(&["A B", "", "D Z"])));
         let report = block_on(controller.pick_up("Z")).unwrap();
         assert_eq!(report.ending, Ending::Delivered("Z".into()));
@@ -212,10 +191,7 @@ fn random_survey(rng: &mut Rng) -> Survey {
 
 /// Returns no report if the pickup is aborted, or has to wait, in which case it's dropped.
 fn pick_up_or_drop(controller: &mut Simulated, id: &str) -> Option<Report> {
-    let mut pickup = pin!(controller.pick_up(id));
-    match block_on(poll_fn(|context| {
-        Poll::Ready(pickup.as_mut().poll(context))
-    })) {
+    match poll_once(controller.pick_up(id)) {
         Poll::Ready(result) => result.ok(),
         Poll::Pending => None,
     }
@@ -232,7 +208,8 @@ fn the_crane_never_moves_between_losing_a_box_and_naming_it_or_seeing_it_again()
     let mut named = 0;
     for seed in 0..1000 {
         let mut rng = Rng(seed);
-        let mut controller = controller_of(&["A B C", "D E", "F G H", "I J", "K", "", ""]);
+        let mut controller =
+            controller_of(yard_of(&["A B C", "D E", "F G H", "I J", "K", "", ""]), []);
         let mut lost: Option<String> = None;
         for _ in 0..8 {
             let moves = [(); 4].map(|_| random_move(&mut rng));
@@ -307,15 +284,14 @@ fn whatever_happened_before_it_a_pickup_goes_as_a_new_controllers_would() {
     for seed in 0..300 {
         let mut rng = Rng(seed);
         let stacks = ["A B C", "D E", "F G H", "I J", "K", "", ""];
-        let mut controller = controller_of(&stacks);
+        let mut controller = controller_of(yard_of(&stacks), []);
         controller.rules = (seed % 2 == 0).then(|| plain_rules(&yard_of(&stacks)));
         for turn in 0..8 {
             for n in 0..rng.below(3) {
                 change_the_yard(&mut rng, &mut controller, format!("N{turn}-{n}"));
             }
 
-            let mut new = controller_of(&[]);
-            *new.crane.yard.lock().unwrap() = controller.crane.yard.lock().unwrap().clone();
+            let mut new = controller_of(controller.crane.yard.lock().unwrap().clone(), []);
             new.rules = controller.rules.clone();
             new.bookings = controller.bookings.clone();
             if rng.below(4) == 0 {
