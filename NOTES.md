@@ -2,7 +2,8 @@
 
 ## Rules that must always hold
 1. The crane is only ever told to lift the top container of a stack.
-2. No move raises a stack above its height limit, or lifts or places a box outside the crane's reach.
+2. No move raises a stack above its height limit, or lifts or places a box outside the crane's
+   reach.
 3. A yard state that shows one container in two places, or a stack taller than its limit, is
    rejected, and no move is planned from it.
 4. Every move that's issued ends as confirmed or reported failed. None is silently dropped.
