@@ -68,7 +68,9 @@ pub data Report {
   misplaced: List<Misplaced> = [],
 }
 
+// What `dig` relies on of a plan that was made from this yard.
 spec fn is_plan_for(pickup: Pickup, yard: Yard, moves: [Move]) -> Bool {
+  opaque
   is_sound(yard)
     and are_legal(yard, pickup.reach, moves)
     and delivers(moves, pickup.container)
@@ -349,12 +351,9 @@ export fn fetch(pickup: Pickup, yard: Yard?, options: Options) waits -> Report {
   (ending, known) = dig(pickup, options, start, first_plan, edit records)
   rehandles =
     records.count(record => record.outcome is :confirmed and record.issued.to is :stack(_))
-  misplaced: List<Misplaced> = match known {
-    some(left) => misplaced_boxes(records, start, left, pickup.rules)
-    none => []
-  }
-
-  Report { ending, moves: records, rehandles, yard: known, misplaced }
+  left = known else return Report { ending, moves: records, rehandles, yard: none }
+  misplaced = misplaced_boxes(records, start, left, pickup.rules)
+  Report { ending, moves: records, rehandles, yard: left, misplaced }
 }
 
 // The report of a pickup that ends before its first move.
@@ -390,7 +389,8 @@ fn dig(
     has_lost_box(record, left) == (ending is :undelivered(:container_missing(_)))
   }
 
-  claim if known is some(left) { is_sound(left) and has_surveyed_failures() }
+  claim if known is some(left) { is_sound(left) }
+  claim if known is not none { has_surveyed_failures() }
   claim if known is some(left) {
     follows_from_latest(left, start, since_last_failure(records))
   }
