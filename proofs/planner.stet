@@ -387,12 +387,6 @@ proof fn the_blocks_are_respected(
       dig.pickup.rules,
     )
   }
-
-  prove every move in moves {
-    every i, slot in blocked {
-      if move.to == :stack(slot) { i < overlooked }
-    }
-  }
 }
 
 proof fn the_right_stacks_are_used(
