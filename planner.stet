@@ -8,7 +8,7 @@ import ./capacity {
 }
 import ./moves { Move, Reach, are_legal, is_in_reach, lifts_legally, pile, places_legally }
 import ./placement {
-  Load, Spot, Urgency, bays_up_to, fits, is_no_more_beyond, gone_beyond, is_least_beyond, needs_in,
+  Load, Spot, Urgency, bays_up_to, fits, gone_beyond, is_least_beyond, is_no_more_beyond, needs_in,
   no_more_beyond_is_no_more_bays, spaces_in,
 }
 import ./rules { StackingRules, is_described, need_of, offer_of, suits }

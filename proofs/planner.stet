@@ -279,10 +279,11 @@ proof fn placed_moves_do_the_dig(
   placed_moves_are_legal(dig.yard, dig.pickup.reach, dig.source, others, chosen, moves)
   placed_moves_keep_rules(dig, others, chosen, moves)
   placed_moves_keep_carry(dig, others, spots, chosen, moves)
-  the_others_are_the_usable(dig, avoided, others, moves)
+  placed_moves_do_without(dig, avoided, others, moves)
 }
 
-proof fn the_others_are_the_usable(dig: Dig, avoided: [Slot], others: [Stack], moves: [Move]) {
+// This is a lemma only to keep the goal small enough for the prover.
+proof fn placed_moves_do_without(dig: Dig, avoided: [Slot], others: [Stack], moves: [Move]) {
   spec from = dig.source.slot
 
   require others
